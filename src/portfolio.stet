@@ -1,0 +1,88 @@
+// What an energy manager supplies: the years to plan, the buildings, and the measures on offer.
+
+// These ranges are far beyond any real building. They keep every amount exact.
+pub type Money = Decimal(2)
+pub type Amount = Money where 0 <= it <= 1_000_000_000_000
+pub type CostPerKw = Money where 0 <= it <= 100_000_000
+pub type Rate = Decimal(4)
+pub type FuelPrice = Rate where 0 <= it <= 10_000
+pub type HeatKwh = Int where 0 <= it <= 1_000_000_000
+pub type Kw = Decimal(3)
+pub type PeakKw = Kw where 0 <= it <= 1_000_000
+pub type Percent = Decimal(2)
+pub type Saving = Percent where 0 <= it <= 100
+
+// The lower limit refuses a fraction (0.85) or a heat pump's COP (3.2) typed in place of a percent.
+pub type Efficiency = Percent where 10 <= it <= 10_000
+
+pub type CalendarYear = Int where 1 <= it <= 9999
+pub type Age = Int where 0 <= it <= 9999
+pub type Lifetime = Int where 1 <= it <= 9999
+
+pub data Portfolio { years: List<Year>, buildings: List<Frozen<Building>> }
+
+// The years of a plan follow one another. Elsewhere, a `year` is a position in their list.
+pub data Year { number: CalendarYear, budget: Amount, target_kwh: Size? = none }
+
+pub data Building {
+  name: Text,
+  today: Condition,
+  vacant_years: Set<Int> = Set(),
+  insulation: List<Insulation> = [],
+  heating: List<Heating> = [],
+}
+
+// The state of a building between two jobs.
+pub data Condition {
+  heat_kwh: HeatKwh,  // The heat that it needs in a year.
+  peak_kw: PeakKw,    // The power that it needs on the coldest day.
+  equipment: Equipment,
+}
+
+pub data Equipment {
+  efficiency: Efficiency,
+  fuel_price: FuelPrice,
+  worn_out_from: Int,  // This is negative if it wore out before the plan's first year.
+}
+
+// Anything that lowers the demand for heat. The two savings are separate because some measures,
+// such as time controls, save energy but do nothing on the coldest day.
+pub data Insulation {
+  name: Text,
+  cost: Amount,
+  heat_saving: Saving,
+  peak_saving: Saving,
+  payback_years: Lifetime,
+  needs_vacancy: Bool = false,
+}
+
+// A kind of equipment that can replace a building's heating. Its price depends on its size.
+pub data Heating {
+  name: Text,
+  fixed_cost: Amount,
+  cost_per_kw: CostPerKw,
+  max_kw: Size? = none,
+  efficiency: Efficiency,
+  fuel_price: FuelPrice,
+  life_years: Lifetime,
+  needs_vacancy: Bool = false,
+}
+
+// A position in one of a building's two lists.
+pub type Measure = insulation(Size) | heating(Size)
+
+// The energy that has to be bought in a year, rounded up.
+pub fn Condition.use_kwh(self) -> Int {
+  claim 0 <= result <= 10 * @heat_kwh
+  claim result * @equipment.efficiency.units >= @heat_kwh * 10_000
+  claim (result - 1) * @equipment.efficiency.units < @heat_kwh * 10_000
+
+  (@heat_kwh * Percent(100).units).ceil_div(@equipment.efficiency.units)
+}
+
+// The price of a year's energy, to the nearest cent.
+pub fn Condition.fuel_bill(self) -> Money {
+  Money.units((@use_kwh() * @equipment.fuel_price.units + 50) / 100)
+}
+
+pub fn Condition.is_worn_out(self, year: Int) -> Bool { year >= @equipment.worn_out_from }

@@ -1,0 +1,56 @@
+// A building with round numbers, which the tests share.
+import ./portfolio { Building, Condition, Equipment, Heating, Insulation, Measure }
+
+pub const loft: Measure = :insulation(0)
+pub const walls: Measure = :insulation(1)
+pub const boiler: Measure = :heating(0)
+pub const heat_pump: Measure = :heating(1)
+
+// It's vacant in year 1, and its boiler is worn out from year 2.
+pub fn school() -> Building {
+  Building {
+    name: "School",
+    today: Condition {
+      heat_kwh: 100_000,
+      peak_kw: 100,
+      equipment: Equipment { efficiency: 80, fuel_price: 0.1, worn_out_from: 2 },
+    },
+    vacant_years: Set.of([1]),
+    insulation: [
+      Insulation {
+        name: "Loft",
+        cost: 10_000,
+        heat_saving: 20,
+        peak_saving: 10,
+        payback_years: 20,
+      },
+      Insulation {
+        name: "Walls",
+        cost: 30_000,
+        heat_saving: 50,
+        peak_saving: 50,
+        payback_years: 30,
+        needs_vacancy: true,
+      },
+    ],
+    heating: [
+      Heating {
+        name: "Boiler",
+        fixed_cost: 5000,
+        cost_per_kw: 100,
+        efficiency: 80,
+        fuel_price: 0.1,
+        life_years: 15,
+      },
+      Heating {
+        name: "Heat pump",
+        fixed_cost: 20_000,
+        cost_per_kw: 500,
+        max_kw: 50,
+        efficiency: 400,
+        fuel_price: 0.5,
+        life_years: 20,
+      },
+    ],
+  }
+}
