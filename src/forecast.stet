@@ -1,0 +1,121 @@
+// What a schedule does to one building, year by year.
+import ./job { Job, insulate, install, is_as_offered }
+import ./portfolio { Building, Condition, Money }
+import ./schedule { Booking, Schedule }
+
+// One building's year. The jobs come first, so the building is heated in its `end` condition.
+pub type Stage {
+  pub readonly start: Condition,
+  pub readonly jobs: List<Job> = [],
+  pub readonly end: Condition,
+  pub readonly spent: Money = 0,
+}
+  // Each job starts from what the one before it left.
+  claim every at, job in @jobs {
+    job.before == if at == 0 { @start } else { @jobs[at - 1].after }
+  }
+  claim @end == if @jobs.last() is some(job) { job.after } else { @start }
+  claim @spent == @jobs.sum(job => job.cost)
+  // Nothing is saved twice: the savings add up to the fall in the energy that's bought.
+  claim @jobs.sum(job => job.saved_kwh()) == @start.use_kwh() - @end.use_kwh()
+
+fn Stage.add(edit self, job: Job) {
+  proved require job.before == @end
+
+  @jobs.push(job)
+  @end = job.after
+  @spent += job.cost
+}
+
+pub spec fn covers(job: Job, condition: Condition) -> Bool {
+  if job.work is :install(_, size_kw) { size_kw * 1000 >= condition.peak_kw.units } else { true }
+}
+
+spec fn Stage.follows(self, building: Building, schedule: Schedule, year: Int) -> Bool {
+  every at, job in @jobs {
+    is_as_offered(job, building, year)
+      and covers(job, @end)
+      and (if job.work is :insulate(index) {
+        schedule.insulation_years.get(index) is some(some(booked))
+          and booked == year
+          and every earlier in 0..at { @jobs[earlier].work != job.work }
+      } else {
+        true
+      })
+  }
+}
+
+fn carry_out(building: Building, schedule: Schedule, year: Size, start: Condition) -> Stage {
+  claim if succeeds {
+    result.start == start and result.end.peak_kw <= start.peak_kw
+  }
+
+  claim if succeeds { result.follows(building, schedule, year) }
+
+  var stage = Stage { start, end: start }
+  for index, booked in schedule.insulation_years {
+    if booked == year { stage.add(insulate(building, index, year, stage.end)) }
+  }
+
+  if schedule.heating_by_year[year] is some(index) {
+    stage.add(install(building, index, year, stage.end))
+  }
+
+  stage
+}
+
+pub type Forecast {
+  pub readonly building: Frozen<Building>,
+  pub readonly schedule: Schedule,
+  pub readonly stages: List<Stage>,  // One for each year.
+}
+  // Each year starts from what the one before it left.
+  claim every year, stage in @stages {
+    stage.start == if year == 0 { @building.today } else { @stages[year - 1].end }
+  }
+  claim every year, stage in @stages { stage.follows(@building.value, @schedule, year) }
+  claim every year, stage in @stages {
+    every earlier in 0..year { stage.end.peak_kw <= @stages[earlier].end.peak_kw }
+  }
+
+// Fails with a job.Obstacle if the schedule can't be carried out.
+pub fn Forecast.new(building: Frozen<Building>, take schedule: Schedule) -> Forecast {
+  claim if succeeds { identical(result.building, building) }
+  claim if succeeds { result.stages.size == old schedule.heating_by_year.size }
+
+  var stages = List<Stage>(), condition = building.today
+  stages.reserve(schedule.heating_by_year.size)
+  for year in 0..schedule.heating_by_year.size {
+    stage = carry_out(building.value, schedule, year, condition)
+    condition = stage.end
+    stages.push(stage)
+  }
+
+  Forecast { building, schedule, stages }
+}
+
+// The jobs, in the order that they're done.
+pub fn Forecast.bookings(self) -> List<Booking> {
+  var bookings = List<Booking>()
+  for year, stage in @stages {
+    for job in stage.jobs { bookings.push(Booking { measure: job.measure(), year }) }
+  }
+
+  bookings
+}
+
+pub proof fn new_heating_always_covers_demand(forecast: Forecast, year: Size, later: Size) {
+  require year <= later < forecast.stages.size
+  claim every job in forecast.stages[year].jobs { covers(job, forecast.stages[later].end) }
+}
+
+pub proof fn no_insulation_is_done_twice(forecast: Forecast, year: Size, other_year: Size) {
+  require year < forecast.stages.size, other_year < forecast.stages.size
+  claim every at, job in forecast.stages[year].jobs {
+    every other_at, other in forecast.stages[other_year].jobs {
+      if job.work is :insulate(_) and other.work == job.work {
+        other_year == year and other_at == at
+      }
+    }
+  }
+}

@@ -1,0 +1,39 @@
+import ./portfolio { Measure }
+import ./samples { boiler, heat_pump, loft, school, walls }
+
+fn school_with(bookings: [(Measure, Size)]) -> Forecast {
+  var schedule = Schedule.empty(school(), 4)
+  for (measure, year) in bookings { schedule.book(Booking { measure, year }) }
+  Forecast(Frozen.of(school()), schedule)
+}
+
+fn Forecast.uses(self) -> List<Int> { @stages.map(stage => stage.end.use_kwh()) }
+
+test "savings start in their year, and build on earlier work" {
+  forecast = school_with([(heat_pump, 2), (walls, 1), (loft, 0)])
+  expect forecast.uses() == [100_000, 50_000, 10_000, 10_000]
+  expect forecast.stages.map(stage => stage.spent) == [10_000, 30_000, 42_500, 0]
+  expect forecast.bookings().map(booking => booking.measure) == [loft, walls, heat_pump]
+}
+
+test "heating is sized after its own year's insulation, and not a later year's" {
+  expect school_with([(boiler, 1), (walls, 1)]).stages[1].jobs[1].work == :install(0, 50)
+  expect school_with([(boiler, 0), (walls, 1)]).stages[0].jobs[0].work == :install(0, 100)
+}
+
+test "a small heat pump can't come before the insulation that it relies on" {
+  expect school_with([(heat_pump, 0), (walls, 1)]) fails :too_small
+}
+
+test "insulation that's booked again is moved, and heating is bought again" {
+  expect school_with([(loft, 0), (loft, 2)]).uses() == [125_000, 125_000, 100_000, 100_000]
+  expect school_with([(boiler, 0), (boiler, 2)]).bookings().size == 2
+}
+
+test "a canceled job leaves no trace" {
+  booking = Booking { measure: each(loft, boiler), year: 1 }
+  var schedule = Schedule.empty(school(), 4)
+  schedule.book(booking)
+  schedule.cancel(booking)
+  expect schedule == Schedule.empty(school(), 4)
+}

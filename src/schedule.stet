@@ -1,0 +1,32 @@
+// The choice of a year for some of one building's measures.
+import ./portfolio { Building, Measure }
+
+pub data Booking { measure: Measure, year: Size }
+
+// Insulation is done at most once, but heating can be replaced again when it wears out.
+pub data Schedule {
+  insulation_years: List<Size?>,  // For each insulation measure, its year.
+  heating_by_year: List<Size?>,   // For each year, the heating that's installed in it.
+}
+
+pub fn Schedule.empty(building: Building, year_count: Size) -> Schedule {
+  Schedule {
+    insulation_years: List.filled(building.insulation.size, none),
+    heating_by_year: List.filled(year_count, none),
+  }
+}
+
+// Insulation that's already booked is moved, and heating takes the place of any other in its year.
+pub fn Schedule.book(edit self, booking: Booking) {
+  match booking.measure {
+    :insulation(index) => @insulation_years[index] = booking.year
+    :heating(index) => @heating_by_year[booking.year] = index
+  }
+}
+
+pub fn Schedule.cancel(edit self, booking: Booking) {
+  match booking.measure {
+    :insulation(index) => @insulation_years[index] = none
+    :heating(_) => @heating_by_year[booking.year] = none
+  }
+}
