@@ -2,6 +2,7 @@
 import ./job { Job, insulate, install, is_as_offered }
 import ./portfolio { Building, Condition, Money }
 import ./schedule { Booking, Schedule }
+import ./score { Score }
 
 // One building's year. The jobs come first, so the building is heated in its `end` condition.
 pub type Stage {
@@ -51,6 +52,7 @@ fn carry_out(building: Building, schedule: Schedule, year: Size, start: Conditio
   }
 
   claim if succeeds { result.follows(building, schedule, year) }
+  claim if succeeds and schedule.is_empty() { result.spent == 0 }
 
   var stage = Stage { start, end: start }
   for index, booked in schedule.insulation_years {
@@ -68,6 +70,7 @@ pub type Forecast {
   pub readonly building: Frozen<Building>,
   pub readonly schedule: Schedule,
   pub readonly stages: List<Stage>,  // One for each year.
+  pub readonly score: Score,  // This leaves out the targets, which are for all buildings together.
 }
   // Each year starts from what the one before it left.
   claim every year, stage in @stages {
@@ -82,16 +85,32 @@ pub type Forecast {
 pub fn Forecast.new(building: Frozen<Building>, take schedule: Schedule) -> Forecast {
   claim if succeeds { identical(result.building, building) }
   claim if succeeds { result.stages.size == old schedule.heating_by_year.size }
+  claim if succeeds and (old schedule).is_empty() {
+    every stage in result.stages { stage.spent == 0 }
+  }
 
-  var stages = List<Stage>(), condition = building.today
-  stages.reserve(schedule.heating_by_year.size)
-  for year in 0..schedule.heating_by_year.size {
+  year_count = schedule.heating_by_year.size
+  var stages = List<Stage>(), condition = building.today, score = Score {}
+  stages.reserve(year_count)
+  for year in 0..year_count {
     stage = carry_out(building.value, schedule, year, condition)
     condition = stage.end
+    for job in stage.jobs { score.add_job(job, building.value, year_count - year) }
+    score.add_year(condition, year)
     stages.push(stage)
   }
 
-  Forecast { building, schedule, stages }
+  Forecast { building, schedule, stages, score }
+}
+
+// The forecast with no jobs.
+pub fn Forecast.idle(building: Frozen<Building>, year_count: Size) -> Forecast {
+  claim identical(result.building, building) and result.stages.size == year_count
+  claim every stage in result.stages { stage.spent == 0 }
+
+  Forecast(building, Schedule.empty(building.value, year_count)) catch _ {
+    panic("nothing is in the way of an empty schedule")
+  }
 }
 
 // The jobs, in the order that they're done.

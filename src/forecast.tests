@@ -1,11 +1,4 @@
-import ./portfolio { Measure }
-import ./samples { boiler, heat_pump, loft, school, walls }
-
-fn school_with(bookings: [(Measure, Size)]) -> Forecast {
-  var schedule = Schedule.empty(school(), 4)
-  for (measure, year) in bookings { schedule.book(Booking { measure, year }) }
-  Forecast(Frozen.of(school()), schedule)
-}
+import ./samples { boiler, heat_pump, loft, school, school_with, walls }
 
 fn Forecast.uses(self) -> List<Int> { @stages.map(stage => stage.end.use_kwh()) }
 
@@ -36,4 +29,12 @@ test "a canceled job leaves no trace" {
   schedule.book(booking)
   schedule.cancel(booking)
   expect schedule == Schedule.empty(school(), 4)
+}
+
+test "the score counts fuel, a share of each job and each year on worn-out heating" {
+  // That's fuel of 12,500 and then 3 * 10,000, and 3 of the loft's 20 years.
+  expect school_with([(loft, 1)]).score
+    == Score { worn_out_years: 2, cost_cents: (42_500 + 1500) * 100, job_count: 1 }
+  expect school_with([(boiler, 2)]).score
+    == Score { cost_cents: (50_000 + 2000) * 100, job_count: 1 }
 }

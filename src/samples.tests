@@ -1,5 +1,9 @@
 // A building with round numbers, which the tests share.
-import ./portfolio { Building, Condition, Equipment, Heating, Insulation, Measure }
+import ./forecast { Forecast }
+import ./portfolio {
+  Amount, Building, Condition, Equipment, Heating, Insulation, Measure, Portfolio, Year,
+}
+import ./schedule { Booking, Schedule }
 
 pub const loft: Measure = :insulation(0)
 pub const walls: Measure = :insulation(1)
@@ -52,5 +56,22 @@ pub fn school() -> Building {
         life_years: 20,
       },
     ],
+  }
+}
+
+// The school's next four years, with each of these measures in its year.
+pub fn school_with(bookings: [(Measure, Size)]) -> Forecast {
+  var schedule = Schedule.empty(school(), 4)
+  for (measure, year) in bookings { schedule.book(Booking { measure, year }) }
+  Forecast(Frozen.of(school()), schedule)
+}
+
+pub fn portfolio_of(buildings: [Building], budgets: [Amount]) -> Portfolio {
+  Portfolio {
+    years: List.filled_by(budgets.size, year => Year {
+      number: 2027 + year,
+      budget: budgets[year],
+    }),
+    buildings: buildings.map(building => Frozen.of(building)),
   }
 }

@@ -16,6 +16,10 @@ pub fn Schedule.empty(building: Building, year_count: Size) -> Schedule {
   }
 }
 
+pub spec fn Schedule.is_empty(self) -> Bool {
+  @insulation_years.all(year => year is none) and @heating_by_year.all(index => index is none)
+}
+
 // Insulation that's already booked is moved, and heating takes the place of any other in its year.
 pub fn Schedule.book(edit self, booking: Booking) {
   match booking.measure {

@@ -1,0 +1,97 @@
+// A forecast for every building, with the totals that the budgets and targets apply to.
+import ./forecast { Forecast }
+import ./portfolio { Money, Portfolio, Year }
+import ./score { Score }
+
+// A plan may be overspent while the search rearranges it, but never when the search returns it.
+pub type Plan {
+  pub readonly years: List<Year>,
+  pub readonly forecasts: List<Forecast>,  // One for each building.
+  pub readonly spent: List<Money>,         // One for each year.
+  pub readonly use_kwh: List<Int>,         // One for each year.
+  building_scores: Score = Score {},       // The sum of the forecasts' scores.
+}
+  claim @spent.size == @years.size and @use_kwh.size == @years.size
+  claim every forecast in @forecasts { forecast.stages.size == @years.size }
+  claim every year, spent in @spent {
+    spent.units == @forecasts.sum(forecast => cents_spent(forecast, year))
+  }
+  claim every year, use in @use_kwh { use == @forecasts.sum(forecast => kwh_used(forecast, year)) }
+
+spec fn cents_spent(forecast: Forecast, year: Int) -> Int {
+  stage = forecast.stages.get(year) else return 0
+  stage.spent.units
+}
+
+spec fn kwh_used(forecast: Forecast, year: Int) -> Int {
+  stage = forecast.stages.get(year) else return 0
+  stage.end.use_kwh()
+}
+
+pub spec fn Plan.is_within_budget(self) -> Bool {
+  every year in 0..@years.size { @spent[year] <= @years[year].budget }
+}
+
+pub spec fn Plan.is_for(self, portfolio: Portfolio) -> Bool {
+  @years == portfolio.years
+    and @forecasts.size == portfolio.buildings.size
+    and every at, forecast in @forecasts { identical(forecast.building, portfolio.buildings[at]) }
+}
+
+// The plan with no jobs.
+pub fn Plan.new(portfolio: Portfolio) -> Plan {
+  claim result.is_for(portfolio) and result.is_within_budget()
+
+  year_count = portfolio.years.size
+  forecasts = portfolio.buildings.map(building => Forecast.idle(building, year_count))
+  use_kwh =
+    List.filled_by(year_count, year => forecasts.sum(each => each.stages[year].end.use_kwh()))
+  var building_scores = Score {}
+  for forecast in forecasts { building_scores = building_scores.plus(forecast.score) }
+
+  spent = List.filled(year_count, Money(0))
+  Plan { years: portfolio.years, forecasts, spent, use_kwh, building_scores }
+}
+
+// Gives a building another forecast, and returns the one that it had.
+pub fn Plan.exchange(edit self, building: Size, take forecast: Forecast) -> Forecast {
+  require forecast.stages.size == @years.size
+  claim @years == old @years and @forecasts.size == old @forecasts.size
+  claim identical(result, old @forecasts[building])
+  claim every at, now in @forecasts {
+    identical(now, if at == building { old forecast } else { (old @forecasts)[at] })
+  }
+
+  for year, stage in forecast.stages {
+    previous = @forecasts[building].stages[year]
+    @spent[year] += stage.spent - previous.spent
+    @use_kwh[year] += stage.end.use_kwh() - previous.end.use_kwh()
+  }
+
+  @building_scores = @building_scores.minus(@forecasts[building].score).plus(forecast.score)
+  replace(edit @forecasts[building], forecast)
+}
+
+pub fn Plan.overspent_year(self) -> Size? {
+  claim (result is none) == @is_within_budget()
+
+  for year, spent in @spent {
+    if spent > @years[year].budget { return year }
+  }
+
+  none
+}
+
+// How far the year's energy use is above its target.
+pub fn Plan.excess_kwh(self, year: Size) -> Int {
+  claim (result > 0) == (@years[year].target_kwh is some(target) and @use_kwh[year] > target)
+
+  target = @years[year].target_kwh else return 0
+  max(@use_kwh[year] - target, 0)
+}
+
+pub fn Plan.score(self) -> Score {
+  var excess_kwh = 0
+  for year in 0..@years.size { excess_kwh += @excess_kwh(year) }
+  Score { ..@building_scores, excess_kwh }
+}

@@ -1,0 +1,57 @@
+// How plans are compared.
+import ./job { Job }
+import ./portfolio { Building, Condition }
+
+// Lower is better, and a field only counts when those above it are equal.
+pub data Score {
+  worn_out_years: Int = 0,  // One for each year that each building spends with worn-out heating.
+  excess_kwh: Int = 0,      // The energy above target, in the years that miss theirs.
+  cost_cents: i128 = 0,     // The fuel, and the plan's share of each job.
+  job_count: Int = 0,
+}
+
+pub Score is Ordered
+
+pub fn Score.plus(self, other: Score) -> Score {
+  Score {
+    worn_out_years: @worn_out_years + other.worn_out_years,
+    excess_kwh: @excess_kwh + other.excess_kwh,
+    cost_cents: @cost_cents + other.cost_cents,
+    job_count: @job_count + other.job_count,
+  }
+}
+
+pub fn Score.minus(self, other: Score) -> Score {
+  Score {
+    worn_out_years: @worn_out_years - other.worn_out_years,
+    excess_kwh: @excess_kwh - other.excess_kwh,
+    cost_cents: @cost_cents - other.cost_cents,
+    job_count: @job_count - other.job_count,
+  }
+}
+
+pub fn Score.add_year(edit self, condition: Condition, year: Int) {
+  @worn_out_years += Int(condition.is_worn_out(year))
+  @cost_cents += condition.fuel_bill().units
+}
+
+// A job's cost is spread evenly over its years, and only those in the plan count. Otherwise a job
+// near the plan's end would bear all of its cost and get little of its saving.
+pub fn Score.add_job(edit self, job: Job, building: Building, years_left: Int) {
+  (counted, spread_over) = match job.work {
+    // The charge lasts as long as the saving, so that a long plan doesn't excuse a slow payback.
+    :insulate(index) => (years_left, building.insulation[index].payback_years)
+    // The charge goes on even if the equipment is replaced early, so scrapping it isn't free.
+    :install(index, _) => {
+      life = building.heating[index].life_years
+      (min(years_left, life), life)
+    }
+  }
+
+  @cost_cents += i128(job.cost.units) * counted / spread_over
+  @job_count += 1
+}
+
+expect Score { excess_kwh: 1_000_000 } < Score { worn_out_years: 1 }
+expect Score { cost_cents: 1_000_000 } < Score { excess_kwh: 1 }
+expect Score { job_count: 100 } < Score { cost_cents: 1 }
