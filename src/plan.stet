@@ -38,6 +38,14 @@ pub spec fn Plan.is_for(self, portfolio: Portfolio) -> Bool {
     and every at, forecast in @forecasts { identical(forecast.building, portfolio.buildings[at]) }
 }
 
+pub spec fn Plan.has_portfolio_of(self, other: Plan) -> Bool {
+  @years == other.years
+    and @forecasts.size == other.forecasts.size
+    and every at, forecast in @forecasts {
+      identical(forecast.building, other.forecasts[at].building)
+    }
+}
+
 // The plan with no jobs.
 pub fn Plan.new(portfolio: Portfolio) -> Plan {
   claim result.is_for(portfolio) and result.is_within_budget()
@@ -53,10 +61,15 @@ pub fn Plan.new(portfolio: Portfolio) -> Plan {
   Plan { years: portfolio.years, forecasts, spent, use_kwh, building_scores }
 }
 
+pub spec fn Plan.is_place_for(self, building: Size, forecast: Forecast) -> Bool {
+  building < @forecasts.size and identical(forecast.building, @forecasts[building].building)
+}
+
 // Gives a building another forecast, and returns the one that it had.
 pub fn Plan.exchange(edit self, building: Size, take forecast: Forecast) -> Forecast {
   require forecast.stages.size == @years.size
-  claim @years == old @years and @forecasts.size == old @forecasts.size
+  proved require @is_place_for(building, forecast)
+  claim @has_portfolio_of(old self)
   claim identical(result, old @forecasts[building])
   claim every at, now in @forecasts {
     identical(now, if at == building { old forecast } else { (old @forecasts)[at] })

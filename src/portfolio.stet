@@ -86,3 +86,8 @@ pub fn Condition.fuel_bill(self) -> Money {
 }
 
 pub fn Condition.is_worn_out(self, year: Int) -> Bool { year >= @equipment.worn_out_from }
+
+pub fn Building.measures(self) -> List<Measure> {
+  List.filled_by(@insulation.size, index => Measure.insulation(index))
+    + List.filled_by(@heating.size, index => Measure.heating(index))
+}

@@ -1,0 +1,62 @@
+import ./portfolio { Amount, Building, Measure }
+import ./samples { boiler, heat_pump, loft, portfolio_of, school, walls }
+
+fn jobs_of(plan: Plan, building: Size = 0) -> List<(Measure, Size)> {
+  plan.forecasts[building].bookings().map(booking => (booking.measure, booking.year))
+}
+
+fn jobs_for(building: Building, budgets: [Amount]) -> List<(Measure, Size)> {
+  jobs_of(best_plan(portfolio_of([building], budgets)))
+}
+
+test "with plenty of money, insulation comes as soon as it can, and the boiler when it's due" {
+  expect jobs_for(school(), [99_000, 99_000, 99_000, 99_000])
+    == [(loft, 0), (walls, 1), (boiler, 2)]
+}
+
+test "a job fits a budget that's exactly its cost, and not one that's a cent less" {
+  expect jobs_for(school(), [10_000]) == [(loft, 0)]
+  expect jobs_for(school(), [9999.99]) == []
+}
+
+test "insulation is done if only the smaller boiler is affordable, even though it doesn't pay" {
+  var building = school()
+  for edit insulation in building.insulation { insulation.payback_years = 1 }
+  expect jobs_for(building, [0, 30_000, 15_000]) == [(boiler, 2)]
+
+  building.heating[0].cost_per_kw = 300
+  expect jobs_for(building, [0, 30_000, 20_000]) == [(walls, 1), (boiler, 2)]
+}
+
+test "worn-out heating comes before a job that pays" {
+  expect jobs_for(school(), [0, 0, 15_000]) == [(boiler, 2)]
+}
+
+test "a boiler is replaced early if its own year has no money" {
+  expect jobs_for(school(), [0, 15_000, 0]) == [(boiler, 1)]
+}
+
+test "heating that wears out during the plan is replaced again" {
+  var building = Building { ..school(), insulation: [] }
+  building.heating[0].life_years = 2
+  expect jobs_for(building, List.filled(6, Amount(15_000))) == [(boiler, 2), (boiler, 4)]
+}
+
+test "a target brings in a job that doesn't pay" {
+  var portfolio = portfolio_of([school()], [99_000, 99_000, 99_000])
+  portfolio.years[2].target_kwh = 20_000
+  expect jobs_of(best_plan(portfolio)) == [(loft, 0), (walls, 1), (heat_pump, 2)]
+}
+
+test "a job that's free and does nothing isn't planned" {
+  var building = school()
+  edit free = building.insulation[0]
+  (free.cost, free.heat_saving, free.peak_saving) = (0, 0, 0)
+  expect jobs_for(building, [0]) == []
+}
+
+test "there may be nothing to plan" {
+  expect best_plan(portfolio_of([], [100])).spent == [0]
+  expect jobs_for(school(), []) == []
+  expect jobs_for(Building { ..school(), insulation: [], heating: [] }, [100]) == []
+}
