@@ -15,7 +15,7 @@ pub type Saving = Percent where 0 <= it <= 100
 // The lower limit refuses a fraction (0.85) or a heat pump's COP (3.2) typed in place of a percent.
 pub type Efficiency = Percent where 10 <= it <= 10_000
 
-pub type CalendarYear = Int where 1 <= it <= 9999
+pub type CalendarYear = Int where 1000 <= it <= 9999
 pub type Age = Int where 0 <= it <= 9999
 pub type Lifetime = Int where 1 <= it <= 9999
 
@@ -90,4 +90,11 @@ pub fn Condition.is_worn_out(self, year: Int) -> Bool { year >= @equipment.worn_
 pub fn Building.measures(self) -> List<Measure> {
   List.filled_by(@insulation.size, index => Measure.insulation(index))
     + List.filled_by(@heating.size, index => Measure.heating(index))
+}
+
+pub fn Building.name_of(self, measure: Measure) -> Str {
+  match measure {
+    :insulation(index) => @insulation[index].name
+    :heating(index) => @heating[index].name
+  }
 }

@@ -4,6 +4,7 @@ import ./portfolio {
   Amount, Building, Condition, Equipment, Heating, Insulation, Measure, Portfolio, Year,
 }
 import ./schedule { Booking, Schedule }
+import ./sheets { Sheets }
 
 pub const loft: Measure = :insulation(0)
 pub const walls: Measure = :insulation(1)
@@ -73,5 +74,30 @@ pub fn portfolio_of(buildings: [Building], budgets: [Amount]) -> Portfolio {
       budget: budgets[year],
     }),
     buildings: buildings.map(building => Frozen.of(building)),
+  }
+}
+
+pub fn school_sheets() -> Sheets {
+  Sheets {
+    years: """
+      year,budget,target_kwh
+      2027,10000,
+      2028,30000.50,40000
+      2029,9500,50000
+      """,
+    buildings: """
+      building,heat_kwh,peak_kw,efficiency_percent,fuel_price,age_years,life_years,vacant_years
+      School,100000,100,80,0.10,18,20,2028
+      """,
+    insulation: """
+      building,measure,cost,heat_saving_percent,peak_saving_percent,payback_years,needs_vacancy
+      School,Loft,10000,20,10,20,no
+      School,Walls,30000,50,50,30,yes
+      """,
+    heating: """
+      building,measure,fixed_cost,cost_per_kw,max_kw,efficiency_percent,fuel_price,life_years,needs_vacancy
+      School,Boiler,5000,100,,80,0.10,15,no
+      School,Heat pump,20000,500,50,400,0.50,20,no
+      """,
   }
 }

@@ -1,0 +1,209 @@
+// Reads a portfolio from its four CSV sheets, and says where any mistake is.
+import csv
+import unicode
+import ./portfolio {
+  Age, Amount, Building, CalendarYear, Condition, CostPerKw, Efficiency, Equipment, FuelPrice,
+  HeatKwh, Heating, Insulation, Kw, Lifetime, PeakKw, Portfolio, Saving, Year,
+}
+
+const hours_per_year = 8760
+
+pub table Sheet | file_name: Str {
+  years         | "years.csv"
+  buildings     | "buildings.csv"
+  insulation    | "insulation.csv"
+  heating       | "heating.csv"
+}
+
+pub data Sheets { years: Text, buildings: Text, insulation: Text, heating: Text }
+
+pub data Mistake { sheet: Sheet, line: Int, message: Text }
+
+pub fn Mistake.describe(self) -> Text { "{@sheet.file_name}, line {@line}: {@message}" }
+
+data YearRow is csv.Csv { year: CalendarYear, budget: Amount, target_kwh: Size? }
+
+data BuildingRow is csv.Csv {
+  building: Text,
+  heat_kwh: HeatKwh,
+  peak_kw: PeakKw,
+  efficiency_percent: Efficiency,
+  fuel_price: FuelPrice,
+  age_years: Age,
+  life_years: Lifetime,
+  vacant_years: Text,
+}
+
+data InsulationRow is csv.Csv {
+  building: Text,
+  measure: Text,
+  cost: Amount,
+  heat_saving_percent: Saving,
+  peak_saving_percent: Saving,
+  payback_years: Lifetime,
+  needs_vacancy: Bool,
+}
+
+data HeatingRow is csv.Csv {
+  building: Text,
+  measure: Text,
+  fixed_cost: Amount,
+  cost_per_kw: CostPerKw,
+  max_kw: Size?,
+  efficiency_percent: Efficiency,
+  fuel_price: FuelPrice,
+  life_years: Lifetime,
+  needs_vacancy: Bool,
+}
+
+// A mistake in the row that's being read.
+data BadRow { message: Text }
+
+fn each_row<T: csv.Csv + Owned>(sheet: Sheet, text: Str, handle: fn(T) fails BadRow) {
+  var line = 1
+  {
+    var reader = csv.named_reader(text, ',')
+    reader.rename_columns(name => name.trim().lower_ascii())
+    for column in csv.column_names<T>() {
+      if not reader.names.has(column) { fail BadRow { message: "there's no {column} column" } }
+    }
+
+    while reader.next() {
+      line = reader.line
+      if reader.row.all(cell => cell.is_blank()) { continue }
+      handle(reader.decode<T>(csv.RecordOptions { trim_cells: true }))
+    }
+  } catch failure {
+    fail match failure {
+      csv.ParseError(e) => Mistake { sheet, line: e.line, message: "{e.kind.message()}" }
+      csv.RecordError(e) => Mistake { sheet, line, message: "{e.column}: {e.message}" }
+      BadRow(e) => Mistake { sheet, line, message: e.message }
+    }
+  }
+}
+
+// Names are compared without regard to case, as people read them.
+fn key_of(name: Str, column: Str) -> Text {
+  key = unicode.name_key(name)
+  if key.is_empty() { fail BadRow { message: "{column}: can't be blank" } }
+  key
+}
+
+fn read_years(text: Str) -> List<Year> {
+  var years = List<Year>()
+  each_row<YearRow>(:years, text, row => {
+    if years.last() is some(last) and row.year != last.number + 1 {
+      fail BadRow {
+        message: "year: expected {last.number + 1}, since years have to follow one another",
+      }
+    }
+
+    years.push(Year { number: row.year, budget: row.budget, target_kwh: row.target_kwh })
+  })
+
+  if years.is_empty() {
+    fail Mistake { sheet: :years, line: 2, message: "there are no years to plan" }
+  }
+
+  years
+}
+
+// Reads periods such as "2028 2030-2032". Years outside the plan don't matter, and are left out.
+fn read_vacancies(cell: Str, years: [Year]) -> Set<Int> {
+  var vacant = Set<Int>()
+  periods = cell.replace(",", " ")
+  for period in periods.words() {
+    (first, last) = read_period(period) else fail BadRow {
+      message: "vacant_years: \"{period}\" isn't a year, or a range such as 2030-2032",
+    }
+
+    for at, year in years {
+      if first <= year.number <= last { vacant.add(at) }
+    }
+  }
+
+  vacant
+}
+
+fn read_period(period: Str) -> (CalendarYear, CalendarYear)? {
+  (from, to) = period.cut('-')
+  first = try CalendarYear.of(try from.to_int())
+  last = try CalendarYear.of(try (to else from).to_int())
+  if first <= last { (first, last) } else { none }
+}
+
+// The buildings, by the keys of their names.
+fn read_buildings(text: Str, years: [Year]) -> Map<Text, Building> {
+  var buildings = Map<Text, Building>()
+  each_row<BuildingRow>(:buildings, text, row => {
+    key = key_of(row.building, "building")
+    if buildings.has(key) {
+      fail BadRow { message: "\"{row.building}\" is listed twice" }
+    }
+
+    // Heating that was sized for such a peak couldn't deliver the year's heat.
+    if row.peak_kw * hours_per_year < Kw(row.heat_kwh) {
+      fail BadRow { message: "peak_kw: is too low to deliver heat_kwh, even running all year" }
+    }
+
+    equipment = Equipment {
+      efficiency: row.efficiency_percent,
+      fuel_price: row.fuel_price,
+      worn_out_from: row.life_years - row.age_years,
+    }
+
+    buildings[key] = Building {
+      name: row.building,
+      today: Condition { heat_kwh: row.heat_kwh, peak_kw: row.peak_kw, equipment },
+      vacant_years: read_vacancies(row.vacant_years, years),
+    }
+  })
+
+  buildings
+}
+
+// Finds the building that a new measure is for. A row that was pasted twice would be saved twice,
+// so a building's measures need different names.
+fn owner_key(buildings: Map<Text, Building>, name: Str, measure: Str) -> Text {
+  key = key_of(name, "building")
+  building = buildings.get(key)
+    else fail BadRow { message: "\"{name}\" isn't in {Sheet.buildings.file_name}" }
+  measure_key = key_of(measure, "measure")
+  if building.measures().any(other => unicode.name_key(building.name_of(other)) == measure_key) {
+    fail BadRow { message: "\"{measure}\" is listed twice for \"{name}\"" }
+  }
+
+  key
+}
+
+pub fn read_portfolio(sheets: Sheets) -> Portfolio {
+  years = read_years(sheets.years)
+  var buildings = read_buildings(sheets.buildings, years)
+  each_row<InsulationRow>(:insulation, sheets.insulation, row => {
+    key = owner_key(buildings, row.building, row.measure)
+    buildings[key].insulation.push(Insulation {
+      name: row.measure,
+      cost: row.cost,
+      heat_saving: row.heat_saving_percent,
+      peak_saving: row.peak_saving_percent,
+      payback_years: row.payback_years,
+      needs_vacancy: row.needs_vacancy,
+    })
+  })
+
+  each_row<HeatingRow>(:heating, sheets.heating, row => {
+    key = owner_key(buildings, row.building, row.measure)
+    buildings[key].heating.push(Heating {
+      name: row.measure,
+      fixed_cost: row.fixed_cost,
+      cost_per_kw: row.cost_per_kw,
+      max_kw: row.max_kw,
+      efficiency: row.efficiency_percent,
+      fuel_price: row.fuel_price,
+      life_years: row.life_years,
+      needs_vacancy: row.needs_vacancy,
+    })
+  })
+
+  Portfolio { years, buildings: buildings.map((_, building) => Frozen.of(building)) }
+}

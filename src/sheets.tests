@@ -1,0 +1,77 @@
+import ./samples { school, school_sheets }
+
+fn edited(sheet: Sheet, from: Str, to: Str) -> Sheets {
+  var sheets = school_sheets()
+  match sheet {
+    :years => sheets.years = sheets.years.replace(from, to)
+    :buildings => sheets.buildings = sheets.buildings.replace(from, to)
+    :insulation => sheets.insulation = sheets.insulation.replace(from, to)
+    :heating => sheets.heating = sheets.heating.replace(from, to)
+  }
+
+  sheets
+}
+
+fn mistake_after(sheet: Sheet, from: Str, to: Str) -> Text {
+  _ = read_portfolio(edited(sheet, from, to)) catch mistake {
+    expect mistake.sheet == sheet
+    return "{mistake.line}: {mistake.message}"
+  }
+
+  "none"
+}
+
+test "every column reaches its field" {
+  portfolio = read_portfolio(school_sheets())
+  expect portfolio.buildings.map(building => building.value) == [school()]
+  expect portfolio.years == [
+    Year { number: 2027, budget: 10_000 },
+    Year { number: 2028, budget: 30_000.5, target_kwh: 40_000 },
+    Year { number: 2029, budget: 9500, target_kwh: 50_000 },
+  ]
+}
+
+test "a spreadsheet's habits don't matter" {
+  (from, to) = each(
+    ("\n", "\r\n"),
+    ("building,", "\u{feff}Building ,"),
+    ("School,Loft,", " SCHOOL , Loft , "),
+    ("no\n", "no\n,,,,,,\n\n"),
+  )
+
+  expect read_portfolio(edited(:insulation, from, to)).buildings[0].value == school()
+}
+
+test "vacant periods include both ends, and may reach outside the plan" {
+  years = read_years(school_sheets().years)
+  expect read_vacancies("2020-2027, 2029 2040", years) == Set.of([0, 2])
+  expect read_vacancies("2028-2029", years) == Set.of([1, 2])
+  expect read_vacancies("", years).is_empty()
+  expect read_vacancies(
+    each("28", "2028-29", "2029-2028", "2028-", "-", "summer"),
+    years,
+  ) fails BadRow { .. }
+}
+
+test mistake_after {
+  :years, "2029", "2030"                       => "4: year: expected 2029, since years have to follow one another"
+  :years, "9500", "-1"                         => "4: budget: must be 0 to 1000000000000"
+  :years, "9500", "9500.005"                   => "4: budget: must be a number with at most 2 decimal places"
+  :years, "9500", "9,500"                      => "4: a row has a different number of cells than the header"
+  :years, "40000", "-4"                        => "3: target_kwh: must be at least 0, and not too large"
+  :years, "target_kwh", "target"               => "1: there's no target_kwh column"
+  :buildings, ",80,", ",0.8,"                  => "2: efficiency_percent: must be 10 to 10000"
+  :buildings, ",100,", ",11,"                  => "2: peak_kw: is too low to deliver heat_kwh, even running all year"
+  :buildings, "School", " "                    => "2: building: can't be blank"
+  :buildings, "2028", "\nschool,1,1,80,1,1,1," => `3: "school" is listed twice`
+  :insulation, "School,Walls", "Shool,Walls"   => `3: "Shool" isn't in buildings.csv`
+  :insulation, "Walls", "loft"                 => `3: "loft" is listed twice for "School"`
+  :insulation, ",50,50", ",101,50"             => "3: heat_saving_percent: must be 0 to 100"
+  :insulation, "yes", ""                       => "3: needs_vacancy: is empty, but must be true or false"
+  :heating, "Boiler", "Loft"                   => `2: "Loft" is listed twice for "School"`
+  :heating, ",15,", ",0,"                      => "2: life_years: must be 1 to 9999"
+}
+
+test "there has to be a year" {
+  expect read_years(each("", "year,budget,target_kwh\n")) fails Mistake { sheet: :years, .. }
+}
