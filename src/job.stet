@@ -82,7 +82,7 @@ pub fn insulate(building: Building, index: Size, year: Size, before: Condition) 
   Job { work: :insulate(index), cost: offer.cost, before, after }
 }
 
-// Replaces the heating with the fewest whole kilowatts that cover the peak demand.
+// Replaces the heating with equipment that is sized for the building as it is now.
 pub fn install(building: Building, index: Size, year: Size, before: Condition) -> Job {
   claim if succeeds {
     is_as_offered(result, building, year) and result.before == before
@@ -93,7 +93,7 @@ pub fn install(building: Building, index: Size, year: Size, before: Condition) -
   offer = building.heating[index]
   if offer.needs_vacancy and not building.vacant_years.has(year) { fail Obstacle.occupied }
 
-  size_kw = before.peak_kw.to_int(:ceiling)
+  size_kw = before.size_kw()
   if offer.max_kw is some(max_kw) and size_kw > max_kw { fail Obstacle.too_small }
 
   equipment = Equipment {

@@ -85,6 +85,9 @@ pub fn Condition.fuel_bill(self) -> Money {
   Money.units((@use_kwh() * @equipment.fuel_price.units + 50) / 100)
 }
 
+// The fewest whole kilowatts that cover the peak demand.
+pub fn Condition.size_kw(self) -> Size { @peak_kw.to_int(:ceiling) }
+
 pub fn Condition.is_worn_out(self, year: Int) -> Bool { year >= @equipment.worn_out_from }
 
 pub fn Building.measures(self) -> List<Measure> {

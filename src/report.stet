@@ -1,0 +1,142 @@
+// Writes a plan out for the manager to read.
+import unicode { Align, format_table }
+import ./forecast { Forecast }
+import ./job { Job }
+import ./plan { Plan }
+import ./portfolio { Building, Condition, Money, Year }
+
+pub fn report(plan: Plan) -> Text {
+  proved require plan.is_within_budget()
+
+  sections = [jobs_section(plan), years_section(plan), warnings_section(plan)]
+  sections.join("\n")
+}
+
+fn money(amount: Money) -> Text { cents(amount.units) }
+
+// The fuel bills of many buildings can add up to more than a Money holds.
+fn cents(count: i128) -> Text {
+  require count >= 0
+
+  "{(count / 100).text().with_commas()}.{Int(count % 100).zero_pad(2)}"
+}
+
+fn section(title: Str, columns: [(Str, Align)], rows: [List<Text>]) -> Text {
+  if rows.is_empty() { return "{title}\nNone.\n" }
+
+  var lines: List<List<Text>> = [columns.map(column => Text(column.0))]
+  lines.extend(rows)
+  "{title}\n{format_table(lines, columns.map(column => column.1))}"
+}
+
+fn jobs_section(plan: Plan) -> Text {
+  var rows = List<List<Text>>()
+  for at, year in plan.years {
+    for forecast in plan.forecasts {
+      building = forecast.building.value
+      for job in forecast.stages[at].jobs {
+        rows.push([
+          "{year.number}",
+          building.name,
+          describe(job, building),
+          money(job.cost),
+          job.saved_kwh().with_commas(),
+        ])
+      }
+    }
+  }
+
+  section(
+    "JOBS",
+    [
+      ("Year", :left),
+      ("Building", :left),
+      ("Job", :left),
+      ("Cost", :right),
+      ("Saves kWh/yr", :right),
+    ],
+    rows,
+  )
+}
+
+// Where insulation has made heating smaller, this also gives the size that it would have needed.
+fn describe(job: Job, building: Building) -> Text {
+  name = building.name_of(job.measure())
+  :install(_, size_kw) = job.work else return name
+  uninsulated_kw = building.today.size_kw()
+  if size_kw < uninsulated_kw {
+    "{name}, {size_kw} kW (not {uninsulated_kw})"
+  } else {
+    "{name}, {size_kw} kW"
+  }
+}
+
+fn years_section(plan: Plan) -> Text {
+  today = plan.forecasts.map(forecast => forecast.building.today)
+  use_today = today.sum(condition => condition.use_kwh())
+  var rows: List<List<Text>> = [["Today", "", "", fuel_bill(today), use_today.with_commas()]]
+  for at, year in plan.years {
+    rows.push([
+      "{year.number}",
+      money(year.budget),
+      money(plan.spent[at]),
+      fuel_bill(plan.forecasts.map(forecast => forecast.stages[at].end)),
+      plan.use_kwh[at].with_commas(),
+      year.target_kwh.map(target => target.with_commas()) else "",
+      if plan.excess_kwh(at) > 0 { "MISSED" } else { "" },
+    ])
+  }
+
+  rows.push(["Total", money(plan.years.sum(year => year.budget)), money(plan.spent.sum())])
+  section(
+    "YEARS",
+    [
+      ("Year", :left),
+      ("Budget", :right),
+      ("Spent", :right),
+      ("Fuel bill", :right),
+      ("Use kWh", :right),
+      ("Target kWh", :right),
+    ],
+    rows,
+  )
+}
+
+fn fuel_bill(conditions: [Condition]) -> Text {
+  var total = i128(0)
+  for condition in conditions { total += condition.fuel_bill().units }
+  cents(total)
+}
+
+fn warnings_section(plan: Plan) -> Text {
+  var rows = List<List<Text>>()
+  for at, year in plan.years {
+    excess = plan.excess_kwh(at)
+    if excess > 0 {
+      rows.push(["{year.number}", "The target is missed by {excess.with_commas()} kWh."])
+    }
+  }
+
+  for forecast in plan.forecasts {
+    for period in worn_out_periods(forecast, plan.years) {
+      rows.push([period, "{forecast.building.name} is left with worn-out heating."])
+    }
+  }
+
+  section("WARNINGS", [("When", :left), ("What", :left)], rows)
+}
+
+// Each run of years on worn-out heating, such as "2029" or "2031-2033".
+fn worn_out_periods(forecast: Forecast, years: [Year]) -> List<Text> {
+  var runs = List<(Int, Int)>()
+  for at, year in years {
+    if not forecast.stages[at].end.is_worn_out(at) { continue }
+    if edit runs.last() is some(run) and run.1 == year.number - 1 {
+      run.1 = year.number
+    } else {
+      runs.push((year.number, year.number))
+    }
+  }
+
+  runs.map(((first, last)) => if first == last { "{first}" } else { "{first}-{last}" })
+}
