@@ -1,4 +1,5 @@
 // Looks for the plan with the lowest score.
+import parallel
 import random
 import ./change { Change }
 import ./explore { explore }
@@ -6,17 +7,31 @@ import ./plan { Plan }
 import ./portfolio { Portfolio }
 import ./schedule { Booking }
 
-const min_memory = 100
+// One walk can end in a poor plan, so there are several. Fixed seeds give the same plan every time.
+const seeds = [1, 2, 3, 4]
 
 pub fn best_plan(portfolio: Portfolio) -> Plan {
   claim result.is_for(portfolio) and result.is_within_budget()
 
-  var rng = random.new(0)  // A fixed seed gives the same plan on every run.
-  choices =
-    portfolio.years.size * portfolio.buildings.sum(building => building.value.measures().size)
-  var plan = explore(Plan(portfolio), min_memory + choices, edit rng)
+  plans = parallel.map(seeds, seed => search(portfolio, seed))
+  plans.min_by(plan => plan.score()) else panic("there's a plan for each seed")
+}
+
+fn search(portfolio: Portfolio, seed: Int) -> Plan {
+  claim result.is_for(portfolio) and result.is_within_budget()
+
+  var rng = random.new(seed)
+  var plan = explore(Plan(portfolio), memory_for(portfolio), edit rng)
   settle(edit plan)
   plan
+}
+
+// More choices need a longer memory, but a walk's time grows with the product of the two. So well
+// past thirty buildings and ten years, the memory shrinks again. The numbers come from trials.
+fn memory_for(portfolio: Portfolio) -> Size {
+  measures = portfolio.buildings.sum(building => building.value.measures().size)
+  choices = measures * portfolio.years.size
+  2000 + min(choices, 8_000_000 / (choices + 1))
 }
 
 // Makes single changes until none helps. After that, every job that's left is worthwhile.

@@ -1,3 +1,4 @@
+import ./model
 import ./portfolio { Amount, Building, Measure }
 import ./samples { boiler, heat_pump, loft, portfolio_of, school, walls }
 
@@ -59,4 +60,33 @@ test "there may be nothing to plan" {
   expect best_plan(portfolio_of([], [100])).spent == [0]
   expect jobs_for(school(), []) == []
   expect jobs_for(Building { ..school(), insulation: [], heating: [] }, [100]) == []
+}
+
+// Works the plan's jobs through the model, checks the plan's totals, and returns the model's rank.
+fn rank_by_model(plan: Plan, portfolio: Portfolio) -> (Int, Int, Int, Int)? {
+  var total = model.nothing(portfolio.years.size)
+  for at, building in portfolio.buildings {
+    outcome = try model.outcome_of(building.value, jobs_of(plan, at), portfolio.years.size)
+    total = model.together(total, outcome)
+  }
+
+  expect plan.spent.map(spent => spent.units) == total.cents and plan.use_kwh == total.kwh
+  expect plan.score().cost_cents == total.cost and plan.score().worn_out_years == total.worn
+  model.rank(total, portfolio.years)
+}
+
+fn expect_best_plan(portfolio: Portfolio) {
+  rank = rank_by_model(best_plan(portfolio), portfolio)
+  expect rank is not none and rank == model.best_rank(portfolio)
+}
+
+test "a small portfolio gets the best plan that there is" {
+  set_time_limit(120s)
+  (building_count, year_count) = each((1, 5), (2, 3), (3, 2))
+  expect_best_plan(model.random_portfolio(each(0..20), building_count, year_count))
+}
+
+test "portfolios that a shorter search got wrong" {
+  (seed, building_count, year_count) = each((97, 1, 5), (27, 3, 2), (644, 3, 2), (933, 3, 2))
+  expect_best_plan(model.random_portfolio(seed, building_count, year_count))
 }

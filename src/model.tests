@@ -1,0 +1,154 @@
+// A slow, plain version of the rules, which tries every plan. It calls none of the planner's code.
+import random { Rng }
+import ./portfolio {
+  Building, Condition, Equipment, Heating, Insulation, Kw, Measure, Money, Percent, Portfolio, Rate,
+  Year,
+}
+
+pub data Outcome { cents: List<Int>, kwh: List<Int>, worn: Int = 0, cost: Int = 0, jobs: Int = 0 }
+
+pub fn nothing(years: Size) -> Outcome {
+  Outcome { cents: List.filled(years, 0), kwh: List.filled(years, 0) }
+}
+
+pub fn together(a: Outcome, b: Outcome) -> Outcome {
+  Outcome {
+    cents: List.filled_by(a.cents.size, year => a.cents[year] + b.cents[year]),
+    kwh: List.filled_by(a.kwh.size, year => a.kwh[year] + b.kwh[year]),
+    worn: a.worn + b.worn,
+    cost: a.cost + b.cost,
+    jobs: a.jobs + b.jobs,
+  }
+}
+
+// What comes of doing these jobs in these years, or none if that can't be done.
+pub fn outcome_of(building: Building, jobs: [(Measure, Size)], years: Size) -> Outcome? {
+  var heat: Int = building.today.heat_kwh, watts = building.today.peak_kw.units
+  var equipment = building.today.equipment, outcome = Outcome { ..nothing(years), jobs: jobs.size }
+  for year in 0..years {
+    for index, offer in building.insulation {
+      if not jobs.has((:insulation(index), year)) { continue }
+      if offer.needs_vacancy and not building.vacant_years.has(year) { return none }
+      heat = (heat * (10_000 - offer.heat_saving.units) + 9999) / 10_000
+      watts = (watts * (10_000 - offer.peak_saving.units) + 9999) / 10_000
+      outcome.cents[year] += offer.cost.units
+      outcome.cost += offer.cost.units * (years - year) / offer.payback_years
+    }
+
+    for index, offer in building.heating {
+      if not jobs.has((:heating(index), year)) { continue }
+      if offer.needs_vacancy and not building.vacant_years.has(year) { return none }
+      if offer.max_kw is some(limit) and limit * 1000 < watts { return none }
+      price = offer.fixed_cost.units + offer.cost_per_kw.units * ((watts + 999) / 1000)
+      outcome.cents[year] += price
+      outcome.cost += min(price, price * (years - year) / offer.life_years)
+      equipment = Equipment {
+        efficiency: offer.efficiency,
+        fuel_price: offer.fuel_price,
+        worn_out_from: year + offer.life_years,
+      }
+    }
+
+    outcome.kwh[year] = (heat * 10_000).ceil_div(equipment.efficiency.units)
+    outcome.cost += (outcome.kwh[year] * equipment.fuel_price.units + 50) / 100
+    if equipment.worn_out_from <= year { outcome.worn += 1 }
+  }
+
+  outcome
+}
+
+// Worn-out years, kWh over target, cost and jobs, or none if a year is overspent.
+pub fn rank(outcome: Outcome, years: [Year]) -> (Int, Int, Int, Int)? {
+  var excess = 0
+  for at, year in years {
+    if outcome.cents[at] > year.budget.units { return none }
+    if year.target_kwh is some(target) and outcome.kwh[at] > target {
+      excess += outcome.kwh[at] - target
+    }
+  }
+
+  (outcome.worn, excess, outcome.cost, outcome.jobs)
+}
+
+fn every_outcome(building: Building, years: Size) -> List<Outcome> {
+  // A plan has at most one job from each group.
+  var groups = List<List<(Measure, Size)>>()
+  for index in 0..building.insulation.size {
+    groups.push(List.filled_by(years, year => (Measure.insulation(index), Size(year))))
+  }
+
+  for year in 0..years {
+    groups.push(
+      List.filled_by(building.heating.size, index => (Measure.heating(index), Size(year)))
+    )
+  }
+
+  var plans: List<List<(Measure, Size)>> = [[]]
+  for group in groups {
+    plans += plans.flat_map(jobs => group.map(job => jobs + [job]))
+  }
+
+  plans.filter_map(jobs => outcome_of(building, jobs, years))
+}
+
+pub fn best_rank(portfolio: Portfolio) -> (Int, Int, Int, Int)? {
+  var totals: List<Outcome> = [nothing(portfolio.years.size)]
+  for building in portfolio.buildings {
+    outcomes = every_outcome(building.value, portfolio.years.size)
+    totals = totals.flat_map(total => outcomes.map(outcome => together(total, outcome)))
+    totals.retain(total => rank(total, portfolio.years) is not none)
+  }
+
+  totals.filter_map(total => rank(total, portfolio.years)).min()
+}
+
+fn random_building(edit rng: Rng, years: Size) -> Building {
+  Building {
+    name: "Any",
+    today: Condition {
+      heat_kwh: rng.between(50_000, 200_000),
+      peak_kw: Kw.units(rng.between(30_000, 100_000)),
+      equipment: Equipment {
+        efficiency: Percent(rng.between(65, 95)),
+        fuel_price: 0.08,
+        worn_out_from: rng.between(-1, years + 2),
+      },
+    },
+    vacant_years: Set.of([rng.below(years + 1)]),
+    insulation: List.filled_by(2, _ => Insulation {
+      name: "Insulation",
+      cost: Money.units(rng.below(3_000_000)),
+      heat_saving: Percent.units(rng.below(4000)),
+      peak_saving: Percent.units(rng.below(4000)),
+      payback_years: rng.between(1, 30),
+      needs_vacancy: rng.chance(0.3),
+    }),
+    heating: List.filled_by(2, kind => Heating {
+      name: "Heating",
+      fixed_cost: Money.units(rng.below(1_000_000)),
+      cost_per_kw: Money.units(rng.below(20_000) + kind * 30_000),
+      max_kw: if rng.chance(0.4) { Size(rng.between(20, 80)) } else { none },
+      efficiency: Percent(rng.between(80, 98) + kind * 220),
+      fuel_price: Rate.units(800 + kind * rng.below(2500)),
+      life_years: if rng.chance(0.2) { rng.between(1, 2) } else { 20 },
+      needs_vacancy: rng.chance(0.2),
+    }),
+  }
+}
+
+// Budgets are tight, and some targets are out of reach.
+pub fn random_portfolio(seed: Int, building_count: Size, year_count: Size) -> Portfolio {
+  var rng = random.new(seed)
+  buildings = List.filled_by(building_count, _ => Frozen.of(random_building(edit rng, year_count)))
+  years = List.filled_by(year_count, at => Year {
+    number: 2027 + at,
+    budget: Money.units(rng.below(8_000_000 * building_count / year_count)),
+    target_kwh: if rng.chance(0.4) {
+      Size(rng.between(50_000, 150_000) * building_count)
+    } else {
+      none
+    },
+  })
+
+  Portfolio { years, buildings }
+}
