@@ -19,10 +19,14 @@ test "the report gives the jobs, the spending, the energy use and the missed tar
     with scenarios {
   expected = """
     JOBS
-    Year  Building  Job                           Cost  Saves kWh/yr
-    2027  School    Loft                     10,000.00        25,000
-    2028  School    Walls                    30,000.00        50,000
-    2029  School    Boiler, 45 kW (not 100)   9,500.00             0
+    Year  Building  Job                           Cost  Saves kWh/yr  Why
+    2027  School    Loft                     10,000.00        25,000  pays for itself
+    2028  School    Walls                    30,000.00        50,000  pays for itself
+    2029  School    Boiler, 45 kW (not 100)   9,500.00             0  old heating wears out
+
+    LEFT OUT
+    Building  Measure    Why
+    School    Heat pump  no room in the budget
 
     YEARS
     Year      Budget      Spent  Fuel bill  Use kWh  Target kWh

@@ -4,11 +4,18 @@ import ./forecast { Forecast }
 import ./job { Job }
 import ./plan { Plan }
 import ./portfolio { Building, Condition, Money, Year }
+import ./reasons { omission, purpose }
+import ./schedule { Booking }
 
 pub fn report(plan: Plan) -> Text {
   proved require plan.is_within_budget()
 
-  sections = [jobs_section(plan), years_section(plan), warnings_section(plan)]
+  sections = [
+    jobs_section(plan),
+    left_out_section(plan),
+    years_section(plan),
+    warnings_section(plan),
+  ]
   sections.join("\n")
 }
 
@@ -30,9 +37,9 @@ fn section(title: Str, columns: [(Str, Align)], rows: [List<Text>]) -> Text {
 }
 
 fn jobs_section(plan: Plan) -> Text {
-  var rows = List<List<Text>>()
+  var rows = List<List<Text>>(), trial = copy plan
   for at, year in plan.years {
-    for forecast in plan.forecasts {
+    for index, forecast in plan.forecasts {
       building = forecast.building.value
       for job in forecast.stages[at].jobs {
         rows.push([
@@ -41,6 +48,7 @@ fn jobs_section(plan: Plan) -> Text {
           describe(job, building),
           money(job.cost),
           job.saved_kwh().with_commas(),
+          purpose(edit trial, index, Booking { measure: job.measure(), year: at }).text,
         ])
       }
     }
@@ -54,6 +62,7 @@ fn jobs_section(plan: Plan) -> Text {
       ("Job", :left),
       ("Cost", :right),
       ("Saves kWh/yr", :right),
+      ("Why", :left),
     ],
     rows,
   )
@@ -69,6 +78,24 @@ fn describe(job: Job, building: Building) -> Text {
   } else {
     "{name}, {size_kw} kW"
   }
+}
+
+fn left_out_section(plan: Plan) -> Text {
+  var rows = List<List<Text>>(), trial = copy plan
+  for index, forecast in plan.forecasts {
+    building = forecast.building.value
+    planned = forecast.bookings().map(booking => booking.measure)
+    for measure in building.measures() {
+      if planned.has(measure) { continue }
+      rows.push([
+        building.name,
+        building.name_of(measure),
+        omission(edit trial, index, measure).text,
+      ])
+    }
+  }
+
+  section("LEFT OUT", [("Building", :left), ("Measure", :left), ("Why", :left)], rows)
 }
 
 fn years_section(plan: Plan) -> Text {
