@@ -7,11 +7,11 @@ import ./portfolio {
 
 pub data Outcome { cents: List<Int>, kwh: List<Int>, worn: Int = 0, cost: Int = 0, jobs: Int = 0 }
 
-pub fn nothing(years: Size) -> Outcome {
+fn nothing(years: Size) -> Outcome {
   Outcome { cents: List.filled(years, 0), kwh: List.filled(years, 0) }
 }
 
-pub fn together(a: Outcome, b: Outcome) -> Outcome {
+fn together(a: Outcome, b: Outcome) -> Outcome {
   Outcome {
     cents: List.filled_by(a.cents.size, year => a.cents[year] + b.cents[year]),
     kwh: List.filled_by(a.kwh.size, year => a.kwh[year] + b.kwh[year]),
@@ -22,7 +22,7 @@ pub fn together(a: Outcome, b: Outcome) -> Outcome {
 }
 
 // What comes of doing these jobs in these years, or none if that can't be done.
-pub fn outcome_of(building: Building, jobs: [(Measure, Size)], years: Size) -> Outcome? {
+fn outcome_of(building: Building, jobs: [(Measure, Size)], years: Size) -> Outcome? {
   var heat: Int = building.today.heat_kwh, watts = building.today.peak_kw.units
   var equipment = building.today.equipment, outcome = Outcome { ..nothing(years), jobs: jobs.size }
   for year in 0..years {
@@ -55,6 +55,16 @@ pub fn outcome_of(building: Building, jobs: [(Measure, Size)], years: Size) -> O
   }
 
   outcome
+}
+
+// The same for a list of jobs in each building.
+pub fn total_of(portfolio: Portfolio, jobs: [List<(Measure, Size)>]) -> Outcome? {
+  var total = nothing(portfolio.years.size)
+  for at, building in portfolio.buildings {
+    total = together(total, try outcome_of(building.value, jobs[at], portfolio.years.size))
+  }
+
+  total
 }
 
 // Worn-out years, kWh over target, cost and jobs, or none if a year is overspent.

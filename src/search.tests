@@ -62,14 +62,13 @@ test "there may be nothing to plan" {
   expect jobs_for(Building { ..school(), insulation: [], heating: [] }, [100]) == []
 }
 
+fn all_jobs(plan: Plan) -> List<List<(Measure, Size)>> {
+  List.filled_by(plan.forecasts.size, building => jobs_of(plan, building))
+}
+
 // Works the plan's jobs through the model, checks the plan's totals, and returns the model's rank.
 fn rank_by_model(plan: Plan, portfolio: Portfolio) -> (Int, Int, Int, Int)? {
-  var total = model.nothing(portfolio.years.size)
-  for at, building in portfolio.buildings {
-    outcome = try model.outcome_of(building.value, jobs_of(plan, at), portfolio.years.size)
-    total = model.together(total, outcome)
-  }
-
+  total = try model.total_of(portfolio, all_jobs(plan))
   expect plan.spent.map(spent => spent.units) == total.cents and plan.use_kwh == total.kwh
   expect plan.score().cost_cents == total.cost and plan.score().worn_out_years == total.worn
   model.rank(total, portfolio.years)
@@ -89,4 +88,19 @@ test "a small portfolio gets the best plan that there is" {
 test "portfolios that a shorter search got wrong" {
   (seed, building_count, year_count) = each((97, 1, 5), (27, 3, 2), (644, 3, 2), (933, 3, 2))
   expect_best_plan(model.random_portfolio(seed, building_count, year_count))
+}
+
+test "any plan keeps to the budgets, and would be worse without any one of its jobs" (seed: u32) {
+  set_time_limit(120s)
+  portfolio = model.random_portfolio(seed, 4, 5)
+  plan = best_plan(portfolio)
+  rank = rank_by_model(plan, portfolio) else panic("the model refuses the plan")
+  for building, jobs in all_jobs(plan) {
+    for dropped in 0..jobs.size {
+      var fewer = all_jobs(plan)
+      _ = fewer[building].remove(dropped)
+      total = model.total_of(portfolio, fewer) else continue
+      if model.rank(total, portfolio.years) is some(without) { expect without > rank }
+    }
+  }
 }
