@@ -15,4 +15,23 @@
 3. New heating covers the building's demand in the year it is installed, and in every later one.
 4. Work that needs an empty building is only planned for a year in which the building is vacant.
 5. Every year that misses its target is reported, and so is heating that's left worn out.
-6. Every planned job is worthwhile: the plan would be worse without it.
+6. Every planned job is worthwhile: without it, the plan would be worse or would break a rule.
+
+## Other rules
+- Demand and energy use round up to a kWh, peaks to a watt, and
+  heating to a whole kW.
+- Insulation jobs in the same building and year are done in the order of their rows.
+- Insulation doesn't wear out during the plan. Heating does, and may be replaced more than once.
+- Heating may be replaced early. If the plan bought it, scrapping it cancels none of its cost.
+- Heating that's left worn out is assumed to go on running at the same efficiency.
+- A job's saving is negative if new heating is less efficient than the old.
+- Of two plans that are otherwise equal, the one with fewer jobs wins.
+- The reasons in the report come from changing one job at a time. "No room in the budget" means that
+  the measure would pay, help with a missed target or replace worn-out heating, if there were money.
+- Names match whatever their case. A building that's listed twice is refused, and so is a measure
+  that's listed twice for one building.
+- A building is refused if its peak, running all year, couldn't deliver its yearly heat.
+- An efficiency under 10 percent is refused, since it's likely a fraction or a COP. The other
+  ranges, in src/portfolio.stet, are far beyond any real building.
+- A number with too many decimal places is refused, not rounded. Money and percentages may have 2,
+  peaks 3, fuel prices 4, and the rest none.
