@@ -8,11 +8,15 @@
 - **Does unspent budget carry over?** Taken as no, since that year would then exceed its own budget.
 - **When in its year is a job done?** Taken as before the heating season, with insulation first. So
   a job saves for the whole of its year, and new heating is sized after that year's insulation.
+- **What if insulation cuts the peak so far that it couldn't deliver the year's heat?** The savings
+  are taken as given, and new heating is sized to deliver that heat by running all year. That's the
+  least that could work, with no margin. Refusing such a measure would be the other choice.
 
 ## Rules that must always hold
 1. No year's spending exceeds its budget by a cent.
 2. Each saving is calculated on the demand left by earlier work, so nothing is saved twice.
-3. New heating covers the building's demand in the year it is installed, and in every later one.
+3. New heating covers the building's demand in the year it is installed, and in every later one. That
+   is both its peak and, in 8,760 hours, its heat for the year.
 4. Work that needs an empty building is only planned for a year in which the building is vacant.
 5. Every year that misses its target is reported, and so is heating that's left worn out.
 6. Every planned job is worthwhile: without it, the plan would be worse or would break a rule.

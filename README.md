@@ -89,7 +89,8 @@ Proved, of every plan that the search returns:
 - No year's jobs cost more than its budget, and each job costs what its measure says.
 - Each job starts from the demand that the one before it left, and insulation saves its percentage
   of that. A year's savings add up to exactly the fall in energy use. No insulation is done twice.
-- New heating covers the building's peak demand in its own year and in every later one.
+- New heating meets the building's peak, and is large enough to deliver its year's heat, in its own
+  year and in every later one. It's the smallest whole number of kW that does so in its own year.
 - Work that needs an empty building falls in a vacant year.
 
 Only tested:

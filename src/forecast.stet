@@ -29,7 +29,11 @@ fn Stage.add(edit self, job: Job) {
 }
 
 pub spec fn covers(job: Job, condition: Condition) -> Bool {
-  if job.work is :install(_, size_kw) { size_kw * 1000 >= condition.peak_kw.units } else { true }
+  if job.work is :install(_, size_kw) { condition.is_covered_by(size_kw) } else { true }
+}
+
+spec fn needs_no_more(later: Condition, earlier: Condition) -> Bool {
+  later.peak_kw <= earlier.peak_kw and later.heat_kwh <= earlier.heat_kwh
 }
 
 spec fn Stage.follows(self, building: Building, schedule: Schedule, year: Int) -> Bool {
@@ -47,9 +51,7 @@ spec fn Stage.follows(self, building: Building, schedule: Schedule, year: Int) -
 }
 
 fn carry_out(building: Building, schedule: Schedule, year: Size, start: Condition) -> Stage {
-  claim if succeeds {
-    result.start == start and result.end.peak_kw <= start.peak_kw
-  }
+  claim if succeeds { result.start == start and needs_no_more(result.end, start) }
 
   claim if succeeds { result.follows(building, schedule, year) }
   claim if succeeds and schedule.is_empty() { result.spent == 0 }
@@ -78,7 +80,7 @@ pub type Forecast {
   }
   claim every year, stage in @stages { stage.follows(@building.value, @schedule, year) }
   claim every year, stage in @stages {
-    every earlier in 0..year { stage.end.peak_kw <= @stages[earlier].end.peak_kw }
+    every earlier in 0..year { needs_no_more(stage.end, @stages[earlier].end) }
   }
 
 // Fails with a job.Obstacle if the schedule can't be carried out.

@@ -30,7 +30,8 @@ spec fn is_insulating(job: Job, offer: Insulation) -> Bool {
 }
 
 spec fn is_installing(job: Job, offer: Heating, size_kw: Int, year: Int) -> Bool {
-  (size_kw - 1) * 1000 < job.after.peak_kw.units <= size_kw * 1000
+  job.after.is_covered_by(size_kw)
+    and not job.after.is_covered_by(size_kw - 1)
     and size_kw <= (offer.max_kw else size_kw)
     and job.cost.units == offer.fixed_cost.units + offer.cost_per_kw.units * size_kw
     and job.after.heat_kwh == job.before.heat_kwh

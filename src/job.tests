@@ -27,6 +27,22 @@ test "equipment that's a watt too small is refused" {
   expect install(school(), 1, 0, Condition { ..today, peak_kw: 50.001 }) fails :too_small
 }
 
+test "heating can deliver the year's heat, however far insulation cuts the peak" {
+  var building = school()
+  (building.today.heat_kwh, building.today.peak_kw) = (240_000, 140)
+  (heat_saving, peak_saving, size_kw) = each((5, 90, 27), (0, 100, 28), (100, 100, 0))
+  building.insulation[0].heat_saving = Percent(heat_saving)
+  building.insulation[0].peak_saving = Percent(peak_saving)
+  insulated = insulate(building, 0, 0, building.today).after
+  expect install(building, 0, 0, insulated).work == :install(0, size_kw)
+}
+
+test "equipment that's a kWh a year too small is refused" {
+  flat = Condition { ..school().today, peak_kw: 1, heat_kwh: 438_000 }
+  expect install(school(), 1, 0, flat).work == :install(1, 50)
+  expect install(school(), 1, 0, Condition { ..flat, heat_kwh: 438_001 }) fails :too_small
+}
+
 test "disruptive work waits for a vacant year" {
   var building = school()
   building.heating[0].needs_vacancy = true

@@ -38,8 +38,10 @@ fn outcome_of(building: Building, jobs: [(Measure, Size)], years: Size) -> Outco
     for index, offer in building.heating {
       if not jobs.has((:heating(index), year)) { continue }
       if offer.needs_vacancy and not building.vacant_years.has(year) { return none }
-      if offer.max_kw is some(limit) and limit * 1000 < watts { return none }
-      price = offer.fixed_cost.units + offer.cost_per_kw.units * ((watts + 999) / 1000)
+      var kw = (watts + 999) / 1000
+      while kw * 8760 < heat { kw += 1 }
+      if offer.max_kw is some(limit) and limit < kw { return none }
+      price = offer.fixed_cost.units + offer.cost_per_kw.units * kw
       outcome.cents[year] += price
       outcome.cost += min(price, price * (years - year) / offer.life_years)
       equipment = Equipment {

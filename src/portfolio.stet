@@ -19,6 +19,8 @@ pub type CalendarYear = Int where 1000 <= it <= 9999
 pub type Age = Int where 0 <= it <= 9999
 pub type Lifetime = Int where 1 <= it <= 9999
 
+pub const hours_per_year = 8760
+
 pub data Portfolio { years: List<Year>, buildings: List<Frozen<Building>> }
 
 // The years of a plan follow one another. Elsewhere, a `year` is a position in their list.
@@ -85,8 +87,18 @@ pub fn Condition.fuel_bill(self) -> Money {
   Money.units((@use_kwh() * @equipment.fuel_price.units + 50) / 100)
 }
 
-// The fewest whole kilowatts that cover the peak demand.
-pub fn Condition.size_kw(self) -> Size { @peak_kw.to_int(:ceiling) }
+// Heating of this size meets the peak, and can deliver the year's heat in 365 days.
+pub spec fn Condition.is_covered_by(self, size_kw: Int) -> Bool {
+  size_kw * 1000 >= @peak_kw.units and size_kw * 24 * 365 >= @heat_kwh
+}
+
+// The fewest whole kilowatts that cover the demand. The peak decides that, unless insulation has
+// cut it by far more than the year's heat.
+pub fn Condition.size_kw(self) -> Size {
+  claim @is_covered_by(result) and not @is_covered_by(result - 1)
+
+  max(@peak_kw.to_int(:ceiling), @heat_kwh.ceil_div(hours_per_year))
+}
 
 pub fn Condition.is_worn_out(self, year: Int) -> Bool { year >= @equipment.worn_out_from }
 

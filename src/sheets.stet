@@ -3,10 +3,8 @@ import csv
 import unicode
 import ./portfolio {
   Age, Amount, Building, CalendarYear, Condition, CostPerKw, Efficiency, Equipment, FuelPrice,
-  HeatKwh, Heating, Insulation, Kw, Lifetime, PeakKw, Portfolio, Saving, Year,
+  HeatKwh, Heating, Insulation, Kw, Lifetime, PeakKw, Portfolio, Saving, Year, hours_per_year,
 }
-
-const hours_per_year = 8760
 
 pub table Sheet | file_name: Str {
   years         | "years.csv"
@@ -141,7 +139,7 @@ fn read_buildings(text: Str, years: [Year]) -> Map<Text, Building> {
       fail BadRow { message: "\"{row.building}\" is listed twice" }
     }
 
-    // Heating that was sized for such a peak couldn't deliver the year's heat.
+    // No building's peak is below its average, so one of the two numbers is a mistake.
     if row.peak_kw * hours_per_year < Kw(row.heat_kwh) {
       fail BadRow { message: "peak_kw: is too low to deliver heat_kwh, even running all year" }
     }
