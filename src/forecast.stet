@@ -83,6 +83,10 @@ pub type Forecast {
     every earlier in 0..year { needs_no_more(stage.end, @stages[earlier].end) }
   }
 
+pub spec fn Forecast.is_worn_out(self, year: Int) -> Bool {
+  @stages.get(year) is some(stage) and stage.end.equipment.worn_out_from <= year
+}
+
 // Fails with a job.Obstacle if the schedule can't be carried out.
 pub fn Forecast.new(building: Frozen<Building>, take schedule: Schedule) -> Forecast {
   claim if succeeds { identical(result.building, building) }
@@ -139,4 +143,32 @@ pub proof fn no_insulation_is_done_twice(forecast: Forecast, year: Size, other_y
       }
     }
   }
+}
+
+// The job bought heating whose life ends at `worn_out_from`.
+spec fn lasts_until(job: Job, building: Building, year: Int, worn_out_from: Int) -> Bool {
+  job.work is :install(index, _)
+    and building.heating.get(index) is some(offer)
+    and year + offer.life_years == worn_out_from
+}
+
+// Heating wears out when today's does, or at the end of the life of one that the plan has bought.
+pub proof fn only_new_heating_puts_off_wearing_out(forecast: Forecast, year: Size) {
+  require year < forecast.stages.size
+
+  spec worn_out_from = forecast.stages[year].end.equipment.worn_out_from
+  claim worn_out_from == forecast.building.today.equipment.worn_out_from or any bought in 0..=year {
+    any job in forecast.stages[bought].jobs {
+      lasts_until(job, forecast.building.value, bought, worn_out_from)
+    }
+  }
+
+  stage = forecast.stages[year]
+  prove every done in stage.jobs {
+    done.after.equipment == stage.start.equipment or any job in stage.jobs {
+      lasts_until(job, forecast.building.value, year, done.after.equipment.worn_out_from)
+    }
+  }
+
+  if year > 0 { only_new_heating_puts_off_wearing_out(forecast, year - 1) }
 }

@@ -28,6 +28,12 @@ spec fn kwh_used(forecast: Forecast, year: Int) -> Int {
   stage.end.use_kwh()
 }
 
+// How far all the buildings together are above the year's target, or 0 if they meet it.
+pub spec fn Plan.kwh_over_target(self, year: Int) -> Int {
+  target = @years.get(year)?.target_kwh else return 0
+  max(@forecasts.sum(forecast => kwh_used(forecast, year)) - target, 0)
+}
+
 pub spec fn Plan.is_within_budget(self) -> Bool {
   every year in 0..@years.size { @spent[year] <= @years[year].budget }
 }
@@ -98,6 +104,7 @@ pub fn Plan.overspent_year(self) -> Size? {
 // How far the year's energy use is above its target.
 pub fn Plan.excess_kwh(self, year: Size) -> Int {
   claim (result > 0) == (@years[year].target_kwh is some(target) and @use_kwh[year] > target)
+  claim result == @kwh_over_target(year)
 
   target = @years[year].target_kwh else return 0
   max(@use_kwh[year] - target, 0)

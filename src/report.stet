@@ -1,14 +1,15 @@
 // Writes a plan out for the manager to read.
 import unicode { Align, format_table }
-import ./forecast { Forecast }
 import ./job { Job }
 import ./plan { Plan }
-import ./portfolio { Building, Condition, Money, Year }
+import ./portfolio { Building, Condition, Money }
 import ./reasons { omission, purpose }
 import ./schedule { Booking }
+import ./warnings { Warning, warnings }
 
 pub fn report(plan: Plan) -> Text {
   proved require plan.is_within_budget()
+  claim result.ends_with(warnings_section(plan))
 
   sections = [
     jobs_section(plan),
@@ -136,34 +137,28 @@ fn fuel_bill(conditions: [Condition]) -> Text {
 }
 
 fn warnings_section(plan: Plan) -> Text {
-  var rows = List<List<Text>>()
-  for at, year in plan.years {
-    excess = plan.excess_kwh(at)
-    if excess > 0 {
-      rows.push(["{year.number}", "The target is missed by {excess.with_commas()} kWh."])
-    }
-  }
-
-  for forecast in plan.forecasts {
-    for period in worn_out_periods(forecast, plan.years) {
-      rows.push([period, "{forecast.building.name} is left with worn-out heating."])
-    }
-  }
-
-  section("WARNINGS", [("When", :left), ("What", :left)], rows)
+  section("WARNINGS", [("When", :left), ("What", :left)], warning_rows(plan))
 }
 
-// Each run of years on worn-out heating, such as "2029" or "2031-2033".
-fn worn_out_periods(forecast: Forecast, years: [Year]) -> List<Text> {
-  var runs = List<(Int, Int)>()
-  for at, year in years {
-    if not forecast.stages[at].end.is_worn_out(at) { continue }
-    if edit runs.last() is some(run) and run.1 == year.number - 1 {
-      run.1 = year.number
-    } else {
-      runs.push((year.number, year.number))
+fn warning_rows(plan: Plan) -> List<List<Text>> {
+  // No warning is dropped on its way to the table.
+  claim every warning in warnings(plan) { result.has(warning_row(warning, plan)) }
+
+  warnings(plan).map(warning => warning_row(warning, plan))
+}
+
+fn warning_row(warning: Warning, plan: Plan) -> List<Text> {
+  match warning {
+    :missed_target(year, excess) => [
+      "{plan.years[year].number}",
+      "The target is missed by {excess.with_commas()} kWh.",
+    ]
+    :worn_out(building, period) => {
+      (first, last) = (plan.years[period.first].number, plan.years[period.last].number)
+      [
+        if first == last { "{first}" } else { "{first}-{last}" },
+        "{plan.forecasts[building].building.name} is left with worn-out heating.",
+      ]
     }
   }
-
-  runs.map(((first, last)) => if first == last { "{first}" } else { "{first}-{last}" })
 }

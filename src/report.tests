@@ -1,4 +1,4 @@
-import ./portfolio { Portfolio }
+import ./portfolio { Portfolio, Year }
 import ./search { best_plan }
 
 // Generated numbers lean toward the ends of their ranges, where arithmetic would overflow.
