@@ -2,7 +2,7 @@
 import ./job { Job, insulate, install, is_as_offered }
 import ./portfolio { Building, Condition, Money }
 import ./schedule { Booking, Schedule }
-import ./score { Score }
+import ./score { Score, share_of_cost }
 
 // One building's year. The jobs come first, so the building is heated in its `end` condition.
 pub type Stage {
@@ -68,6 +68,32 @@ fn carry_out(building: Building, schedule: Schedule, year: Size, start: Conditio
   stage
 }
 
+// A year's fuel, and the plan's share of the jobs that are done in it.
+spec fn Stage.cost_cents(self, building: Building, years_left: Int) -> Int {
+  @end.fuel_bill().units + @jobs.sum(job => share_of_cost(job, building, years_left))
+}
+
+fn Stage.score(self, building: Building, year: Size, year_count: Size) -> Score {
+  claim result.worn_out_years == if @end.equipment.worn_out_from <= year { 1 } else { 0 }
+  claim result.cost_cents == @cost_cents(building, year_count - year)
+  claim result.job_count == @jobs.size and result.excess_kwh == 0
+
+  var score = Score {}
+  for job in @jobs { score.add_job(job, building, year_count - year) }
+  score.add_year(@end, year)
+  score
+}
+
+// The score is that of these first years, in a plan of `year_count` years.
+spec fn is_score_of(score: Score, stages: [Stage], building: Building, year_count: Int) -> Bool {
+  opaque
+  years = range_list(0, stages.size)
+  score.worn_out_years == years.count(year => stages[year].end.equipment.worn_out_from <= year)
+    and score.excess_kwh == 0
+    and score.cost_cents == years.sum(year => stages[year].cost_cents(building, year_count - year))
+    and score.job_count == stages.sum(stage => stage.jobs.size)
+}
+
 pub type Forecast {
   pub readonly building: Frozen<Building>,
   pub readonly schedule: Schedule,
@@ -82,6 +108,7 @@ pub type Forecast {
   claim every year, stage in @stages {
     every earlier in 0..year { needs_no_more(stage.end, @stages[earlier].end) }
   }
+  claim is_score_of(@score, @stages, @building.value, @stages.size)
 
 pub spec fn Forecast.is_worn_out(self, year: Int) -> Bool {
   @stages.get(year) is some(stage) and stage.end.equipment.worn_out_from <= year
@@ -99,10 +126,13 @@ pub fn Forecast.new(building: Frozen<Building>, take schedule: Schedule) -> Fore
   var stages = List<Stage>(), condition = building.today, score = Score {}
   stages.reserve(year_count)
   for year in 0..year_count {
+    invariant is_score_of(score, stages, building.value, year_count)
+
     stage = carry_out(building.value, schedule, year, condition)
     condition = stage.end
-    for job in stage.jobs { score.add_job(job, building.value, year_count - year) }
-    score.add_year(condition, year)
+    spec earlier = score
+    score = score.plus(stage.score(building.value, year, year_count))
+    proof one_more_year(earlier, score, stages, stage, building.value, year_count)
     stages.push(stage)
   }
 
@@ -171,4 +201,20 @@ pub proof fn only_new_heating_puts_off_wearing_out(forecast: Forecast, year: Siz
   }
 
   if year > 0 { only_new_heating_puts_off_wearing_out(forecast, year - 1) }
+}
+
+proof fn one_more_year(
+  from: Score,
+  to: Score,
+  done: [Stage],
+  next: Stage,
+  building: Building,
+  year_count: Int,
+) {
+  require is_score_of(from, done, building, year_count)
+  require to.worn_out_years - from.worn_out_years
+    == if next.end.equipment.worn_out_from <= done.size { 1 } else { 0 }
+  require to.cost_cents - from.cost_cents == next.cost_cents(building, year_count - done.size)
+  require to.job_count - from.job_count == next.jobs.size, to.excess_kwh == 0
+  claim is_score_of(to, done + [next], building, year_count)
 }

@@ -17,6 +17,13 @@ pub type Plan {
     spent.units == @forecasts.sum(forecast => cents_spent(forecast, year))
   }
   claim every year, use in @use_kwh { use == @forecasts.sum(forecast => kwh_used(forecast, year)) }
+  claim is_sum_of_scores(@building_scores, @forecasts)
+
+spec fn is_sum_of_scores(total: Score, forecasts: [Forecast]) -> Bool {
+  total.worn_out_years == forecasts.sum(forecast => forecast.score.worn_out_years)
+    and total.cost_cents == forecasts.sum(forecast => forecast.score.cost_cents)
+    and total.job_count == forecasts.sum(forecast => forecast.score.job_count)
+}
 
 spec fn cents_spent(forecast: Forecast, year: Int) -> Int {
   stage = forecast.stages.get(year) else return 0
@@ -111,6 +118,9 @@ pub fn Plan.excess_kwh(self, year: Size) -> Int {
 }
 
 pub fn Plan.score(self) -> Score {
+  claim is_sum_of_scores(result, @forecasts)
+  claim result.excess_kwh == range_list(0, @years.size).sum(year => @kwh_over_target(year))
+
   var excess_kwh = 0
   for year in 0..@years.size { excess_kwh += @excess_kwh(year) }
   Score { ..@building_scores, excess_kwh }

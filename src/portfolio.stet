@@ -84,6 +84,8 @@ pub fn Condition.use_kwh(self) -> Int {
 
 // The price of a year's energy, to the nearest cent.
 pub fn Condition.fuel_bill(self) -> Money {
+  claim -50 < result.units * 100 - @use_kwh() * @equipment.fuel_price.units <= 50
+
   Money.units((@use_kwh() * @equipment.fuel_price.units + 50) / 100)
 }
 

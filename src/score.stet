@@ -35,9 +35,23 @@ pub fn Score.add_year(edit self, condition: Condition, year: Int) {
   @cost_cents += condition.fuel_bill().units
 }
 
+// The part of a job's cost that falls in the plan's last `years_left` years, down to the cent.
+pub spec fn share_of_cost(job: Job, building: Building, years_left: Int) -> Int {
+  cents = job.cost.units
+  match job.work {
+    :insulate(index) => cents * years_left / (building.insulation.get(index)?.payback_years else 1)
+    :install(index, _) => {
+      life = building.heating.get(index)?.life_years else 1
+      if years_left >= life { cents } else { cents * years_left / life }
+    }
+  }
+}
+
 // A job's cost is spread evenly over its years, and only those in the plan count. Otherwise a job
 // near the plan's end would bear all of its cost and get little of its saving.
 pub fn Score.add_job(edit self, job: Job, building: Building, years_left: Int) {
+  claim @cost_cents == old @cost_cents + share_of_cost(job, building, years_left)
+
   (counted, spread_over) = match job.work {
     // The charge lasts as long as the saving, so that a long plan doesn't excuse a slow payback.
     :insulate(index) => (years_left, building.insulation[index].payback_years)
