@@ -36,17 +36,13 @@ spec fn needs_no_more(later: Condition, earlier: Condition) -> Bool {
   later.peak_kw <= earlier.peak_kw and later.heat_kwh <= earlier.heat_kwh
 }
 
+// The year's jobs are the ones that are booked for it, each done once.
 spec fn Stage.follows(self, building: Building, schedule: Schedule, year: Int) -> Bool {
-  every at, job in @jobs {
+  @jobs.size == schedule.job_count(year) and every at, job in @jobs {
     is_as_offered(job, building, year)
       and covers(job, @end)
-      and (if job.work is :insulate(index) {
-        schedule.insulation_years.get(index) is some(some(booked))
-          and booked == year
-          and every earlier in 0..at { @jobs[earlier].work != job.work }
-      } else {
-        true
-      })
+      and schedule.has(job.measure(), year)
+      and every earlier in 0..at { @jobs[earlier].measure() != job.measure() }
   }
 }
 
@@ -58,6 +54,13 @@ fn carry_out(building: Building, schedule: Schedule, year: Size, start: Conditio
 
   var stage = Stage { start, end: start }
   for index, booked in schedule.insulation_years {
+    invariant every at, job in stage.jobs {
+      job.work is :insulate(done)
+        and done < index
+        and schedule.has(:insulation(done), year)
+        and every earlier in 0..at { stage.jobs[earlier].work != job.work }
+    }
+
     if booked == year { stage.add(insulate(building, index, year, stage.end)) }
   }
 
@@ -108,6 +111,7 @@ pub type Forecast {
   claim every year, stage in @stages {
     every earlier in 0..year { needs_no_more(stage.end, @stages[earlier].end) }
   }
+  claim @stages.size == @schedule.heating_by_year.size
   claim is_score_of(@score, @stages, @building.value, @stages.size)
 
 pub spec fn Forecast.is_worn_out(self, year: Int) -> Bool {
@@ -116,7 +120,10 @@ pub spec fn Forecast.is_worn_out(self, year: Int) -> Bool {
 
 // Fails with a job.Obstacle if the schedule can't be carried out.
 pub fn Forecast.new(building: Frozen<Building>, take schedule: Schedule) -> Forecast {
-  claim if succeeds { identical(result.building, building) }
+  claim if succeeds {
+    identical(result.building, building) and result.schedule == old schedule
+  }
+
   claim if succeeds { result.stages.size == old schedule.heating_by_year.size }
   claim if succeeds and (old schedule).is_empty() {
     every stage in result.stages { stage.spent == 0 }
@@ -151,6 +158,10 @@ pub fn Forecast.idle(building: Frozen<Building>, year_count: Size) -> Forecast {
 
 // The jobs, in the order that they're done.
 pub fn Forecast.bookings(self) -> List<Booking> {
+  claim every year, stage in @stages {
+    every job in stage.jobs { result.has(Booking { measure: job.measure(), year }) }
+  }
+
   var bookings = List<Booking>()
   for year, stage in @stages {
     for job in stage.jobs { bookings.push(Booking { measure: job.measure(), year }) }

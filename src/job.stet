@@ -70,6 +70,9 @@ pub fn insulate(building: Building, index: Size, year: Size, before: Condition) 
   }
 
   claim if succeeds { result.work == :insulate(index) }
+  claim (fails :occupied)
+    == (building.insulation[index].needs_vacancy and not building.vacant_years.has(year))
+  claim never fails :too_small
 
   offer = building.insulation[index]
   if offer.needs_vacancy and not building.vacant_years.has(year) { fail Obstacle.occupied }
@@ -90,6 +93,11 @@ pub fn install(building: Building, index: Size, year: Size, before: Condition) -
   }
 
   claim if succeeds { result.measure() == :heating(index) }
+  claim (fails :occupied)
+    == (building.heating[index].needs_vacancy and not building.vacant_years.has(year))
+  claim if fails :too_small {
+    building.heating[index].max_kw is some(max_kw) and not before.is_covered_by(max_kw)
+  }
 
   offer = building.heating[index]
   if offer.needs_vacancy and not building.vacant_years.has(year) { fail Obstacle.occupied }

@@ -20,6 +20,18 @@ pub spec fn Schedule.is_empty(self) -> Bool {
   @insulation_years.all(year => year is none) and @heating_by_year.all(index => index is none)
 }
 
+pub spec fn Schedule.has(self, measure: Measure, year: Int) -> Bool {
+  match measure {
+    :insulation(index) => @insulation_years.get(index) is some(some(booked)) and booked == year
+    :heating(index) => @heating_by_year.get(year) is some(some(booked)) and booked == index
+  }
+}
+
+pub spec fn Schedule.job_count(self, year: Int) -> Int {
+  @insulation_years.count(booked => booked is some(at) and at == year)
+    + if @heating_by_year.get(year) is some(some(_)) { 1 } else { 0 }
+}
+
 // Insulation that's already booked is moved, and heating takes the place of any other in its year.
 pub fn Schedule.book(edit self, booking: Booking) {
   match booking.measure {
