@@ -1,5 +1,5 @@
 // The smallest steps from one plan to another.
-import ./forecast { Forecast }
+import ./forecast { Forecast, one_job_fewer }
 import ./plan { Plan }
 import ./schedule { Booking }
 
@@ -17,4 +17,72 @@ pub fn Change.forecast(self, plan: Plan) -> Forecast {
   if @cancel is some(booking) { schedule.cancel(booking) }
   if @book is some(booking) { schedule.book(booking) }
   Forecast(current.building, schedule)
+}
+
+// The plan after this change, for claims to speak of. The search edits one plan, and copies none.
+pub fn Change.applied_to(self, plan: Plan) -> Plan {
+  var changed = copy plan
+  _ = changed.exchange(@building, @forecast(plan))
+  changed
+}
+
+// The change can be carried out, keeps within every budget, and gives a better plan.
+pub spec fn Change.improves(self, plan: Plan) -> Bool {
+  @applied_to(plan) returns other and other.is_within_budget() and other.score() < plan.score()
+}
+
+// The change drops one of the plan's jobs, or adds one of a building's measures in some year.
+pub spec fn Change.is_single(self, plan: Plan) -> Bool {
+  forecast = plan.forecasts.get(@building) else return false
+  match (@cancel, @book) {
+    (some(dropped), none) => forecast.has(dropped)
+    (none, some(added)) =>
+      forecast.building.value.offers(added.measure) and added.year < plan.years.size
+    else => false
+  }
+}
+
+// No job can be dropped, and none added, to give a better plan within the budgets.
+pub spec fn is_settled(plan: Plan) -> Bool {
+  every change: Change {
+    if change.is_single(plan) { not change.improves(plan) }
+  }
+}
+
+// Without any one of its jobs, a settled plan is overspent or worse, if it can be carried out.
+pub proof fn every_job_is_worthwhile(plan: Plan, building: Size, booking: Booking) {
+  require is_settled(plan), building < plan.forecasts.size, plan.forecasts[building].has(booking)
+
+  spec drop = Change { building, cancel: booking }
+  claim if drop.applied_to(plan) returns without {
+    not without.is_within_budget() or without.score() > plan.score()
+  }
+
+  prove drop.is_single(plan)
+
+  // The two scores can't tie, since they count different numbers of jobs.
+  if drop.forecast(plan) returns fewer {
+    forecast = plan.forecasts[building]
+    prove forecast.schedule.has(booking.measure, booking.year)
+    prove every year in 0..forecast.stages.size {
+      fewer.schedule.job_count(year)
+        == forecast.schedule.job_count(year) - if year == booking.year { 1 } else { 0 }
+    }
+
+    one_job_fewer(forecast, fewer, booking.year)
+  }
+}
+
+// The plan without a job has all of the others, in the same years.
+pub proof fn dropping_a_job_leaves_the_rest(plan: Plan, building: Size, booking: Booking) {
+  require building < plan.forecasts.size, plan.forecasts[building].has(booking)
+  claim if (Change { building, cancel: booking }).applied_to(plan) returns without {
+    without.has_portfolio_of(plan) and every at, forecast in plan.forecasts {
+      every other: Booking {
+        without.forecasts[at].schedule.has(other.measure, other.year)
+          == (forecast.schedule.has(other.measure, other.year)
+            and (at, other) != (building, booking))
+      }
+    }
+  }
 }

@@ -94,7 +94,7 @@ spec fn is_score_of(score: Score, stages: [Stage], building: Building, year_coun
   score.worn_out_years == years.count(year => stages[year].end.equipment.worn_out_from <= year)
     and score.excess_kwh == 0
     and score.cost_cents == years.sum(year => stages[year].cost_cents(building, year_count - year))
-    and score.job_count == stages.sum(stage => stage.jobs.size)
+    and score.job_count == years.sum(year => stages[year].jobs.size)
 }
 
 pub type Forecast {
@@ -156,11 +156,14 @@ pub fn Forecast.idle(building: Frozen<Building>, year_count: Size) -> Forecast {
   }
 }
 
+pub spec fn Forecast.has(self, booking: Booking) -> Bool {
+  @stages.get(booking.year) is some(stage)
+    and any job in stage.jobs { job.measure() == booking.measure }
+}
+
 // The jobs, in the order that they're done.
 pub fn Forecast.bookings(self) -> List<Booking> {
-  claim every year, stage in @stages {
-    every job in stage.jobs { result.has(Booking { measure: job.measure(), year }) }
-  }
+  claim every booking: Booking { result.has(booking) == @has(booking) }
 
   var bookings = List<Booking>()
   for year, stage in @stages {
@@ -228,4 +231,26 @@ proof fn one_more_year(
   require to.cost_cents - from.cost_cents == next.cost_cents(building, year_count - done.size)
   require to.job_count - from.job_count == next.jobs.size, to.excess_kwh == 0
   claim is_score_of(to, done + [next], building, year_count)
+}
+
+pub proof fn one_job_fewer(forecast: Forecast, fewer: Forecast, dropped_in: Size) {
+  require dropped_in < forecast.stages.size, fewer.stages.size == forecast.stages.size
+  require every year in 0..forecast.stages.size {
+    fewer.schedule.job_count(year)
+      == forecast.schedule.job_count(year) - if year == dropped_in { 1 } else { 0 }
+  }
+
+  claim fewer.score.job_count == forecast.score.job_count - 1
+
+  prove every year in 0..forecast.stages.size {
+    fewer.stages[year].jobs.size
+      == forecast.stages[year].jobs.size - if year == dropped_in { 1 } else { 0 }
+  }
+
+  sum_differs_at(
+    range_list(0, forecast.stages.size),
+    dropped_in,
+    year => forecast.stages[year].jobs.size,
+    year => fewer.stages[year].jobs.size,
+  )
 }

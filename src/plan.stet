@@ -17,7 +17,7 @@ pub type Plan {
     spent.units == @forecasts.sum(forecast => cents_spent(forecast, year))
   }
   claim every year, use in @use_kwh { use == @forecasts.sum(forecast => kwh_used(forecast, year)) }
-  claim is_sum_of_scores(@building_scores, @forecasts)
+  claim is_sum_of_scores(@building_scores, @forecasts) and @building_scores.excess_kwh == 0
 
 spec fn is_sum_of_scores(total: Score, forecasts: [Forecast]) -> Bool {
   total.worn_out_years == forecasts.sum(forecast => forecast.score.worn_out_years)
@@ -124,4 +124,10 @@ pub fn Plan.score(self) -> Score {
   var excess_kwh = 0
   for year in 0..@years.size { excess_kwh += @excess_kwh(year) }
   Score { ..@building_scores, excess_kwh }
+}
+
+// The totals hold nothing that the forecasts don't, so exchanging one back restores a plan.
+pub proof fn forecasts_decide_the_rest(plan: Plan, other: Plan) {
+  require plan.years == other.years, identical(plan.forecasts, other.forecasts)
+  claim identical(plan, other)
 }

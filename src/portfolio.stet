@@ -104,7 +104,16 @@ pub fn Condition.size_kw(self) -> Size {
 
 pub fn Condition.is_worn_out(self, year: Int) -> Bool { year >= @equipment.worn_out_from }
 
+pub spec fn Building.offers(self, measure: Measure) -> Bool {
+  match measure {
+    :insulation(index) => index < @insulation.size
+    :heating(index) => index < @heating.size
+  }
+}
+
 pub fn Building.measures(self) -> List<Measure> {
+  claim every measure: Measure { result.has(measure) == @offers(measure) }
+
   List.filled_by(@insulation.size, index => Measure.insulation(index))
     + List.filled_by(@heating.size, index => Measure.heating(index))
 }

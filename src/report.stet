@@ -1,5 +1,6 @@
 // Writes a plan out for the manager to read.
 import unicode { Align, format_table }
+import ./change { is_settled }
 import ./job { Job }
 import ./plan { Plan }
 import ./portfolio { Building, Condition, Money }
@@ -8,7 +9,7 @@ import ./schedule { Booking }
 import ./warnings { Warning, warnings }
 
 pub fn report(plan: Plan) -> Text {
-  proved require plan.is_within_budget()
+  proved require plan.is_within_budget() and is_settled(plan)
   claim result.ends_with(warnings_section(plan))
 
   sections = [

@@ -1,24 +1,24 @@
 // Looks for the plan with the lowest score.
 import parallel
 import random
-import ./change { Change }
+import ./change { Change, is_settled }
 import ./explore { explore }
-import ./plan { Plan }
-import ./portfolio { Portfolio }
+import ./plan { Plan, forecasts_decide_the_rest }
+import ./portfolio { Measure, Portfolio }
 import ./schedule { Booking }
 
 // One walk can end in a poor plan, so there are several. Fixed seeds give the same plan every time.
 const seeds = [1, 2, 3, 4]
 
 pub fn best_plan(portfolio: Portfolio) -> Plan {
-  claim result.is_for(portfolio) and result.is_within_budget()
+  claim result.is_for(portfolio) and result.is_within_budget() and is_settled(result)
 
   plans = parallel.map(seeds, seed => search(portfolio, seed))
   plans.min_by(plan => plan.score()) else panic("there's a plan for each seed")
 }
 
 fn search(portfolio: Portfolio, seed: Int) -> Plan {
-  claim result.is_for(portfolio) and result.is_within_budget()
+  claim result.is_for(portfolio) and result.is_within_budget() and is_settled(result)
 
   var rng = random.new(seed)
   var plan = explore(Plan(portfolio), memory_for(portfolio), edit rng)
@@ -38,25 +38,49 @@ fn memory_for(portfolio: Portfolio) -> Size {
 fn settle(edit plan: Plan) {
   proved require plan.is_within_budget()
   claim plan.has_portfolio_of(old plan) and plan.is_within_budget()
+  claim is_settled(plan)
 
-  var is_settled = false
-  while not is_settled {
-    is_settled = true
+  loop {
+    spec before = plan
+    var is_changed = false
     for building in 0..plan.forecasts.size {
-      for change in changes_to(plan, building) {
-        if improve(edit plan, change) {
-          is_settled = false
-          break  // The rest were changes to a schedule that the building no longer has.
-        }
-      }
+      invariant is_changed
+        or (identical(plan, before) and every change: Change {
+          if change.building < building and change.is_single(before) { not change.improves(before) }
+        })
+
+      if improve_building(edit plan, building) { is_changed = true }
     }
+
+    if not is_changed { return }
   }
+}
+
+// Makes the first change to this building that helps, and says whether there was one.
+fn improve_building(edit plan: Plan, building: Size) -> Bool {
+  proved require plan.is_within_budget()
+  claim plan.has_portfolio_of(old plan) and plan.is_within_budget()
+  claim result or identical(plan, old plan)
+  claim result or every change: Change {
+    if change.building == building and change.is_single(old plan) { not change.improves(old plan) }
+  }
+
+  changes = changes_to(plan, building)
+  for at, change in changes {
+    invariant identical(plan, old plan)
+    invariant every tried in changes[..at] { not tried.improves(old plan) }
+
+    if improve(edit plan, change) { return true }
+  }
+
+  false
 }
 
 // Makes the change only if it lowers the score within the budgets, and says whether it did.
 fn improve(edit plan: Plan, change: Change) -> Bool {
   proved require plan.is_within_budget()
   claim plan.has_portfolio_of(old plan) and plan.is_within_budget()
+  claim if not result { identical(plan, old plan) and not change.improves(old plan) }
 
   score = plan.score()
   forecast = change.forecast(plan) catch _ { return false }
@@ -64,19 +88,49 @@ fn improve(edit plan: Plan, change: Change) -> Bool {
   if plan.overspent_year() is none and plan.score() < score { return true }
 
   _ = plan.exchange(change.building, previous)
+  proof forecasts_decide_the_rest(plan, old plan)
   false
 }
 
 fn changes_to(plan: Plan, building: Size) -> List<Change> {
+  claim every change: Change {
+    if change.building == building and change.is_single(plan) { result.has(change) }
+  }
+
   forecast = plan.forecasts[building]
   booked = forecast.bookings()
   var changes = booked.map(cancel => Change { building, cancel })
-  for measure in forecast.building.value.measures() {
-    for year in 0..plan.years.size {
-      book = Booking { measure, year }
-      changes.push(Change { building, book })
-      for cancel in booked { changes.push(Change { building, cancel, book }) }
+  measures = forecast.building.value.measures()
+  for at, measure in measures {
+    invariant every cancel in booked { changes.has(Change { building, cancel }) }
+    invariant every done in measures[..at] {
+      every year in 0..plan.years.size {
+        changes.has(Change { building, book: Booking { measure: done, year } })
+      }
     }
+
+    changes += changes_that_book(building, measure, plan.years.size, booked)
+  }
+
+  changes
+}
+
+// Books the measure in each year, both by itself and in place of each job.
+fn changes_that_book(
+  building: Size,
+  measure: Measure,
+  year_count: Size,
+  booked: [Booking],
+) -> List<Change> {
+  claim every year in 0..year_count {
+    result.has(Change { building, book: Booking { measure, year } })
+  }
+
+  var changes = List<Change>()
+  for year in 0..year_count {
+    book = Booking { measure, year }
+    changes.push(Change { building, book })
+    changes += booked.map(cancel => Change { building, cancel, book })
   }
 
   changes
