@@ -164,3 +164,37 @@ pub fn random_portfolio(seed: Int, building_count: Size, year_count: Size) -> Po
 
   Portfolio { years, buildings }
 }
+
+// Here a job may be free or useless, a saving total, and new heating short-lived or wasteful.
+fn odd_building(edit rng: Rng, years: Size) -> Building {
+  var building = random_building(edit rng, years)
+  for edit offer in building.insulation {
+    if rng.chance(0.1) { offer.cost = 0 }
+    if rng.chance(0.2) { offer.heat_saving = Percent(rng.below(3) * 50) }
+    if rng.chance(0.4) { offer.peak_saving = Percent(rng.between(5, 10) * 10) }
+    if rng.chance(0.4) { offer.payback_years = 1 }
+  }
+
+  for edit offer in building.heating {
+    if rng.chance(0.3) {
+      (offer.efficiency, offer.fuel_price) = (Percent(rng.between(40, 80)), 0.01)
+    }
+
+    if rng.chance(0.3) { offer.life_years = rng.between(1, 3) }
+  }
+
+  building.insulation.truncate(rng.between(0, 5))
+  building.heating.truncate(rng.between(0, 5))
+  building
+}
+
+// Like random_portfolio, with odd buildings, and some years that have no money at all.
+pub fn odd_portfolio(seed: Int, building_count: Size, year_count: Size) -> Portfolio {
+  var rng = random.new(seed), years = random_portfolio(seed, building_count, year_count).years
+  for edit year in years {
+    if rng.chance(0.2) { year.budget = 0 }
+  }
+
+  buildings = List.filled_by(building_count, _ => Frozen.of(odd_building(edit rng, year_count)))
+  Portfolio { years, buildings }
+}

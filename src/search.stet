@@ -13,15 +13,17 @@ const seeds = [1, 2, 3, 4]
 pub fn best_plan(portfolio: Portfolio) -> Plan {
   claim result.is_for(portfolio) and result.is_within_budget() and is_settled(result)
 
-  plans = parallel.map(seeds, seed => search(portfolio, seed))
+  memory = memory_for(portfolio)
+  plans = parallel.map(seeds, seed => search(portfolio, seed, memory))
   plans.min_by(plan => plan.score()) else panic("there's a plan for each seed")
 }
 
-fn search(portfolio: Portfolio, seed: Int) -> Plan {
+// A short memory soon gives a poorer plan, which keeps all of the same rules.
+pub fn search(portfolio: Portfolio, seed: Int, memory: Size) -> Plan {
   claim result.is_for(portfolio) and result.is_within_budget() and is_settled(result)
 
   var rng = random.new(seed)
-  var plan = explore(Plan(portfolio), memory_for(portfolio), edit rng)
+  var plan = explore(Plan(portfolio), memory, edit rng)
   settle(edit plan)
   plan
 }

@@ -90,10 +90,7 @@ test "portfolios that a shorter search got wrong" {
   expect_best_plan(model.random_portfolio(seed, building_count, year_count))
 }
 
-test "any plan keeps to the budgets, and would be worse without any one of its jobs" (seed: u32) {
-  set_time_limit(120s)
-  portfolio = model.random_portfolio(seed, 4, 5)
-  plan = best_plan(portfolio)
+fn expect_every_job_worthwhile(plan: Plan, portfolio: Portfolio) {
   rank = rank_by_model(plan, portfolio) else panic("the model refuses the plan")
   for building, jobs in all_jobs(plan) {
     for dropped in 0..jobs.size {
@@ -103,4 +100,24 @@ test "any plan keeps to the budgets, and would be worse without any one of its j
       if model.rank(total, portfolio.years) is some(without) { expect without > rank }
     }
   }
+}
+
+test "any plan keeps to the budgets, and would be worse without any one of its jobs" (seed: u32) {
+  set_time_limit(120s)
+  portfolio = model.random_portfolio(seed, 4, 5)
+  expect_every_job_worthwhile(best_plan(portfolio), portfolio)
+}
+
+type BuildingCount = Int where 1 <= it <= 30
+type YearCount = Int where 1 <= it <= 10
+
+// The walk is short, so that `settle` is left with work to do.
+test "so does a hasty plan for up to thirty odd buildings" (
+  seed: u32,
+  buildings: BuildingCount,
+  years: YearCount,
+) {
+  set_time_limit(120s)
+  portfolio = model.odd_portfolio(seed, buildings, years)
+  expect_every_job_worthwhile(search(portfolio, seed, 5), portfolio)
 }
