@@ -32,6 +32,8 @@
 - Of two plans that are otherwise equal, the one with fewer jobs wins.
 - The reasons in the report come from changing one job at a time. "No room in the budget" means that
   the measure would pay, help with a missed target or replace worn-out heating, if there were money.
+  Heating that pays is still left out if it "would work against the target", by using more kWh, or
+  "would wear out sooner" than the heating that's there.
 - Names match whatever their case. A building that's listed twice is refused, and so is a measure
   that's listed twice for one building.
 - A building is refused if its peak, running all year, couldn't deliver its yearly heat.

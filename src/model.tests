@@ -69,17 +69,29 @@ pub fn total_of(portfolio: Portfolio, jobs: [List<(Measure, Size)>]) -> Outcome?
   total
 }
 
-// Worn-out years, kWh over target, cost and jobs, or none if a year is overspent.
-pub fn rank(outcome: Outcome, years: [Year]) -> (Int, Int, Int, Int)? {
-  var excess = 0
+pub fn is_overspent(outcome: Outcome, years: [Year]) -> Bool {
+  any at, year in years { outcome.cents[at] > year.budget.units }
+}
+
+pub fn excess(outcome: Outcome, years: [Year]) -> Int {
+  var total = 0
   for at, year in years {
-    if outcome.cents[at] > year.budget.units { return none }
     if year.target_kwh is some(target) and outcome.kwh[at] > target {
-      excess += outcome.kwh[at] - target
+      total += outcome.kwh[at] - target
     }
   }
 
-  (outcome.worn, excess, outcome.cost, outcome.jobs)
+  total
+}
+
+// Worn-out years, kWh over target, cost and jobs.
+pub fn merit(outcome: Outcome, years: [Year]) -> (Int, Int, Int, Int) {
+  (outcome.worn, excess(outcome, years), outcome.cost, outcome.jobs)
+}
+
+// The same, or none if a year is overspent.
+pub fn rank(outcome: Outcome, years: [Year]) -> (Int, Int, Int, Int)? {
+  if is_overspent(outcome, years) { none } else { merit(outcome, years) }
 }
 
 fn every_outcome(building: Building, years: Size) -> List<Outcome> {
@@ -187,6 +199,9 @@ fn odd_building(edit rng: Rng, years: Size) -> Building {
   building.heating.truncate(rng.between(0, 5))
   building
 }
+
+pub type BuildingCount = Int where 1 <= it <= 30
+pub type YearCount = Int where 1 <= it <= 10
 
 // Like random_portfolio, with odd buildings, and some years that have no money at all.
 pub fn odd_portfolio(seed: Int, building_count: Size, year_count: Size) -> Portfolio {

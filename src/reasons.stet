@@ -19,6 +19,8 @@ pub table Omission | text: Str {
   never_vacant     | "the building is never vacant"
   too_small        | "too small for the building"
   does_not_pay     | "doesn't pay for itself"
+  wears_out_sooner | "would wear out sooner"
+  against_target   | "would work against the target"
   other_heating    | "other heating is planned"
   no_budget        | "no room in the budget"
 }
@@ -67,7 +69,10 @@ pub fn omission(edit plan: Plan, building: Size, measure: Measure) -> Omission {
     if Int(found) > Int(closest) { closest = found }
   }
 
-  if closest is :does_not_pay and has_rival { :other_heating } else { closest }
+  match closest {
+    :does_not_pay | :wears_out_sooner | :against_target if has_rival => :other_heating
+    else => closest
+  }
 }
 
 fn omission_of(edit plan: Plan, change: Change) -> Omission {
@@ -79,5 +84,9 @@ fn omission_of(edit plan: Plan, change: Change) -> Omission {
   }
 
   // The search makes every change that helps, unless it overspends.
-  if added < (Score {}) { :no_budget } else { :does_not_pay }
+  if added < (Score {}) { return :no_budget }
+  if added.cost_cents >= 0 { return :does_not_pay }
+
+  // It pays, so it loses on one of the two things that come before cost.
+  if added.worn_out_years > 0 { :wears_out_sooner } else { :against_target }
 }

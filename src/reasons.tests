@@ -1,6 +1,7 @@
-import ./portfolio { Amount, Portfolio }
-import ./samples { boiler, heat_pump, loft, portfolio_of, school, walls }
-import ./search { best_plan }
+import ./model { Outcome, excess, is_overspent, merit, total_of }
+import ./portfolio { Amount, Building, Portfolio }
+import ./samples { all_jobs, boiler, heat_pump, loft, portfolio_of, school, walls }
+import ./search { best_plan, search }
 
 fn purposes(portfolio: Portfolio) -> List<Purpose> {
   var plan = best_plan(portfolio)
@@ -42,4 +43,141 @@ test omission_from_school {
   heat_pump, [99_000, 99_000, 99_000] => :other_heating
   walls, [99_000, 29_999.99]          => :no_budget
   boiler, [0, 0, 0]                   => :no_budget
+}
+
+test "heating that pays can be left out for the target, or for its short life" {
+  var building = Building { ..school(), insulation: [] }
+  (building.heating[0].efficiency, building.heating[0].fuel_price) = (70, 0.01)
+  var portfolio = portfolio_of([building], [99_000])
+  expect purposes(portfolio) == [:pays]
+
+  portfolio.years[0].target_kwh = 125_000
+  var plan = best_plan(portfolio)
+  expect omission(edit plan, 0, boiler) == :against_target
+
+  // It can only be bought in the first year, and wouldn't last the second.
+  (building.heating[0].life_years, building.heating[0].needs_vacancy) = (1, true)
+  building.vacant_years = Set.of([0])
+  plan = best_plan(portfolio_of([building], [99_000, 99_000]))
+  expect omission(edit plan, 0, boiler) == :wears_out_sooner
+}
+
+// A plan's jobs, for the model to try changes on. What follows asks it whether each reason is true.
+data Trial { portfolio: Portfolio, jobs: List<List<(Measure, Size)>>, building: Size }
+
+fn Trial.now(self) -> Outcome {
+  total_of(@portfolio, @jobs) else panic("the model refuses the plan")
+}
+
+fn Trial.without(self, job: (Measure, Size)) -> Outcome? {
+  var jobs = @jobs
+  jobs[@building].retain(other => other != job)
+  total_of(@portfolio, jobs)
+}
+
+// New heating takes the place of any other in its year.
+fn Trial.adding(self, measure: Measure, year: Size) -> Outcome? {
+  var jobs = @jobs
+  jobs[@building].retain(
+    job => not (measure is :heating(_) and job.0 is :heating(_) and job.1 == year)
+  )
+  jobs[@building].push((measure, year))
+  total_of(@portfolio, jobs)
+}
+
+fn Trial.with_any_size_on_offer(self) -> Trial {
+  var trial = self
+  trial.portfolio.buildings[@building].edit_value(building => {
+    for edit offer in building.heating { offer.max_kw = none }
+  })
+
+  trial
+}
+
+fn Trial.is_purpose(self, job: (Measure, Size), given: Purpose) -> Bool {
+  (now, without, years) = (@now(), @without(job), @portfolio.years)
+  unlimited = @with_any_size_on_offer().without(job) else panic("only a size can be in the way")
+  pays = unlimited.cost > now.cost
+  match given {
+    :replacement => job.0 is :heating(_) and unlimited.worn > now.worn
+    :pays => pays
+    :target => not pays and excess(unlimited, years) > excess(now, years)
+    :smaller_heating => not pays and job.0 is :insulation(_) and match without {
+      none => true
+      some(other) => @jobs[@building].any(
+        later => later.0 is :heating(_)
+          and later.1 >= job.1
+          and other.cents[later.1] > years[later.1].budget.units
+      )
+    }
+  }
+}
+
+fn Trial.is_omission(self, measure: Measure, given: Omission) -> Bool {
+  (now, years) = (@now(), @portfolio.years)
+  building = @portfolio.buildings[@building]
+  needs_vacancy = match measure {
+    :insulation(index) => building.insulation[index].needs_vacancy
+    :heating(index) => building.heating[index].needs_vacancy
+  }
+
+  is_shut_out = needs_vacancy
+    and every year in 0..years.size { not building.vacant_years.has(year) }
+  options = List.filled_by(years.size, year => @adding(measure, year)).filter_map(option => option)
+  better = options.filter(option => merit(option, years) < merit(now, years))
+  cheaper = options.filter(option => option.cost < now.cost)
+  is_unhelpful = not options.is_empty() and better.is_empty()
+  match given {
+    :never_vacant => is_shut_out
+    :too_small => measure is :heating(_) and options.is_empty() and not is_shut_out
+    :does_not_pay => is_unhelpful and cheaper.is_empty()
+    :wears_out_sooner => is_unhelpful and cheaper.any(option => option.worn > now.worn)
+    :against_target =>
+      is_unhelpful and cheaper.any(option => excess(option, years) > excess(now, years))
+    :other_heating =>
+      is_unhelpful and measure is :heating(_) and @jobs[@building].any(job => job.0 is :heating(_))
+    :no_budget => not better.is_empty() and better.all(option => is_overspent(option, years))
+  }
+}
+
+// Checks every reason for a drawn portfolio's plan, and returns their texts.
+fn true_reasons(seed: Int, building_count: Size, year_count: Size) -> List<Text> {
+  portfolio = model.odd_portfolio(seed, building_count, year_count)
+  var plan = search(portfolio, seed, 20), texts = List<Text>()
+  jobs = all_jobs(plan)
+  for building in 0..building_count {
+    trial = Trial { portfolio, jobs, building }
+    for (measure, year) in jobs[building] {
+      given = purpose(edit plan, building, Booking { measure, year })
+      expect trial.is_purpose((measure, year), given)
+      texts.push(given.text)
+    }
+
+    for measure in portfolio.buildings[building].value.measures() {
+      if jobs[building].any(job => job.0 == measure) { continue }
+      given = omission(edit plan, building, measure)
+      expect trial.is_omission(measure, given)
+      texts.push(given.text)
+    }
+  }
+
+  texts
+}
+
+test "every reason is true of a drawn portfolio" (
+  seed: u32,
+  buildings: model.BuildingCount,
+  years: model.YearCount,
+) {
+  set_time_limit(120s)
+  _ = true_reasons(seed, buildings, years)
+}
+
+test "the drawn portfolios give each of the reasons several times" {
+  set_time_limit(120s)
+  given = List
+    .filled_by(300, seed => true_reasons(seed, 1 + seed % 6, 1 + seed % 5))
+    .flat_map(texts => texts)
+  for reason in Purpose.all { expect given.count(text => text == reason.text) >= 3 }
+  for reason in Omission.all { expect given.count(text => text == reason.text) >= 3 }
 }

@@ -1,5 +1,6 @@
 // A building with round numbers, which the tests share.
 import ./forecast { Forecast }
+import ./plan { Plan }
 import ./portfolio {
   Amount, Building, Condition, Equipment, Heating, Insulation, Measure, Portfolio, Year,
 }
@@ -75,6 +76,14 @@ pub fn portfolio_of(buildings: [Building], budgets: [Amount]) -> Portfolio {
     }),
     buildings: buildings.map(building => Frozen.of(building)),
   }
+}
+
+pub fn jobs_of(plan: Plan, building: Size = 0) -> List<(Measure, Size)> {
+  plan.forecasts[building].bookings().map(booking => (booking.measure, booking.year))
+}
+
+pub fn all_jobs(plan: Plan) -> List<List<(Measure, Size)>> {
+  List.filled_by(plan.forecasts.size, building => jobs_of(plan, building))
 }
 
 pub fn school_sheets() -> Sheets {

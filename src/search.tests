@@ -1,10 +1,6 @@
 import ./model
 import ./portfolio { Amount, Building, Measure }
-import ./samples { boiler, heat_pump, loft, portfolio_of, school, walls }
-
-fn jobs_of(plan: Plan, building: Size = 0) -> List<(Measure, Size)> {
-  plan.forecasts[building].bookings().map(booking => (booking.measure, booking.year))
-}
+import ./samples { all_jobs, boiler, heat_pump, jobs_of, loft, portfolio_of, school, walls }
 
 fn jobs_for(building: Building, budgets: [Amount]) -> List<(Measure, Size)> {
   jobs_of(best_plan(portfolio_of([building], budgets)))
@@ -62,10 +58,6 @@ test "there may be nothing to plan" {
   expect jobs_for(Building { ..school(), insulation: [], heating: [] }, [100]) == []
 }
 
-fn all_jobs(plan: Plan) -> List<List<(Measure, Size)>> {
-  List.filled_by(plan.forecasts.size, building => jobs_of(plan, building))
-}
-
 // Works the plan's jobs through the model, checks the plan's totals, and returns the model's rank.
 fn rank_by_model(plan: Plan, portfolio: Portfolio) -> (Int, Int, Int, Int)? {
   total = try model.total_of(portfolio, all_jobs(plan))
@@ -108,14 +100,11 @@ test "any plan keeps to the budgets, and would be worse without any one of its j
   expect_every_job_worthwhile(best_plan(portfolio), portfolio)
 }
 
-type BuildingCount = Int where 1 <= it <= 30
-type YearCount = Int where 1 <= it <= 10
-
 // The walk is short, so that `settle` is left with work to do.
 test "so does a hasty plan for up to thirty odd buildings" (
   seed: u32,
-  buildings: BuildingCount,
-  years: YearCount,
+  buildings: model.BuildingCount,
+  years: model.YearCount,
 ) {
   set_time_limit(120s)
   portfolio = model.odd_portfolio(seed, buildings, years)
