@@ -61,6 +61,17 @@ pub proof fn every_job_is_worthwhile(plan: Plan, building: Size, booking: Bookin
   prove drop.is_single(plan)
 
   // The two scores can't tie, since they count different numbers of jobs.
+  dropping_a_job_counts(plan, building, booking)
+}
+
+pub proof fn dropping_a_job_counts(plan: Plan, building: Size, booking: Booking) {
+  require building < plan.forecasts.size, plan.forecasts[building].has(booking)
+
+  spec drop = Change { building, cancel: booking }
+  claim if drop.applied_to(plan) returns without {
+    without.score().job_count == plan.score().job_count - 1
+  }
+
   if drop.forecast(plan) returns fewer {
     forecast = plan.forecasts[building]
     prove forecast.schedule.has(booking.measure, booking.year)
@@ -70,6 +81,10 @@ pub proof fn every_job_is_worthwhile(plan: Plan, building: Size, booking: Bookin
     }
 
     one_job_fewer(forecast, fewer, booking.year)
+    if drop.applied_to(plan) returns without {
+      prove identical(without.forecasts, plan.forecasts.with_item_at(building, fewer))
+      sum_with(plan.forecasts, building, fewer, each => each.score.job_count)
+    }
   }
 }
 

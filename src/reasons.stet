@@ -1,7 +1,7 @@
 // Explains a finished plan, by trying it without each job and with each measure that it left out.
-import ./change { Change }
+import ./change { Change, dropping_a_job_counts, every_job_is_worthwhile, is_settled }
 import ./forecast { Forecast }
-import ./plan { Plan }
+import ./plan { Plan, forecasts_decide_the_rest }
 import ./portfolio { Measure }
 import ./schedule { Booking }
 import ./score { Score }
@@ -27,14 +27,39 @@ pub table Omission | text: Str {
 
 // What the change would add to the score, whatever the budgets. The plan is left as it was.
 fn effect(edit plan: Plan, change: Change) -> Score {
+  claim identical(plan, old plan)
+  claim if change.applied_to(old plan) returns other {
+    succeeds and result == other.score().minus((old plan).score())
+  }
+
+  claim if succeeds { change.applied_to(old plan) returns _ }
+
   before = plan.score()
   previous = plan.exchange(change.building, change.forecast(plan))
   after = plan.score()
   _ = plan.exchange(change.building, previous)
+  proof forecasts_decide_the_rest(plan, old plan)
   after.minus(before)
 }
 
+// What would go wrong without the job.
+spec fn Purpose.is_shown_by(self, plan: Plan, without: Plan) -> Bool {
+  match self {
+    :replacement => without.score().worn_out_years > plan.score().worn_out_years
+    :pays => without.score().cost_cents > plan.score().cost_cents
+    :target => without.score().excess_kwh > plan.score().excess_kwh
+    :smaller_heating => not without.is_within_budget()
+  }
+}
+
 pub fn purpose(edit plan: Plan, building: Size, booking: Booking) -> Purpose {
+  proved require is_settled(plan)
+  proved require building < plan.forecasts.size and plan.forecasts[building].has(booking)
+  claim identical(plan, old plan)
+  claim if (Change { building, cancel: booking }).applied_to(old plan) returns without {
+    result.is_shown_by(old plan, without)
+  }
+
   without = effect(edit plan, Change { building, cancel: booking }) catch obstacle {
     match obstacle {
       :too_small if pays_without_size_limits(plan.forecasts[building], booking) => return :pays
@@ -48,6 +73,10 @@ pub fn purpose(edit plan: Plan, building: Size, booking: Booking) -> Purpose {
   if without.excess_kwh > 0 { return :target }
 
   // The search drops any job that it can do without, so larger heating would overspend its year.
+  proof dropping_a_job_counts(old plan, building, booking)
+  prove without.job_count == -1
+  prove without < (Score {})
+  proof every_job_is_worthwhile(old plan, building, booking)
   :smaller_heating
 }
 
@@ -60,11 +89,66 @@ fn pays_without_size_limits(forecast: Forecast, booking: Booking) -> Bool {
   without.score.cost_cents > forecast.score.cost_cents
 }
 
+// What would come of adding the measure in one year.
+spec fn Omission.is_shown_by(self, plan: Plan, change: Change) -> Bool {
+  if change.applied_to(plan) returns other {
+    (now, then) = (plan.score(), other.score())
+    pays = then.cost_cents < now.cost_cents
+    match self {
+      :does_not_pay => then >= now and not pays
+      :wears_out_sooner => pays and then.worn_out_years > now.worn_out_years
+      :against_target => pays and then >= now and then.excess_kwh > now.excess_kwh
+      :no_budget => then < now and not other.is_within_budget()
+      :never_vacant | :too_small | :other_heating => false
+    }
+  } else {
+    self is :never_vacant | :too_small
+  }
+}
+
+spec fn adding(building: Size, measure: Measure, year: Size) -> Change {
+  Change { building, book: Booking { measure, year } }
+}
+
 pub fn omission(edit plan: Plan, building: Size, measure: Measure) -> Omission {
+  proved require is_settled(plan)
+  proved require building < plan.forecasts.size
+    and plan.forecasts[building].building.value.offers(measure)
+  claim identical(plan, old plan)
+
+  // The reason holds in some year.
+  claim result is :never_vacant | :other_heating or any year in 0..plan.years.size {
+    result.is_shown_by(old plan, adding(building, measure, year))
+  }
+
+  // No other reason hides a lack of money, and a measure that pays is never said not to.
+  claim every year in 0..plan.years.size {
+    if adding(building, measure, year).applied_to(old plan) returns other {
+      result is not :never_vacant | :too_small
+        and (result is :no_budget or other.score() >= (old plan).score())
+        and (result is not :does_not_pay
+          or other.score().cost_cents >= (old plan).score().cost_cents)
+    }
+  }
+
   has_rival = measure is :heating(_)
     and plan.forecasts[building].bookings().any(booking => booking.measure is :heating(_))
   var closest = Omission.never_vacant
   for year in 0..plan.years.size {
+    invariant identical(plan, old plan) and closest is not :other_heating
+    invariant closest is :never_vacant or any tried in 0..year {
+      closest.is_shown_by(old plan, adding(building, measure, tried))
+    }
+
+    invariant every tried in 0..year {
+      if adding(building, measure, tried).applied_to(old plan) returns other {
+        closest is not :never_vacant | :too_small
+          and (closest is :no_budget or other.score() >= (old plan).score())
+          and (closest is not :does_not_pay
+            or other.score().cost_cents >= (old plan).score().cost_cents)
+      }
+    }
+
     found = omission_of(edit plan, Change { building, book: Booking { measure, year } })
     if Int(found) > Int(closest) { closest = found }
   }
@@ -76,6 +160,9 @@ pub fn omission(edit plan: Plan, building: Size, measure: Measure) -> Omission {
 }
 
 fn omission_of(edit plan: Plan, change: Change) -> Omission {
+  proved require not change.improves(plan)
+  claim identical(plan, old plan) and result.is_shown_by(old plan, change)
+
   added = effect(edit plan, change) catch obstacle {
     return match obstacle {
       :occupied => :never_vacant

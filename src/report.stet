@@ -39,11 +39,19 @@ fn section(title: Str, columns: [(Str, Align)], rows: [List<Text>]) -> Text {
 }
 
 fn jobs_section(plan: Plan) -> Text {
+  proved require is_settled(plan)
+
   var rows = List<List<Text>>(), trial = copy plan
   for at, year in plan.years {
+    invariant identical(trial, plan)
+
     for index, forecast in plan.forecasts {
+      invariant identical(trial, plan)
+
       building = forecast.building.value
       for job in forecast.stages[at].jobs {
+        invariant identical(trial, plan)
+
         rows.push([
           "{year.number}",
           building.name,
@@ -83,11 +91,18 @@ fn describe(job: Job, building: Building) -> Text {
 }
 
 fn left_out_section(plan: Plan) -> Text {
+  proved require is_settled(plan)
+
   var rows = List<List<Text>>(), trial = copy plan
   for index, forecast in plan.forecasts {
+    invariant identical(trial, plan)
+
     building = forecast.building.value
     planned = forecast.bookings().map(booking => booking.measure)
     for measure in building.measures() {
+      invariant identical(trial, plan)
+
+      prove building.offers(measure)
       if planned.has(measure) { continue }
       rows.push([
         building.name,
