@@ -23,6 +23,13 @@ expect_exit 0 "$PROGRAM" "$examples/village"
 expect_text out 'Gas boiler, 84 kW (not 140)'
 expect_text out '2028  The target is missed by 23,077 kWh.'
 
+# This loft cuts the peak to 14 kW, but 228,000 kWh a year takes 27.
+cp -R "$examples/village" flat
+sed 's/^School,Loft,14000,15,15/School,Loft,14000,5,90/' "$examples/village/insulation.csv" \
+  > flat/insulation.csv
+expect_exit 0 "$PROGRAM" flat
+expect_text out '27 kW (not 140)'
+
 expect_exit 2 "$PROGRAM" missing
 expect_text err 'no such file or folder'
 

@@ -5,10 +5,10 @@ import random
 import re
 import subprocess
 from fractions import Fraction
-from math import ceil
+from itertools import groupby
+from math import ceil, floor
 
 YEARS = range(2027, 2037)
-BUDGET = Fraction("300000.01")
 
 # The cost for each kW of the building's peak, the savings in heat and peak, and the need for vacancy.
 INSULATION = {
@@ -19,35 +19,49 @@ INSULATION = {
     "Controls": (40, 8, 0, "no"),
 }
 
+# This cuts the peak so far that the year's heat decides the size of new heating.
+HEAT_STORE = {"Heat store": (30, 1, 90, "no")}
+
 # The fixed cost, the cost for each kW, the largest size, the efficiency and the fuel's price.
 HEATING = {"Boiler": (8000, 150, 500, 92, "0.08"), "Heat pump": (15000, 800, 150, 320, "0.22")}
 
 
 class Building:
-    def __init__(self, rng):
+    def __init__(self, rng, insulation, new_life, fuel_price):
         self.peak = rng.randint(40, 300)
         self.heat = self.peak * rng.randint(1500, 2200)
         self.efficiency = rng.randint(70, 90)
         self.age = rng.randint(3, 19)
         self.vacant = rng.choice(YEARS)
-        self.quotes = {name: terms[0] * self.peak for name, terms in INSULATION.items()}
+        self.fuel_price = fuel_price
+        self.new_life = new_life
+        self.worn_out_from = YEARS[0] + 20 - self.age
+        self.quotes = {name: (terms[0] * self.peak, *terms[1:])
+                       for name, terms in insulation.items()}
 
     def use(self):
         return ceil(Fraction(self.heat * 100, self.efficiency))
 
+    def fuel_bill(self):
+        return Fraction(floor(self.use() * Fraction(self.fuel_price) * 100 + Fraction(1, 2)), 100)
+
     def carry_out(self, job, year):
         """Checks that the job can be done, does it, and returns its cost."""
-        if job in INSULATION:
-            _, heat_saving, peak_saving, needs_vacancy = INSULATION[job]
+        heating = re.match(r"(.*), (\d+) kW", job)
+        if not heating:
+            # This fails if the job is done twice.
+            cost, heat_saving, peak_saving, needs_vacancy = self.quotes.pop(job)
             assert needs_vacancy == "no" or year == self.vacant, "the building is occupied"
             self.heat = ceil(self.heat * Fraction(100 - heat_saving, 100))
             self.peak *= Fraction(100 - peak_saving, 100)
-            return self.quotes.pop(job)  # This fails if the job is done twice.
+            return cost
 
-        name, size = re.match(r"(.*), (\d+) kW", job).groups()
-        fixed_cost, cost_per_kw, max_kw, self.efficiency, _ = HEATING[name]
-        assert self.peak <= int(size) <= max_kw, "the heating is the wrong size"
-        return fixed_cost + cost_per_kw * int(size)
+        size = int(heating[2])
+        fixed_cost, cost_per_kw, max_kw, self.efficiency, self.fuel_price = HEATING[heating[1]]
+        assert self.peak <= size <= max_kw, "the heating is the wrong size"
+        assert size * 24 * 365 >= self.heat, "the heating can't deliver the year's heat"
+        self.worn_out_from = year + self.new_life
+        return fixed_cost + cost_per_kw * size
 
 
 def write_sheet(name, header, rows):
@@ -55,73 +69,117 @@ def write_sheet(name, header, rows):
         sheet.write("\n".join([header] + [",".join(map(str, row)) for row in rows]))
 
 
-def write_sheets(buildings, targets):
+def write_sheets(buildings, budget, targets):
     write_sheet("years.csv", "year,budget,target_kwh",
-                [(year, float(BUDGET), targets[year]) for year in YEARS])
+                [(year, float(budget), targets[year]) for year in YEARS])
     write_sheet("buildings.csv",
                 "building,heat_kwh,peak_kw,efficiency_percent,fuel_price,age_years,life_years,"
                 "vacant_years",
-                [(name, b.heat, b.peak, b.efficiency, "0.08", b.age, 20, b.vacant)
+                [(name, b.heat, b.peak, b.efficiency, b.fuel_price, b.age, 20, b.vacant)
                  for name, b in buildings.items()])
     write_sheet("insulation.csv",
                 "building,measure,cost,heat_saving_percent,peak_saving_percent,needs_vacancy,"
                 "payback_years",
-                [(name, measure, b.quotes[measure], *terms[1:], 25)
-                 for name, b in buildings.items() for measure, terms in INSULATION.items()])
+                [(name, measure, *terms, 25)
+                 for name, b in buildings.items() for measure, terms in b.quotes.items()])
     write_sheet("heating.csv",
                 "building,measure,fixed_cost,cost_per_kw,max_kw,efficiency_percent,fuel_price,"
                 "life_years,needs_vacancy",
-                [(name, measure, *terms, 20, "no")
-                 for name in buildings for measure, terms in HEATING.items()])
+                [(name, measure, *terms, b.new_life, "no")
+                 for name, b in buildings.items() for measure, terms in HEATING.items()])
 
 
 def number(cell):
     return Fraction(cell.replace(",", ""))
 
 
-def rows_for(section, year):
-    return [re.split("  +", line) for line in section.splitlines() if line.startswith(f"{year} ")]
+def rows(section):
+    return [re.split("  +", line) for line in section.splitlines()[2:]]
 
 
-def audit(report, buildings, targets):
-    jobs, _, years, warnings = report.split("\n\n")
-    for year in YEARS:
+def fuel_and_use(buildings):
+    return [sum(b.fuel_bill() for b in buildings.values()),
+            sum(b.use() for b in buildings.values())]
+
+
+def periods(years):
+    for _, run in groupby(enumerate(years), lambda each: each[1] - each[0]):
+        first, *rest = [year for _, year in run]
+        yield f"{first}-{rest[-1]}" if rest else str(first)
+
+
+def audit(report, buildings, budget, targets):
+    """Returns each year's spending, and each building's periods on worn-out heating."""
+    jobs, _, (today, *years, total), warnings = map(rows, report.split("\n\n"))
+    assert list(map(number, today[1:])) == fuel_and_use(buildings), today
+    assert all(int(job[0]) in YEARS for job in jobs) and len(years) == len(YEARS)
+
+    spending, expected_warnings, worn_years = [], [], {name: [] for name in buildings}
+    for year, totals in zip(YEARS, years):
         spent = 0
-        for _, name, job, cost, saved, _ in rows_for(jobs, year):
+        for _, name, job, cost, saved, _ in (job for job in jobs if int(job[0]) == year):
             building = buildings[name]
             before = building.use()
             assert number(cost) == building.carry_out(job, year), (year, name, job)
             assert number(saved) == before - building.use(), (year, name, job)
             spent += number(cost)
 
-        [totals] = rows_for(years, year)
-        use = sum(building.use() for building in buildings.values())
-        assert number(totals[2]) == spent <= BUDGET and number(totals[4]) == use, totals
-        assert spent > BUDGET * 3 / 4, "money is left idle while targets are missed"
+        fuel, use = fuel_and_use(buildings)
+        expected = [year, budget, spent, fuel, use, targets[year]]
+        assert list(map(number, totals[:6])) == expected and spent <= budget, totals
+        spending.append(spent)
 
         excess = use - targets[year]
-        expected = [[str(year), f"The target is missed by {excess:,} kWh."]] if excess > 0 else []
-        assert rows_for(warnings, year) == expected and ("MISSED" in totals) == (excess > 0), totals
+        assert totals[6:] == (["MISSED"] if excess > 0 else []), totals
+        if excess > 0:
+            expected_warnings.append([str(year), f"The target is missed by {excess:,} kWh."])
 
-    assert "missed" in warnings and "worn-out" not in warnings, warnings
+        for name, building in buildings.items():
+            if year >= building.worn_out_from:
+                worn_years[name].append(year)
+
+    assert list(map(number, total[1:])) == [budget * len(YEARS), sum(spending)], total
+
+    worn_periods = {name: list(periods(years)) for name, years in worn_years.items() if years}
+    expected_warnings += [[period, f"{name} is left with worn-out heating."]
+                          for name, each in worn_periods.items() for period in each]
+    assert warnings == expected_warnings, warnings
+    return spending, worn_periods
 
 
 def plan():
     return subprocess.check_output([os.environ["PROGRAM"], "."], text=True)
 
 
-def main():
+def plan_and_audit(budget, insulation, new_life, fuel_price):
     rng = random.Random(1)
-    buildings = {f"Building {n}": Building(rng) for n in range(1, 31)}
+    buildings = {f"Building {n}": Building(rng, insulation, new_life, fuel_price)
+                 for n in range(1, 31)}
     today = sum(building.use() for building in buildings.values())
 
     # The first targets are easy, and the last are out of the budget's reach.
     targets = {year: today * (95 - 8 * n) // 100 for n, year in enumerate(YEARS)}
-    write_sheets(buildings, targets)
+    write_sheets(buildings, budget, targets)
 
     report = plan()
-    audit(report, buildings, targets)
+    assert "The target is missed" in report
+    return report, *audit(report, buildings, budget, targets)
+
+
+def with_enough_for_heating():
+    budget = Fraction("300000.01")
+    report, spending, worn_periods = plan_and_audit(budget, INSULATION, 20, "0.08")
+    assert min(spending) > budget * 3 / 4, "money is left idle while targets are missed"
+    assert not worn_periods, worn_periods
     assert plan() == report, "a second run gave another plan"
 
 
-main()
+def with_too_little_for_heating():
+    """New heating wears out too, and this price of fuel leaves parts of a cent in the bills."""
+    report, _, worn_periods = plan_and_audit(Fraction(40000), INSULATION | HEAT_STORE, 3, "0.0875")
+    assert "Heat store" in report.split("\n\n")[0], "no heating was sized for the year's heat"
+    assert any(len(each) > 1 for each in worn_periods.values()), "no heating wore out twice"
+
+
+with_enough_for_heating()
+with_too_little_for_heating()
