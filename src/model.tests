@@ -178,16 +178,18 @@ pub fn random_portfolio(seed: Int, building_count: Size, year_count: Size) -> Po
 }
 
 // Here a job may be free or useless, a saving total, and new heating short-lived or wasteful.
-fn odd_building(edit rng: Rng, years: Size) -> Building {
-  var building = random_building(edit rng, years)
-  for edit offer in building.insulation {
+fn odd_building(edit rng: Rng, name: Str, years: Size) -> Building {
+  var building = Building { ..random_building(edit rng, years), name }
+  for index, edit offer in building.insulation {
+    offer.name = "Insulation {index}"
     if rng.chance(0.1) { offer.cost = 0 }
     if rng.chance(0.2) { offer.heat_saving = Percent(rng.below(3) * 50) }
     if rng.chance(0.4) { offer.peak_saving = Percent(rng.between(5, 10) * 10) }
     if rng.chance(0.4) { offer.payback_years = 1 }
   }
 
-  for edit offer in building.heating {
+  for index, edit offer in building.heating {
+    offer.name = "Heating {index}"
     if rng.chance(0.3) {
       (offer.efficiency, offer.fuel_price) = (Percent(rng.between(40, 80)), 0.01)
     }
@@ -210,6 +212,9 @@ pub fn odd_portfolio(seed: Int, building_count: Size, year_count: Size) -> Portf
     if rng.chance(0.2) { year.budget = 0 }
   }
 
-  buildings = List.filled_by(building_count, _ => Frozen.of(odd_building(edit rng, year_count)))
+  buildings = List.filled_by(
+    building_count,
+    at => Frozen.of(odd_building(edit rng, "Building {at}", year_count)),
+  )
   Portfolio { years, buildings }
 }

@@ -1,5 +1,7 @@
+import ./model
 import ./portfolio { Portfolio, Year }
-import ./search { best_plan }
+import ./samples { jobs_of }
+import ./search { best_plan, search }
 
 // Generated numbers lean toward the ends of their ranges, where arithmetic would overflow.
 test "a report can be made from any numbers" (building: Building, first: Year, second: Year) {
@@ -12,6 +14,42 @@ test "a report can be made from any numbers" (building: Building, first: Year, s
     [0, 1].count(at => plan.years[at].target_kwh is some(target) and plan.use_kwh[at] > target)
   expect report(plan).ends_with(warnings_section(plan))
   expect warnings_section(plan).lines().count(line => line.ends_with(" kWh.")) == misses
+}
+
+// The cells below a section's title and headings.
+fn rows_of(printed: Str) -> List<List<Text>> {
+  printed.lines()[2..].map(
+    line => line.split_text("  ").map(cell => Text(cell.trim())).filter(cell => not cell.is_empty())
+  )
+}
+
+test "every job and every other measure has one row, with its own reason" (
+  seed: u32,
+  buildings: model.BuildingCount,
+  years: model.YearCount,
+) {
+  set_time_limit(120s)
+  portfolio = model.odd_portfolio(seed, buildings, years)
+  var plan = search(portfolio, seed, 5), jobs = List<List<Text>>(), left_out = List<List<Text>>()
+  for at, building in portfolio.buildings {
+    for measure in building.value.measures() {
+      name = building.value.name_of(measure)
+      planned = jobs_of(plan, at).filter(job => job.0 == measure)
+      if planned.is_empty() {
+        left_out.push([building.name, name, omission(edit plan, at, measure).text])
+      }
+
+      for (_, year) in planned {
+        why = purpose(edit plan, at, Booking { measure, year })
+        jobs.push(["{2027 + year}", building.name, name, why.text])
+      }
+    }
+  }
+
+  sections = report(plan).split_text("\n\n").map(rows_of)
+  printed_jobs: List<List<Text>> =
+    sections[0].map(row => [row[0], row[1], row[2].cut(',').0, row[5]])
+  expect printed_jobs.sorted() == jobs.sorted() and sections[1] == left_out
 }
 
 test cents {
