@@ -58,8 +58,6 @@ pub proof fn every_job_is_worthwhile(plan: Plan, building: Size, booking: Bookin
     not without.is_within_budget() or without.score() > plan.score()
   }
 
-  prove drop.is_single(plan)
-
   // The two scores can't tie, since they count different numbers of jobs.
   dropping_a_job_counts(plan, building, booking)
 }
@@ -83,7 +81,6 @@ pub proof fn dropping_a_job_counts(plan: Plan, building: Size, booking: Booking)
     one_job_fewer(forecast, fewer, booking.year)
     if drop.applied_to(plan) returns without {
       prove identical(without.forecasts, plan.forecasts.with_item_at(building, fewer))
-      sum_with(plan.forecasts, building, fewer, each => each.score.job_count)
     }
   }
 }

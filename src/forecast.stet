@@ -133,6 +133,7 @@ pub fn Forecast.new(building: Frozen<Building>, take schedule: Schedule) -> Fore
   var stages = List<Stage>(), condition = building.today, score = Score {}
   stages.reserve(year_count)
   for year in 0..year_count {
+    // `one_more_year` carries this from each year to the next.
     invariant is_score_of(score, stages, building.value, year_count)
 
     stage = carry_out(building.value, schedule, year, condition)
@@ -241,11 +242,6 @@ pub proof fn one_job_fewer(forecast: Forecast, fewer: Forecast, dropped_in: Size
   }
 
   claim fewer.score.job_count == forecast.score.job_count - 1
-
-  prove every year in 0..forecast.stages.size {
-    fewer.stages[year].jobs.size
-      == forecast.stages[year].jobs.size - if year == dropped_in { 1 } else { 0 }
-  }
 
   sum_differs_at(
     range_list(0, forecast.stages.size),

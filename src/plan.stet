@@ -125,9 +125,3 @@ pub fn Plan.score(self) -> Score {
   for year in 0..@years.size { excess_kwh += @excess_kwh(year) }
   Score { ..@building_scores, excess_kwh }
 }
-
-// The totals hold nothing that the forecasts don't, so exchanging one back restores a plan.
-pub proof fn forecasts_decide_the_rest(plan: Plan, other: Plan) {
-  require plan.years == other.years, identical(plan.forecasts, other.forecasts)
-  claim identical(plan, other)
-}

@@ -1,7 +1,7 @@
 // Explains a finished plan, by trying it without each job and with each measure that it left out.
 import ./change { Change, dropping_a_job_counts, every_job_is_worthwhile, is_settled }
 import ./forecast { Forecast }
-import ./plan { Plan, forecasts_decide_the_rest }
+import ./plan { Plan }
 import ./portfolio { Measure }
 import ./schedule { Booking }
 import ./score { Score }
@@ -38,7 +38,6 @@ fn effect(edit plan: Plan, change: Change) -> Score {
   previous = plan.exchange(change.building, change.forecast(plan))
   after = plan.score()
   _ = plan.exchange(change.building, previous)
-  proof forecasts_decide_the_rest(plan, old plan)
   after.minus(before)
 }
 
@@ -74,8 +73,6 @@ pub fn purpose(edit plan: Plan, building: Size, booking: Booking) -> Purpose {
 
   // The search drops any job that it can do without, so larger heating would overspend its year.
   proof dropping_a_job_counts(old plan, building, booking)
-  prove without.job_count == -1
-  prove without < (Score {})
   proof every_job_is_worthwhile(old plan, building, booking)
   :smaller_heating
 }

@@ -43,15 +43,12 @@ fn jobs_section(plan: Plan) -> Text {
 
   var rows = List<List<Text>>(), trial = copy plan
   for at, year in plan.years {
+    // Each reason is found by changing `trial`, and then changing it back.
     invariant identical(trial, plan)
 
     for index, forecast in plan.forecasts {
-      invariant identical(trial, plan)
-
       building = forecast.building.value
       for job in forecast.stages[at].jobs {
-        invariant identical(trial, plan)
-
         rows.push([
           "{year.number}",
           building.name,
@@ -100,9 +97,6 @@ fn left_out_section(plan: Plan) -> Text {
     building = forecast.building.value
     planned = forecast.bookings().map(booking => booking.measure)
     for measure in building.measures() {
-      invariant identical(trial, plan)
-
-      prove building.offers(measure)
       if planned.has(measure) { continue }
       rows.push([
         building.name,

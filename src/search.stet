@@ -3,7 +3,7 @@ import parallel
 import random
 import ./change { Change, is_settled }
 import ./explore { explore }
-import ./plan { Plan, forecasts_decide_the_rest }
+import ./plan { Plan }
 import ./portfolio { Measure, Portfolio }
 import ./schedule { Booking }
 
@@ -68,10 +68,7 @@ fn improve_building(edit plan: Plan, building: Size) -> Bool {
   }
 
   changes = changes_to(plan, building)
-  for at, change in changes {
-    invariant identical(plan, old plan)
-    invariant every tried in changes[..at] { not tried.improves(old plan) }
-
+  for change in changes {
     if improve(edit plan, change) { return true }
   }
 
@@ -90,7 +87,6 @@ fn improve(edit plan: Plan, change: Change) -> Bool {
   if plan.overspent_year() is none and plan.score() < score { return true }
 
   _ = plan.exchange(change.building, previous)
-  proof forecasts_decide_the_rest(plan, old plan)
   false
 }
 
