@@ -66,6 +66,13 @@ pub fn Score.add_job(edit self, job: Job, building: Building, years_left: Int) {
   @job_count += 1
 }
 
+// The order comes from that of the fields, so this stops them from being rearranged by mistake.
+pub proof fn heating_comes_before_targets_and_targets_before_cost(a: Score, b: Score) {
+  claim (a < b)
+    == ((a.worn_out_years, a.excess_kwh, a.cost_cents, a.job_count)
+      < (b.worn_out_years, b.excess_kwh, b.cost_cents, b.job_count))
+}
+
 expect Score { excess_kwh: 1_000_000 } < Score { worn_out_years: 1 }
 expect Score { cost_cents: 1_000_000 } < Score { excess_kwh: 1 }
 expect Score { job_count: 100 } < Score { cost_cents: 1 }
