@@ -38,7 +38,8 @@ When  What
 2030  The target is missed by 28,281 kWh.
 ```
 
-"84 kW (not 140)" means that the boiler would have needed 140 kW without the insulation.
+"84 kW (not 140)" means that the boiler would have needed 140 kW without the insulation. New
+heating is sized for the peak, or for delivering the year's heat in 8,760 hours if that takes more.
 
 It exits with 0 when it prints a plan, even one with warnings, with 2 for bad input, and with 3 if
 the output was lost. On four cores, thirty buildings with seven measures each take about 6 seconds
@@ -92,12 +93,34 @@ Proved, of every plan that the search returns:
 - New heating meets the building's peak, and is large enough to deliver its year's heat, in its own
   year and in every later one. It's the smallest whole number of kW that does so in its own year.
 - Work that needs an empty building falls in a vacant year.
+- The three totals under "How it chooses" are those of the plan's own jobs and years, with each
+  building's fuel to the nearest cent, and plans are compared by them in that order.
+- Every job is worthwhile. If the plan can be carried out without it, and with its other jobs in the
+  same years, that plan is worse or overspends. Nor would one more job give a better plan in budget.
+
+Proved of the report, up to the wording and layout of its rows:
+
+- There's a warning for every year that misses its target, with the right number of kWh, and for
+  every year that each building spends on worn-out heating. No warning is false.
+- If the plan can be carried out without a job, then doing so bears out the job's reason: it has
+  more worn-out years, a higher cost, more kWh above target or, "for smaller heating", an
+  overspent year.
+- "No room in the budget" is given just when adding the measure in some year would give a better
+  plan, and that plan overspends. "Doesn't pay for itself" is only given if adding it lowers the cost
+  in no year. Heating that "would work against the target" or "would wear out sooner" does that in a
+  year in which it pays.
 
 Only tested:
 
-- That the plan is a good one. Small portfolios are compared with trying every plan, and generated
-  ones are checked for jobs that could be dropped.
-- Reading the sheets, and printing the report, with its fuel bills, reasons and warnings. A script
-  works out the costs, savings, sizes and missed targets of a thirty-building report for itself.
+- That the plan is a good one. Small portfolios are compared with trying every plan.
+- That a changed plan is only taken to be impossible if a building is occupied or heating is too
+  small, though that's proved of each single job. So the reason for insulation that later heating
+  can't do without is only tested, and so are "never vacant", "too small" and "other heating is
+  planned". A plain model checks every reason, and drops every job, in generated portfolios of up to
+  thirty buildings and ten years.
+- Reading the sheets, and printing the report: its words, its calendar years, its totals and which
+  row a reason is on. A script works out the costs, savings, fuel bills and warnings of two
+  thirty-building reports for itself, and checks their sizes. One has too little money for heating.
 
 The range of each number is checked as it's read, and arithmetic is checked for overflow at run time.
+The proofs are about runs that finish, and don't rule out such a check stopping the program.
