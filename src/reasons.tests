@@ -1,6 +1,6 @@
 import ./model { Outcome, excess, is_overspent, merit, total_of }
 import ./portfolio { Amount, Building, Portfolio }
-import ./samples { all_jobs, boiler, heat_pump, loft, portfolio_of, school, walls }
+import ./samples { all_jobs, boiler, heat_pump, jobs_of, loft, portfolio_of, school, walls }
 import ./search { best_plan, search }
 
 fn purposes(portfolio: Portfolio) -> List<Purpose> {
@@ -28,6 +28,15 @@ test "insulation can be there so that heating fits its budget, or its largest si
   }
 
   expect purposes(portfolio_of([building], [0, 30_000, 20_000])) == [:smaller_heating, :replacement]
+}
+
+test "a boiler doesn't pay for itself if it's scrapped before it has" {
+  // It would cost 15,000, and save 2,500 in each of the two years before the heat pump is bought.
+  var building = Building { ..school(), insulation: [] }
+  building.today.equipment.worn_out_from = 10
+  building.heating[0].efficiency = 100
+  (building.heating[1].max_kw, building.heating[1].fuel_price) = (none, 0.1)
+  expect jobs_of(best_plan(portfolio_of([building], [15_000, 0, 70_000]))) == [(heat_pump, 2)]
 }
 
 fn omission_from_school(measure: Measure, budgets: [Amount]) -> Omission {
