@@ -5,7 +5,14 @@ import ./portfolio {
   Year,
 }
 
-pub data Outcome { cents: List<Int>, kwh: List<Int>, worn: Int = 0, cost: Int = 0, jobs: Int = 0 }
+pub data Outcome {
+  cents: List<Int>,
+  kwh: List<Int>,
+  fuel: Int = 0,
+  worn: Int = 0,
+  cost: Int = 0,
+  jobs: Int = 0,
+}
 
 fn nothing(years: Size) -> Outcome {
   Outcome { cents: List.filled(years, 0), kwh: List.filled(years, 0) }
@@ -15,6 +22,7 @@ fn together(a: Outcome, b: Outcome) -> Outcome {
   Outcome {
     cents: List.filled_by(a.cents.size, year => a.cents[year] + b.cents[year]),
     kwh: List.filled_by(a.kwh.size, year => a.kwh[year] + b.kwh[year]),
+    fuel: a.fuel + b.fuel,
     worn: a.worn + b.worn,
     cost: a.cost + b.cost,
     jobs: a.jobs + b.jobs,
@@ -52,7 +60,9 @@ fn outcome_of(building: Building, jobs: [(Measure, Size)], years: Size) -> Outco
     }
 
     outcome.kwh[year] = (heat * 10_000).ceil_div(equipment.efficiency.units)
-    outcome.cost += (outcome.kwh[year] * equipment.fuel_price.units + 50) / 100
+    bill = (outcome.kwh[year] * equipment.fuel_price.units + 50) / 100
+    outcome.fuel += bill
+    outcome.cost += bill
     if equipment.worn_out_from <= year { outcome.worn += 1 }
   }
 
@@ -68,6 +78,9 @@ pub fn total_of(portfolio: Portfolio, jobs: [List<(Measure, Size)>]) -> Outcome?
 
   total
 }
+
+// All the money that's really paid out, with nothing spread over later years.
+pub fn paid_out(outcome: Outcome) -> Int { outcome.cents.sum() + outcome.fuel }
 
 pub fn is_overspent(outcome: Outcome, years: [Year]) -> Bool {
   any at, year in years { outcome.cents[at] > year.budget.units }

@@ -1,4 +1,4 @@
-import ./model { Outcome, excess, is_overspent, merit, total_of }
+import ./model { Outcome, excess, is_overspent, merit, paid_out, total_of }
 import ./portfolio { Amount, Building, Portfolio }
 import ./samples { all_jobs, boiler, heat_pump, jobs_of, loft, portfolio_of, school, walls }
 import ./search { best_plan, search }
@@ -122,6 +122,14 @@ fn Trial.is_purpose(self, job: (Measure, Size), given: Purpose) -> Bool {
   }
 }
 
+// Heating that the plan replaces has had its whole life, so by then it has paid or it never will.
+fn Trial.is_scrapped_at_a_loss(self, job: (Measure, Size)) -> Bool {
+  job.0 is :heating(_)
+    and @jobs[@building].any(later => later.0 is :heating(_) and later.1 > job.1)
+    and @without(job) is some(without)
+    and paid_out(without) <= paid_out(@now())
+}
+
 fn Trial.is_omission(self, measure: Measure, given: Omission) -> Bool {
   (now, years) = (@now(), @portfolio.years)
   building = @portfolio.buildings[@building]
@@ -159,6 +167,7 @@ fn true_reasons(seed: Int, building_count: Size, year_count: Size) -> List<Text>
     for (measure, year) in jobs[building] {
       given = purpose(edit plan, building, Booking { measure, year })
       expect trial.is_purpose((measure, year), given)
+      if trial.is_scrapped_at_a_loss((measure, year)) { expect given is :replacement | :target }
       texts.push(given.text)
     }
 
