@@ -26,7 +26,7 @@
   heating to a whole kW.
 - Insulation jobs in the same building and year are done in the order of their rows.
 - Insulation doesn't wear out during the plan. Heating does, and may be replaced more than once.
-- Heating may be replaced early. If the plan bought it, scrapping it cancels none of its cost.
+- Heating may be replaced early. If the plan bought it, the plan then bears all of its cost.
 - Heating that's left worn out is assumed to go on running at the same efficiency.
 - A job's saving is negative if new heating is less efficient than the old.
 - Of two plans that are otherwise equal, the one with fewer jobs wins.

@@ -77,7 +77,8 @@ Of the plans within budget, it prefers the one with:
 1. the fewest years that buildings spend on worn-out heating, then
 2. the fewest kWh above target, then
 3. the lowest cost: the fuel, plus each job's cost spread evenly over its `payback_years` or
-   `life_years`. Only years in the plan count. There's no interest or inflation.
+   `life_years`. Only years in the plan count, but heating that the plan buys and then replaces
+   counts in full. There's no interest or inflation.
 
 So a target that's out of reach draws the budget into any job that saves energy. Leave the targets
 empty to see what pays. The search isn't exhaustive, so a better plan may exist, most of all when

@@ -72,28 +72,28 @@ fn carry_out(building: Building, schedule: Schedule, year: Size, start: Conditio
 }
 
 // A year's fuel, and the plan's share of the jobs that are done in it.
-spec fn Stage.cost_cents(self, building: Building, years_left: Int) -> Int {
-  @end.fuel_bill().units + @jobs.sum(job => share_of_cost(job, building, years_left))
+spec fn Stage.cost_cents(self, building: Building, schedule: Schedule, year: Int) -> Int {
+  @end.fuel_bill().units + @jobs.sum(job => share_of_cost(job, building, schedule, year))
 }
 
-fn Stage.score(self, building: Building, year: Size, year_count: Size) -> Score {
+fn Stage.score(self, building: Building, schedule: Schedule, year: Size) -> Score {
   claim result.worn_out_years == if @end.equipment.worn_out_from <= year { 1 } else { 0 }
-  claim result.cost_cents == @cost_cents(building, year_count - year)
+  claim result.cost_cents == @cost_cents(building, schedule, year)
   claim result.job_count == @jobs.size and result.excess_kwh == 0
 
   var score = Score {}
-  for job in @jobs { score.add_job(job, building, year_count - year) }
+  for job in @jobs { score.add_job(job, building, schedule, year) }
   score.add_year(@end, year)
   score
 }
 
-// The score is that of these first years, in a plan of `year_count` years.
-spec fn is_score_of(score: Score, stages: [Stage], building: Building, year_count: Int) -> Bool {
+// The score is that of these first years of the schedule.
+spec fn is_score_of(score: Score, stages: [Stage], building: Building, schedule: Schedule) -> Bool {
   opaque
   years = range_list(0, stages.size)
   score.worn_out_years == years.count(year => stages[year].end.equipment.worn_out_from <= year)
     and score.excess_kwh == 0
-    and score.cost_cents == years.sum(year => stages[year].cost_cents(building, year_count - year))
+    and score.cost_cents == years.sum(year => stages[year].cost_cents(building, schedule, year))
     and score.job_count == years.sum(year => stages[year].jobs.size)
 }
 
@@ -112,7 +112,7 @@ pub type Forecast {
     every earlier in 0..year { needs_no_more(stage.end, @stages[earlier].end) }
   }
   claim @stages.size == @schedule.heating_by_year.size
-  claim is_score_of(@score, @stages, @building.value, @stages.size)
+  claim is_score_of(@score, @stages, @building.value, @schedule)
 
 pub spec fn Forecast.is_worn_out(self, year: Int) -> Bool {
   @stages.get(year) is some(stage) and stage.end.equipment.worn_out_from <= year
@@ -134,13 +134,13 @@ pub fn Forecast.new(building: Frozen<Building>, take schedule: Schedule) -> Fore
   stages.reserve(year_count)
   for year in 0..year_count {
     // `one_more_year` carries this from each year to the next.
-    invariant is_score_of(score, stages, building.value, year_count)
+    invariant is_score_of(score, stages, building.value, schedule)
 
     stage = carry_out(building.value, schedule, year, condition)
     condition = stage.end
     spec earlier = score
-    score = score.plus(stage.score(building.value, year, year_count))
-    proof one_more_year(earlier, score, stages, stage, building.value, year_count)
+    score = score.plus(stage.score(building.value, schedule, year))
+    proof one_more_year(earlier, score, stages, stage, building.value, schedule)
     stages.push(stage)
   }
 
@@ -224,14 +224,14 @@ proof fn one_more_year(
   done: [Stage],
   next: Stage,
   building: Building,
-  year_count: Int,
+  schedule: Schedule,
 ) {
-  require is_score_of(from, done, building, year_count)
+  require is_score_of(from, done, building, schedule)
   require to.worn_out_years - from.worn_out_years
     == if next.end.equipment.worn_out_from <= done.size { 1 } else { 0 }
-  require to.cost_cents - from.cost_cents == next.cost_cents(building, year_count - done.size)
+  require to.cost_cents - from.cost_cents == next.cost_cents(building, schedule, done.size)
   require to.job_count - from.job_count == next.jobs.size, to.excess_kwh == 0
-  claim is_score_of(to, done + [next], building, year_count)
+  claim is_score_of(to, done + [next], building, schedule)
 }
 
 pub proof fn one_job_fewer(forecast: Forecast, fewer: Forecast, dropped_in: Size) {

@@ -51,7 +51,9 @@ fn outcome_of(building: Building, jobs: [(Measure, Size)], years: Size) -> Outco
       if offer.max_kw is some(limit) and limit < kw { return none }
       price = offer.fixed_cost.units + offer.cost_per_kw.units * kw
       outcome.cents[year] += price
-      outcome.cost += min(price, price * (years - year) / offer.life_years)
+      is_scrapped = jobs.any(job => job.0 is :heating(_) and job.1 > year)
+      share = min(price, price * (years - year) / offer.life_years)
+      outcome.cost += if is_scrapped { price } else { share }
       equipment = Equipment {
         efficiency: offer.efficiency,
         fuel_price: offer.fuel_price,

@@ -32,6 +32,18 @@ pub spec fn Schedule.job_count(self, year: Int) -> Int {
     + if @heating_by_year.get(year) is some(some(_)) { 1 } else { 0 }
 }
 
+pub spec fn Schedule.has_heating_after(self, year: Int) -> Bool {
+  any later, index in @heating_by_year { later > year and index is not none }
+}
+
+pub fn Schedule.last_heating_year(self) -> Size? {
+  claim every year: Size {
+    @has_heating_after(year) == (result is some(last) and last > year)
+  }
+
+  @heating_by_year.find_last_where(index => index is not none)
+}
+
 // Insulation that's already booked is moved, and heating takes the place of any other in its year.
 pub fn Schedule.book(edit self, booking: Booking) {
   match booking.measure {

@@ -1,6 +1,7 @@
 // How plans are compared.
 import ./job { Job }
 import ./portfolio { Building, Condition }
+import ./schedule { Schedule }
 
 // Lower is better, and a field only counts when those above it are equal.
 pub data Score {
@@ -35,30 +36,33 @@ pub fn Score.add_year(edit self, condition: Condition, year: Int) {
   @cost_cents += condition.fuel_bill().units
 }
 
-// The part of a job's cost that falls in the plan's last `years_left` years, down to the cent.
-pub spec fn share_of_cost(job: Job, building: Building, years_left: Int) -> Int {
-  cents = job.cost.units
+// The part of a job's cost that the plan bears, if it's done in this year, down to the cent.
+pub spec fn share_of_cost(job: Job, building: Building, schedule: Schedule, year: Int) -> Int {
+  (cents, years_left) = (job.cost.units, schedule.heating_by_year.size - year)
   match job.work {
     :insulate(index) => cents * years_left / (building.insulation.get(index)?.payback_years else 1)
     :install(index, _) => {
       life = building.heating.get(index)?.life_years else 1
-      if years_left >= life { cents } else { cents * years_left / life }
+      is_used_up = years_left >= life or schedule.has_heating_after(year)
+      if is_used_up { cents } else { cents * years_left / life }
     }
   }
 }
 
 // A job's cost is spread evenly over its years, and only those in the plan count. Otherwise a job
 // near the plan's end would bear all of its cost and get little of its saving.
-pub fn Score.add_job(edit self, job: Job, building: Building, years_left: Int) {
-  claim @cost_cents == old @cost_cents + share_of_cost(job, building, years_left)
+pub fn Score.add_job(edit self, job: Job, building: Building, schedule: Schedule, year: Size) {
+  claim @cost_cents == old @cost_cents + share_of_cost(job, building, schedule, year)
 
+  years_left = schedule.heating_by_year.size - year
   (counted, spread_over) = match job.work {
     // The charge lasts as long as the saving, so that a long plan doesn't excuse a slow payback.
     :insulate(index) => (years_left, building.insulation[index].payback_years)
-    // The charge goes on even if the equipment is replaced early, so scrapping it isn't free.
+    // Heating that the plan replaces has no later years to bear any of its cost.
     :install(index, _) => {
       life = building.heating[index].life_years
-      (min(years_left, life), life)
+      is_replaced = schedule.last_heating_year() is some(last) and last > year
+      (if is_replaced { life } else { min(years_left, life) }, life)
     }
   }
 
