@@ -25,6 +25,16 @@ test "insulation is done if only the smaller boiler is affordable, even though i
   expect jobs_for(building, [0, 30_000, 20_000]) == [(walls, 1), (boiler, 2)]
 }
 
+test "thirty heat pumps each get the five measures that they need in order to fit" {
+  set_time_limit(120s)
+  var building = school()
+  (building.insulation[0].peak_saving, building.insulation[0].payback_years) = (15, 1)
+  building.insulation = List.filled(5, building.insulation[0])
+  building.heating = [building.heating[1]]
+  plan = best_plan(portfolio_of(List.filled(30, building), List.filled(3, Amount(9_000_000))))
+  expect plan.score().worn_out_years == 0
+}
+
 test "worn-out heating comes before a job that pays" {
   expect jobs_for(school(), [0, 0, 15_000]) == [(boiler, 2)]
 }
