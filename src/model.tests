@@ -233,3 +233,46 @@ pub fn odd_portfolio(seed: Int, building_count: Size, year_count: Size) -> Portf
   )
   Portfolio { years, buildings }
 }
+
+// A building, and jobs that replace its heating in time. The heating on offer is only just large
+// enough after that insulation, little of which pays.
+fn rescued_building(edit rng: Rng, years: Size) -> (Building, List<(Measure, Size)>) {
+  var building = random_building(edit rng, years)
+  due = rng.below(years)
+  building.today.equipment.worn_out_from = due
+  building.vacant_years = Set.of([rng.between(0, due)])
+  building.insulation = List.filled_by(rng.between(2, 8), _ => Insulation {
+    name: "Insulation",
+    cost: Money(rng.between(5000, 30_000)),
+    heat_saving: Percent(rng.between(0, 10)),
+    peak_saving: Percent(rng.between(5, 20)),
+    payback_years: rng.between(1, 15),
+    needs_vacancy: rng.chance(0.3),
+  })
+
+  var jobs: List<(Measure, Size)> = [(:heating(0), due)]
+  for index, offer in building.insulation {
+    year = if offer.needs_vacancy { building.vacant_years.keys()[0] } else { rng.between(0, due) }
+    if rng.chance(0.8) { jobs.push((:insulation(index), year)) }
+  }
+
+  building.heating = [Heating { ..building.heating[1], life_years: 20, needs_vacancy: false }]
+  for max_kw in 0..=100 {
+    building.heating[0].max_kw = max_kw
+    if outcome_of(building, jobs, years) is not none { return (building, jobs) }
+  }
+
+  panic("no drawn peak is above 100 kW")
+}
+
+// Each year has twice the money that a plan with no worn-out heating needs in it.
+pub fn rescuable_portfolio(seed: Int, building_count: Size, year_count: Size) -> Portfolio {
+  var rng = random.new(seed), portfolio = random_portfolio(seed, building_count, year_count)
+  rescues = List.filled_by(building_count, _ => rescued_building(edit rng, year_count))
+  portfolio.buildings = rescues.map(rescue => Frozen.of(rescue.0))
+  known = total_of(portfolio, rescues.map(rescue => rescue.1)) else panic("each job is possible")
+  expect known.worn == 0
+  for at, edit year in portfolio.years { year.budget = Money.units(2 * known.cents[at]) }
+
+  portfolio
+}

@@ -92,6 +92,15 @@ test "portfolios that a shorter search got wrong" {
   expect_best_plan(model.random_portfolio(seed, building_count, year_count))
 }
 
+// The walk is a tenth of its usual length, which stands in for a larger portfolio.
+test "no heating is left worn out if half of each budget could replace it all" {
+  set_time_limit(120s)
+  (building_count, year_count) = each((3, 8), (8, 5), (15, 3))
+  seed = each(0..5)
+  portfolio = model.rescuable_portfolio(seed, building_count, year_count)
+  expect rank_by_model(search(portfolio, seed, 200), portfolio) is some((0, _, _, _))
+}
+
 fn expect_every_job_worthwhile(plan: Plan, portfolio: Portfolio) {
   rank = rank_by_model(plan, portfolio) else panic("the model refuses the plan")
   for building, jobs in all_jobs(plan) {
