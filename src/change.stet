@@ -1,10 +1,18 @@
 // The smallest steps from one plan to another.
 import ./forecast { Forecast, one_job_fewer }
 import ./plan { Plan }
-import ./schedule { Booking }
+import ./schedule { Booking, Schedule }
 
 // Drops a job, adds one, or both, which can move a job or put another in its place.
 pub data Change { building: Size, cancel: Booking? = none, book: Booking? = none }
+
+// The building's schedule after this change.
+pub fn Change.schedule(self, plan: Plan) -> Schedule {
+  var schedule = plan.forecasts[@building].schedule
+  if @cancel is some(booking) { schedule.cancel(booking) }
+  if @book is some(booking) { schedule.book(booking) }
+  schedule
+}
 
 // The building's forecast after this change. Fails with a job.Obstacle if it can't be carried out.
 pub fn Change.forecast(self, plan: Plan) -> Forecast {
@@ -12,11 +20,7 @@ pub fn Change.forecast(self, plan: Plan) -> Forecast {
     identical(result.building, plan.forecasts[@building].building)
   }
 
-  current = plan.forecasts[@building]
-  var schedule = current.schedule
-  if @cancel is some(booking) { schedule.cancel(booking) }
-  if @book is some(booking) { schedule.book(booking) }
-  Forecast(current.building, schedule)
+  Forecast(plan.forecasts[@building].building, @schedule(plan))
 }
 
 // The plan after this change, for claims to speak of. The search edits one plan, and copies none.

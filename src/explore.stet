@@ -59,11 +59,42 @@ fn take_step(edit plan: Plan, edit rng: Rng) -> List<(Size, Forecast)> {
       break
     }
 
-    forecast = change.forecast(plan) catch _ { continue }
+    forecast = change.forecast(plan) catch obstacle {
+      if obstacle is :occupied { continue }
+      insulated_to_fit(plan, change, edit rng) else continue
+    }
+
     replaced.push((change.building, plan.exchange(change.building, forecast)))
   }
 
   replaced
+}
+
+// Makes a change that books heating which is too small, along with enough insulation for it to fit.
+// That may take several jobs, and if none helps by itself, a walk would hardly ever make them all.
+fn insulated_to_fit(plan: Plan, change: Change, edit rng: Rng) -> Forecast? {
+  claim if result is some(forecast) {
+    identical(forecast.building, plan.forecasts[change.building].building)
+  }
+
+  some(Booking { measure: :heating(_), year: due }) = change.book else return none
+  building = plan.forecasts[change.building].building
+  var schedule = change.schedule(plan)
+  var order = List.filled_by(building.insulation.size, index => Size(index))
+  rng.shuffle(edit order)
+  for index in order {
+    if schedule.insulation_years[index] is some(booked) and booked <= due { continue }
+
+    years = List
+      .filled_by(due + 1, year => Size(year))
+      .filter(
+        year => building.vacant_years.has(year) or not building.insulation[index].needs_vacancy
+      )
+    schedule.book(Booking { measure: :insulation(index), year: rng.choice(years) else continue })
+    return Forecast(building, copy schedule) catch _ { continue }
+  }
+
+  none
 }
 
 fn random_change(plan: Plan, edit rng: Rng) -> Change {
