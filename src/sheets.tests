@@ -72,6 +72,11 @@ test mistake_after {
   :heating, ",15,", ",0,"                      => "2: life_years: must be 1 to 9999"
 }
 
+test "a cost with a point between its thousands is refused" {
+  expect mistake_after(:insulation, "30000", "30.000")
+    == `3: cost: "30.000" may have a thousands separator, which isn't allowed`
+}
+
 test "there has to be a year" {
   expect read_years(each("", "year,budget,target_kwh\n")) fails Mistake { sheet: :years, .. }
 }
