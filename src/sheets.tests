@@ -77,6 +77,41 @@ test "a cost with a point between its thousands is refused" {
     == `3: cost: "30.000" may have a thousands separator, which isn't allowed`
 }
 
+// The school's sheets, with this text in one column of a sheet's last row.
+fn with_cell(sheet: Sheet, column: Str, cell: Str) -> Sheets {
+  lines = school_lines(sheet)
+  (names, row) = (lines[0].split(',').list(), lines[lines.size - 1])
+  var cells = row.split(',').map(old_cell => Text(old_cell))
+  cells[names.find(column) else panic("the sheet has that column")] = cell
+  edited(sheet, row, cells.join(","))
+}
+
+fn school_lines(sheet: Sheet) -> List<Text> {
+  sheets = school_sheets()
+  text = match sheet {
+    :years => sheets.years
+    :buildings => sheets.buildings
+    :insulation => sheets.insulation
+    :heating => sheets.heating
+  }
+
+  text.lines().map(line => Text(line))
+}
+
+type Thousands = Int where 1 <= it <= 999
+type Tens = Int where 0 <= it <= 99
+
+test "no column takes thousands for units" (thousands: Thousands, tens: Tens) {
+  cell = "{each("", " ", "+")}{thousands}.{tens.zero_pad(2)}0"
+  for sheet in Sheet.all {
+    for column in school_lines(sheet)[0].split(',') {
+      // In these, such a cell is a name, or an ordinary number with three decimal places.
+      if column is "measure" | "peak_kw" | "fuel_price" or column.ends_with("_percent") { continue }
+      expect read_portfolio(with_cell(sheet, column, cell)) fails Mistake { .. }
+    }
+  }
+}
+
 test "there has to be a year" {
   expect read_years(each("", "year,budget,target_kwh\n")) fails Mistake { sheet: :years, .. }
 }
