@@ -40,4 +40,5 @@
 - An efficiency under 10 percent is refused, since it's likely a fraction or a COP. The other
   ranges, in src/portfolio.stet, are far beyond any real building.
 - A number with too many decimal places is refused, not rounded. Money and percentages may have 2,
-  peaks 3, fuel prices 4, and the rest none.
+  peaks 3, fuel prices 4, and the rest none. Extra zeros are allowed, except where money or a whole
+  number could have a point between its thousands, as in 14.500.

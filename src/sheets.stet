@@ -57,18 +57,38 @@ data HeatingRow is csv.Csv {
 // A mistake in the row that's being read.
 data BadRow { message: Text }
 
+const money_columns = ["budget", "cost", "fixed_cost", "cost_per_kw"]
+
+// Money has no third decimal place, so 14.500 likely means 14500. The library would read 14.50,
+// though it refuses such a cell for a whole number.
+fn check_money(column: Str, cell: Str) {
+  (whole, some(places)) = cell.trim().cut('.') else return
+  if places.size == 3 and whole.to_int() is some(thousands) and 1 <= thousands <= 999 {
+    fail BadRow {
+      message: "{column}: \"{cell.trim()}\" may have a thousands separator, which isn't allowed",
+    }
+  }
+}
+
 fn each_row<T: csv.Csv + Owned>(sheet: Sheet, text: Str, handle: fn(T) fails BadRow) {
   var line = 1
   {
     var reader = csv.named_reader(text, ',')
     reader.rename_columns(name => name.trim().lower_ascii())
-    for column in csv.column_names<T>() {
+    columns = csv.column_names<T>()
+    for column in columns {
       if not reader.names.has(column) { fail BadRow { message: "there's no {column} column" } }
     }
 
     while reader.next() {
       line = reader.line
       if reader.row.all(cell => cell.is_blank()) { continue }
+      for column in columns {
+        if money_columns.has(column) and reader.get(column) is some(cell) {
+          check_money(column, cell)
+        }
+      }
+
       handle(reader.decode<T>(csv.RecordOptions { trim_cells: true }))
     }
   } catch failure {

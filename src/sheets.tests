@@ -37,6 +37,7 @@ test "a spreadsheet's habits don't matter" {
     ("building,", "\u{feff}Building ,"),
     ("School,Loft,", " SCHOOL , Loft , "),
     ("no\n", "no\n,,,,,,\n\n"),
+    ("10000,20,", "10000.000,20.000,"),
   )
 
   expect read_portfolio(edited(:insulation, from, to)).buildings[0].value == school()
