@@ -32,6 +32,11 @@ pub spec fn covers(job: Job, condition: Condition) -> Bool {
   if job.work is :install(_, size_kw) { condition.is_covered_by(size_kw) } else { true }
 }
 
+// A kilowatt less wouldn't do.
+spec fn is_no_larger_than_needed(job: Job, condition: Condition) -> Bool {
+  if job.work is :install(_, size_kw) { not condition.is_covered_by(size_kw - 1) } else { true }
+}
+
 spec fn needs_no_more(later: Condition, earlier: Condition) -> Bool {
   later.peak_kw <= earlier.peak_kw and later.heat_kwh <= earlier.heat_kwh
 }
@@ -41,6 +46,7 @@ spec fn Stage.follows(self, building: Building, schedule: Schedule, year: Int) -
   @jobs.size == schedule.job_count(year) and every at, job in @jobs {
     is_as_offered(job, building, year)
       and covers(job, @end)
+      and is_no_larger_than_needed(job, @end)
       and schedule.has(job.measure(), year)
       and every earlier in 0..at { @jobs[earlier].measure() != job.measure() }
   }
