@@ -102,3 +102,31 @@ pub proof fn dropping_a_job_leaves_the_rest(plan: Plan, building: Size, booking:
     }
   }
 }
+
+// The plan with one more job has it in that year. It has all of the others too, except that
+// insulation is moved if it was already booked, and heating takes the place of any in its year.
+pub proof fn adding_a_job_leaves_the_rest(plan: Plan, building: Size, booking: Booking) {
+  spec add = Change { building, book: booking }
+
+  require add.is_single(plan)
+
+  claim if add.applied_to(plan) returns more {
+    more.has_portfolio_of(plan) and every at, forecast in plan.forecasts {
+      every other: Booking {
+        more.forecasts[at].schedule.has(other.measure, other.year)
+          == if at == building and displaces(booking, other) {
+            other == booking
+          } else {
+            forecast.schedule.has(other.measure, other.year)
+          }
+      }
+    }
+  }
+}
+
+spec fn displaces(booking: Booking, other: Booking) -> Bool {
+  match booking.measure {
+    :insulation(_) => other.measure == booking.measure
+    :heating(_) => other.measure is :heating(_) and other.year == booking.year
+  }
+}
