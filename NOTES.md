@@ -1,8 +1,18 @@
 # Notes
 
 ## Open questions
+- **Should insulation get the whole saving on smaller heating at once?** Taken as no: it gets a
+  year's share of that saving for each year of the heating that's in the plan. So a 15,000 measure
+  that takes 16,800 off a heat pump "doesn't pay for itself" if its `payback_years` is 5 and the
+  pump lasts 20, or if it has to be done years before a pump that comes at the plan's end.
+  Crediting all of it would, in turn, make heating that's dear for each kW look cheaper than it is.
+  One period for all jobs would mend the first case, and counting years after the plan the second.
+- **Is a good plan enough, or does it have to be the best?** Taken as enough, so a warning doesn't
+  mean that no plan could avoid it. In trials of thirty buildings, with targets that the budgets
+  could only just meet, 5 to 8 of ten years were missed. With a tenth more money, none was.
 - **Is a job that doesn't pay "worthwhile" if it helps to meet a target?** Taken as yes, at any
-  price that the budget allows. With no targets, only jobs that pay and replacements are planned.
+  price that the budget allows, even 500,000 for the last kWh. With no targets, only jobs that pay
+  and replacements are planned.
 - **What comes first when money is short?** Replacing worn-out heating, then the targets, then cost.
 - **What is the target?** Taken as the most kWh that all the buildings together may buy in a year.
 - **Does unspent budget carry over?** Taken as no, since that year would then exceed its own budget.
@@ -33,7 +43,8 @@
 - The reasons in the report come from changing one job at a time. "No room in the budget" means that
   the measure would pay, help with a missed target or replace worn-out heating, if there were money.
   Heating that pays is still left out if it "would work against the target", by using more kWh, or
-  "would wear out sooner" than the heating that's there.
+  "would wear out sooner" than the heating that's there. Heating that's "too small for the
+  building" might fit after insulation that was also left out.
 - Names match whatever their case. A building that's listed twice is refused, and so is a measure
   that's listed twice for one building.
 - A building is refused if its peak, running all year, couldn't deliver its yearly heat.

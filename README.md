@@ -42,13 +42,14 @@ When  What
 heating is sized for the peak, or for delivering the year's heat in 8,760 hours if that takes more.
 
 It exits with 0 when it prints a plan, even one with warnings, with 2 for bad input, and with 3 if
-the output was lost. On four cores, thirty buildings with seven measures each take about 6 seconds
-for ten years, and 16 for twenty-four. Three hundred buildings take about a minute for ten years.
+the output was lost. On four cores, thirty buildings with seven measures each take up to 10 seconds
+for ten years, and 40 for twenty-four. Three hundred buildings take about a minute for ten years.
 
 ## What you supply
 
 Copy [examples/village](examples/village), and edit its four sheets. They're UTF-8 CSV, with commas
-between cells and no thousands separators. Other columns are ignored. Use any one currency.
+between cells and no thousands separators. Other columns are ignored, but no two may have the same
+heading. Use any one currency.
 
 | Sheet | Column | Meaning |
 |-|-|-|
@@ -62,7 +63,7 @@ between cells and no thousands separators. Other columns are ignored. Use any on
 | | `vacant_years` | Such as `2028 2030-2032`. May be empty |
 | insulation.csv | `building`, `measure`, `cost` | Anything that lowers a building's demand |
 | | `heat_saving_percent`, `peak_saving_percent` | What it saves of the demand that's left |
-| | `payback_years` | The time in which it has to pay for itself, such as its life |
+| | `payback_years` | The years that its cost is spread over, such as its life |
 | | `needs_vacancy` | `yes` if it can only be done in a vacant year, or `no` |
 | heating.csv | `building`, `measure` | Equipment that could replace a building's heating |
 | | `fixed_cost`, `cost_per_kw` | It costs the first, plus the second for each kW of its size |
@@ -80,7 +81,10 @@ Of the plans within budget, it prefers the one with:
    `life_years`. Only years in the plan count, but heating that the plan buys and then replaces
    counts in full. There's no interest or inflation.
 
-So a target that's out of reach draws the budget into any job that saves energy. Leave the targets
+A job "pays for itself" if it lowers that cost. The saving on smaller heating is spread over the
+heating's life too, so a `payback_years` that's shorter than that life undervalues insulation.
+
+A target that's out of reach draws the budget into any job that saves energy. Leave the targets
 empty to see what pays. The search isn't exhaustive, so a better plan may exist, most of all when
 money is very short. The same sheets always give the same plan.
 
@@ -113,7 +117,8 @@ Proved of the report, up to the wording and layout of its rows:
 
 Only tested:
 
-- That the plan is a good one. Small portfolios are compared with trying every plan.
+- That the plan is a good one. Small portfolios are compared with trying every plan. Larger ones,
+  whose heating only fits after several insulation jobs, have to get all of it replaced in time.
 - That a changed plan is only taken to be impossible if a building is occupied or heating is too
   small, though that's proved of each single job. So the reason for insulation that later heating
   can't do without is only tested, and so are "never vacant", "too small" and "other heating is
