@@ -7,17 +7,6 @@
   pump lasts 20, or if it has to be done years before a pump that comes at the plan's end.
   Crediting all of it would, in turn, make heating that's dear for each kW look cheaper than it is.
   One period for all jobs would mend the first case, and counting years after the plan the second.
-- **Is a good plan enough, or does it have to be the best?** Taken as enough, so a warning doesn't
-  mean that no plan could avoid it. In trials of thirty buildings, with targets that the budgets
-  could only just meet, 5 to 8 of ten years were missed. With a tenth more money, none was.
-- **Is a job that doesn't pay "worthwhile" if it helps to meet a target?** Taken as yes, at any
-  price that the budget allows, even 500,000 for the last kWh. With no targets, only jobs that pay
-  and replacements are planned.
-- **What comes first when money is short?** Replacing worn-out heating, then the targets, then cost.
-- **What is the target?** Taken as the most kWh that all the buildings together may buy in a year.
-- **Does unspent budget carry over?** Taken as no, since that year would then exceed its own budget.
-- **When in its year is a job done?** Taken as before the heating season, with insulation first. So
-  a job saves for the whole of its year, and new heating is sized after that year's insulation.
 - **What if insulation cuts the peak so far that it couldn't deliver the year's heat?** The savings
   are taken as given, and new heating is sized to deliver that heat by running all year. That's the
   least that could work, with no margin. Refusing such a measure would be the other choice.
@@ -32,6 +21,14 @@
 6. Every planned job is worthwhile: without it, the plan would be worse or would break a rule.
 
 ## Other rules
+- A good plan is enough, and it needn't be the best. So a warning doesn't mean that no plan could
+  avoid it.
+- A target justifies a job that doesn't pay, at any price within the budget.
+- When money is short, worn-out heating comes first, then targets, then cost.
+- The target is the kWh that all the buildings together buy in a year.
+- Unspent budget doesn't carry over.
+- A job is done before its year's heating season, with insulation first. So it saves for the whole
+  of its year, and new heating is sized after that year's insulation.
 - Demand and energy use round up to a kWh, peaks to a watt, and
   heating to a whole kW.
 - Insulation jobs in the same building and year are done in the order of their rows.
