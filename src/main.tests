@@ -86,6 +86,66 @@ test "bad input gets a message and no plan" with scenarios {
   })
 }
 
+// A larger school whose heating is worn out, with these years, measures and heating on offer.
+fn write_worn_out_school(years: Str, insulation: Str, heating: Str) {
+  sheets = school_sheets()
+  write_file("in/years.csv", "{sheets.years.lines()[0]}\n{years}")
+  write_file("in/buildings.csv", "{sheets.buildings.lines()[0]}\nSchool,240000,140,78,0.08,20,20,")
+  write_file("in/insulation.csv", insulation)
+  write_file("in/heating.csv", "{sheets.heating.lines()[0]}\n{heating}")
+}
+
+// Plans two years for that school, with glazing that takes 16,800 off its heat pump.
+fn run_with_glazing(headings: Str, cells: Str) -> CommandResult {
+  write_worn_out_school(
+    "2027,200000,\n2028,200000,",
+    """
+      building,measure,cost,heat_saving_percent,peak_saving_percent,{headings},needs_vacancy
+      School,Glazing,15000,8,15,{cells},no
+      """,
+    "School,Heat pump,20000,800,,320,0.26,20,no",
+  )
+
+  run_command("in")
+}
+
+test "glazing that lasts 20 years is planned, whatever its payback time" with scenarios {
+  expected = """
+    JOBS
+    Year  Building  Job                                Cost  Saves kWh/yr  Why
+    2027  School    Glazing                       15,000.00        24,616  pays for itself
+    2027  School    Heat pump, 119 kW (not 140)  115,200.00       214,077  old heating wears out
+
+    LEFT OUT
+    None.
+
+    YEARS
+    Year       Budget       Spent  Fuel bill  Use kWh  Target kWh
+    Today                          24,615.44  307,693
+    2027   200,000.00  130,200.00  17,940.00   69,000
+    2028   200,000.00        0.00  17,940.00   69,000
+    Total  400,000.00  130,200.00
+
+    WARNINGS
+    None.
+
+    """
+
+  cells = each("5,20", "4.5,20")
+  with_school(() => {
+    expect run_with_glazing("payback_years,life_years", cells) == CommandResult { stdout: expected }
+  })
+}
+
+test "a payback time isn't taken in place of a life" with scenarios {
+  with_school(() => {
+    expect run_with_glazing("payback_years", "5") == CommandResult {
+      exit_code: 2,
+      stderr: "retrofit: insulation.csv, line 1: there's no life_years column\n",
+    }
+  })
+}
+
 test "output that's lost ends the tool with 3" with scenarios {
   with_school(() => {
     process = start_command("in")
