@@ -113,6 +113,38 @@ test "no column takes thousands for units" (thousands: Thousands, tens: Tens) {
   }
 }
 
+// The school with just its loft, which has this life, and with one more column in insulation.csv.
+fn loft_sheets(life: Lifetime, place: Place, heading: Str, cell: Str) -> Sheets {
+  var columns: List<(Text, Text)> = [
+    ("building", "School"),
+    ("measure", "Loft"),
+    ("cost", "10000"),
+    ("heat_saving_percent", "20"),
+    ("peak_saving_percent", "10"),
+    ("life_years", "{life}"),
+    ("needs_vacancy", "no"),
+  ]
+
+  columns.insert(place, (Text(heading), "\"{cell.replace("\"", "\"\"")}\""))
+  (headings, cells) = (columns.map(column => column.0), columns.map(column => column.1))
+  Sheets { ..school_sheets(), insulation: "{headings.join(",")}\n{cells.join(",")}" }
+}
+
+type Place = Int where 0 <= it <= 7
+
+test "a measure's life comes from life_years, and no other column has a say" (
+  life: Lifetime,
+  place: Place,
+  number: Lifetime,
+  text: Text,
+) {
+  heading = each("payback_years", " Payback_Years", "life", "notes")
+  sheets = loft_sheets(life, place, heading, each("{number}", "{number}.5", "", text))
+  var expected = school()
+  expected.insulation = [Insulation { ..expected.insulation[0], payback_years: life }]
+  expect read_portfolio(sheets).buildings[0].value == expected
+}
+
 test "there has to be a year" {
   expect read_years(each("", "year,budget,target_kwh\n")) fails Mistake { sheet: :years, .. }
 }
