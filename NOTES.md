@@ -1,12 +1,6 @@
 # Notes
 
 ## Open questions
-- **Should insulation get the whole saving on smaller heating at once?** Taken as no: it gets a
-  year's share of that saving for each year of the heating that's in the plan. So a 15,000 measure
-  that takes 16,800 off a heat pump "doesn't pay for itself" if its `payback_years` is 5 and the
-  pump lasts 20, or if it has to be done years before a pump that comes at the plan's end.
-  Crediting all of it would, in turn, make heating that's dear for each kW look cheaper than it is.
-  One period for all jobs would mend the first case, and counting years after the plan the second.
 - **What if insulation cuts the peak so far that it couldn't deliver the year's heat?** The savings
   are taken as given, and new heating is sized to deliver that heat by running all year. That's the
   least that could work, with no margin. Refusing such a measure would be the other choice.
@@ -19,6 +13,7 @@
 4. Work that needs an empty building is only planned for a year in which the building is vacant.
 5. Every year that misses its target is reported, and so is heating that's left worn out.
 6. Every planned job is worthwhile: without it, the plan would be worse or would break a rule.
+7. A `payback_years` column never affects a plan.
 
 ## Other rules
 - A good plan is enough, and it needn't be the best. So a warning doesn't mean that no plan could
@@ -32,7 +27,7 @@
 - Demand and energy use round up to a kWh, peaks to a watt, and
   heating to a whole kW.
 - Insulation jobs in the same building and year are done in the order of their rows.
-- Insulation doesn't wear out during the plan. Heating does, and may be replaced more than once.
+- Heating wears out during the plan, and may be replaced more than once.
 - Heating may be replaced early. If the plan bought it, the plan then bears all of its cost.
 - Heating that's left worn out is assumed to go on running at the same efficiency.
 - A job's saving is negative if new heating is less efficient than the old.
@@ -42,6 +37,7 @@
   Heating that pays is still left out if it "would work against the target", by using more kWh, or
   "would wear out sooner" than the heating that's there. Heating that's "too small for the
   building" might fit after insulation that was also left out.
+- An insulation sheet without `life_years` is refused, even if it has `payback_years`.
 - Names match whatever their case. A building that's listed twice is refused, and so is a measure
   that's listed twice for one building.
 - A building is refused if its peak, running all year, couldn't deliver its yearly heat.

@@ -63,7 +63,7 @@ heading. Use any one currency.
 | | `vacant_years` | Such as `2028 2030-2032`. May be empty |
 | insulation.csv | `building`, `measure`, `cost` | Anything that lowers a building's demand |
 | | `heat_saving_percent`, `peak_saving_percent` | What it saves of the demand that's left |
-| | `payback_years` | The years that its cost is spread over, such as its life |
+| | `life_years` | The years that it lasts. This is a life, and not a payback time |
 | | `needs_vacancy` | `yes` if it can only be done in a vacant year, or `no` |
 | heating.csv | `building`, `measure` | Equipment that could replace a building's heating |
 | | `fixed_cost`, `cost_per_kw` | It costs the first, plus the second for each kW of its size |
@@ -77,12 +77,12 @@ Of the plans within budget, it prefers the one with:
 
 1. the fewest years that buildings spend on worn-out heating, then
 2. the fewest kWh above target, then
-3. the lowest cost: the fuel, plus each job's cost spread evenly over its `payback_years` or
-   `life_years`. Only years in the plan count, but heating that the plan buys and then replaces
-   counts in full. There's no interest or inflation.
+3. the lowest cost: the fuel, plus each job's cost spread evenly over its `life_years`. Only years
+   in the plan count, but heating that the plan buys and then replaces counts in full. There's no
+   interest or inflation.
 
-A job "pays for itself" if it lowers that cost. The saving on smaller heating is spread over the
-heating's life too, so a `payback_years` that's shorter than that life undervalues insulation.
+A job "pays for itself" if it lowers that cost. Insulation goes on saving to the plan's end. It's
+taken to be renewed, so its yearly share goes on too, but renewals aren't jobs and use no budget.
 
 A target that's out of reach draws the budget into any job that saves energy. Leave the targets
 empty to see what pays. The search isn't exhaustive, so a better plan may exist, most of all when

@@ -40,7 +40,7 @@ fn outcome_of(building: Building, jobs: [(Measure, Size)], years: Size) -> Outco
       heat = (heat * (10_000 - offer.heat_saving.units) + 9999) / 10_000
       watts = (watts * (10_000 - offer.peak_saving.units) + 9999) / 10_000
       outcome.cents[year] += offer.cost.units
-      outcome.cost += offer.cost.units * (years - year) / offer.payback_years
+      outcome.cost += offer.cost.units * (years - year) / offer.life_years
     }
 
     for index, offer in building.heating {
@@ -159,7 +159,7 @@ fn random_building(edit rng: Rng, years: Size) -> Building {
       cost: Money.units(rng.below(3_000_000)),
       heat_saving: Percent.units(rng.below(4000)),
       peak_saving: Percent.units(rng.below(4000)),
-      payback_years: rng.between(1, 30),
+      life_years: rng.between(1, 30),
       needs_vacancy: rng.chance(0.3),
     }),
     heating: List.filled_by(2, kind => Heating {
@@ -200,7 +200,7 @@ fn odd_building(edit rng: Rng, name: Str, years: Size) -> Building {
     if rng.chance(0.1) { offer.cost = 0 }
     if rng.chance(0.2) { offer.heat_saving = Percent(rng.below(3) * 50) }
     if rng.chance(0.4) { offer.peak_saving = Percent(rng.between(5, 10) * 10) }
-    if rng.chance(0.4) { offer.payback_years = 1 }
+    if rng.chance(0.4) { offer.life_years = 1 }
   }
 
   for index, edit offer in building.heating {
@@ -246,7 +246,7 @@ fn rescued_building(edit rng: Rng, years: Size) -> (Building, List<(Measure, Siz
     cost: Money(rng.between(5000, 30_000)),
     heat_saving: Percent(rng.between(0, 10)),
     peak_saving: Percent(rng.between(5, 20)),
-    payback_years: rng.between(1, 15),
+    life_years: rng.between(1, 15),
     needs_vacancy: rng.chance(0.3),
   })
 

@@ -54,7 +54,7 @@ pub data Insulation {
   cost: Amount,
   heat_saving: Saving,
   peak_saving: Saving,
-  payback_years: Lifetime,
+  life_years: Lifetime,
   needs_vacancy: Bool = false,
 }
 

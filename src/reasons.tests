@@ -20,7 +20,7 @@ test "a job pays, replaces old heating or is for the target" {
 
 test "insulation can be there so that heating fits its budget, or its largest size" {
   var building = school()
-  for edit insulation in building.insulation { insulation.payback_years = 1 }
+  for edit insulation in building.insulation { insulation.life_years = 1 }
   if each(true, false) {
     building.heating[0].cost_per_kw = 300
   } else {

@@ -23,19 +23,13 @@ pub fn school() -> Building {
     },
     vacant_years: Set.of([1]),
     insulation: [
-      Insulation {
-        name: "Loft",
-        cost: 10_000,
-        heat_saving: 20,
-        peak_saving: 10,
-        payback_years: 20,
-      },
+      Insulation { name: "Loft", cost: 10_000, heat_saving: 20, peak_saving: 10, life_years: 20 },
       Insulation {
         name: "Walls",
         cost: 30_000,
         heat_saving: 50,
         peak_saving: 50,
-        payback_years: 30,
+        life_years: 30,
         needs_vacancy: true,
       },
     ],
@@ -99,7 +93,7 @@ pub fn school_sheets() -> Sheets {
       School,100000,100,80,0.10,18,20,2028
       """,
     insulation: """
-      building,measure,cost,heat_saving_percent,peak_saving_percent,payback_years,needs_vacancy
+      building,measure,cost,heat_saving_percent,peak_saving_percent,life_years,needs_vacancy
       School,Loft,10000,20,10,20,no
       School,Walls,30000,50,50,30,yes
       """,

@@ -40,7 +40,7 @@ pub fn Score.add_year(edit self, condition: Condition, year: Int) {
 pub spec fn share_of_cost(job: Job, building: Building, schedule: Schedule, year: Int) -> Int {
   (cents, years_left) = (job.cost.units, schedule.heating_by_year.size - year)
   match job.work {
-    :insulate(index) => cents * years_left / (building.insulation.get(index)?.payback_years else 1)
+    :insulate(index) => cents * years_left / (building.insulation.get(index)?.life_years else 1)
     :install(index, _) => {
       life = building.heating.get(index)?.life_years else 1
       is_used_up = years_left >= life or schedule.has_heating_after(year)
@@ -56,8 +56,8 @@ pub fn Score.add_job(edit self, job: Job, building: Building, schedule: Schedule
 
   years_left = schedule.heating_by_year.size - year
   (counted, spread_over) = match job.work {
-    // The charge lasts as long as the saving, so that a long plan doesn't excuse a slow payback.
-    :insulate(index) => (years_left, building.insulation[index].payback_years)
+    // Insulation is taken to be renewed, so its yearly share goes on as long as its saving does.
+    :insulate(index) => (years_left, building.insulation[index].life_years)
     // Heating that the plan replaces has no later years to bear any of its cost.
     :install(index, _) => {
       life = building.heating[index].life_years

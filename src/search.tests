@@ -18,7 +18,7 @@ test "a job fits a budget that's exactly its cost, and not one that's a cent les
 
 test "insulation is done if only the smaller boiler is affordable, even though it doesn't pay" {
   var building = school()
-  for edit insulation in building.insulation { insulation.payback_years = 1 }
+  for edit insulation in building.insulation { insulation.life_years = 1 }
   expect jobs_for(building, [0, 30_000, 15_000]) == [(boiler, 2)]
 
   building.heating[0].cost_per_kw = 300
@@ -28,7 +28,7 @@ test "insulation is done if only the smaller boiler is affordable, even though i
 test "thirty heat pumps each get the five measures that they need in order to fit" {
   set_time_limit(120s)
   var building = school()
-  (building.insulation[0].peak_saving, building.insulation[0].payback_years) = (15, 1)
+  (building.insulation[0].peak_saving, building.insulation[0].life_years) = (15, 1)
   building.insulation = List.filled(5, building.insulation[0])
   building.heating = [building.heating[1]]
   plan = best_plan(portfolio_of(List.filled(30, building), List.filled(3, Amount(9_000_000))))

@@ -38,7 +38,7 @@ data InsulationRow is csv.Csv {
   cost: Amount,
   heat_saving_percent: Saving,
   peak_saving_percent: Saving,
-  payback_years: Lifetime,
+  life_years: Lifetime,
   needs_vacancy: Bool,
 }
 
@@ -204,7 +204,7 @@ pub fn read_portfolio(sheets: Sheets) -> Portfolio {
       cost: row.cost,
       heat_saving: row.heat_saving_percent,
       peak_saving: row.peak_saving_percent,
-      payback_years: row.payback_years,
+      life_years: row.life_years,
       needs_vacancy: row.needs_vacancy,
     })
   })

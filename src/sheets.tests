@@ -141,7 +141,7 @@ test "a measure's life comes from life_years, and no other column has a say" (
   heading = each("payback_years", " Payback_Years", "life", "notes")
   sheets = loft_sheets(life, place, heading, each("{number}", "{number}.5", "", text))
   var expected = school()
-  expected.insulation = [Insulation { ..expected.insulation[0], payback_years: life }]
+  expected.insulation = [Insulation { ..expected.insulation[0], life_years: life }]
   expect read_portfolio(sheets).buildings[0].value == expected
 }
 

@@ -79,7 +79,7 @@ def write_sheets(buildings, budget, targets):
                  for name, b in buildings.items()])
     write_sheet("insulation.csv",
                 "building,measure,cost,heat_saving_percent,peak_saving_percent,needs_vacancy,"
-                "payback_years",
+                "life_years",
                 [(name, measure, *terms, 25)
                  for name, b in buildings.items() for measure, terms in b.quotes.items()])
     write_sheet("heating.csv",
