@@ -84,6 +84,12 @@ Of the plans within budget, it prefers the one with:
 A job "pays for itself" if it lowers that cost. Insulation goes on saving to the plan's end. It's
 taken to be renewed, so its yearly share goes on too, but renewals aren't jobs and use no budget.
 
+The saving on smaller heating is spread over the heating's life too, which has two limits:
+
+- A measure that lasts 5 years may not pay, though it shrinks heating that lasts 20.
+- Insulation that's done long before heating that comes at the plan's end gets little credit for
+  shrinking it, unless you make the plan longer.
+
 A target that's out of reach draws the budget into any job that saves energy. Leave the targets
 empty to see what pays. The search isn't exhaustive, so a better plan may exist, most of all when
 money is very short. The same sheets always give the same plan.

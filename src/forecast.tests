@@ -38,3 +38,15 @@ test "the score counts fuel, a share of each job and each year on worn-out heati
   expect school_with([(boiler, 2)]).score
     == Score { cost_cents: (50_000 + 2000) * 100, job_count: 1 }
 }
+
+test "insulation that's outlived goes on saving and costing its share, with no job or spending" {
+  var building = school(), schedule = Schedule.empty(school(), 4)
+  building.insulation[0].life_years = 2
+  schedule.book(Booking { measure: loft, year: 0 })
+  forecast = Forecast(Frozen.of(building), schedule)
+  expect forecast.uses() == [100_000, 100_000, 100_000, 100_000]
+  expect forecast.stages.map(stage => stage.spent) == [10_000, 0, 0, 0]
+
+  // Each year has 10,000 of fuel, and half of the loft's cost.
+  expect forecast.score == Score { worn_out_years: 2, cost_cents: 4 * 15_000 * 100, job_count: 1 }
+}

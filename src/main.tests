@@ -137,6 +137,34 @@ test "glazing that lasts 20 years is planned, whatever its payback time" with sc
   })
 }
 
+test "glazing that lasts 5 years doesn't pay, though it shrinks heating that lasts 20"
+    with scenarios {
+  expected = """
+    JOBS
+    Year  Building  Job                      Cost  Saves kWh/yr  Why
+    2027  School    Heat pump, 140 kW  132,000.00       232,693  old heating wears out
+
+    LEFT OUT
+    Building  Measure  Why
+    School    Glazing  doesn't pay for itself
+
+    YEARS
+    Year       Budget       Spent  Fuel bill  Use kWh  Target kWh
+    Today                          24,615.44  307,693
+    2027   200,000.00  132,000.00  19,500.00   75,000
+    2028   200,000.00        0.00  19,500.00   75,000
+    Total  400,000.00  132,000.00
+
+    WARNINGS
+    None.
+
+    """
+
+  with_school(() => {
+    expect run_with_glazing("life_years", "5") == CommandResult { stdout: expected }
+  })
+}
+
 test "a payback time isn't taken in place of a life" with scenarios {
   with_school(() => {
     expect run_with_glazing("payback_years", "5") == CommandResult {

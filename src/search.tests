@@ -1,5 +1,5 @@
 import ./model
-import ./portfolio { Amount, Building, Measure }
+import ./portfolio { Amount, Building, Insulation, Measure }
 import ./samples { all_jobs, boiler, heat_pump, jobs_of, loft, portfolio_of, school, walls }
 
 fn jobs_for(building: Building, budgets: [Amount]) -> List<(Measure, Size)> {
@@ -23,6 +23,16 @@ test "insulation is done if only the smaller boiler is affordable, even though i
 
   building.heating[0].cost_per_kw = 300
   expect jobs_for(building, [0, 30_000, 20_000]) == [(walls, 1), (boiler, 2)]
+}
+
+// These walls save no fuel, and can only be done in year 1. They take 5,000 off the boiler.
+test "insulation that's done long before the plan's last boiler only pays in a longer plan" {
+  var building = school()
+  building.today.equipment.worn_out_from = 7
+  building.insulation = [Insulation { ..building.insulation[1], cost: 4000, heat_saving: 0 }]
+  building.heating.truncate(1)
+  expect jobs_for(building, List.filled(8, Amount(99_000))) == [(boiler, 7)]
+  expect jobs_for(building, List.filled(15, Amount(99_000))) == [(:insulation(0), 1), (boiler, 7)]
 }
 
 test "thirty heat pumps each get the five measures that they need in order to fit" {
