@@ -23,10 +23,11 @@ expect_exit 0 "$PROGRAM" "$examples/village"
 expect_text out 'Gas boiler, 84 kW (not 140)'
 expect_text out '2028  The target is missed by 23,077 kWh.'
 
-# This loft cuts the peak to 14 kW, but 228,000 kWh a year takes 27.
+# This loft and heat store together cut the peak to 14 kW, but 228,000 kWh a year takes 27.
 cp -R "$examples/village" flat
-sed 's/^School,Loft,14000,15,15/School,Loft,14000,5,90/' "$examples/village/insulation.csv" \
+sed 's/^School,Loft,14000,15,15/School,Loft,14000,5,60/' "$examples/village/insulation.csv" \
   > flat/insulation.csv
+echo 'School,Heat store,100,0,75,30,no' >> flat/insulation.csv
 expect_exit 0 "$PROGRAM" flat
 expect_text out '27 kW (not 140)'
 

@@ -19,8 +19,8 @@ INSULATION = {
     "Controls": (40, 8, 0, "no"),
 }
 
-# This cuts the peak so far that the year's heat decides the size of new heating.
-HEAT_STORE = {"Heat store": (30, 1, 90, "no")}
+# Together, these cut the peak so far that the year's heat decides the size of new heating.
+PEAK_CUTS = {"Heat store": (20, 1, 70, "no"), "Slow start": (10, 0, 70, "no")}
 
 # The fixed cost, the cost for each kW, the largest size, the efficiency and the fuel's price.
 HEATING = {"Boiler": (8000, 150, 500, 92, "0.08"), "Heat pump": (15000, 800, 150, 320, "0.22")}
@@ -36,6 +36,7 @@ class Building:
         self.fuel_price = fuel_price
         self.new_life = new_life
         self.worn_out_from = YEARS[0] + 20 - self.age
+        self.was_sized_for_heat = False
         self.quotes = {name: (terms[0] * self.peak, *terms[1:])
                        for name, terms in insulation.items()}
 
@@ -60,6 +61,7 @@ class Building:
         fixed_cost, cost_per_kw, max_kw, self.efficiency, self.fuel_price = HEATING[heating[1]]
         assert self.peak <= size <= max_kw, "the heating is the wrong size"
         assert size * 24 * 365 >= self.heat, "the heating can't deliver the year's heat"
+        self.was_sized_for_heat |= ceil(self.peak) * 24 * 365 < self.heat
         self.worn_out_from = year + self.new_life
         return fixed_cost + cost_per_kw * size
 
@@ -163,12 +165,12 @@ def plan_and_audit(budget, insulation, new_life, fuel_price):
 
     report = plan()
     assert "The target is missed" in report
-    return report, *audit(report, buildings, budget, targets)
+    return report, buildings, *audit(report, buildings, budget, targets)
 
 
 def with_enough_for_heating():
     budget = Fraction("300000.01")
-    report, spending, worn_periods = plan_and_audit(budget, INSULATION, 20, "0.08")
+    report, _, spending, worn_periods = plan_and_audit(budget, INSULATION, 20, "0.08")
     assert min(spending) > budget * 3 / 4, "money is left idle while targets are missed"
     assert not worn_periods, worn_periods
     assert plan() == report, "a second run gave another plan"
@@ -176,8 +178,9 @@ def with_enough_for_heating():
 
 def with_too_little_for_heating():
     """New heating wears out too, and this price of fuel leaves parts of a cent in the bills."""
-    report, _, worn_periods = plan_and_audit(Fraction(40000), INSULATION | HEAT_STORE, 3, "0.0875")
-    assert "Heat store" in report.split("\n\n")[0], "no heating was sized for the year's heat"
+    _, buildings, _, worn_periods = plan_and_audit(
+        Fraction(40000), INSULATION | PEAK_CUTS, 3, "0.0875")
+    assert any(b.was_sized_for_heat for b in buildings.values()), "the peak decided every size"
     assert any(len(each) > 1 for each in worn_periods.values()), "no heating wore out twice"
 
 
