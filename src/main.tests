@@ -174,6 +174,22 @@ test "a payback time isn't taken in place of a life" with scenarios {
   })
 }
 
+test "a 140 kW school isn't sold a 28 kW boiler for a peak saving of 100" with scenarios {
+  with_school(() => {
+    write_worn_out_school(
+      "2027,200000,",
+      "{school_sheets().insulation.lines()[0]}\nSchool,Heat store,1000,0,100,20,no",
+      "School,Gas boiler,8000,150,,92,0.08,20,no",
+    )
+
+    expect run_command("in") == CommandResult {
+      exit_code: 2,
+      stderr: "retrofit: insulation.csv, line 2: peak_saving_percent: leaves a peak that's too low "
+        + "to deliver the heat that's left, even running all year\n",
+    }
+  })
+}
+
 test "output that's lost ends the tool with 3" with scenarios {
   with_school(() => {
     process = start_command("in")
