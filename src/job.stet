@@ -55,6 +55,18 @@ pub spec fn is_as_offered(job: Job, building: Building, year: Int) -> Bool {
   }
 }
 
+// Any of the building's insulation jobs, if it's done first, leaves a peak that can deliver the
+// year's heat in 365 days. That includes a job that could never be planned.
+pub spec fn has_possible_peak_savings(building: Building) -> Bool {
+  every offer in building.insulation {
+    every job: Job {
+      if job.before == building.today and is_insulating(job, offer) {
+        job.after.peak_kw.units * 24 * 365 >= job.after.heat_kwh * 1000
+      }
+    }
+  }
+}
+
 pub type Obstacle = occupied | too_small
 
 // A saving is rounded down, so the demand that's left is never understated.

@@ -4,12 +4,18 @@
 import cli
 import io
 import system
+import ./job { has_possible_peak_savings }
 import ./report { report }
 import ./search { best_plan }
 import ./sheets { Mistake, Sheet, Sheets, read_portfolio }
 
 const bad_input: u8 = 2
 const lost_output: u8 = 3
+
+// No report is made for sheets in which one measure leaves too low a peak for the year's heat.
+claim before report(plan) {
+  every forecast in plan.forecasts { has_possible_peak_savings(forecast.building.value) }
+}
 
 // Chooses a year for each worthwhile energy upgrade, within every year's budget.
 data Options {

@@ -1,6 +1,7 @@
 // Reads a portfolio from its four CSV sheets, and says where any mistake is.
 import csv
 import unicode
+import ./job { has_possible_peak_savings }
 import ./portfolio {
   Age, Amount, Building, CalendarYear, Condition, CostPerKw, Efficiency, Equipment, FuelPrice,
   HeatKwh, Heating, Insulation, Kw, Lifetime, PeakKw, Portfolio, Saving, Year, hours_per_year,
@@ -195,6 +196,10 @@ fn owner_key(buildings: Map<Text, Building>, name: Str, measure: Str) -> Text {
 }
 
 pub fn read_portfolio(sheets: Sheets) -> Portfolio {
+  claim if succeeds {
+    every building in result.buildings { has_possible_peak_savings(building.value) }
+  }
+
   years = read_years(sheets.years)
   var buildings = read_buildings(sheets.buildings, years)
   each_row<InsulationRow>(:insulation, sheets.insulation, row => {

@@ -145,6 +145,45 @@ test "a measure's life comes from life_years, and no other column has a say" (
   expect read_portfolio(sheets).buildings[0].value == expected
 }
 
+// Reads a second building, which is never vacant, and a measure for it after the school's two.
+fn accepts_measure(
+  heat_kwh: HeatKwh,
+  peak_kw: PeakKw,
+  heat_saving: Saving,
+  peak_saving: Saving,
+  needs_vacancy: Bool = false,
+) -> Bool {
+  var sheets = school_sheets()
+  sheets.buildings += "\nHall,{heat_kwh},{peak_kw},80,0.08,20,20,"
+  sheets.insulation += "\nHall,Heat store,1000,{heat_saving},{peak_saving},20,{needs_vacancy}"
+  _ = read_portfolio(sheets) catch mistake {
+    expect mistake.describe().starts_with("insulation.csv, line 4: peak_saving_percent: ")
+    return false
+  }
+
+  true
+}
+
+type Hours = Int where 0 <= it <= 8760
+
+test "a peak saving is accepted just as far as the peak that's left can deliver the heat" (
+  peak_kw: PeakKw,
+  hours: Hours,
+  heat_saving: Saving,
+  drawn_saving: Saving,
+  needs_vacancy: Bool,
+) {
+  heat_kwh = min(peak_kw.units * hours / 1000, 1_000_000_000)
+  kwh_left = (heat_kwh * (10_000 - heat_saving.units)).ceil_div(10_000)
+  var most = 10_000
+  while (peak_kw.units * (10_000 - most)).ceil_div(10_000) * 8760 < kwh_left * 1000 { most -= 1 }
+
+  for units in [0, most, min(most + 1, 10_000), 10_000, drawn_saving.units] {
+    expect accepts_measure(heat_kwh, peak_kw, heat_saving, Saving.units(units), needs_vacancy)
+      == (units <= most)
+  }
+}
+
 test "there has to be a year" {
   expect read_years(each("", "year,budget,target_kwh\n")) fails Mistake { sheet: :years, .. }
 }
