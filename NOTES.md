@@ -1,19 +1,19 @@
 # Notes
 
 ## Open questions
-- **What if insulation cuts the peak so far that it couldn't deliver the year's heat?** The savings
-  are taken as given, and new heating is sized to deliver that heat by running all year. That's the
-  least that could work, with no margin. Refusing such a measure would be the other choice.
+None.
 
 ## Rules that must always hold
 1. No year's spending exceeds its budget by a cent.
 2. Each saving is calculated on the demand left by earlier work, so nothing is saved twice.
 3. New heating covers the building's demand in the year it is installed, and in every later one. That
-   is both its peak and, in 8,760 hours, its heat for the year.
+   is both its peak and, in 8,760 hours, its heat for the year, whatever mix of measures is planned.
 4. Work that needs an empty building is only planned for a year in which the building is vacant.
 5. Every year that misses its target is reported, and so is heating that's left worn out.
 6. Every planned job is worthwhile: without it, the plan would be worse or would break a rule.
 7. A `payback_years` column never affects a plan.
+8. No report is printed for sheets in which a single measure leaves a peak too low to deliver the
+   year's heat.
 
 ## Other rules
 - A good plan is enough, and it needn't be the best. So a warning doesn't mean that no plan could
@@ -40,7 +40,9 @@
 - An insulation sheet without `life_years` is refused, even if it has `payback_years`.
 - Names match whatever their case. A building that's listed twice is refused, and so is a measure
   that's listed twice for one building.
-- A building is refused if its peak, running all year, couldn't deliver its yearly heat.
+- A building is refused if its peak, running all year, couldn't deliver its yearly heat. The same
+  goes for what a measure would leave, with its heat and peak rounded as in a job. Exactly enough is
+  accepted.
 - An efficiency under 10 percent is refused, since it's likely a fraction or a COP. The other
   ranges, in src/portfolio.stet, are far beyond any real building.
 - A number with too many decimal places is refused, not rounded. Money and percentages may have 2,

@@ -71,6 +71,11 @@ heading. Use any one currency.
 | | `efficiency_percent`, `fuel_price` | A heat pump with a seasonal COP of 3.2 has 320 |
 | | `life_years`, `needs_vacancy` | As above |
 
+An insulation row is refused if that measure, done alone to the building as it is today, would leave
+a peak that couldn't deliver the heat that's left in 8,760 hours. That's so even if it could never
+be planned. Measures that only go too far together aren't refused, and there's no warning: new
+heating is then sized to run all year, with no margin for a cold day.
+
 ## How it chooses
 
 Of the plans within budget, it prefers the one with:
@@ -121,6 +126,11 @@ Proved of the report, up to the wording and layout of its rows:
   in no year. Heating that "would work against the target" or "would wear out sooner" does that in a
   year in which it pays.
 
+Proved of the sheets, given the numbers that were read from them:
+
+- No report is made if any one measure, done alone, would leave a peak too low to deliver the
+  year's heat.
+
 Only tested:
 
 - That the plan is a good one. Small portfolios are compared with trying every plan. Larger ones,
@@ -130,6 +140,8 @@ Only tested:
   can't do without is only tested, and so are "never vacant", "too small" and "other heating is
   planned". A plain model checks every reason, and drops every job, in generated portfolios of up to
   thirty buildings and ten years.
+- That a peak saving is refused only when it's too large, and that a `payback_years` column changes
+  nothing. Both are tried on generated sheets.
 - Reading the sheets, and printing the report: its words, its calendar years, its totals and which
   row a reason is on. A script works out the costs, savings, fuel bills and warnings of two
   thirty-building reports for itself, and checks their sizes. One has too little money for heating.

@@ -76,6 +76,14 @@ fn demand_left(demand: Size, saving: Saving) -> Int {
   demand - demand * saving.units / Percent(100).units
 }
 
+pub fn after_insulating(before: Condition, offer: Insulation) -> Condition {
+  Condition {
+    ..before,
+    heat_kwh: demand_left(before.heat_kwh, offer.heat_saving),
+    peak_kw: Kw.units(demand_left(before.peak_kw.units, offer.peak_saving)),
+  }
+}
+
 pub fn insulate(building: Building, index: Size, year: Size, before: Condition) -> Job {
   claim if succeeds {
     is_as_offered(result, building, year) and result.before == before
@@ -89,13 +97,7 @@ pub fn insulate(building: Building, index: Size, year: Size, before: Condition) 
   offer = building.insulation[index]
   if offer.needs_vacancy and not building.vacant_years.has(year) { fail Obstacle.occupied }
 
-  after = Condition {
-    ..before,
-    heat_kwh: demand_left(before.heat_kwh, offer.heat_saving),
-    peak_kw: Kw.units(demand_left(before.peak_kw.units, offer.peak_saving)),
-  }
-
-  Job { work: :insulate(index), cost: offer.cost, before, after }
+  Job { work: :insulate(index), cost: offer.cost, before, after: after_insulating(before, offer) }
 }
 
 // Replaces the heating with equipment that is sized for the building as it is now.

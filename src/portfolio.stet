@@ -19,7 +19,7 @@ pub type CalendarYear = Int where 1000 <= it <= 9999
 pub type Age = Int where 0 <= it <= 9999
 pub type Lifetime = Int where 1 <= it <= 9999
 
-pub const hours_per_year = 8760
+const hours_per_year = 8760
 
 pub data Portfolio { years: List<Year>, buildings: List<Frozen<Building>> }
 
@@ -89,13 +89,16 @@ pub fn Condition.fuel_bill(self) -> Money {
   Money.units((@use_kwh() * @equipment.fuel_price.units + 50) / 100)
 }
 
+// No building's peak is below its average, so if this is false, one of the two is a mistake.
+pub fn Condition.can_peak_deliver_heat(self) -> Bool { @peak_kw * hours_per_year >= Kw(@heat_kwh) }
+
 // Heating of this size meets the peak, and can deliver the year's heat in 365 days.
 pub spec fn Condition.is_covered_by(self, size_kw: Int) -> Bool {
   size_kw * 1000 >= @peak_kw.units and size_kw * 24 * 365 >= @heat_kwh
 }
 
-// The fewest whole kilowatts that cover the demand. The peak decides that, unless insulation has
-// cut it by far more than the year's heat.
+// The fewest whole kilowatts that cover the demand. The peak decides that, unless several measures
+// together have cut it by far more than the year's heat.
 pub fn Condition.size_kw(self) -> Size {
   claim @is_covered_by(result) and not @is_covered_by(result - 1)
 

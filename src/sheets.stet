@@ -1,10 +1,10 @@
 // Reads a portfolio from its four CSV sheets, and says where any mistake is.
 import csv
 import unicode
-import ./job { has_possible_peak_savings }
+import ./job { after_insulating, has_possible_peak_savings }
 import ./portfolio {
   Age, Amount, Building, CalendarYear, Condition, CostPerKw, Efficiency, Equipment, FuelPrice,
-  HeatKwh, Heating, Insulation, Kw, Lifetime, PeakKw, Portfolio, Saving, Year, hours_per_year,
+  HeatKwh, Heating, Insulation, Lifetime, PeakKw, Portfolio, Saving, Year,
 }
 
 pub table Sheet | file_name: Str {
@@ -153,16 +153,17 @@ fn read_period(period: Str) -> (CalendarYear, CalendarYear)? {
 
 // The buildings, by the keys of their names.
 fn read_buildings(text: Str, years: [Year]) -> Map<Text, Building> {
+  claim if succeeds {
+    every _, building in result { building.insulation.is_empty() }
+  }
+
   var buildings = Map<Text, Building>()
   each_row<BuildingRow>(:buildings, text, row => {
+    invariant every _, building in buildings { building.insulation.is_empty() }
+
     key = key_of(row.building, "building")
     if buildings.has(key) {
       fail BadRow { message: "\"{row.building}\" is listed twice" }
-    }
-
-    // No building's peak is below its average, so one of the two numbers is a mistake.
-    if row.peak_kw * hours_per_year < Kw(row.heat_kwh) {
-      fail BadRow { message: "peak_kw: is too low to deliver heat_kwh, even running all year" }
     }
 
     equipment = Equipment {
@@ -171,9 +172,14 @@ fn read_buildings(text: Str, years: [Year]) -> Map<Text, Building> {
       worn_out_from: row.life_years - row.age_years,
     }
 
+    today = Condition { heat_kwh: row.heat_kwh, peak_kw: row.peak_kw, equipment }
+    if not today.can_peak_deliver_heat() {
+      fail BadRow { message: "peak_kw: is too low to deliver heat_kwh, even running all year" }
+    }
+
     buildings[key] = Building {
       name: row.building,
-      today: Condition { heat_kwh: row.heat_kwh, peak_kw: row.peak_kw, equipment },
+      today,
       vacant_years: read_vacancies(row.vacant_years, years),
     }
   })
@@ -203,18 +209,31 @@ pub fn read_portfolio(sheets: Sheets) -> Portfolio {
   years = read_years(sheets.years)
   var buildings = read_buildings(sheets.buildings, years)
   each_row<InsulationRow>(:insulation, sheets.insulation, row => {
+    invariant every _, building in buildings { has_possible_peak_savings(building) }
+
     key = owner_key(buildings, row.building, row.measure)
-    buildings[key].insulation.push(Insulation {
+    offer = Insulation {
       name: row.measure,
       cost: row.cost,
       heat_saving: row.heat_saving_percent,
       peak_saving: row.peak_saving_percent,
       life_years: row.life_years,
       needs_vacancy: row.needs_vacancy,
-    })
+    }
+
+    if not after_insulating(buildings[key].today, offer).can_peak_deliver_heat() {
+      fail BadRow {
+        message: "peak_saving_percent: leaves a peak that's too low to deliver the heat that's "
+          + "left, even running all year",
+      }
+    }
+
+    buildings[key].insulation.push(offer)
   })
 
   each_row<HeatingRow>(:heating, sheets.heating, row => {
+    invariant every _, building in buildings { has_possible_peak_savings(building) }
+
     key = owner_key(buildings, row.building, row.measure)
     buildings[key].heating.push(Heating {
       name: row.measure,

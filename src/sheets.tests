@@ -164,6 +164,16 @@ fn accepts_measure(
   true
 }
 
+test accepts_measure {
+  175_200, 100, 0, 80      => true   // 20 kW is exactly enough.
+  175_200, 100, 0, 80.01   => false  // It isn't rounded up to a whole kW, as heating is.
+  175_200, 100, 90, 95     => true
+  175_200, 100, 100, 100   => true
+  175_200, 100, 99.99, 100 => false
+  8760, 1.999, 0, 50       => true   // 999.5 W rounds up to 1,000.
+  17, 0.002, 49, 50        => false  // 8.67 kWh rounds up to 9, and a watt delivers 8.76.
+}
+
 type Hours = Int where 0 <= it <= 8760
 
 test "a peak saving is accepted just as far as the peak that's left can deliver the heat" (
