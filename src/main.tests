@@ -86,27 +86,29 @@ test "bad input gets a message and no plan" with scenarios {
   })
 }
 
-// A larger school whose heating is worn out, with these years, measures and heating on offer.
-fn write_worn_out_school(years: Str, insulation: Str, heating: Str) {
+// The heating of both is worn out. The hall's heat takes exactly 20 kW, running all year.
+const large_school = "School,240000,140,78,0.08,20,20,"
+const hall = "Hall,175200,100,80,0.08,20,20,"
+
+// Gives each sheet these rows, except that `insulation` has its own headings.
+fn run_with(years: Str, building: Str, insulation: Str, heating: Str) -> CommandResult {
   sheets = school_sheets()
   write_file("in/years.csv", "{sheets.years.lines()[0]}\n{years}")
-  write_file("in/buildings.csv", "{sheets.buildings.lines()[0]}\nSchool,240000,140,78,0.08,20,20,")
+  write_file("in/buildings.csv", "{sheets.buildings.lines()[0]}\n{building}")
   write_file("in/insulation.csv", insulation)
   write_file("in/heating.csv", "{sheets.heating.lines()[0]}\n{heating}")
+  run_command("in")
 }
 
-// Plans two years for that school, with glazing that takes 16,800 off its heat pump.
+// Plans two years for the large school, with glazing that takes 16,800 off its heat pump.
 fn run_with_glazing(headings: Str, cells: Str) -> CommandResult {
-  write_worn_out_school(
-    "2027,200000,\n2028,200000,",
+  insulation = """
+    building,measure,cost,heat_saving_percent,peak_saving_percent,{headings},needs_vacancy
+    School,Glazing,15000,8,15,{cells},no
     """
-      building,measure,cost,heat_saving_percent,peak_saving_percent,{headings},needs_vacancy
-      School,Glazing,15000,8,15,{cells},no
-      """,
-    "School,Heat pump,20000,800,,320,0.26,20,no",
-  )
 
-  run_command("in")
+  heat_pump = "School,Heat pump,20000,800,,320,0.26,20,no"
+  run_with("2027,200000,\n2028,200000,", large_school, insulation, heat_pump)
 }
 
 test "glazing that lasts 20 years is planned, whatever its payback time" with scenarios {
@@ -174,19 +176,110 @@ test "a payback time isn't taken in place of a life" with scenarios {
   })
 }
 
-test "a 140 kW school isn't sold a 28 kW boiler for a peak saving of 100" with scenarios {
-  with_school(() => {
-    write_worn_out_school(
-      "2027,200000,",
-      "{school_sheets().insulation.lines()[0]}\nSchool,Heat store,1000,0,100,20,no",
-      "School,Gas boiler,8000,150,,92,0.08,20,no",
-    )
+// Plans one year for a building, with these rows of insulation and a gas boiler on offer.
+fn run_with_measures(building: Str, rows: Str) -> CommandResult {
+  insulation = "{school_sheets().insulation.lines()[0]}\n{rows}"
+  boiler = "{building.cut(',').0},Gas boiler,8000,150,,92,0.08,20,no"
+  run_with("2027,200000,", building, insulation, boiler)
+}
 
-    expect run_command("in") == CommandResult {
+test "a peak saving that can't be true is refused, even if it could never be planned"
+    with scenarios {
+  (building, row) = each(
+    (large_school, "School,Heat store,1000,0,100,20,no"),
+    (hall, "Hall,Heat store,1000,0,80.01,20,yes"),
+  )
+
+  with_school(() => {
+    expect run_with_measures(building, row) == CommandResult {
       exit_code: 2,
       stderr: "retrofit: insulation.csv, line 2: peak_saving_percent: leaves a peak that's too low "
         + "to deliver the heat that's left, even running all year\n",
     }
+  })
+}
+
+test "a peak that's exactly enough is accepted" with scenarios {
+  expected = """
+    JOBS
+    Year  Building  Job                               Cost  Saves kWh/yr  Why
+    2027  Hall      Heat store                    1,000.00             0  pays for itself
+    2027  Hall      Gas boiler, 20 kW (not 100)  11,000.00        28,565  old heating wears out
+
+    LEFT OUT
+    None.
+
+    YEARS
+    Year       Budget      Spent  Fuel bill  Use kWh  Target kWh
+    Today                         17,520.00  219,000
+    2027   200,000.00  12,000.00  15,234.80  190,435
+    Total  200,000.00  12,000.00
+
+    WARNINGS
+    None.
+
+    """
+
+  with_school(() => {
+    expect run_with_measures(hall, "Hall,Heat store,1000,0,80,20,no")
+      == CommandResult { stdout: expected }
+  })
+}
+
+test "a peak may fall further if the heat falls too" with scenarios {
+  expected = """
+    JOBS
+    Year  Building  Job                               Cost  Saves kWh/yr  Why
+    2027  Hall      Deep retrofit               100,000.00       197,100  pays for itself
+    2027  Hall      Gas boiler, 5 kW (not 100)    8,750.00         2,856  old heating wears out
+
+    LEFT OUT
+    None.
+
+    YEARS
+    Year       Budget       Spent  Fuel bill  Use kWh  Target kWh
+    Today                          17,520.00  219,000
+    2027   200,000.00  108,750.00   1,523.52   19,044
+    Total  200,000.00  108,750.00
+
+    WARNINGS
+    None.
+
+    """
+
+  with_school(() => {
+    expect run_with_measures(hall, "Hall,Deep retrofit,100000,90,95,40,no")
+      == CommandResult { stdout: expected }
+  })
+}
+
+test "measures that only go too far together get heating that runs all year" with scenarios {
+  expected = """
+    JOBS
+    Year  Building  Job                               Cost  Saves kWh/yr  Why
+    2027  Hall      Heat store                    1,000.00             0  pays for itself
+    2027  Hall      Slow start                      500.00             0  pays for itself
+    2027  Hall      Gas boiler, 20 kW (not 100)  11,000.00        28,565  old heating wears out
+
+    LEFT OUT
+    None.
+
+    YEARS
+    Year       Budget      Spent  Fuel bill  Use kWh  Target kWh
+    Today                         17,520.00  219,000
+    2027   200,000.00  12,500.00  15,234.80  190,435
+    Total  200,000.00  12,500.00
+
+    WARNINGS
+    None.
+
+    """
+
+  with_school(() => {
+    expect run_with_measures(
+      hall,
+      "Hall,Heat store,1000,0,60,20,no\nHall,Slow start,500,0,60,20,no",
+    ) == CommandResult { stdout: expected }
   })
 }
 

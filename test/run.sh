@@ -31,6 +31,11 @@ echo 'School,Heat store,100,0,75,30,no' >> flat/insulation.csv
 expect_exit 0 "$PROGRAM" flat
 expect_text out '27 kW (not 140)'
 
+# One measure may not go that far.
+echo 'School,Roof,14000,5,90,30,no' >> flat/insulation.csv
+expect_exit 2 "$PROGRAM" flat
+expect_text err 'insulation.csv, line 8: peak_saving_percent'
+
 expect_exit 2 "$PROGRAM" missing
 expect_text err 'no such file or folder'
 
