@@ -71,8 +71,9 @@ pub fn purpose(edit plan: Plan, building: Size, booking: Booking) -> Purpose {
   if without.cost_cents > 0 { return :pays }
   if without.excess_kwh > 0 { return :target }
 
-  // The search drops any job that it can do without, so larger heating would overspend its year.
   proof dropping_a_job_counts(old plan, building, booking)
+
+  // The search drops any job that it can do without, so larger heating would overspend its year.
   proof every_job_is_worthwhile(old plan, building, booking)
   :smaller_heating
 }
