@@ -43,7 +43,7 @@ heating is sized for the peak, or for delivering the year's heat in 8,760 hours 
 
 It exits with 0 when it prints a plan, even one with warnings, with 2 for bad input, and with 3 if
 the output was lost. On four cores, thirty buildings with seven measures each take up to 10 seconds
-for ten years, and 40 for twenty-four. Three hundred buildings take about a minute for ten years.
+for ten years, and 40 for twenty-four. Three hundred buildings take one to four minutes for ten.
 
 ## What you supply
 
