@@ -1,7 +1,12 @@
 # Notes
 
 ## Open questions
-None.
+1. Should `--save` refuse to replace one of the estate's own four sheets? The ticket gives no such
+   limit, so for now it replaces whatever file it's told to.
+2. Which reason should LEFT OUT give for heating that would overlap fixed or kept heating, and is
+   also too small or never has a vacant year? For now it's "other heating is planned".
+3. Should the plan be saved if its report couldn't be printed? For now it isn't, since saving over
+   the revised file would lose the only record of what changed.
 
 ## Rules that must always hold
 1. No year's spending exceeds its budget by a cent.
@@ -10,16 +15,32 @@ None.
    is both its peak and, in 8,760 hours, its heat for the year, whatever mix of measures is planned.
 4. Work that needs an empty building is only planned for a year in which the building is vacant.
 5. Every year that misses its target is reported, and so is heating that's left worn out.
-6. Every planned job is worthwhile: without it, the plan would be worse or would break a rule.
+6. Every planned job is worthwhile, unless it's fixed: without it, the plan would be worse or would
+   break a rule. Dropping an agreed job counts as worse.
 7. A `payback_years` column never affects a plan.
 8. No report is printed for sheets in which a single measure leaves a peak too low to deliver the
    year's heat.
+9. Every fixed job is done in its year, and nothing that's ruled out is planned.
+10. If the fixed and agreed jobs, with no others, can all still be done within budget, every one is
+    kept, unless the new plan has fewer worn-out years than they would give.
+11. The life of new or moved heating never overlaps that of fixed or kept heating in its building.
+12. No decision makes a plan break rules 1 to 4.
+13. Nothing is saved for bad input, and a save that fails leaves any old file whole.
 
 ## Other rules
 - A good plan is enough, and it needn't be the best. So a warning doesn't mean that no plan could
   avoid it.
 - A target justifies a job that doesn't pay, at any price within the budget.
-- When money is short, worn-out heating comes first, then targets, then cost.
+- When money is short, worn-out heating comes first, then agreed jobs, then targets, then cost.
+- An agreed job that's moved counts the same as one that's dropped, however far it goes and whatever
+  it costs. So one that can't be kept is only planned in another year if it's worthwhile there.
+- An agreed job is kept if its measure is done in its year, even if its size or cost has changed.
+- Heating's life starts in its year and lasts `life_years`, so the next may come in the year that it
+  wears out. Fixed and kept heating may overlap each other.
+- Heating that wears out before fixed heating is due stays worn out, unless something on offer has a
+  life short enough to fill the gap. Agreed heating is moved instead, if there's money.
+- Fixed jobs that overspend a year are refused at the line of the last of them in that year.
+- If a save fails, the report has still been printed.
 - The target is the kWh that all the buildings together buy in a year.
 - Unspent budget doesn't carry over.
 - A job is done before its year's heating season, with insulation first. So it saves for the whole
@@ -28,12 +49,14 @@ None.
   heating to a whole kW.
 - Insulation jobs in the same building and year are done in the order of their rows.
 - Heating wears out during the plan, and may be replaced more than once.
-- Heating may be replaced early. If the plan bought it, the plan then bears all of its cost.
+- Heating may be replaced early, within rule 11. If the plan bought it, the plan then bears all of
+  its cost.
 - Heating that's left worn out is assumed to go on running at the same efficiency.
 - A job's saving is negative if new heating is less efficient than the old.
 - Of two plans that are otherwise equal, the one with fewer jobs wins.
 - The reasons in the report come from changing one job at a time. "No room in the budget" means that
-  the measure would pay, help with a missed target or replace worn-out heating, if there were money.
+  the measure would pay, help with a missed target, replace worn-out heating or keep an agreed job,
+  if there were money.
   Heating that pays is still left out if it "would work against the target", by using more kWh, or
   "would wear out sooner" than the heating that's there. Heating that's "too small for the
   building" might fit after insulation that was also left out.
