@@ -60,7 +60,7 @@ fn take_step(edit plan: Plan, edit rng: Rng) -> List<(Size, Forecast)> {
     }
 
     forecast = change.forecast(plan) catch obstacle {
-      if obstacle is :occupied { continue }
+      if obstacle is not :too_small { continue }
       insulated_to_fit(plan, change, edit rng) else continue
     }
 
@@ -106,14 +106,20 @@ fn random_change(plan: Plan, edit rng: Rng) -> Change {
   Change { building, book: random_booking(plan, building, rng.below(plan.years.size), edit rng) }
 }
 
-// Rearranges one of an overspent year's jobs.
+// Rearranges one of an overspent year's jobs. The fixed ones fit by themselves, and other jobs can
+// only make them cheaper, so there's one that isn't fixed.
 fn eviction(plan: Plan, year: Size, edit rng: Rng) -> Change {
   var jobs = List<(Size, Measure)>()
   for at, forecast in plan.forecasts {
-    for job in forecast.stages[year].jobs { jobs.push((at, job.measure())) }
+    for job in forecast.stages[year].jobs {
+      measure = job.measure()
+      if not forecast.building.decisions.fixed.has(Booking { measure, year }) {
+        jobs.push((at, measure))
+      }
+    }
   }
 
-  (building, measure) = rng.choice(jobs) else panic("an overspent year has a job")
+  (building, measure) = rng.choice(jobs) else panic("an overspent year has a job that can move")
   rearrangement(plan, building, Booking { measure, year }, edit rng)
 }
 

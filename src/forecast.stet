@@ -1,5 +1,5 @@
 // What a schedule does to one building, year by year.
-import ./job { Job, insulate, install, is_as_offered }
+import ./job { Job, Obstacle, insulate, install, is_as_offered }
 import ./portfolio { Building, Condition, Money }
 import ./schedule { Booking, Schedule }
 import ./score { Score, share_of_cost }
@@ -124,7 +124,7 @@ pub spec fn Forecast.is_worn_out(self, year: Int) -> Bool {
   @stages.get(year) is some(stage) and stage.end.equipment.worn_out_from <= year
 }
 
-// Fails with a job.Obstacle if the schedule can't be carried out.
+// Fails with an Obstacle if the schedule can't be carried out, or goes against a decision.
 pub fn Forecast.new(building: Frozen<Building>, take schedule: Schedule) -> Forecast {
   claim if succeeds {
     identical(result.building, building) and result.schedule == old schedule
@@ -134,6 +134,8 @@ pub fn Forecast.new(building: Frozen<Building>, take schedule: Schedule) -> Fore
   claim if succeeds and (old schedule).is_empty() {
     every stage in result.stages { stage.spent == 0 }
   }
+
+  if not building.decisions.allow(schedule) { fail Obstacle.against_decisions }
 
   year_count = schedule.heating_by_year.size
   var stages = List<Stage>(), condition = building.today, score = Score {}
@@ -153,13 +155,15 @@ pub fn Forecast.new(building: Frozen<Building>, take schedule: Schedule) -> Fore
   Forecast { building, schedule, stages, score }
 }
 
-// The forecast with no jobs.
-pub fn Forecast.idle(building: Frozen<Building>, year_count: Size) -> Forecast {
+// The forecast with no jobs but the fixed ones.
+pub fn Forecast.fixed_only(building: Frozen<Building>, year_count: Size) -> Forecast {
   claim identical(result.building, building) and result.stages.size == year_count
-  claim every stage in result.stages { stage.spent == 0 }
+  claim if building.decisions.fixed.is_empty() {
+    every stage in result.stages { stage.spent == 0 }
+  }
 
-  Forecast(building, Schedule.empty(building.value, year_count)) catch _ {
-    panic("nothing is in the way of an empty schedule")
+  Forecast(building, Schedule.of(building.value, year_count, building.decisions.fixed)) catch _ {
+    panic("fixed jobs that can't be done are refused as they're read")
   }
 }
 

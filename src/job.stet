@@ -67,7 +67,7 @@ pub spec fn has_possible_peak_savings(building: Building) -> Bool {
   }
 }
 
-pub type Obstacle = occupied | too_small
+pub type Obstacle = occupied | too_small | against_decisions
 
 // A saving is rounded down, so the demand that's left is never understated.
 fn demand_left(demand: Size, saving: Saving) -> Int {

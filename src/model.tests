@@ -1,9 +1,11 @@
 // A slow, plain version of the rules, which tries every plan. It calls none of the planner's code.
 import random { Rng }
+import ./decisions { Decisions }
 import ./portfolio {
   Building, Condition, Equipment, Heating, Insulation, Kw, Measure, Money, Percent, Portfolio, Rate,
   Year,
 }
+import ./schedule { Booking }
 
 pub data Outcome {
   cents: List<Int>,
@@ -29,8 +31,19 @@ fn together(a: Outcome, b: Outcome) -> Outcome {
   }
 }
 
+pub fn has_job(bookings: [Booking], job: (Measure, Size)) -> Bool {
+  bookings.any(booking => (booking.measure, booking.year) == job)
+}
+
+pub fn breaks_a_decision(building: Building, jobs: [(Measure, Size)]) -> Bool {
+  building.decisions.fixed.any(fixed => not jobs.has((fixed.measure, fixed.year)))
+    or jobs.any(job => building.decisions.ruled_out.has(job.0))
+}
+
 // What comes of doing these jobs in these years, or none if that can't be done.
 fn outcome_of(building: Building, jobs: [(Measure, Size)], years: Size) -> Outcome? {
+  if breaks_a_decision(building, jobs) { return none }
+
   var heat: Int = building.today.heat_kwh, watts = building.today.peak_kw.units
   var equipment = building.today.equipment, outcome = Outcome { ..nothing(years), jobs: jobs.size }
   for year in 0..years {
@@ -275,4 +288,46 @@ pub fn rescuable_portfolio(seed: Int, building_count: Size, year_count: Size) ->
   for at, edit year in portfolio.years { year.budget = Money.units(2 * known.cents[at]) }
 
   portfolio
+}
+
+// Draws decisions that wouldn't be refused, with no thought for whether they're wise.
+pub fn with_decisions(take portfolio: Portfolio, seed: Int) -> Portfolio {
+  var rng = random.new(seed)
+  for at in 0..portfolio.buildings.size {
+    measures = portfolio.buildings[at].value.measures()
+    for _ in 0..rng.between(0, 4) {
+      measure = rng.choice(measures) else continue
+      job = Booking { measure, year: rng.below(portfolio.years.size) }
+      var decisions = portfolio.buildings[at].decisions, decided = copy portfolio
+      if decisions.ruled_out.has(measure) or clashes(job, decisions) { continue }
+
+      if rng.chance(0.5) {
+        decisions.fixed.push(job)
+      } else if not decided_jobs(decisions).any(other => other.measure == measure) {
+        decisions.ruled_out.push(measure)
+      }
+
+      decided.buildings[at].edit_value(building => { building.decisions = decisions })
+      if can_afford(decided, fixed_jobs(decided)) { portfolio = decided }
+    }
+  }
+
+  portfolio
+}
+
+fn decided_jobs(decisions: Decisions) -> List<Booking> { decisions.fixed }
+
+fn clashes(job: Booking, decisions: Decisions) -> Bool {
+  decided_jobs(decisions).any(other => match job.measure {
+    :insulation(_) => other.measure == job.measure
+    :heating(_) => other.measure is :heating(_) and other.year == job.year
+  })
+}
+
+pub fn fixed_jobs(portfolio: Portfolio) -> List<List<(Measure, Size)>> {
+  portfolio.buildings.map(building => building.decisions.fixed.map(job => (job.measure, job.year)))
+}
+
+pub fn can_afford(portfolio: Portfolio, jobs: [List<(Measure, Size)>]) -> Bool {
+  total_of(portfolio, jobs) is some(total) and not is_overspent(total, portfolio.years)
 }

@@ -59,18 +59,21 @@ pub spec fn Plan.has_portfolio_of(self, other: Plan) -> Bool {
     }
 }
 
-// The plan with no jobs.
+// The plan with no jobs but the fixed ones.
 pub fn Plan.new(portfolio: Portfolio) -> Plan {
-  claim result.is_for(portfolio) and result.is_within_budget()
+  claim result.is_for(portfolio)
+  claim if portfolio.buildings.all(building => building.decisions.fixed.is_empty()) {
+    result.is_within_budget()
+  }
 
   year_count = portfolio.years.size
-  forecasts = portfolio.buildings.map(building => Forecast.idle(building, year_count))
+  forecasts = portfolio.buildings.map(building => Forecast.fixed_only(building, year_count))
   use_kwh =
     List.filled_by(year_count, year => forecasts.sum(each => each.stages[year].end.use_kwh()))
   var building_scores = Score {}
   for forecast in forecasts { building_scores = building_scores.plus(forecast.score) }
 
-  spent = List.filled(year_count, Money(0))
+  spent = List.filled_by(year_count, year => forecasts.sum(each => each.stages[year].spent))
   Plan { years: portfolio.years, forecasts, spent, use_kwh, building_scores }
 }
 

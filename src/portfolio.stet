@@ -1,4 +1,5 @@
 // What an energy manager supplies: the years to plan, the buildings, and the measures on offer.
+import ./decisions { Decisions }
 
 // These ranges are far beyond any real building. They keep every amount exact.
 pub type Money = Decimal(2)
@@ -32,6 +33,7 @@ pub data Building {
   vacant_years: Set<Int> = Set(),
   insulation: List<Insulation> = [],
   heating: List<Heating> = [],
+  decisions: Decisions = Decisions {},
 }
 
 // The state of a building between two jobs.

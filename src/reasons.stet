@@ -11,6 +11,7 @@ pub table Purpose | text: Str {
   pays            | "pays for itself"
   target          | "for the target"
   smaller_heating | "for smaller heating"
+  fixed           | "fixed"
 }
 
 // A measure can have a different one in each year. The last in this order came closest, and is
@@ -23,6 +24,7 @@ pub table Omission | text: Str {
   against_target   | "would work against the target"
   other_heating    | "other heating is planned"
   no_budget        | "no room in the budget"
+  ruled_out        | "ruled out"
 }
 
 // What the change would add to the score, whatever the budgets. The plan is left as it was.
@@ -48,6 +50,7 @@ spec fn Purpose.is_shown_by(self, plan: Plan, without: Plan) -> Bool {
     :pays => without.score().cost_cents > plan.score().cost_cents
     :target => without.score().excess_kwh > plan.score().excess_kwh
     :smaller_heating => not without.is_within_budget()
+    :fixed => false  // There's no plan without it.
   }
 }
 
@@ -59,11 +62,13 @@ pub fn purpose(edit plan: Plan, building: Size, booking: Booking) -> Purpose {
     result.is_shown_by(old plan, without)
   }
 
+  if plan.forecasts[building].building.decisions.fixed.has(booking) { return :fixed }
+
   without = effect(edit plan, Change { building, cancel: booking }) catch obstacle {
     match obstacle {
       :too_small if pays_without_size_limits(plan.forecasts[building], booking) => return :pays
       :too_small => return :smaller_heating
-      :occupied => panic("dropping a job moves no other")
+      :occupied | :against_decisions => panic("dropping a job moves no other")
     }
   }
 
@@ -97,10 +102,10 @@ spec fn Omission.is_shown_by(self, plan: Plan, change: Change) -> Bool {
       :wears_out_sooner => pays and then.worn_out_years > now.worn_out_years
       :against_target => pays and then >= now and then.excess_kwh > now.excess_kwh
       :no_budget => then < now and not other.is_within_budget()
-      :never_vacant | :too_small | :other_heating => false
+      :never_vacant | :too_small | :other_heating | :ruled_out => false
     }
   } else {
-    self is :never_vacant | :too_small
+    self is :never_vacant | :too_small | :other_heating
   }
 }
 
@@ -115,7 +120,7 @@ pub fn omission(edit plan: Plan, building: Size, measure: Measure) -> Omission {
   claim identical(plan, old plan)
 
   // The reason holds in some year.
-  claim result is :never_vacant | :other_heating or any year in 0..plan.years.size {
+  claim result is :never_vacant | :other_heating | :ruled_out or any year in 0..plan.years.size {
     result.is_shown_by(old plan, adding(building, measure, year))
   }
 
@@ -129,11 +134,13 @@ pub fn omission(edit plan: Plan, building: Size, measure: Measure) -> Omission {
     }
   }
 
+  if plan.forecasts[building].building.decisions.ruled_out.has(measure) { return :ruled_out }
+
   has_rival = measure is :heating(_)
     and plan.forecasts[building].bookings().any(booking => booking.measure is :heating(_))
   var closest = Omission.never_vacant
   for year in 0..plan.years.size {
-    invariant identical(plan, old plan) and closest is not :other_heating
+    invariant identical(plan, old plan) and closest is not :ruled_out
     invariant closest is :never_vacant or any tried in 0..year {
       closest.is_shown_by(old plan, adding(building, measure, tried))
     }
@@ -165,6 +172,7 @@ fn omission_of(edit plan: Plan, change: Change) -> Omission {
     return match obstacle {
       :occupied => :never_vacant
       :too_small => :too_small
+      :against_decisions => :other_heating
     }
   }
 

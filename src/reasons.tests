@@ -1,4 +1,6 @@
-import ./model { Outcome, excess, is_overspent, merit, paid_out, total_of }
+import ./model {
+  Outcome, breaks_a_decision, excess, has_job, is_overspent, merit, paid_out, total_of,
+}
 import ./portfolio { Amount, Building, Portfolio }
 import ./samples { all_jobs, boiler, heat_pump, jobs_of, loft, portfolio_of, school, walls }
 import ./search { best_plan, search }
@@ -85,13 +87,13 @@ fn Trial.without(self, job: (Measure, Size)) -> Outcome? {
 }
 
 // New heating takes the place of any other in its year.
-fn Trial.adding(self, measure: Measure, year: Size) -> Outcome? {
+fn Trial.jobs_after_adding(self, measure: Measure, year: Size) -> List<List<(Measure, Size)>> {
   var jobs = @jobs
   jobs[@building].retain(
     job => not (measure is :heating(_) and job.0 is :heating(_) and job.1 == year)
   )
   jobs[@building].push((measure, year))
-  total_of(@portfolio, jobs)
+  jobs
 }
 
 fn Trial.with_any_size_on_offer(self) -> Trial {
@@ -104,12 +106,16 @@ fn Trial.with_any_size_on_offer(self) -> Trial {
 }
 
 fn Trial.is_purpose(self, job: (Measure, Size), given: Purpose) -> Bool {
+  decisions = @portfolio.buildings[@building].decisions
+  if has_job(decisions.fixed, job) { return given is :fixed }
+
   (now, without, years) = (@now(), @without(job), @portfolio.years)
   unlimited = @with_any_size_on_offer().without(job) else panic("only a size can be in the way")
   pays = unlimited.cost > now.cost
   match given {
     :replacement => job.0 is :heating(_) and unlimited.worn > now.worn
     :pays => pays
+    :fixed => false
     :target => not pays and excess(unlimited, years) > excess(now, years)
     :smaller_heating => not pays and job.0 is :insulation(_) and match without {
       none => true
@@ -133,6 +139,8 @@ fn Trial.is_scrapped_at_a_loss(self, job: (Measure, Size)) -> Bool {
 fn Trial.is_omission(self, measure: Measure, given: Omission) -> Bool {
   (now, years) = (@now(), @portfolio.years)
   building = @portfolio.buildings[@building]
+  if building.decisions.ruled_out.has(measure) { return given is :ruled_out }
+
   needs_vacancy = match measure {
     :insulation(index) => building.insulation[index].needs_vacancy
     :heating(index) => building.heating[index].needs_vacancy
@@ -140,10 +148,16 @@ fn Trial.is_omission(self, measure: Measure, given: Omission) -> Bool {
 
   is_shut_out = needs_vacancy
     and every year in 0..years.size { not building.vacant_years.has(year) }
-  options = List.filled_by(years.size, year => @adding(measure, year)).filter_map(option => option)
+  additions = List.filled_by(years.size, year => @jobs_after_adding(measure, year))
+  is_crowded_out = additions.any(jobs => breaks_a_decision(building.value, jobs[@building]))
+  options = additions.filter_map(jobs => total_of(@portfolio, jobs))
   better = options.filter(option => merit(option, years) < merit(now, years))
   cheaper = options.filter(option => option.cost < now.cost)
   is_unhelpful = not options.is_empty() and better.is_empty()
+  if is_crowded_out and better.is_empty() {
+    return given is :other_heating and measure is :heating(_)
+  }
+
   match given {
     :never_vacant => is_shut_out
     :too_small => measure is :heating(_) and options.is_empty() and not is_shut_out
@@ -154,12 +168,19 @@ fn Trial.is_omission(self, measure: Measure, given: Omission) -> Bool {
     :other_heating =>
       is_unhelpful and measure is :heating(_) and @jobs[@building].any(job => job.0 is :heating(_))
     :no_budget => not better.is_empty() and better.all(option => is_overspent(option, years))
+    :ruled_out => false
   }
 }
 
 // Checks every reason for a drawn portfolio's plan, and returns their texts.
-fn true_reasons(seed: Int, building_count: Size, year_count: Size) -> List<Text> {
-  portfolio = model.odd_portfolio(seed, building_count, year_count)
+fn true_reasons(
+  seed: Int,
+  building_count: Size,
+  year_count: Size,
+  has_decisions: Bool,
+) -> List<Text> {
+  var portfolio = model.odd_portfolio(seed, building_count, year_count)
+  if has_decisions { portfolio = model.with_decisions(portfolio, seed) }
   var plan = search(portfolio, seed, 20), texts = List<Text>()
   jobs = all_jobs(plan)
   for building in 0..building_count {
@@ -188,13 +209,13 @@ test "every reason is true of a drawn portfolio" (
   years: model.YearCount,
 ) {
   set_time_limit(120s)
-  _ = true_reasons(seed, buildings, years)
+  _ = true_reasons(seed, buildings, years, each(false, true))
 }
 
 test "the drawn portfolios give each of the reasons several times" {
   set_time_limit(120s)
   given = List
-    .filled_by(300, seed => true_reasons(seed, 1 + seed % 6, 1 + seed % 5))
+    .filled_by(600, seed => true_reasons(seed, 1 + seed % 6, 1 + seed % 5, seed >= 300))
     .flat_map(texts => texts)
   for reason in Purpose.all { expect given.count(text => text == reason.text) >= 3 }
   for reason in Omission.all { expect given.count(text => text == reason.text) >= 3 }

@@ -1,3 +1,4 @@
+import ./decisions { Decisions }
 import ./model
 import ./portfolio { Portfolio, Year }
 import ./samples { jobs_of }
@@ -6,7 +7,7 @@ import ./search { best_plan, search }
 // Generated numbers lean toward the ends of their ranges, where arithmetic would overflow.
 test "a report can be made from any numbers" (building: Building, first: Year, second: Year) {
   set_time_limit(120s)
-  var small = building
+  var small = Building { ..building, decisions: Decisions {} }
   small.insulation.truncate(3)
   small.heating.truncate(2)
   plan = best_plan(Portfolio { years: [first, second], buildings: [Frozen.of(small)] })

@@ -1,4 +1,5 @@
 // A building with round numbers, which the tests share.
+import ./decisions { Decisions }
 import ./forecast { Forecast }
 import ./plan { Plan }
 import ./portfolio {
@@ -54,6 +55,10 @@ pub fn school() -> Building {
     ],
   }
 }
+
+pub fn decided_school(take decisions: Decisions) -> Building { Building { ..school(), decisions } }
+
+pub fn job_in(year: Size, measure: Measure) -> Booking { Booking { measure, year } }
 
 // The school's next four years, with each of these measures in its year.
 pub fn school_with(bookings: [(Measure, Size)]) -> Forecast {

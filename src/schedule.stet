@@ -16,14 +16,27 @@ pub fn Schedule.empty(building: Building, year_count: Size) -> Schedule {
   }
 }
 
+pub fn Schedule.of(building: Building, year_count: Size, bookings: [Booking]) -> Schedule {
+  var schedule = Schedule.empty(building, year_count)
+  for booking in bookings { schedule.book(booking) }
+  schedule
+}
+
 pub spec fn Schedule.is_empty(self) -> Bool {
   @insulation_years.all(year => year is none) and @heating_by_year.all(index => index is none)
 }
 
-pub spec fn Schedule.has(self, measure: Measure, year: Int) -> Bool {
+pub fn Schedule.has(self, measure: Measure, year: Int) -> Bool {
   match measure {
     :insulation(index) => @insulation_years.get(index) is some(some(booked)) and booked == year
     :heating(index) => @heating_by_year.get(year) is some(some(booked)) and booked == index
+  }
+}
+
+pub fn Schedule.has_in_any_year(self, measure: Measure) -> Bool {
+  match measure {
+    :insulation(index) => @insulation_years.get(index) is some(some(_))
+    :heating(index) => @heating_by_year.has(index)
   }
 }
 

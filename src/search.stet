@@ -11,6 +11,7 @@ import ./schedule { Booking }
 const seeds = [1, 2, 3, 4]
 
 pub fn best_plan(portfolio: Portfolio) -> Plan {
+  proved require Plan(portfolio).is_within_budget()
   claim result.is_for(portfolio) and result.is_within_budget() and is_settled(result)
 
   memory = memory_for(portfolio)
@@ -20,6 +21,7 @@ pub fn best_plan(portfolio: Portfolio) -> Plan {
 
 // A short memory soon gives a poorer plan, which keeps all of the same rules.
 pub fn search(portfolio: Portfolio, seed: Int, memory: Size) -> Plan {
+  proved require Plan(portfolio).is_within_budget()
   claim result.is_for(portfolio) and result.is_within_budget() and is_settled(result)
 
   var rng = random.new(seed)

@@ -1,6 +1,9 @@
+import ./decisions { Decisions }
 import ./model
 import ./portfolio { Amount, Building, Insulation, Measure }
-import ./samples { all_jobs, boiler, heat_pump, jobs_of, loft, portfolio_of, school, walls }
+import ./samples {
+  all_jobs, boiler, decided_school, heat_pump, job_in, jobs_of, loft, portfolio_of, school, walls,
+}
 
 fn jobs_for(building: Building, budgets: [Amount]) -> List<(Measure, Size)> {
   jobs_of(best_plan(portfolio_of([building], budgets)))
@@ -78,6 +81,19 @@ test "there may be nothing to plan" {
   expect jobs_for(Building { ..school(), insulation: [], heating: [] }, [100]) == []
 }
 
+test "a fixed job is done in its year, though it would be better in another" {
+  building = decided_school(Decisions { fixed: [job_in(2, loft)] })
+  expect jobs_for(building, [99_000, 99_000, 99_000]) == [(walls, 1), (loft, 2), (boiler, 2)]
+
+  // It keeps its place even if worn-out heating needs the money.
+  expect jobs_for(building, [0, 0, 15_000]) == [(loft, 2)]
+}
+
+test "a measure that's ruled out isn't planned, even to replace worn-out heating" {
+  building = decided_school(Decisions { ruled_out: [walls, boiler] })
+  expect jobs_for(building, [99_000, 99_000, 99_000]) == [(loft, 0)]
+}
+
 // Works the plan's jobs through the model, checks the plan's totals, and returns the model's rank.
 fn rank_by_model(plan: Plan, portfolio: Portfolio) -> (Int, Int, Int, Int)? {
   total = try model.total_of(portfolio, all_jobs(plan))
@@ -95,6 +111,13 @@ test "a small portfolio gets the best plan that there is" {
   set_time_limit(120s)
   (building_count, year_count) = each((1, 5), (2, 3), (3, 2))
   expect_best_plan(model.random_portfolio(each(0..20), building_count, year_count))
+}
+
+test "so does a small portfolio with decisions" {
+  set_time_limit(120s)
+  ((building_count, year_count), seed) = (each((1, 5), (2, 3), (3, 2)), each(0..20))
+  portfolio = model.random_portfolio(seed, building_count, year_count)
+  expect_best_plan(model.with_decisions(portfolio, seed))
 }
 
 test "portfolios that a shorter search got wrong" {
@@ -136,6 +159,7 @@ test "so does a hasty plan for up to thirty odd buildings" (
   years: model.YearCount,
 ) {
   set_time_limit(120s)
-  portfolio = model.odd_portfolio(seed, buildings, years)
+  var portfolio = model.odd_portfolio(seed, buildings, years)
+  if each(false, true) { portfolio = model.with_decisions(portfolio, seed) }
   expect_every_job_worthwhile(search(portfolio, seed, 5), portfolio)
 }
