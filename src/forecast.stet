@@ -1,4 +1,5 @@
 // What a schedule does to one building, year by year.
+import ./decisions { respects_decisions }
 import ./job { Job, Obstacle, insulate, install, is_as_offered }
 import ./portfolio { Building, Condition, Money }
 import ./schedule { Booking, Schedule }
@@ -135,10 +136,11 @@ pub fn Forecast.new(building: Frozen<Building>, take schedule: Schedule) -> Fore
     every stage in result.stages { stage.spent == 0 }
   }
 
-  if not building.decisions.allow(schedule) { fail Obstacle.against_decisions }
+  if not respects_decisions(schedule, building.value) { fail Obstacle.against_decisions }
 
   year_count = schedule.heating_by_year.size
-  var stages = List<Stage>(), condition = building.today, score = Score {}
+  var stages = List<Stage>(), condition = building.today
+  var score = Score { broken_agreements: building.decisions.broken_by(schedule) }
   stages.reserve(year_count)
   for year in 0..year_count {
     // `one_more_year` carries this from each year to the next.

@@ -12,6 +12,7 @@ pub data Outcome {
   kwh: List<Int>,
   fuel: Int = 0,
   worn: Int = 0,
+  broken: Int = 0,
   cost: Int = 0,
   jobs: Int = 0,
 }
@@ -26,6 +27,7 @@ fn together(a: Outcome, b: Outcome) -> Outcome {
     kwh: List.filled_by(a.kwh.size, year => a.kwh[year] + b.kwh[year]),
     fuel: a.fuel + b.fuel,
     worn: a.worn + b.worn,
+    broken: a.broken + b.broken,
     cost: a.cost + b.cost,
     jobs: a.jobs + b.jobs,
   }
@@ -35,9 +37,20 @@ pub fn has_job(bookings: [Booking], job: (Measure, Size)) -> Bool {
   bookings.any(booking => (booking.measure, booking.year) == job)
 }
 
+// The years that new heating lasts. Insulation has none here.
+fn years_of_life(building: Building, job: (Measure, Size)) -> List<Int> {
+  :heating(index) = job.0 else return []
+  List.filled_by(building.heating[index].life_years, age => job.1 + age)
+}
+
 pub fn breaks_a_decision(building: Building, jobs: [(Measure, Size)]) -> Bool {
+  decided = decided_jobs(building.decisions)
+  taken = jobs.filter(job => has_job(decided, job)).flat_map(job => years_of_life(building, job))
   building.decisions.fixed.any(fixed => not jobs.has((fixed.measure, fixed.year)))
     or jobs.any(job => building.decisions.ruled_out.has(job.0))
+    or jobs.any(
+      job => not has_job(decided, job) and years_of_life(building, job).any(year => taken.has(year))
+    )
 }
 
 // What comes of doing these jobs in these years, or none if that can't be done.
@@ -46,6 +59,7 @@ fn outcome_of(building: Building, jobs: [(Measure, Size)], years: Size) -> Outco
 
   var heat: Int = building.today.heat_kwh, watts = building.today.peak_kw.units
   var equipment = building.today.equipment, outcome = Outcome { ..nothing(years), jobs: jobs.size }
+  outcome.broken = building.decisions.agreed.count(job => not jobs.has((job.measure, job.year)))
   for year in 0..years {
     for index, offer in building.insulation {
       if not jobs.has((:insulation(index), year)) { continue }
@@ -112,13 +126,15 @@ pub fn excess(outcome: Outcome, years: [Year]) -> Int {
   total
 }
 
-// Worn-out years, kWh over target, cost and jobs.
-pub fn merit(outcome: Outcome, years: [Year]) -> (Int, Int, Int, Int) {
-  (outcome.worn, excess(outcome, years), outcome.cost, outcome.jobs)
+// Worn-out years, agreed jobs that are moved or dropped, kWh over target, cost and jobs.
+pub type Rank = (Int, Int, Int, Int, Int)
+
+pub fn merit(outcome: Outcome, years: [Year]) -> Rank {
+  (outcome.worn, outcome.broken, excess(outcome, years), outcome.cost, outcome.jobs)
 }
 
 // The same, or none if a year is overspent.
-pub fn rank(outcome: Outcome, years: [Year]) -> (Int, Int, Int, Int)? {
+pub fn rank(outcome: Outcome, years: [Year]) -> Rank? {
   if is_overspent(outcome, years) { none } else { merit(outcome, years) }
 }
 
@@ -143,7 +159,7 @@ fn every_outcome(building: Building, years: Size) -> List<Outcome> {
   plans.filter_map(jobs => outcome_of(building, jobs, years))
 }
 
-pub fn best_rank(portfolio: Portfolio) -> (Int, Int, Int, Int)? {
+pub fn best_rank(portfolio: Portfolio) -> Rank? {
   var totals: List<Outcome> = [nothing(portfolio.years.size)]
   for building in portfolio.buildings {
     outcomes = every_outcome(building.value, portfolio.years.size)
@@ -302,20 +318,22 @@ pub fn with_decisions(take portfolio: Portfolio, seed: Int) -> Portfolio {
       if decisions.ruled_out.has(measure) or clashes(job, decisions) { continue }
 
       if rng.chance(0.5) {
+        decisions.agreed.push(job)
+      } else if rng.chance(0.5) {
         decisions.fixed.push(job)
       } else if not decided_jobs(decisions).any(other => other.measure == measure) {
         decisions.ruled_out.push(measure)
       }
 
       decided.buildings[at].edit_value(building => { building.decisions = decisions })
-      if can_afford(decided, fixed_jobs(decided)) { portfolio = decided }
+      if can_afford(decided, jobs_from(decided, each => each.fixed)) { portfolio = decided }
     }
   }
 
   portfolio
 }
 
-fn decided_jobs(decisions: Decisions) -> List<Booking> { decisions.fixed }
+pub fn decided_jobs(decisions: Decisions) -> List<Booking> { decisions.fixed + decisions.agreed }
 
 fn clashes(job: Booking, decisions: Decisions) -> Bool {
   decided_jobs(decisions).any(other => match job.measure {
@@ -324,8 +342,13 @@ fn clashes(job: Booking, decisions: Decisions) -> Bool {
   })
 }
 
-pub fn fixed_jobs(portfolio: Portfolio) -> List<List<(Measure, Size)>> {
-  portfolio.buildings.map(building => building.decisions.fixed.map(job => (job.measure, job.year)))
+pub fn jobs_from(
+  portfolio: Portfolio,
+  choose: fn(Decisions) -> List<Booking>,
+) -> List<List<(Measure, Size)>> {
+  portfolio.buildings.map(
+    building => choose(building.decisions).map(job => (job.measure, job.year))
+  )
 }
 
 pub fn can_afford(portfolio: Portfolio, jobs: [List<(Measure, Size)>]) -> Bool {

@@ -21,6 +21,7 @@ pub type Plan {
 
 spec fn is_sum_of_scores(total: Score, forecasts: [Forecast]) -> Bool {
   total.worn_out_years == forecasts.sum(forecast => forecast.score.worn_out_years)
+    and total.broken_agreements == forecasts.sum(forecast => forecast.score.broken_agreements)
     and total.cost_cents == forecasts.sum(forecast => forecast.score.cost_cents)
     and total.job_count == forecasts.sum(forecast => forecast.score.job_count)
 }

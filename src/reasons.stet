@@ -12,6 +12,7 @@ pub table Purpose | text: Str {
   target          | "for the target"
   smaller_heating | "for smaller heating"
   fixed           | "fixed"
+  agreed          | "only as agreed"
 }
 
 // A measure can have a different one in each year. The last in this order came closest, and is
@@ -27,20 +28,23 @@ pub table Omission | text: Str {
   ruled_out        | "ruled out"
 }
 
-// What the change would add to the score, whatever the budgets. The plan is left as it was.
-fn effect(edit plan: Plan, change: Change) -> Score {
+// What the change would add to the score, whatever the budgets, and whether it would overspend. The
+// plan is left as it was.
+fn effect(edit plan: Plan, change: Change) -> (Score, Bool) {
   claim identical(plan, old plan)
   claim if change.applied_to(old plan) returns other {
-    succeeds and result == other.score().minus((old plan).score())
+    succeeds
+      and result.0 == other.score().minus((old plan).score())
+      and result.1 != other.is_within_budget()
   }
 
   claim if succeeds { change.applied_to(old plan) returns _ }
 
   before = plan.score()
   previous = plan.exchange(change.building, change.forecast(plan))
-  after = plan.score()
+  (after, overspends) = (plan.score(), plan.overspent_year() is not none)
   _ = plan.exchange(change.building, previous)
-  after.minus(before)
+  (after.minus(before), overspends)
 }
 
 // What would go wrong without the job.
@@ -50,6 +54,11 @@ spec fn Purpose.is_shown_by(self, plan: Plan, without: Plan) -> Bool {
     :pays => without.score().cost_cents > plan.score().cost_cents
     :target => without.score().excess_kwh > plan.score().excess_kwh
     :smaller_heating => not without.is_within_budget()
+    :agreed => without.score().broken_agreements > plan.score().broken_agreements
+      and without.is_within_budget()
+      and without.score().worn_out_years <= plan.score().worn_out_years
+      and without.score().cost_cents <= plan.score().cost_cents
+      and without.score().excess_kwh <= plan.score().excess_kwh
     :fixed => false  // There's no plan without it.
   }
 }
@@ -64,7 +73,7 @@ pub fn purpose(edit plan: Plan, building: Size, booking: Booking) -> Purpose {
 
   if plan.forecasts[building].building.decisions.fixed.has(booking) { return :fixed }
 
-  without = effect(edit plan, Change { building, cancel: booking }) catch obstacle {
+  (without, overspends) = effect(edit plan, Change { building, cancel: booking }) catch obstacle {
     match obstacle {
       :too_small if pays_without_size_limits(plan.forecasts[building], booking) => return :pays
       :too_small => return :smaller_heating
@@ -75,12 +84,13 @@ pub fn purpose(edit plan: Plan, building: Size, booking: Booking) -> Purpose {
   if without.worn_out_years > 0 { return :replacement }
   if without.cost_cents > 0 { return :pays }
   if without.excess_kwh > 0 { return :target }
+  if overspends { return :smaller_heating }
 
   proof dropping_a_job_counts(old plan, building, booking)
 
-  // The search drops any job that it can do without, so larger heating would overspend its year.
+  // The search drops any job that it can do without, unless it was agreed.
   proof every_job_is_worthwhile(old plan, building, booking)
-  :smaller_heating
+  :agreed
 }
 
 // Insulation that later heating can't do without is priced as if larger heating were on offer.
@@ -168,7 +178,7 @@ fn omission_of(edit plan: Plan, change: Change) -> Omission {
   proved require not change.improves(plan)
   claim identical(plan, old plan) and result.is_shown_by(old plan, change)
 
-  added = effect(edit plan, change) catch obstacle {
+  (added, _) = effect(edit plan, change) catch obstacle {
     return match obstacle {
       :occupied => :never_vacant
       :too_small => :too_small
@@ -180,6 +190,7 @@ fn omission_of(edit plan: Plan, change: Change) -> Omission {
   if added < (Score {}) { return :no_budget }
   if added.cost_cents >= 0 { return :does_not_pay }
 
-  // It pays, so it loses on one of the two things that come before cost.
-  if added.worn_out_years > 0 { :wears_out_sooner } else { :against_target }
+  // It pays, so it loses on one of the three things that come before cost.
+  if added.worn_out_years > 0 { return :wears_out_sooner }
+  if added.broken_agreements > 0 { :other_heating } else { :against_target }
 }

@@ -1,8 +1,9 @@
+import ./decisions { Decisions }
 import ./model {
   Outcome, breaks_a_decision, excess, has_job, is_overspent, merit, paid_out, total_of,
 }
 import ./portfolio { Amount, Building, Portfolio }
-import ./samples { all_jobs, boiler, heat_pump, jobs_of, loft, portfolio_of, school, walls }
+import ./samples { all_jobs, boiler, heat_pump, job_in, jobs_of, loft, portfolio_of, school, walls }
 import ./search { best_plan, search }
 
 fn purposes(portfolio: Portfolio) -> List<Purpose> {
@@ -30,6 +31,16 @@ test "insulation can be there so that heating fits its budget, or its largest si
   }
 
   expect purposes(portfolio_of([building], [0, 30_000, 20_000])) == [:smaller_heating, :replacement]
+}
+
+test "a kept job has its usual reason, if one is true" {
+  agreed = [job_in(0, loft), job_in(1, walls), job_in(2, boiler)]
+  var building = Building { ..school(), decisions: Decisions { agreed } }
+  building.insulation[1].life_years = 1
+  expect purposes(portfolio_of([building], [10_000, 30_000, 14_000]))
+    == [:pays, :agreed, :replacement]
+  expect purposes(portfolio_of([building], [10_000, 30_000, 13_999.99]))
+    == [:pays, :smaller_heating, :replacement]
 }
 
 test "a boiler doesn't pay for itself if it's scrapped before it has" {
@@ -116,6 +127,10 @@ fn Trial.is_purpose(self, job: (Measure, Size), given: Purpose) -> Bool {
     :replacement => job.0 is :heating(_) and unlimited.worn > now.worn
     :pays => pays
     :fixed => false
+    :agreed => has_job(decisions.agreed, job)
+      and not [Purpose.replacement, :pays, :target, :smaller_heating].any(
+        usual => @is_purpose(job, usual)
+      )
     :target => not pays and excess(unlimited, years) > excess(now, years)
     :smaller_heating => not pays and job.0 is :insulation(_) and match without {
       none => true
@@ -188,7 +203,10 @@ fn true_reasons(
     for (measure, year) in jobs[building] {
       given = purpose(edit plan, building, Booking { measure, year })
       expect trial.is_purpose((measure, year), given)
-      if trial.is_scrapped_at_a_loss((measure, year)) { expect given is :replacement | :target }
+      if trial.is_scrapped_at_a_loss((measure, year)) {
+        expect given is :replacement | :target | :fixed | :agreed
+      }
+
       texts.push(given.text)
     }
 

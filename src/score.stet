@@ -5,9 +5,10 @@ import ./schedule { Schedule }
 
 // Lower is better, and a field only counts when those above it are equal.
 pub data Score {
-  worn_out_years: Int = 0,  // One for each year that each building spends with worn-out heating.
-  excess_kwh: Int = 0,      // The energy above target, in the years that miss theirs.
-  cost_cents: i128 = 0,     // The fuel, and the plan's share of each job.
+  worn_out_years: Int = 0,     // One for each year that each building spends with worn-out heating.
+  broken_agreements: Int = 0,  // The agreed jobs that are moved or dropped.
+  excess_kwh: Int = 0,         // The energy above target, in the years that miss theirs.
+  cost_cents: i128 = 0,        // The fuel, and the plan's share of each job.
   job_count: Int = 0,
 }
 
@@ -16,6 +17,7 @@ pub Score is Ordered
 pub fn Score.plus(self, other: Score) -> Score {
   Score {
     worn_out_years: @worn_out_years + other.worn_out_years,
+    broken_agreements: @broken_agreements + other.broken_agreements,
     excess_kwh: @excess_kwh + other.excess_kwh,
     cost_cents: @cost_cents + other.cost_cents,
     job_count: @job_count + other.job_count,
@@ -25,6 +27,7 @@ pub fn Score.plus(self, other: Score) -> Score {
 pub fn Score.minus(self, other: Score) -> Score {
   Score {
     worn_out_years: @worn_out_years - other.worn_out_years,
+    broken_agreements: @broken_agreements - other.broken_agreements,
     excess_kwh: @excess_kwh - other.excess_kwh,
     cost_cents: @cost_cents - other.cost_cents,
     job_count: @job_count - other.job_count,
@@ -71,12 +74,14 @@ pub fn Score.add_job(edit self, job: Job, building: Building, schedule: Schedule
 }
 
 // The order comes from that of the fields, so this stops them from being rearranged by mistake.
-pub proof fn heating_comes_before_targets_and_targets_before_cost(a: Score, b: Score) {
+pub proof fn heating_comes_first_then_agreements_then_targets_then_cost(a: Score, b: Score) {
   claim (a < b)
-    == ((a.worn_out_years, a.excess_kwh, a.cost_cents, a.job_count)
-      < (b.worn_out_years, b.excess_kwh, b.cost_cents, b.job_count))
+    == ((a.worn_out_years, a.broken_agreements, a.excess_kwh, a.cost_cents, a.job_count)
+      < (b.worn_out_years, b.broken_agreements, b.excess_kwh, b.cost_cents, b.job_count))
 }
 
 expect Score { excess_kwh: 1_000_000 } < Score { worn_out_years: 1 }
+expect Score { broken_agreements: 100 } < Score { worn_out_years: 1 }
+expect Score { excess_kwh: 1_000_000 } < Score { broken_agreements: 1 }
 expect Score { cost_cents: 1_000_000 } < Score { excess_kwh: 1 }
 expect Score { job_count: 100 } < Score { cost_cents: 1 }

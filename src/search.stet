@@ -3,9 +3,10 @@ import parallel
 import random
 import ./change { Change, is_settled }
 import ./explore { explore }
+import ./forecast { Forecast }
 import ./plan { Plan }
 import ./portfolio { Measure, Portfolio }
-import ./schedule { Booking }
+import ./schedule { Booking, Schedule }
 
 // One walk can end in a poor plan, so there are several. Fixed seeds give the same plan every time.
 const seeds = [1, 2, 3, 4]
@@ -25,9 +26,27 @@ pub fn search(portfolio: Portfolio, seed: Int, memory: Size) -> Plan {
   claim result.is_for(portfolio) and result.is_within_budget() and is_settled(result)
 
   var rng = random.new(seed)
-  var plan = explore(Plan(portfolio), memory, edit rng)
+  var plan = explore(starting_plan(portfolio), memory, edit rng)
   settle(edit plan)
   plan
+}
+
+// The fixed and agreed jobs, with no others. Fails with a job.Obstacle if they can't all be done.
+pub fn decided_plan(portfolio: Portfolio) -> Plan {
+  var plan = Plan(portfolio)
+  for at, building in portfolio.buildings {
+    schedule = Schedule.of(building.value, portfolio.years.size, building.decisions.jobs())
+    _ = plan.exchange(at, Forecast(building, schedule))
+  }
+
+  plan
+}
+
+// The search returns nothing worse than this, so if every agreed job fits, it only gives one up to
+// replace worn-out heating.
+fn starting_plan(portfolio: Portfolio) -> Plan {
+  decided = decided_plan(portfolio) catch _ { return Plan(portfolio) }
+  if decided.overspent_year() is none { decided } else { Plan(portfolio) }
 }
 
 // More choices need a longer memory, but a walk's time grows with the product of the two. So well

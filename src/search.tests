@@ -94,11 +94,56 @@ test "a measure that's ruled out isn't planned, even to replace worn-out heating
   expect jobs_for(building, [99_000, 99_000, 99_000]) == [(loft, 0)]
 }
 
+test "an agreed job is kept if it fits, and otherwise moved or dropped" {
+  building = decided_school(Decisions { agreed: [job_in(1, loft)], ruled_out: [walls] })
+  expect jobs_for(building, [10_000, 10_000]) == [(loft, 1)]
+  expect jobs_for(building, [10_000, 9999.99]) == [(loft, 0)]
+  expect jobs_for(building, [0, 9999.99]) == []
+}
+
+test "an agreed job gives way to worn-out heating, but not to a target" {
+  building = decided_school(Decisions { agreed: [job_in(2, loft)] })
+  expect jobs_for(building, [0, 0, 15_000]) == [(boiler, 2)]
+
+  var portfolio =
+    portfolio_of([decided_school(Decisions { agreed: [job_in(1, loft)] })], [0, 30_000])
+  portfolio.years[1].target_kwh = 70_000
+  expect jobs_of(best_plan(portfolio)) == [(loft, 1)]
+}
+
+test "no boiler is bought a year before the one that was decided on" {
+  (later, budgets) = ([job_in(3, boiler)], List.filled(4, Amount(15_000)))
+  var building = Building { ..decided_school(Decisions { agreed: later }), insulation: [] }
+  expect jobs_for(building, budgets) == [(boiler, 2)]
+
+  building.decisions = Decisions { fixed: later }
+  expect jobs_for(building, budgets) == [(boiler, 3)]
+
+  // One that lasts a year fills the gap exactly.
+  building.heating[0].life_years = 1
+  expect jobs_for(building, budgets) == [(boiler, 2), (boiler, 3)]
+}
+
+test "kept heating is only replaced once it has worn out, unless that was agreed too" {
+  var building = Building {
+    ..decided_school(Decisions { fixed: [job_in(1, boiler)] }),
+    insulation: [],
+  }
+
+  building.heating[0].life_years = 2
+  expect jobs_for(building, [0, 15_000, 15_000, 15_000]) == [(boiler, 1), (boiler, 3)]
+  expect jobs_for(building, [0, 15_000, 15_000, 0]) == [(boiler, 1)]
+
+  building.decisions.agreed = [job_in(2, boiler)]
+  expect jobs_for(building, [0, 15_000, 15_000, 15_000]) == [(boiler, 1), (boiler, 2)]
+}
+
 // Works the plan's jobs through the model, checks the plan's totals, and returns the model's rank.
-fn rank_by_model(plan: Plan, portfolio: Portfolio) -> (Int, Int, Int, Int)? {
+fn rank_by_model(plan: Plan, portfolio: Portfolio) -> model.Rank? {
   total = try model.total_of(portfolio, all_jobs(plan))
   expect plan.spent.map(spent => spent.units) == total.cents and plan.use_kwh == total.kwh
   expect plan.score().cost_cents == total.cost and plan.score().worn_out_years == total.worn
+  expect plan.score().broken_agreements == total.broken
   model.rank(total, portfolio.years)
 }
 
@@ -131,7 +176,7 @@ test "no heating is left worn out if half of each budget could replace it all" {
   (building_count, year_count) = each((3, 8), (8, 5), (15, 3))
   seed = each(0..5)
   portfolio = model.rescuable_portfolio(seed, building_count, year_count)
-  expect rank_by_model(search(portfolio, seed, 200), portfolio) is some((0, _, _, _))
+  expect rank_by_model(search(portfolio, seed, 200), portfolio) is some((0, _, _, _, _))
 }
 
 fn expect_every_job_worthwhile(plan: Plan, portfolio: Portfolio) {
@@ -162,4 +207,23 @@ test "so does a hasty plan for up to thirty odd buildings" (
   var portfolio = model.odd_portfolio(seed, buildings, years)
   if each(false, true) { portfolio = model.with_decisions(portfolio, seed) }
   expect_every_job_worthwhile(search(portfolio, seed, 5), portfolio)
+}
+
+test "an approved plan that still fits is kept, unless that would leave more heating worn out" (
+  seed: u32,
+  buildings: model.BuildingCount,
+  years: model.YearCount,
+) {
+  set_time_limit(120s)
+  var portfolio = model.odd_portfolio(seed, buildings, years)
+  approved = search(portfolio, seed, 2)
+  for at, edit building in portfolio.buildings {
+    building.edit_value(each => { each.decisions.agreed = approved.forecasts[at].bookings() })
+  }
+
+  for edit year in portfolio.years { year.budget += 100 }
+
+  revised = search(portfolio, seed + 1, 2)
+  expect revised.score().worn_out_years < approved.score().worn_out_years
+    or every at, jobs in all_jobs(approved) { jobs.all(job => jobs_of(revised, at).has(job)) }
 }
