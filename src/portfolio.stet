@@ -1,4 +1,5 @@
 // What an energy manager supplies: the years to plan, the buildings, and the measures on offer.
+import unicode
 import ./decisions { Decisions }
 
 // These ranges are far beyond any real building. They keep every amount exact.
@@ -127,5 +128,17 @@ pub fn Building.name_of(self, measure: Measure) -> Str {
   match measure {
     :insulation(index) => @insulation[index].name
     :heating(index) => @heating[index].name
+  }
+}
+
+// Takes a key from `unicode.name_key`.
+pub fn Building.measure_named(self, key: Str) -> Measure? {
+  @measures().first_where(measure => unicode.name_key(@name_of(measure)) == key)
+}
+
+pub fn Building.needs_vacancy(self, measure: Measure) -> Bool {
+  match measure {
+    :insulation(index) => @insulation[index].needs_vacancy
+    :heating(index) => @heating[index].needs_vacancy
   }
 }

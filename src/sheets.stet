@@ -16,9 +16,9 @@ pub table Sheet | file_name: Str {
 
 pub data Sheets { years: Text, buildings: Text, insulation: Text, heating: Text }
 
-pub data Mistake { sheet: Sheet, line: Int, message: Text }
+pub data Mistake { file: Text, line: Int, message: Text }
 
-pub fn Mistake.describe(self) -> Text { "{@sheet.file_name}, line {@line}: {@message}" }
+pub fn Mistake.describe(self) -> Text { "{@file}, line {@line}: {@message}" }
 
 data YearRow is csv.Csv { year: CalendarYear, budget: Amount, target_kwh: Size? }
 
@@ -56,7 +56,7 @@ data HeatingRow is csv.Csv {
 }
 
 // A mistake in the row that's being read.
-data BadRow { message: Text }
+pub data BadRow { message: Text }
 
 const money_columns = ["budget", "cost", "fixed_cost", "cost_per_kw"]
 
@@ -71,7 +71,8 @@ fn check_money(column: Str, cell: Str) {
   }
 }
 
-fn each_row<T: csv.Csv + Owned>(sheet: Sheet, text: Str, handle: fn(T) fails BadRow) {
+// Passes on each row that isn't blank, with its line.
+pub fn each_row<T: csv.Csv + Owned>(file: Str, text: Str, handle: fn(T, Int) fails BadRow) {
   var line = 1
   {
     var reader = csv.named_reader(text, ',')
@@ -90,19 +91,19 @@ fn each_row<T: csv.Csv + Owned>(sheet: Sheet, text: Str, handle: fn(T) fails Bad
         }
       }
 
-      handle(reader.decode<T>(csv.RecordOptions { trim_cells: true }))
+      handle(reader.decode<T>(csv.RecordOptions { trim_cells: true }), line)
     }
   } catch failure {
     fail match failure {
-      csv.ParseError(e) => Mistake { sheet, line: e.line, message: "{e.kind.message()}" }
-      csv.RecordError(e) => Mistake { sheet, line, message: "{e.column}: {e.message}" }
-      BadRow(e) => Mistake { sheet, line, message: e.message }
+      csv.ParseError(e) => Mistake { file, line: e.line, message: "{e.kind.message()}" }
+      csv.RecordError(e) => Mistake { file, line, message: "{e.column}: {e.message}" }
+      BadRow(e) => Mistake { file, line, message: e.message }
     }
   }
 }
 
 // Names are compared without regard to case, as people read them.
-fn key_of(name: Str, column: Str) -> Text {
+pub fn key_of(name: Str, column: Str) -> Text {
   key = unicode.name_key(name)
   if key.is_empty() { fail BadRow { message: "{column}: can't be blank" } }
   key
@@ -110,7 +111,7 @@ fn key_of(name: Str, column: Str) -> Text {
 
 fn read_years(text: Str) -> List<Year> {
   var years = List<Year>()
-  each_row<YearRow>(:years, text, row => {
+  each_row<YearRow>(Sheet.years.file_name, text, (row, _) => {
     if years.last() is some(last) and row.year != last.number + 1 {
       fail BadRow {
         message: "year: expected {last.number + 1}, since years have to follow one another",
@@ -121,7 +122,7 @@ fn read_years(text: Str) -> List<Year> {
   })
 
   if years.is_empty() {
-    fail Mistake { sheet: :years, line: 2, message: "there are no years to plan" }
+    fail Mistake { file: Sheet.years.file_name, line: 2, message: "there are no years to plan" }
   }
 
   years
@@ -158,7 +159,7 @@ fn read_buildings(text: Str, years: [Year]) -> Map<Text, Building> {
   }
 
   var buildings = Map<Text, Building>()
-  each_row<BuildingRow>(:buildings, text, row => {
+  each_row<BuildingRow>(Sheet.buildings.file_name, text, (row, _) => {
     invariant every _, building in buildings { building.insulation.is_empty() }
 
     key = key_of(row.building, "building")
@@ -187,14 +188,16 @@ fn read_buildings(text: Str, years: [Year]) -> Map<Text, Building> {
   buildings
 }
 
+pub fn unknown_building(name: Str) -> BadRow {
+  BadRow { message: "\"{name}\" isn't in {Sheet.buildings.file_name}" }
+}
+
 // Finds the building that a new measure is for. A row that was pasted twice would be saved twice,
 // so a building's measures need different names.
 fn owner_key(buildings: Map<Text, Building>, name: Str, measure: Str) -> Text {
   key = key_of(name, "building")
-  building = buildings.get(key)
-    else fail BadRow { message: "\"{name}\" isn't in {Sheet.buildings.file_name}" }
-  measure_key = key_of(measure, "measure")
-  if building.measures().any(other => unicode.name_key(building.name_of(other)) == measure_key) {
+  building = buildings.get(key) else fail unknown_building(name)
+  if building.measure_named(key_of(measure, "measure")) is not none {
     fail BadRow { message: "\"{measure}\" is listed twice for \"{name}\"" }
   }
 
@@ -208,7 +211,7 @@ pub fn read_portfolio(sheets: Sheets) -> Portfolio {
 
   years = read_years(sheets.years)
   var buildings = read_buildings(sheets.buildings, years)
-  each_row<InsulationRow>(:insulation, sheets.insulation, row => {
+  each_row<InsulationRow>(Sheet.insulation.file_name, sheets.insulation, (row, _) => {
     invariant every _, building in buildings { has_possible_peak_savings(building) }
 
     key = owner_key(buildings, row.building, row.measure)
@@ -231,7 +234,7 @@ pub fn read_portfolio(sheets: Sheets) -> Portfolio {
     buildings[key].insulation.push(offer)
   })
 
-  each_row<HeatingRow>(:heating, sheets.heating, row => {
+  each_row<HeatingRow>(Sheet.heating.file_name, sheets.heating, (row, _) => {
     invariant every _, building in buildings { has_possible_peak_savings(building) }
 
     key = owner_key(buildings, row.building, row.measure)

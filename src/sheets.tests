@@ -14,7 +14,7 @@ fn edited(sheet: Sheet, from: Str, to: Str) -> Sheets {
 
 fn mistake_after(sheet: Sheet, from: Str, to: Str) -> Text {
   _ = read_portfolio(edited(sheet, from, to)) catch mistake {
-    expect mistake.sheet == sheet
+    expect mistake.file == sheet.file_name
     return "{mistake.line}: {mistake.message}"
   }
 
@@ -195,5 +195,5 @@ test "a peak saving is accepted just as far as the peak that's left can deliver 
 }
 
 test "there has to be a year" {
-  expect read_years(each("", "year,budget,target_kwh\n")) fails Mistake { sheet: :years, .. }
+  expect read_years(each("", "year,budget,target_kwh\n")) fails Mistake { file: "years.csv", .. }
 }

@@ -1,0 +1,125 @@
+// The sheet of decisions, which has a row for each job that's fixed or agreed, and for each measure
+// that's ruled out.
+import csv
+import unicode
+import ./decisions { Decisions }
+import ./forecast { Forecast }
+import ./plan { Plan }
+import ./portfolio { Building, CalendarYear, Measure, Portfolio, Year }
+import ./schedule { Booking, Schedule }
+import ./sheets { BadRow, Mistake, each_row, key_of, unknown_building }
+
+data DecisionRow is csv.Csv { year: CalendarYear?, building: Text, measure: Text, status: Text }
+
+type Decision = fixed(Booking) | agreed(Booking) | ruled_out(Measure)
+
+// Some mistakes only show once every row has been read, so these keep their lines.
+data FixedRow { line: Int, building: Size, job: Booking }
+
+// The portfolio, with the decisions that the text of this file makes about it.
+pub fn read_decisions(portfolio: Portfolio, file: Str, text: Str) -> Portfolio {
+  keys = portfolio.buildings.map(building => unicode.name_key(building.name))
+  var decisions = List.filled(keys.size, Decisions {}), fixed_rows = List<FixedRow>()
+  each_row<DecisionRow>(file, text, (row, line) => {
+    at = keys.find(key_of(row.building, "building")) else fail unknown_building(row.building)
+    decision = read_decision(row, portfolio.buildings[at].value, portfolio.years)
+    add_decision(edit decisions[at], decision, row)
+    if decision is :fixed(job) { fixed_rows.push(FixedRow { line, building: at, job }) }
+  })
+
+  for row in fixed_rows {
+    building = portfolio.buildings[row.building]
+    if is_too_small(row.job, building, decisions[row.building].fixed, portfolio.years.size) {
+      fail Mistake {
+        file,
+        line: row.line,
+        message: "\"{building.value.name_of(row.job.measure)}\" is too small for \"{building.name}\" "
+          + "after the fixed insulation alone",
+      }
+    }
+  }
+
+  buildings = List.filled_by(keys.size, at => Frozen.of(Building {
+    ..portfolio.buildings[at].value,
+    decisions: decisions[at],
+  }))
+
+  decided = Portfolio { years: portfolio.years, buildings }
+  check_budgets(Plan(decided), file, fixed_rows)
+  decided
+}
+
+fn read_decision(row: DecisionRow, building: Building, years: [Year]) -> Decision {
+  measure = building.measure_named(key_of(row.measure, "measure"))
+    else fail BadRow { message: "\"{row.measure}\" isn't a measure for \"{row.building}\"" }
+  match row.status.lower_ascii() {
+    "fixed" => {
+      year = read_year(row, years)
+      if building.needs_vacancy(measure) and not building.vacant_years.has(year) {
+        fail BadRow {
+          message: "\"{row.measure}\" needs vacancy, but \"{row.building}\" is occupied in this year",
+        }
+      }
+
+      :fixed(Booking { measure, year })
+    }
+    "agreed" => :agreed(Booking { measure, year: read_year(row, years) })
+    "never" if row.year is none => :ruled_out(measure)
+    "never" => fail BadRow { message: "year: must be empty if the status is never" }
+    else => fail BadRow { message: "status: must be fixed, agreed or never" }
+  }
+}
+
+fn read_year(row: DecisionRow, years: [Year]) -> Size {
+  number = row.year else fail BadRow { message: "year: can only be empty if the status is never" }
+  years.find_where(year => year.number == number)
+    else fail BadRow { message: "year: {number} is outside the plan" }
+}
+
+// Heating may be bought in several years, but any other second row for a measure is a mistake.
+fn add_decision(edit decisions: Decisions, decision: Decision, row: DecisionRow) {
+  (measure, year): (Measure, Size?) = match decision {
+    :fixed(job) | :agreed(job) => (job.measure, job.year)
+    :ruled_out(never_done) => (never_done, none)
+  }
+
+  earlier = decisions.jobs()
+  may_repeat = measure is :heating(_) and year is not none
+  if decisions.ruled_out.has(measure)
+      or (not may_repeat and earlier.any(job => job.measure == measure)) {
+    fail BadRow { message: "\"{row.measure}\" is listed twice for \"{row.building}\"" }
+  }
+
+  if measure is :heating(_)
+      and earlier.any(job => job.measure is :heating(_) and job.year == year) {
+    fail BadRow { message: "\"{row.building}\" already has a heating job in this year" }
+  }
+
+  match decision {
+    :fixed(job) => decisions.fixed.push(job)
+    :agreed(job) => decisions.agreed.push(job)
+    :ruled_out(_) => decisions.ruled_out.push(measure)
+  }
+}
+
+// Tries the job after the fixed insulation alone, since any other may be moved or dropped.
+fn is_too_small(job: Booking, undecided: Frozen<Building>, fixed: [Booking], years: Size) -> Bool {
+  jobs = fixed.filter(other => other.measure is :insulation(_)) + [job]
+  _ = Forecast(undecided, Schedule.of(undecided.value, years, jobs)) catch obstacle {
+    return obstacle is :too_small
+  }
+
+  false
+}
+
+fn check_budgets(fixed_only: Plan, file: Str, rows: [FixedRow]) {
+  at = fixed_only.overspent_year() else return
+  last = rows.last_where(row => row.job.year == at) else panic("an overspent year has a job")
+  year = fixed_only.years[at]
+  excess = fixed_only.spent[at] - year.budget
+  fail Mistake {
+    file,
+    line: last.line,
+    message: "the fixed jobs overspend {year.number} by {excess.text().with_commas()}",
+  }
+}

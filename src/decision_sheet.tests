@@ -1,0 +1,117 @@
+import random
+import ./model
+import ./samples { boiler, heat_pump, job_in, loft, school_sheets, walls }
+import ./sheets { read_portfolio }
+
+const heading = "year,building,measure,status"
+
+// The school is vacant in 2028, and its heat pump only fits after its walls.
+fn school_after(text: Str, budgets: Str = "2027,99000,\n2028,99000,\n2029,99000,") -> Decisions {
+  var sheets = school_sheets()
+  sheets.years = "year,budget,target_kwh\n{budgets}"
+  read_decisions(read_portfolio(sheets), "plan.csv", text).buildings[0].decisions
+}
+
+test "each status reaches its list, whatever a spreadsheet's habits" {
+  text = "{heading}\n2029,School,Boiler,fixed\n,School,Loft,never\n2027,School,Walls,agreed\n"
+  (from, to) = each(
+    ("\n", "\r\n"),
+    ("\n", ",notes\n"),
+    ("year,", "\u{feff} Year ,"),
+    ("School,Boiler,fixed", " SCHOOL , boiler , Fixed "),
+    (",School,Loft,never", " ,School,Loft,NEVER\n,,,\n"),
+  )
+
+  expect school_after(text.replace(from, to))
+    == Decisions { fixed: [job_in(2, boiler)], agreed: [job_in(0, walls)], ruled_out: [loft] }
+}
+
+test "there may be no decisions, but there has to be a heading" {
+  expect school_after(heading) == Decisions {}
+  expect school_after(each("", "year,building,measure")) fails Mistake { line: 1, .. }
+}
+
+test "heating may be bought in several years, and agreed heating needn't fit" {
+  rows = "2027,School,Boiler,fixed\n2028,School,Heat pump,agreed\n2029,School,Boiler,agreed"
+  expect school_after("{heading}\n{rows}")
+    == Decisions { fixed: [job_in(0, boiler)], agreed: [job_in(1, heat_pump), job_in(2, boiler)] }
+}
+
+// The rows are all for the school, and are written as "year,measure,status" with ; between them.
+fn refusal_of(rows: Str, budgets: Str = "2027,99000,\n2028,99000,\n2029,99000,") -> Text {
+  lines = rows.split(';').map(row => "{row.cut(',').0},School,{row.cut(',').1 else ""}")
+  _ = school_after("{heading}\n{lines.join("\n")}", budgets) catch mistake {
+    return mistake.describe().trim_prefix("plan.csv, line ")
+  }
+
+  "none"
+}
+
+test refusal_of {
+  "2027,Roof,agreed"                        => `2: "Roof" isn't a measure for "School"`
+  "2027,,agreed"                            => "2: measure: can't be blank"
+  "2027,Loft,maybe"                         => "2: status: must be fixed, agreed or never"
+  "2027,Loft,"                              => "2: status: must be fixed, agreed or never"
+  "2026,Loft,agreed"                        => "2: year: 2026 is outside the plan"
+  "2030,Loft,fixed"                         => "2: year: 2030 is outside the plan"
+  "27,Loft,fixed"                           => "2: year: must be 1000 to 9999"
+  ",Loft,agreed"                            => "2: year: can only be empty if the status is never"
+  "2027,Loft,never"                         => "2: year: must be empty if the status is never"
+  "2027,Loft,agreed;2028,loft,fixed"        => `3: "loft" is listed twice for "School"`
+  "2027,Loft,fixed;2027,Loft,fixed"         => `3: "Loft" is listed twice for "School"`
+  ",Boiler,never;,Boiler,never"             => `3: "Boiler" is listed twice for "School"`
+  ",Boiler,never;2027,Boiler,agreed"        => `3: "Boiler" is listed twice for "School"`
+  "2027,Boiler,fixed;,Boiler,never"         => `3: "Boiler" is listed twice for "School"`
+  "2027,Boiler,agreed;2027,Boiler,agreed"   => `3: "School" already has a heating job in this year`
+  "2027,Boiler,fixed;2027,Heat pump,agreed" => `3: "School" already has a heating job in this year`
+  "2027,Boiler,fixed;2027,Loft,fixed"       => "none"
+  "2029,Heat pump,fixed;2027,Walls,fixed"   => `3: "Walls" needs vacancy, but "School" is occupied in this year`
+  "2028,Heat pump,fixed;2028,Walls,fixed"   => "none"
+  "2027,Heat pump,fixed;2028,Walls,fixed"   => `2: "Heat pump" is too small for "School" after the fixed insulation alone`
+  "2027,Loft,fixed;2029,Heat pump,fixed;2028,Walls,agreed" => `3: "Heat pump" is too small for "School" after the fixed insulation alone`
+}
+
+test "a building has to be in the estate" {
+  expect school_after("{heading}\n\n2027,Hall,Loft,agreed") fails Mistake {
+    file: "plan.csv",
+    line: 3,
+    message: `"Hall" isn't in buildings.csv`,
+  }
+}
+
+test "the first year that the fixed jobs overspend by themselves is refused" {
+  rows = "2029,Boiler,fixed;2027,Loft,fixed;2028,Walls,agreed"
+  expect refusal_of(rows, "2027,10000,\n2028,0,\n2029,14000,") == "none"
+  expect refusal_of(rows, "2027,9999.99,\n2028,0,\n2029,0,")
+    == "3: the fixed jobs overspend 2027 by 0.01"
+
+  // The agreed walls would bring the boiler down to 9,500.
+  expect refusal_of(rows, "2027,10000,\n2028,30000,\n2029,9500,")
+    == "2: the fixed jobs overspend 2029 by 4,500.00"
+}
+
+test "fixed jobs are refused just when the model can't do them within budget" (seed: u32) {
+  portfolio = model.odd_portfolio(seed, 2, 4)
+  var rng = random.new(seed), text: Text = heading, jobs = List<List<(Measure, Size)>>()
+  for building in portfolio.buildings {
+    var measures = building.value.measures(), fixed = List<(Measure, Size)>()
+    rng.shuffle(edit measures)
+    for measure in measures.first_items(rng.between(0, 3)) {
+      year = rng.below(4)
+      if measure is :heating(_) and fixed.any(job => job.0 is :heating(_) and job.1 == year) {
+        continue
+      }
+
+      fixed.push((measure, year))
+      text += "\n{2027 + year},{building.name},{building.value.name_of(measure)},fixed"
+    }
+
+    jobs.push(fixed)
+  }
+
+  if model.can_afford(portfolio, jobs) {
+    expect model.jobs_from(read_decisions(portfolio, "plan.csv", text), each => each.fixed) == jobs
+  } else {
+    expect read_decisions(portfolio, "plan.csv", text) fails Mistake { .. }
+  }
+}
