@@ -1,10 +1,12 @@
-// retrofit FOLDER
+// retrofit FOLDER [--revise FILE]
 //
 // Reads the four sheets in a folder, and prints a plan.
 import cli
 import io
 import system
+import ./decision_sheet { read_decisions }
 import ./job { has_possible_peak_savings }
+import ./portfolio { Portfolio }
 import ./report { report }
 import ./search { best_plan }
 import ./sheets { Mistake, Sheet, Sheets, read_portfolio }
@@ -13,16 +15,17 @@ const bad_input: u8 = 2
 const lost_output: u8 = 3
 
 // No report is made for sheets in which one measure leaves too low a peak for the year's heat.
-claim before report(plan) {
+claim before report(plan, _) {
   every forecast in plan.forecasts { has_possible_peak_savings(forecast.building.value) }
 }
 
 // Chooses a year for each worthwhile energy upgrade, within every year's budget.
 data Options {
-  folder: cli.File,  // holds years.csv, buildings.csv, insulation.csv and heating.csv
+  folder: cli.File,   // holds years.csv, buildings.csv, insulation.csv and heating.csv
+  revise: cli.File?,  // follow the decisions in this sheet of year, building, measure and status
 }
 
-Options is cli.Cli { folder as "FOLDER" }
+Options is cli.Cli { folder as "FOLDER", revise as "--revise FILE" }
 
 fn read_sheet(folder: Path, sheet: Sheet) -> Text { io.read_text("{folder}/{sheet.file_name}") }
 
@@ -35,6 +38,12 @@ fn read_sheets(folder: Path) -> Sheets {
   }
 }
 
+fn read_input(options: Options) -> Portfolio {
+  portfolio = read_portfolio(read_sheets(options.folder.path()))
+  file = options.revise else return portfolio
+  read_decisions(portfolio, file.text(), io.read_text(file.path()))
+}
+
 // Prints the message on standard error, with any control characters escaped, and returns the code.
 fn report_error(exit_code: u8, message: Str) -> u8 {
   io.report(exit_code, "retrofit: {system.unquoted_line(message)}")
@@ -42,14 +51,14 @@ fn report_error(exit_code: u8, message: Str) -> u8 {
 
 fn main() -> u8 {
   options = cli.read<Options>("retrofit") catch e { return cli.report(e) }
-  portfolio = read_portfolio(read_sheets(options.folder.path())) catch failure {
+  portfolio = read_input(options) catch failure {
     return match failure {
       io.Error(e) => report_error(bad_input, "{e}")
       Mistake(mistake) => report_error(bad_input, mistake.describe())
     }
   }
 
-  io.write_stdout(report(best_plan(portfolio))) catch e {
+  io.write_stdout(report(best_plan(portfolio), options.revise is not none)) catch e {
     return report_error(lost_output, "the output is incomplete: {e}")
   }
 

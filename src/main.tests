@@ -290,3 +290,187 @@ test "output that's lost ends the tool with 3" with scenarios {
     expect process.wait_for_exit(1m) == 3
   })
 }
+
+const village_years = "2027,25000,380000\n2028,60000,250000\n2029,45000,200000\n2030,45000,150000"
+const village_buildings = """
+  building,heat_kwh,peak_kw,efficiency_percent,fuel_price,age_years,life_years,vacant_years
+  School,240000,140,78,0.08,17,20,2028
+  Library,90000,55,82,0.08,9,20,
+  """
+
+const village_insulation = """
+  building,measure,cost,heat_saving_percent,peak_saving_percent,life_years,needs_vacancy
+  School,Loft,14000,15,15,30,no
+  School,Walls,58000,30,30,30,yes
+  Library,Loft,7500,18,18,30,no
+  Library,Windows,42000,8,8,25,no
+  Library,Floor,9000,10,10,30,yes
+  """
+
+const village_heating = """
+  building,measure,fixed_cost,cost_per_kw,max_kw,efficiency_percent,fuel_price,life_years,needs_vacancy
+  School,Gas boiler,8000,150,,92,0.08,20,no
+  School,Heat pump,20000,800,100,320,0.26,20,no
+  Library,Heat pump,9000,750,50,320,0.26,20,no
+  """
+
+// Runs a test's commands on a machine that has the village, with these years, in "estate".
+fn with_village(years: Str, scene: fn()) {
+  files: [(Str, [u8])] = [
+    ("estate/buildings.csv", village_buildings.bytes),
+    ("estate/insulation.csv", village_insulation.bytes),
+    ("estate/heating.csv", village_heating.bytes),
+  ]
+
+  scenarios.run(main, autostart: false, files: files, () => {
+    write_years(years)
+    scene()
+  })
+}
+
+fn write_years(rows: Str) {
+  write_file("estate/years.csv", "year,budget,target_kwh\n{rows}\n")
+}
+
+fn revise(rows: Str, more_options: Str = "") -> CommandResult {
+  write_file("plan.csv", "year,building,measure,status\n{rows}\n")
+  run_command("estate --revise plan.csv {more_options}")
+}
+
+const mixed_years = "2027,50000,\n2028,60000,\n2029,45000,\n2030,45000,"
+
+const mixed_decisions =
+  "2029,school,GAS BOILER,Fixed\n2030,Library,Windows,agreed\n,School,Loft,never"
+
+test "jobs can be fixed, agreed and ruled out, and new ones use the spare budget" with scenarios {
+  expected = """
+    CHANGES
+    Building  Measure  Was   Now
+    School    Walls    none  2028
+    Library   Loft     none  2027
+
+    JOBS
+    Year  Building  Job                               Cost  Saves kWh/yr  Why
+    2027  Library   Loft                          7,500.00        19,757  pays for itself
+    2028  School    Walls                        58,000.00        92,308  pays for itself
+    2029  School    Gas boiler, 98 kW (not 140)  22,700.00        32,776  fixed
+    2030  Library   Windows                      42,000.00         7,200  only as agreed
+
+    LEFT OUT
+    Building  Measure    Why
+    School    Loft       ruled out
+    School    Heat pump  other heating is planned
+    Library   Floor      the building is never vacant
+    Library   Heat pump  doesn't pay for itself
+
+    YEARS
+    Year       Budget       Spent  Fuel bill  Use kWh  Target kWh
+    Today                          33,396.00  417,450
+    2027    50,000.00    7,500.00  31,815.44  397,693
+    2028    60,000.00   58,000.00  24,430.80  305,385
+    2029    45,000.00   22,700.00  21,808.72  272,609
+    2030    45,000.00   42,000.00  21,232.72  265,409
+    Total  200,000.00  130,200.00
+
+    WARNINGS
+    None.
+
+    """
+
+  with_village(mixed_years, () => {
+    expect revise(mixed_decisions) == CommandResult { stdout: expected }
+  })
+}
+
+test "agreed jobs that no longer fit are moved or dropped" with scenarios {
+  decisions = """
+    2027,School,Loft,agreed
+    2027,Library,Loft,fixed
+    2028,School,Walls,agreed
+    2029,Library,Heat pump,agreed
+    2030,School,Gas boiler,agreed
+    2030,Library,Windows,agreed
+    """
+
+  expected = """
+    CHANGES
+    Building  Measure     Was   Now
+    School    Walls       2028  2029
+    School    Gas boiler  2030  2028
+    Library   Windows     2030  none
+
+    JOBS
+    Year  Building  Job                                Cost  Saves kWh/yr  Why
+    2027  School    Loft                          14,000.00        46,154  pays for itself
+    2027  Library   Loft                           7,500.00        19,757  fixed
+    2028  School    Gas boiler, 119 kW (not 140)  25,850.00        39,799  old heating wears out
+    2029  School    Walls                         58,000.00        66,522  pays for itself
+    2029  Library   Heat pump, 46 kW (not 55)     43,500.00        66,937  for the target
+
+    LEFT OUT
+    Building  Measure    Why
+    School    Heat pump  no room in the budget
+    Library   Windows    no room in the budget
+    Library   Floor      the building is never vacant
+
+    YEARS
+    Year       Budget       Spent  Fuel bill  Use kWh  Target kWh
+    Today                          33,396.00  417,450
+    2027    25,000.00   21,500.00  28,123.12  351,539     380,000
+    2028    30,000.00   25,850.00  24,939.20  311,740     250,000  MISSED
+    2029   105,000.00  101,500.00  18,413.82  178,281     200,000
+    2030    30,000.00        0.00  18,413.82  178,281     150,000  MISSED
+    Total  190,000.00  148,850.00
+
+    WARNINGS
+    When  What
+    2028  The target is missed by 61,740 kWh.
+    2030  The target is missed by 28,281 kWh.
+
+    """
+
+  with_village(
+    "2027,25000,380000\n2028,30000,250000\n2029,105000,200000\n2030,30000,150000",
+    () => {
+      write_file("estate/buildings.csv", village_buildings.replace("17,20,2028", "19,20,2029"))
+      expect revise(decisions) == CommandResult { stdout: expected }
+    },
+  )
+}
+
+test "decisions that can't be followed get a message and no plan" with scenarios {
+  (years, decisions, message) = each(
+    (
+      village_years.replace("2029,45000", "2029,150000"),
+      "2027,School,Loft,fixed\n2028,School,Walls,agreed\n2029,School,Heat pump,fixed",
+      `line 4: "Heat pump" is too small for "School" after the fixed insulation alone`,
+    ),
+    (
+      village_years.replace("2029,45000", "2029,39849.99"),
+      "2029,School,Gas boiler,fixed\n2029,School,Loft,fixed",
+      "line 3: the fixed jobs overspend 2029 by 0.01",
+    ),
+    (
+      village_years,
+      "2027,School,Loft,agreed\n2027,Library,Loft,agreed\n2028,School,Walls,agreed\n"
+        + "2029,school,loft,fixed",
+      `line 5: "loft" is listed twice for "school"`,
+    ),
+  )
+
+  with_village(years, () => {
+    expect revise(decisions)
+      == CommandResult { exit_code: 2, stderr: "retrofit: plan.csv, {message}\n" }
+  })
+}
+
+test "a sheet of decisions that can't be read is bad input" with scenarios {
+  with_village(village_years, () => {
+    expect run_command("estate --revise plan.csv")
+      == CommandResult { exit_code: 2, stderr: "retrofit: \"plan.csv\": no such file or folder\n" }
+
+    write_file("plan.csv", [u8(0xff)])
+    result = run_command("estate --revise plan.csv")
+    expect result.exit_code == 2 and result.stdout.is_empty() and result.stderr.contains("plan.csv")
+  })
+}

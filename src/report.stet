@@ -3,21 +3,22 @@ import unicode { Align, format_table }
 import ./change { is_settled }
 import ./job { Job }
 import ./plan { Plan }
-import ./portfolio { Building, Condition, Money }
+import ./portfolio { Building, Condition, Measure, Money, Year }
 import ./reasons { omission, purpose }
 import ./schedule { Booking }
 import ./warnings { Warning, warnings }
 
-pub fn report(plan: Plan) -> Text {
+pub fn report(plan: Plan, is_revision: Bool = false) -> Text {
   proved require plan.is_within_budget() and is_settled(plan)
   claim result.ends_with(warnings_section(plan))
 
-  sections = [
+  var sections: List<Text> = [
     jobs_section(plan),
     left_out_section(plan),
     years_section(plan),
     warnings_section(plan),
   ]
+  if is_revision { sections.insert(0, changes_section(plan)) }
   sections.join("\n")
 }
 
@@ -36,6 +37,31 @@ fn section(title: Str, columns: [(Str, Align)], rows: [List<Text>]) -> Text {
   var lines: List<List<Text>> = [columns.map(column => Text(column.0))]
   lines.extend(rows)
   "{title}\n{format_table(lines, columns.map(column => column.1))}"
+}
+
+fn changes_section(plan: Plan) -> Text {
+  var rows = List<List<Text>>()
+  for forecast in plan.forecasts {
+    building = forecast.building.value
+    for measure in building.measures() {
+      was = years_of(measure, building.decisions.jobs(), plan.years)
+      now = years_of(measure, forecast.bookings(), plan.years)
+      if was != now {
+        rows.push([building.name, building.name_of(measure), was, now])
+      }
+    }
+  }
+
+  section(
+    "CHANGES",
+    [("Building", :left), ("Measure", :left), ("Was", :left), ("Now", :left)],
+    rows,
+  )
+}
+
+fn years_of(measure: Measure, jobs: [Booking], years: [Year]) -> Text {
+  numbers = jobs.filter(job => job.measure == measure).map(job => years[job.year].number).sorted()
+  if numbers.is_empty() { "none" } else { numbers.map(number => "{number}").join(" ") }
 }
 
 fn jobs_section(plan: Plan) -> Text {

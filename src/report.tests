@@ -1,7 +1,7 @@
 import ./decisions { Decisions }
 import ./model
 import ./portfolio { Portfolio, Year }
-import ./samples { jobs_of }
+import ./samples { boiler, decided_school, job_in, jobs_of, loft, portfolio_of, walls }
 import ./search { best_plan, search }
 
 // Generated numbers lean toward the ends of their ranges, where arithmetic would overflow.
@@ -51,6 +51,23 @@ test "every job and every other measure has one row, with its own reason" (
   printed_jobs: List<List<Text>> =
     sections[0].map(row => [row[0], row[1], row[2].cut(',').0, row[5]])
   expect printed_jobs.sorted() == jobs.sorted() and sections[1] == left_out
+}
+
+test "a measure's years are given in order, whether they were fixed or agreed" {
+  var building = decided_school(Decisions {
+    fixed: [job_in(2, boiler)],
+    agreed: [job_in(1, boiler), job_in(0, boiler), job_in(0, loft)],
+    ruled_out: [walls],
+  })
+
+  (building.today.equipment.worn_out_from, building.heating[0].life_years) = (0, 1)
+  plan = best_plan(portfolio_of([building], [25_000, 0, 15_000, 15_000]))
+  expect changes_section(plan) == """
+    CHANGES
+    Building  Measure  Was             Now
+    School    Boiler   2027 2028 2029  2027 2029 2030
+
+    """
 }
 
 test cents {
