@@ -123,3 +123,31 @@ fn check_budgets(fixed_only: Plan, file: Str, rows: [FixedRow]) {
     message: "the fixed jobs overspend {year.number} by {excess.text().with_commas()}",
   }
 }
+
+// The sheet that approves this plan: its jobs, and then what's ruled out, in the report's order.
+pub fn write_decisions(plan: Plan) -> Text {
+  // A writer for people would alter names that look like formulas, and they wouldn't read back.
+  var sheet = csv.Writer.for_programs(',', line_ending: :lf)
+  sheet.write_header<DecisionRow>()
+  for at, year in plan.years {
+    for forecast in plan.forecasts {
+      building = forecast.building.value
+      for job in forecast.stages[at].jobs {
+        is_fixed = building.decisions.fixed.has(Booking { measure: job.measure(), year: at })
+        status = if is_fixed { "fixed" } else { "agreed" }
+        sheet.write_row(["{year.number}", building.name, building.name_of(job.measure()), status])
+      }
+    }
+  }
+
+  for forecast in plan.forecasts {
+    building = forecast.building.value
+    for measure in building.measures() {
+      if building.decisions.ruled_out.has(measure) {
+        sheet.write_row(["", building.name, building.name_of(measure), "never"])
+      }
+    }
+  }
+
+  sheet.take_text()
+}

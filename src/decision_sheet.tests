@@ -1,6 +1,7 @@
 import random
 import ./model
 import ./samples { boiler, heat_pump, job_in, loft, school_sheets, walls }
+import ./search { search }
 import ./sheets { read_portfolio }
 
 const heading = "year,building,measure,status"
@@ -114,4 +115,49 @@ test "fixed jobs are refused just when the model can't do them within budget" (s
   } else {
     expect read_decisions(portfolio, "plan.csv", text) fails Mistake { .. }
   }
+}
+
+test "a saved plan reads back as its jobs, with what was fixed and ruled out" (
+  seed: u32,
+  buildings: model.BuildingCount,
+  years: model.YearCount,
+) {
+  set_time_limit(120s)
+  portfolio = model.odd_portfolio(seed, buildings, years)
+  plan = search(model.with_decisions(portfolio, seed), seed, 2)
+  saved = read_decisions(portfolio, "plan.csv", write_decisions(plan))
+  for at, forecast in plan.forecasts {
+    (was, now) = (forecast.building.decisions, saved.buildings[at].decisions)
+    expect now.fixed.size == was.fixed.size and was.fixed.all(job => now.fixed.has(job))
+    expect now.agreed == forecast.bookings().filter(job => not was.fixed.has(job))
+    expect now.ruled_out
+      == forecast.building.value.measures().filter(each => was.ruled_out.has(each))
+  }
+}
+
+fn expect_names_read_back(building: Str, measure: Str) {
+  (school_cell, loft_cell) = (quoted(building), quoted(measure))
+  var sheets = school_sheets()
+  sheets.buildings = sheets.buildings.replace("School", school_cell)
+  sheets.insulation = "{sheets.insulation.lines()[0]}\n{school_cell},{loft_cell},10000,20,10,20,no"
+  sheets.heating = Text(sheets.heating.lines()[0])
+  portfolio = read_portfolio(sheets)
+  saved = write_decisions(search(portfolio, 1, 2))
+  spelled = portfolio.buildings[0].value
+  expect csv.rows(saved, ',')[1] == ["2027", spelled.name, spelled.insulation[0].name, "agreed"]
+  expect read_decisions(portfolio, "plan.csv", saved).buildings[0].decisions
+    == Decisions { agreed: [job_in(0, loft)] }
+}
+
+fn quoted(name: Str) -> Text { "\"{name.replace("\"", "\"\"")}\"" }
+
+test "names that are awkward in a sheet read back" {
+  name =
+    each("St Mary's, \"Old\" Hall", "Two\nlines", "a\rb", "=1+2", "'=1", "007", "\u{a0}Ö\u{feff}")
+  expect_names_read_back(name, name)
+}
+
+test "any name reads back" (building: Text, measure: Text) {
+  if unicode.name_key(building).is_empty() or unicode.name_key(measure).is_empty() { return }
+  expect_names_read_back(building, measure)
 }

@@ -1,10 +1,10 @@
-// retrofit FOLDER [--revise FILE]
+// retrofit FOLDER [--revise FILE] [--save FILE]
 //
 // Reads the four sheets in a folder, and prints a plan.
 import cli
 import io
 import system
-import ./decision_sheet { read_decisions }
+import ./decision_sheet { read_decisions, write_decisions }
 import ./job { has_possible_peak_savings }
 import ./portfolio { Portfolio }
 import ./report { report }
@@ -23,9 +23,12 @@ claim before report(plan, _) {
 data Options {
   folder: cli.File,   // holds years.csv, buildings.csv, insulation.csv and heating.csv
   revise: cli.File?,  // follow the decisions in this sheet of year, building, measure and status
+  save: cli.File?,    // write the plan as such a sheet, to revise later
 }
 
-Options is cli.Cli { folder as "FOLDER", revise as "--revise FILE" }
+Options is cli.Cli {
+  folder as "FOLDER", revise as "--revise FILE", save as "--save FILE"
+}
 
 fn read_sheet(folder: Path, sheet: Sheet) -> Text { io.read_text("{folder}/{sheet.file_name}") }
 
@@ -58,8 +61,17 @@ fn main() -> u8 {
     }
   }
 
-  io.write_stdout(report(best_plan(portfolio), options.revise is not none)) catch e {
-    return report_error(lost_output, "the output is incomplete: {e}")
+  // The report comes first. Once the revised file is replaced, no run could show the changes again.
+  plan = best_plan(portfolio)
+  io.write_stdout(report(plan, options.revise is not none)) catch e {
+    unsaved = if options.save is none { "" } else { ", so the plan wasn't saved" }
+    return report_error(lost_output, "the output is incomplete{unsaved}: {e}")
+  }
+
+  if options.save is some(file) {
+    io.save(file.path(), write_decisions(plan)) catch e {
+      return report_error(lost_output, "the plan wasn't saved: {e}")
+    }
   }
 
   0

@@ -41,3 +41,17 @@ expect_text err 'no such file or folder'
 
 expect_exit 0 "$PROGRAM" --help
 expect_text out usage
+
+# The real runtime has to let it create and replace the file, and report one that it can't.
+expect_exit 0 "$PROGRAM" "$examples/village" --save plan.csv
+expect_text plan.csv '2030,School,Gas boiler,agreed'
+expect_exit 0 "$PROGRAM" "$examples/village" --revise plan.csv --save plan.csv
+expect_text out CHANGES
+expect_text plan.csv '2030,School,Gas boiler,agreed'
+
+for unusable in missing/plan.csv plan.csv/plan.csv flat; do
+  expect_exit 3 "$PROGRAM" "$examples/village" --save "$unusable"
+  expect_text err "the plan wasn't saved"
+  expect_exit 2 "$PROGRAM" "$examples/village" --revise "$unusable"
+  expect_text err "$unusable"
+done
