@@ -28,13 +28,19 @@ pub fn respects_decisions(schedule: Schedule, building: Building) -> Bool {
 // The job is heating that the schedule keeps, and new or moved heating would share a year of its
 // life.
 fn is_overlapped(job: Booking, schedule: Schedule, building: Building) -> Bool {
-  :heating(kept) = job.measure else return false
-  if not schedule.has(job.measure, job.year) { return false }
+  if job.measure is :insulation(_) or not schedule.has(job.measure, job.year) { return false }
 
-  any year, booked in schedule.heating_by_year {
-    booked is some(other)
-      and not building.decisions.has_job(Booking { measure: :heating(other), year })
-      and year < job.year + building.heating[kept].life_years
-      and job.year < year + building.heating[other].life_years
+  for year, booked in schedule.heating_by_year {
+    other = Booking { measure: :heating(booked else continue), year }
+    if lives_overlap(job, other, building) and not building.decisions.has_job(other) { return true }
   }
+
+  false
+}
+
+// Both jobs are heating, and neither is worn out by the time that the other is installed.
+pub fn lives_overlap(job: Booking, other: Booking, building: Building) -> Bool {
+  (:heating(index), :heating(other_index)) = (job.measure, other.measure) else return false
+  other.year < job.year + building.heating[index].life_years
+    and job.year < other.year + building.heating[other_index].life_years
 }

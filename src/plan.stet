@@ -121,6 +121,8 @@ pub fn Plan.excess_kwh(self, year: Size) -> Int {
   max(@use_kwh[year] - target, 0)
 }
 
+pub fn Plan.broken_agreements(self) -> Int { @building_scores.broken_agreements }
+
 pub fn Plan.score(self) -> Score {
   claim is_sum_of_scores(result, @forecasts)
   claim result.excess_kwh == range_list(0, @years.size).sum(year => @kwh_over_target(year))

@@ -26,7 +26,13 @@ pub fn search(portfolio: Portfolio, seed: Int, memory: Size) -> Plan {
   claim result.is_for(portfolio) and result.is_within_budget() and is_settled(result)
 
   var rng = random.new(seed)
-  var plan = explore(starting_plan(portfolio), memory, edit rng)
+  var plan = explore(starting_plan(portfolio), memory, :far, edit rng)
+
+  // A walk may pass its best plan while many agreed jobs are astray, and never come back to it.
+  if portfolio.buildings.any(building => not building.decisions.agreed.is_empty()) {
+    plan = explore(plan, memory, :near, edit rng)
+  }
+
   settle(edit plan)
   plan
 }

@@ -111,6 +111,18 @@ test "an agreed job gives way to worn-out heating, but not to a target" {
   expect jobs_of(best_plan(portfolio)) == [(loft, 1)]
 }
 
+test "a large agreed job gets its money back from many small new ones" {
+  var building = Building { ..school(), heating: [] }
+  (building.insulation[0].cost, building.insulation[1].cost) = (100, 2000)
+  var buildings = List.filled(20, building)
+
+  // The first agreed job can't be kept, so the search doesn't start from the second.
+  buildings[0].decisions.agreed = [job_in(0, walls)]
+  buildings[1].decisions.agreed = [job_in(1, walls)]
+  plan = search(portfolio_of(buildings, [0, 2000]), each(0..5), 100)
+  expect jobs_of(plan, 1) == [(walls, 1)] and plan.score().job_count == 1
+}
+
 test "no boiler is bought a year before the one that was decided on" {
   (later, budgets) = ([job_in(3, boiler)], List.filled(4, Amount(15_000)))
   var building = Building { ..decided_school(Decisions { agreed: later }), insulation: [] }

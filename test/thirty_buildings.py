@@ -1,5 +1,6 @@
 #!/usr/bin/env python3
 """Plans thirty buildings with the built program, and audits what it prints with exact fractions."""
+import csv
 import os
 import random
 import re
@@ -71,9 +72,9 @@ def write_sheet(name, header, rows):
         sheet.write("\n".join([header] + [",".join(map(str, row)) for row in rows]))
 
 
-def write_sheets(buildings, budget, targets):
+def write_sheets(buildings, budgets, targets):
     write_sheet("years.csv", "year,budget,target_kwh",
-                [(year, float(budget), targets[year]) for year in YEARS])
+                [(year, float(budgets[year]), targets[year]) for year in YEARS])
     write_sheet("buildings.csv",
                 "building,heat_kwh,peak_kw,efficiency_percent,fuel_price,age_years,life_years,"
                 "vacant_years",
@@ -110,7 +111,7 @@ def periods(years):
         yield f"{first}-{rest[-1]}" if rest else str(first)
 
 
-def audit(report, buildings, budget, targets):
+def audit(report, buildings, budgets, targets):
     """Returns each year's spending, and each building's periods on worn-out heating."""
     jobs, _, (today, *years, total), warnings = map(rows, report.split("\n\n"))
     assert list(map(number, today[1:])) == fuel_and_use(buildings), today
@@ -127,8 +128,8 @@ def audit(report, buildings, budget, targets):
             spent += number(cost)
 
         fuel, use = fuel_and_use(buildings)
-        expected = [year, budget, spent, fuel, use, targets[year]]
-        assert list(map(number, totals[:6])) == expected and spent <= budget, totals
+        expected = [year, budgets[year], spent, fuel, use, targets[year]]
+        assert list(map(number, totals[:6])) == expected and spent <= budgets[year], totals
         spending.append(spent)
 
         excess = use - targets[year]
@@ -140,7 +141,7 @@ def audit(report, buildings, budget, targets):
             if year >= building.worn_out_from:
                 worn_years[name].append(year)
 
-    assert list(map(number, total[1:])) == [budget * len(YEARS), sum(spending)], total
+    assert list(map(number, total[1:])) == [sum(budgets.values()), sum(spending)], total
 
     worn_periods = {name: list(periods(years)) for name, years in worn_years.items() if years}
     expected_warnings += [[period, f"{name} is left with worn-out heating."]
@@ -149,11 +150,11 @@ def audit(report, buildings, budget, targets):
     return spending, worn_periods
 
 
-def plan():
-    return subprocess.check_output([os.environ["PROGRAM"], "."], text=True)
+def plan(*options):
+    return subprocess.check_output([os.environ["PROGRAM"], ".", *options], text=True)
 
 
-def plan_and_audit(budget, insulation, new_life, fuel_price):
+def write_estate(budgets, insulation, new_life, fuel_price):
     rng = random.Random(1)
     buildings = {f"Building {n}": Building(rng, insulation, new_life, fuel_price)
                  for n in range(1, 31)}
@@ -161,11 +162,41 @@ def plan_and_audit(budget, insulation, new_life, fuel_price):
 
     # The first targets are easy, and the last are out of the budget's reach.
     targets = {year: today * (95 - 8 * n) // 100 for n, year in enumerate(YEARS)}
-    write_sheets(buildings, budget, targets)
+    write_sheets(buildings, budgets, targets)
+    return buildings, targets
 
+
+def plan_and_audit(budget, insulation, new_life, fuel_price):
+    budgets = dict.fromkeys(YEARS, budget)
+    buildings, targets = write_estate(budgets, insulation, new_life, fuel_price)
     report = plan()
     assert "The target is missed" in report
-    return report, buildings, *audit(report, buildings, budget, targets)
+    return report, buildings, *audit(report, buildings, budgets, targets)
+
+
+def saved_jobs(name):
+    with open(name) as sheet:
+        return [(row["year"], row["building"], row["measure"]) for row in csv.DictReader(sheet)]
+
+
+def years_of(jobs, building, measure):
+    return " ".join(job[0] for job in jobs if job[1:] == (building, measure)) or "none"
+
+
+def revise_and_audit(budgets):
+    """Returns the rows of CHANGES, and the agreed jobs that were moved or dropped."""
+    buildings, targets = write_estate(budgets, INSULATION, 20, "0.08")
+    changes, report = plan("--revise", "plan.csv", "--save", "next.csv").split("\n\n", 1)
+    _, worn_periods = audit(report, buildings, budgets, targets)
+    assert not worn_periods, worn_periods
+
+    was, now = saved_jobs("plan.csv"), saved_jobs("next.csv")
+    assert now == [(year, name, job.split(",")[0])
+                   for year, name, job, *_ in rows(report.split("\n\n")[0])]
+    measures = [[name, measure, years_of(was, name, measure), years_of(now, name, measure)]
+                for name in buildings for measure in INSULATION | HEATING]
+    assert rows(changes) == [row for row in measures if row[2] != row[3]], changes
+    return rows(changes), set(was) - set(now)
 
 
 def with_enough_for_heating():
@@ -173,7 +204,14 @@ def with_enough_for_heating():
     report, _, spending, worn_periods = plan_and_audit(budget, INSULATION, 20, "0.08")
     assert min(spending) > budget * 3 / 4, "money is left idle while targets are missed"
     assert not worn_periods, worn_periods
-    assert plan() == report, "a second run gave another plan"
+    assert plan("--save", "plan.csv") == report, "a second run gave another plan"
+    assert len(saved_jobs("plan.csv")) >= 80
+
+    budgets = dict.fromkeys(YEARS, budget)
+    changes, broken = revise_and_audit(budgets | {2030: budget + 100})
+    assert not broken and len(changes) <= 1, changes
+    changes, broken = revise_and_audit(budgets | {2027: Fraction(270000)})
+    assert 1 <= len(broken) <= 2 and len(changes) <= 8, changes
 
 
 def with_too_little_for_heating():
