@@ -601,10 +601,14 @@ test "a save that fails ends the tool with 3, and leaves the old file" with scen
   })
 }
 
+// The estate is empty, so that the many runs spend no time searching.
 test "a kill, a power cut or a failing disk leaves the old plan or the new" with scenarios {
   set_time_limit(120s)
-  with_village("2027,25000,", () => {
-    write_file("plan.csv", "year,building,measure,status\n2027,School,Loft,fixed\n")
+  with_village(village_years, () => {
+    write_file("estate/buildings.csv", village_buildings.lines()[0])
+    write_file("estate/insulation.csv", village_insulation.lines()[0])
+    write_file("estate/heating.csv", village_heating.lines()[0])
+    write_file("plan.csv", "Status,Year,Building,Measure,Notes\n")
     check_all_or_nothing("estate --revise plan.csv --save plan.csv")
   })
 }
