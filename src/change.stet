@@ -1,7 +1,7 @@
 // The smallest steps from one plan to another.
 import ./forecast { Forecast, one_job_fewer }
 import ./plan { Plan }
-import ./schedule { Booking, Schedule }
+import ./schedule { Booking, Schedule, displaces }
 
 // Drops a job, adds one, or both, which can move a job or put another in its place.
 pub data Change { building: Size, cancel: Booking? = none, book: Booking? = none }
@@ -121,12 +121,5 @@ pub proof fn adding_a_job_leaves_the_rest(plan: Plan, building: Size, booking: B
           }
       }
     }
-  }
-}
-
-spec fn displaces(booking: Booking, other: Booking) -> Bool {
-  match booking.measure {
-    :insulation(_) => other.measure == booking.measure
-    :heating(_) => other.measure is :heating(_) and other.year == booking.year
   }
 }

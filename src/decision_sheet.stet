@@ -4,7 +4,7 @@ import csv
 import unicode
 import ./decisions { Decisions }
 import ./forecast { Forecast }
-import ./plan { Plan }
+import ./plan { Plan, can_afford_fixed_jobs }
 import ./portfolio { Building, CalendarYear, Measure, Portfolio, Year }
 import ./schedule { Booking, Schedule }
 import ./sheets { BadRow, Mistake, each_row, key_of, unknown_building }
@@ -18,6 +18,20 @@ data FixedRow { line: Int, building: Size, job: Booking }
 
 // The portfolio, with the decisions that the text of this file makes about it.
 pub fn read_decisions(portfolio: Portfolio, file: Str, text: Str) -> Portfolio {
+  claim if succeeds { can_afford_fixed_jobs(result) }
+
+  // Nothing but the decisions is changed.
+  claim if succeeds {
+    result.years == portfolio.years
+      and result.buildings.size == portfolio.buildings.size
+      and every at, building in result.buildings {
+        identical(building.value, Building {
+          ..portfolio.buildings[at].value,
+          decisions: building.decisions,
+        })
+      }
+  }
+
   keys = portfolio.buildings.map(building => unicode.name_key(building.name))
   var decisions = List.filled(keys.size, Decisions {}), fixed_rows = List<FixedRow>()
   each_row<DecisionRow>(file, text, (row, line) => {
@@ -113,6 +127,8 @@ fn is_too_small(job: Booking, undecided: Frozen<Building>, fixed: [Booking], yea
 }
 
 fn check_budgets(fixed_only: Plan, file: Str, rows: [FixedRow]) {
+  claim succeeds == fixed_only.is_within_budget()
+
   at = fixed_only.overspent_year() else return
   last = rows.last_where(row => row.job.year == at) else panic("an overspent year has a job")
   year = fixed_only.years[at]

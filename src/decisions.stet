@@ -17,7 +17,38 @@ pub fn Decisions.broken_by(self, schedule: Schedule) -> Size {
   @agreed.count(job => not schedule.has(job.measure, job.year))
 }
 
+// Heating that's installed by this job hasn't worn out by that year.
+pub spec fn is_in_service(job: Booking, building: Building, year: Int) -> Bool {
+  job.measure is :heating(index)
+    and building.heating.get(index) is some(offer)
+    and job.year <= year < job.year + offer.life_years
+}
+
+pub spec fn is_as_decided(schedule: Schedule, building: Building) -> Bool {
+  decisions = building.decisions
+  (every job in decisions.fixed { schedule.has(job.measure, job.year) })
+    and (every measure in decisions.ruled_out { not schedule.has_in_any_year(measure) })
+    and every kept: Booking {
+      if decisions.has_job(kept) and schedule.has(kept.measure, kept.year) {
+        has_its_life_to_itself(kept, schedule, building)
+      }
+    }
+}
+
+// No job that wasn't decided on is in service with this one. Two lives that meet do so as the later
+// begins.
+pub spec fn has_its_life_to_itself(kept: Booking, schedule: Schedule, building: Building) -> Bool {
+  every other: Booking {
+    later = max(kept.year, other.year)
+    if schedule.has(other.measure, other.year) and not building.decisions.has_job(other) {
+      not (is_in_service(kept, building, later) and is_in_service(other, building, later))
+    }
+  }
+}
+
 pub fn respects_decisions(schedule: Schedule, building: Building) -> Bool {
+  claim result == is_as_decided(schedule, building)
+
   decisions = building.decisions
   decisions.fixed.all(job => schedule.has(job.measure, job.year))
     and not decisions.ruled_out.any(measure => schedule.has_in_any_year(measure))
@@ -28,6 +59,9 @@ pub fn respects_decisions(schedule: Schedule, building: Building) -> Bool {
 // The job is heating that the schedule keeps, and new or moved heating would share a year of its
 // life.
 fn is_overlapped(job: Booking, schedule: Schedule, building: Building) -> Bool {
+  claim result
+    == (schedule.has(job.measure, job.year) and not has_its_life_to_itself(job, schedule, building))
+
   if job.measure is :insulation(_) or not schedule.has(job.measure, job.year) { return false }
 
   for year, booked in schedule.heating_by_year {

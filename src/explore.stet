@@ -23,6 +23,7 @@ pub fn explore(take plan: Plan, memory: Size, reach: Reach, edit rng: Rng) -> Pl
   require memory > 0
   proved require plan.is_within_budget()
   claim result.has_portfolio_of(old plan) and result.is_within_budget()
+  claim result.first_concerns() <= (old plan).first_concerns()
 
   if plan.forecasts.is_empty() or plan.years.is_empty() { return plan }
 
@@ -30,6 +31,10 @@ pub fn explore(take plan: Plan, memory: Size, reach: Reach, edit rng: Rng) -> Pl
   ceiling: Score? = if reach is :near { current } else { none }
   var history: List<Score?> = List.filled(memory, ceiling), step = 0, last_progress = 0
   while step - last_progress < patience * memory {
+    invariant plan.has_portfolio_of(old plan) and best.has_portfolio_of(old plan)
+    invariant (best_score.worn_out_years, best_score.broken_agreements) == best.first_concerns()
+    invariant best.first_concerns() <= (old plan).first_concerns()
+
     edit earlier = history[step % memory]
     var replaced = take_step(edit plan, edit rng)
     score = plan.score()

@@ -1,7 +1,7 @@
 // What a schedule does to one building, year by year.
-import ./decisions { respects_decisions }
+import ./decisions { is_as_decided, is_in_service, respects_decisions }
 import ./job { Job, Obstacle, insulate, install, is_as_offered }
-import ./portfolio { Building, Condition, Money }
+import ./portfolio { Building, Condition, Measure, Money }
 import ./schedule { Booking, Schedule }
 import ./score { Score, share_of_cost }
 
@@ -53,10 +53,26 @@ spec fn Stage.follows(self, building: Building, schedule: Schedule, year: Int) -
   }
 }
 
+spec fn Stage.has(self, measure: Measure) -> Bool {
+  any job in @jobs { job.measure() == measure }
+}
+
+spec fn Stage.omits_nothing(self, schedule: Schedule, year: Int) -> Bool {
+  (every index, booked in schedule.insulation_years {
+    if booked is some(at) and at == year { @has(:insulation(index)) }
+  })
+    and if schedule.heating_by_year.get(year) is some(some(index)) {
+      @has(:heating(index))
+    } else {
+      true
+    }
+}
+
 fn carry_out(building: Building, schedule: Schedule, year: Size, start: Condition) -> Stage {
   claim if succeeds { result.start == start and needs_no_more(result.end, start) }
 
   claim if succeeds { result.follows(building, schedule, year) }
+  claim if succeeds { result.omits_nothing(schedule, year) }
   claim if succeeds and schedule.is_empty() { result.spent == 0 }
 
   var stage = Stage { start, end: start }
@@ -118,6 +134,10 @@ pub type Forecast {
   claim every year, stage in @stages {
     every earlier in 0..year { needs_no_more(stage.end, @stages[earlier].end) }
   }
+  claim every year, stage in @stages { stage.omits_nothing(@schedule, year) }
+  claim is_as_decided(@schedule, @building.value)
+  claim @score.broken_agreements
+    == @building.decisions.agreed.count(job => not @schedule.has(job.measure, job.year))
   claim @stages.size == @schedule.heating_by_year.size
   claim is_score_of(@score, @stages, @building.value, @schedule)
 
@@ -200,6 +220,37 @@ pub proof fn no_insulation_is_done_twice(forecast: Forecast, year: Size, other_y
       }
     }
   }
+}
+
+pub proof fn every_booked_job_is_done(forecast: Forecast, job: Booking) {
+  require job.year < forecast.stages.size
+  claim forecast.has(job) == forecast.schedule.has(job.measure, job.year)
+}
+
+pub proof fn every_fixed_job_is_done(forecast: Forecast, job: Booking) {
+  require forecast.building.decisions.fixed.has(job), job.year < forecast.stages.size
+  claim forecast.has(job)
+
+  every_booked_job_is_done(forecast, job)
+}
+
+pub proof fn nothing_ruled_out_is_done(forecast: Forecast, job: Booking) {
+  require forecast.building.decisions.ruled_out.has(job.measure)
+  claim not forecast.has(job)
+}
+
+pub proof fn new_heating_never_overlaps_what_is_kept(
+  forecast: Forecast,
+  kept: Booking,
+  new: Booking,
+  year: Int,
+) {
+  spec building = forecast.building.value
+
+  require forecast.has(kept) and building.decisions.has_job(kept)
+  require forecast.has(new) and not building.decisions.has_job(new)
+
+  claim not (is_in_service(kept, building, year) and is_in_service(new, building, year))
 }
 
 // The job bought heating whose life ends at `worn_out_from`.

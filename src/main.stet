@@ -6,6 +6,7 @@ import io
 import system
 import ./decision_sheet { read_decisions, write_decisions }
 import ./job { has_possible_peak_savings }
+import ./plan { can_afford_fixed_jobs }
 import ./portfolio { Portfolio }
 import ./report { report }
 import ./search { best_plan }
@@ -18,6 +19,10 @@ const lost_output: u8 = 3
 claim before report(plan, _) {
   every forecast in plan.forecasts { has_possible_peak_savings(forecast.building.value) }
 }
+
+// Nothing is written for bad input, and the only way to write is one that leaves a file whole.
+claim before io.save(_, _) { read_input returned _ and io.write_stdout returned _ }
+claim never uses files except [files.read, io.save]
 
 // Chooses a year for each worthwhile energy upgrade, within every year's budget.
 data Options {
@@ -42,6 +47,11 @@ fn read_sheets(folder: Path) -> Sheets {
 }
 
 fn read_input(options: Options) -> Portfolio {
+  claim if succeeds { can_afford_fixed_jobs(result) }
+  claim if succeeds {
+    every building in result.buildings { has_possible_peak_savings(building.value) }
+  }
+
   portfolio = read_portfolio(read_sheets(options.folder.path()))
   file = options.revise else return portfolio
   read_decisions(portfolio, file.text(), io.read_text(file.path()))

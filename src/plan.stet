@@ -46,6 +46,17 @@ pub spec fn Plan.is_within_budget(self) -> Bool {
   every year in 0..@years.size { @spent[year] <= @years[year].budget }
 }
 
+// The part of the score that comes before targets: worn-out years, and then broken agreements.
+pub spec fn Plan.first_concerns(self) -> (Int, Int) {
+  (@building_scores.worn_out_years, @building_scores.broken_agreements)
+}
+
+pub spec fn Plan.keeps_agreed_jobs(self) -> Bool {
+  every forecast in @forecasts {
+    every job in forecast.building.decisions.agreed { forecast.schedule.has(job.measure, job.year) }
+  }
+}
+
 pub spec fn Plan.is_for(self, portfolio: Portfolio) -> Bool {
   @years == portfolio.years
     and @forecasts.size == portfolio.buildings.size
@@ -76,6 +87,10 @@ pub fn Plan.new(portfolio: Portfolio) -> Plan {
 
   spent = List.filled_by(year_count, year => forecasts.sum(each => each.stages[year].spent))
   Plan { years: portfolio.years, forecasts, spent, use_kwh, building_scores }
+}
+
+pub spec fn can_afford_fixed_jobs(portfolio: Portfolio) -> Bool {
+  if Plan(portfolio) returns fixed_only { fixed_only.is_within_budget() }
 }
 
 pub spec fn Plan.is_place_for(self, building: Size, forecast: Forecast) -> Bool {
@@ -125,9 +140,15 @@ pub fn Plan.broken_agreements(self) -> Int { @building_scores.broken_agreements 
 
 pub fn Plan.score(self) -> Score {
   claim is_sum_of_scores(result, @forecasts)
+  claim (result.worn_out_years, result.broken_agreements) == @first_concerns()
   claim result.excess_kwh == range_list(0, @years.size).sum(year => @kwh_over_target(year))
 
   var excess_kwh = 0
   for year in 0..@years.size { excess_kwh += @excess_kwh(year) }
   Score { ..@building_scores, excess_kwh }
+}
+
+pub proof fn no_agreement_is_broken_unseen(plan: Plan) {
+  claim plan.first_concerns().1 >= 0
+  claim (plan.first_concerns().1 == 0) == plan.keeps_agreed_jobs()
 }

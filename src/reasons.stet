@@ -67,6 +67,7 @@ pub fn purpose(edit plan: Plan, building: Size, booking: Booking) -> Purpose {
   proved require is_settled(plan)
   proved require building < plan.forecasts.size and plan.forecasts[building].has(booking)
   claim identical(plan, old plan)
+  claim (result is :fixed) == plan.forecasts[building].building.decisions.fixed.has(booking)
   claim if (Change { building, cancel: booking }).applied_to(old plan) returns without {
     result.is_shown_by(old plan, without)
   }
@@ -112,7 +113,8 @@ spec fn Omission.is_shown_by(self, plan: Plan, change: Change) -> Bool {
       :wears_out_sooner => pays and then.worn_out_years > now.worn_out_years
       :against_target => pays and then >= now and then.excess_kwh > now.excess_kwh
       :no_budget => then < now and not other.is_within_budget()
-      :never_vacant | :too_small | :other_heating | :ruled_out => false
+      :other_heating => then >= now and then.broken_agreements > now.broken_agreements
+      :never_vacant | :too_small | :ruled_out => false
     }
   } else {
     self is :never_vacant | :too_small | :other_heating
@@ -128,6 +130,7 @@ pub fn omission(edit plan: Plan, building: Size, measure: Measure) -> Omission {
   proved require building < plan.forecasts.size
     and plan.forecasts[building].building.value.offers(measure)
   claim identical(plan, old plan)
+  claim (result is :ruled_out) == plan.forecasts[building].building.decisions.ruled_out.has(measure)
 
   // The reason holds in some year.
   claim result is :never_vacant | :other_heating | :ruled_out or any year in 0..plan.years.size {

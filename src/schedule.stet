@@ -3,6 +3,20 @@ import ./portfolio { Building, Measure }
 
 pub data Booking { measure: Measure, year: Size }
 
+pub spec fn displaces(booking: Booking, other: Booking) -> Bool {
+  match booking.measure {
+    :insulation(_) => other.measure == booking.measure
+    :heating(_) => other.measure is :heating(_) and other.year == booking.year
+  }
+}
+
+// One schedule can hold them all.
+pub spec fn are_compatible(bookings: [Booking]) -> Bool {
+  every booking in bookings {
+    every other in bookings { other == booking or not displaces(booking, other) }
+  }
+}
+
 // Insulation is done at most once, but heating can be replaced again when it wears out.
 pub data Schedule {
   insulation_years: List<Size?>,  // For each insulation measure, its year.
@@ -17,9 +31,23 @@ pub fn Schedule.empty(building: Building, year_count: Size) -> Schedule {
 }
 
 pub fn Schedule.of(building: Building, year_count: Size, bookings: [Booking]) -> Schedule {
+  claim result.is_of(bookings)
+
   var schedule = Schedule.empty(building, year_count)
   for booking in bookings { schedule.book(booking) }
   schedule
+}
+
+// It has no jobs but these, and all of them if it can.
+pub spec fn Schedule.is_of(self, bookings: [Booking]) -> Bool {
+  (every job: Booking {
+    if @has(job.measure, job.year) { bookings.has(job) }
+  })
+    and if are_compatible(bookings) {
+      every job in bookings { @has(job.measure, job.year) }
+    } else {
+      true
+    }
 }
 
 pub spec fn Schedule.is_empty(self) -> Bool {

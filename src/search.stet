@@ -4,16 +4,19 @@ import random
 import ./change { Change, is_settled }
 import ./explore { explore }
 import ./forecast { Forecast }
-import ./plan { Plan }
+import ./plan { Plan, can_afford_fixed_jobs, no_agreement_is_broken_unseen }
 import ./portfolio { Measure, Portfolio }
-import ./schedule { Booking, Schedule }
+import ./schedule { Booking, Schedule, are_compatible }
 
 // One walk can end in a poor plan, so there are several. Fixed seeds give the same plan every time.
 const seeds = [1, 2, 3, 4]
 
 pub fn best_plan(portfolio: Portfolio) -> Plan {
-  proved require Plan(portfolio).is_within_budget()
+  proved require can_afford_fixed_jobs(portfolio)
   claim result.is_for(portfolio) and result.is_within_budget() and is_settled(result)
+  claim if decided_plan(portfolio) returns decided and decided.is_within_budget() {
+    result.first_concerns() <= decided.first_concerns()
+  }
 
   memory = memory_for(portfolio)
   plans = parallel.map(seeds, seed => search(portfolio, seed, memory))
@@ -22,8 +25,11 @@ pub fn best_plan(portfolio: Portfolio) -> Plan {
 
 // A short memory soon gives a poorer plan, which keeps all of the same rules.
 pub fn search(portfolio: Portfolio, seed: Int, memory: Size) -> Plan {
-  proved require Plan(portfolio).is_within_budget()
+  proved require can_afford_fixed_jobs(portfolio)
   claim result.is_for(portfolio) and result.is_within_budget() and is_settled(result)
+  claim if decided_plan(portfolio) returns decided and decided.is_within_budget() {
+    result.first_concerns() <= decided.first_concerns()
+  }
 
   var rng = random.new(seed)
   var plan = explore(starting_plan(portfolio), memory, :far, edit rng)
@@ -39,6 +45,13 @@ pub fn search(portfolio: Portfolio, seed: Int, memory: Size) -> Plan {
 
 // The fixed and agreed jobs, with no others. Fails with a job.Obstacle if they can't all be done.
 pub fn decided_plan(portfolio: Portfolio) -> Plan {
+  claim if succeeds { result.is_for(portfolio) }
+  claim if succeeds {
+    every forecast in result.forecasts {
+      forecast.schedule.is_of(forecast.building.decisions.jobs())
+    }
+  }
+
   var plan = Plan(portfolio)
   for at, building in portfolio.buildings {
     schedule = Schedule.of(building.value, portfolio.years.size, building.decisions.jobs())
@@ -51,6 +64,12 @@ pub fn decided_plan(portfolio: Portfolio) -> Plan {
 // The search returns nothing worse than this, so if every agreed job fits, it only gives one up to
 // replace worn-out heating.
 fn starting_plan(portfolio: Portfolio) -> Plan {
+  proved require can_afford_fixed_jobs(portfolio)
+  claim result.is_for(portfolio) and result.is_within_budget()
+  claim if decided_plan(portfolio) returns decided and decided.is_within_budget() {
+    result.first_concerns() == decided.first_concerns()
+  }
+
   decided = decided_plan(portfolio) catch _ { return Plan(portfolio) }
   if decided.overspent_year() is none { decided } else { Plan(portfolio) }
 }
@@ -67,7 +86,7 @@ fn memory_for(portfolio: Portfolio) -> Size {
 fn settle(edit plan: Plan) {
   proved require plan.is_within_budget()
   claim plan.has_portfolio_of(old plan) and plan.is_within_budget()
-  claim is_settled(plan)
+  claim is_settled(plan) and plan.first_concerns() <= (old plan).first_concerns()
 
   loop {
     spec before = plan
@@ -89,6 +108,7 @@ fn settle(edit plan: Plan) {
 fn improve_building(edit plan: Plan, building: Size) -> Bool {
   proved require plan.is_within_budget()
   claim plan.has_portfolio_of(old plan) and plan.is_within_budget()
+  claim plan.first_concerns() <= (old plan).first_concerns()
   claim result or identical(plan, old plan)
   claim result or every change: Change {
     if change.building == building and change.is_single(old plan) { not change.improves(old plan) }
@@ -106,6 +126,7 @@ fn improve_building(edit plan: Plan, building: Size) -> Bool {
 fn improve(edit plan: Plan, change: Change) -> Bool {
   proved require plan.is_within_budget()
   claim plan.has_portfolio_of(old plan) and plan.is_within_budget()
+  claim plan.first_concerns() <= (old plan).first_concerns()
   claim if not result { identical(plan, old plan) and not change.improves(old plan) }
 
   score = plan.score()
@@ -159,4 +180,21 @@ fn changes_that_book(
   }
 
   changes
+}
+
+// If the fixed and agreed jobs all still fit, every one is kept, unless less heating is worn out.
+pub proof fn agreed_jobs_that_fit_are_kept(portfolio: Portfolio) {
+  require can_afford_fixed_jobs(portfolio)
+  require every building in portfolio.buildings { are_compatible(building.decisions.jobs()) }
+  claim if decided_plan(portfolio) returns decided and decided.is_within_budget() {
+    if best_plan(portfolio) returns best {
+      best.keeps_agreed_jobs() or best.first_concerns().0 < decided.first_concerns().0
+    }
+  }
+
+  if decided_plan(portfolio) returns decided {
+    prove decided.keeps_agreed_jobs()
+    no_agreement_is_broken_unseen(decided)
+    if best_plan(portfolio) returns best { no_agreement_is_broken_unseen(best) }
+  }
 }

@@ -155,12 +155,16 @@ fn read_period(period: Str) -> (CalendarYear, CalendarYear)? {
 // The buildings, by the keys of their names.
 fn read_buildings(text: Str, years: [Year]) -> Map<Text, Building> {
   claim if succeeds {
-    every _, building in result { building.insulation.is_empty() }
+    every _, building in result {
+      building.insulation.is_empty() and building.decisions.fixed.is_empty()
+    }
   }
 
   var buildings = Map<Text, Building>()
   each_row<BuildingRow>(Sheet.buildings.file_name, text, (row, _) => {
-    invariant every _, building in buildings { building.insulation.is_empty() }
+    invariant every _, building in buildings {
+      building.insulation.is_empty() and building.decisions.fixed.is_empty()
+    }
 
     key = key_of(row.building, "building")
     if buildings.has(key) {
@@ -206,13 +210,17 @@ fn owner_key(buildings: Map<Text, Building>, name: Str, measure: Str) -> Text {
 
 pub fn read_portfolio(sheets: Sheets) -> Portfolio {
   claim if succeeds {
-    every building in result.buildings { has_possible_peak_savings(building.value) }
+    every building in result.buildings {
+      has_possible_peak_savings(building.value) and building.decisions.fixed.is_empty()
+    }
   }
 
   years = read_years(sheets.years)
   var buildings = read_buildings(sheets.buildings, years)
   each_row<InsulationRow>(Sheet.insulation.file_name, sheets.insulation, (row, _) => {
-    invariant every _, building in buildings { has_possible_peak_savings(building) }
+    invariant every _, building in buildings {
+      has_possible_peak_savings(building) and building.decisions.fixed.is_empty()
+    }
 
     key = owner_key(buildings, row.building, row.measure)
     offer = Insulation {
@@ -235,7 +243,9 @@ pub fn read_portfolio(sheets: Sheets) -> Portfolio {
   })
 
   each_row<HeatingRow>(Sheet.heating.file_name, sheets.heating, (row, _) => {
-    invariant every _, building in buildings { has_possible_peak_savings(building) }
+    invariant every _, building in buildings {
+      has_possible_peak_savings(building) and building.decisions.fixed.is_empty()
+    }
 
     key = owner_key(buildings, row.building, row.measure)
     buildings[key].heating.push(Heating {
