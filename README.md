@@ -42,8 +42,9 @@ When  What
 heating is sized for the peak, or for delivering the year's heat in 8,760 hours if that takes more.
 
 It exits with 0 when it prints a plan, even one with warnings, with 2 for bad input, and with 3 if
-the output was lost. On four cores, thirty buildings with seven measures each take up to 10 seconds
-for ten years, and 40 for twenty-four. Three hundred buildings take one to four minutes for ten.
+the output was lost or the plan couldn't be saved. On four cores, thirty buildings with seven
+measures each take up to 10 seconds for ten years, and 40 for twenty-four. Three hundred buildings
+take one to four minutes for ten. Revising a plan takes no longer.
 
 ## What you supply
 
@@ -76,13 +77,63 @@ a peak that couldn't deliver the heat that's left in 8,760 hours. That's so even
 be planned. Measures that only go too far together aren't refused, and there's no warning: new
 heating is then sized to run all year, with no margin for a cold day.
 
+## Revising an approved plan
+
+    tmp/main examples/village --save plan.csv
+    tmp/main examples/village --revise plan.csv --save plan.csv
+
+`--save` prints the report, and then writes the plan as a sheet. `--revise` reads such a sheet, like
+the other four, and plans around it. You can edit it, or write your own:
+
+```text
+year,building,measure,status
+2027,School,Loft,fixed
+2028,School,Walls,agreed
+,Library,Windows,never
+```
+
+| Status | Meaning | In the report |
+|-|-|-|
+| `fixed` | Done in that year, worthwhile or not | "fixed" |
+| `agreed` | Kept in that year if possible, and otherwise moved or dropped | Its usual reason, or "only as agreed" |
+| `never` | Not planned. Leave the year empty | "ruled out" |
+
+The report then begins with CHANGES, which has each measure whose years differ from the sheet's:
+
+```text
+CHANGES
+Building  Measure  Was   Now
+Library   Loft     2027  2028
+```
+
+New jobs may use spare budget. But the life of new or moved heating never overlaps that of fixed or
+kept heating in its building, and LEFT OUT counts such a year as "other heating is planned".
+
+Cutting a year's budget by a tenth usually changes one to five of eighty jobs. If money is so short
+that heating is left worn out, ten or twenty may change, even with the same budgets, since one
+worn-out year counts for more than any number of agreed jobs. To stop a job from moving, fix it.
+
+The sheet is refused, with its line, for:
+
+- an unknown building, measure or status
+- a year that's outside the plan, missing, or given with `never`
+- insulation in two rows, a `never` measure in two, or two heating jobs for one building in one year
+- a fixed job that needs vacancy in an occupied year
+- fixed heating that's too small after the fixed insulation alone
+- fixed jobs that overspend a year with no others. Agreed insulation doesn't count toward making
+  them cheaper.
+
+A saved job is `fixed` if it was fixed, and otherwise `agreed`. The `never` rows are kept. Nothing is
+saved for bad input or if the report was lost, and a save that fails leaves the old file whole.
+
 ## How it chooses
 
-Of the plans within budget, it prefers the one with:
+Of the plans that are within budget and follow your decisions, it prefers the one with:
 
 1. the fewest years that buildings spend on worn-out heating, then
-2. the fewest kWh above target, then
-3. the lowest cost: the fuel, plus each job's cost spread evenly over its `life_years`. Only years
+2. the fewest agreed jobs moved or dropped, then
+3. the fewest kWh above target, then
+4. the lowest cost: the fuel, plus each job's cost spread evenly over its `life_years`. Only years
    in the plan count, but heating that the plan buys and then replaces counts in full. There's no
    interest or inflation.
 
@@ -109,10 +160,18 @@ Proved, of every plan that the search returns:
 - New heating meets the building's peak, and is large enough to deliver its year's heat, in its own
   year and in every later one. It's the smallest whole number of kW that does so in its own year.
 - Work that needs an empty building falls in a vacant year.
-- The three totals under "How it chooses" are those of the plan's own jobs and years, with each
+- The four totals under "How it chooses" are those of the plan's own jobs and years, with each
   building's fuel to the nearest cent, and plans are compared by them in that order.
-- Every job is worthwhile. If the plan can be carried out without it, and with its other jobs in the
-  same years, that plan is worse or overspends. Nor would one more job give a better plan in budget.
+- Every job is worthwhile, unless it's fixed. If the plan can be carried out without it, and with
+  its other jobs in the same years, that plan is worse or overspends. Nor would one more job give a
+  better plan in budget, unless a decision forbids it.
+
+Proved of those plans too, given the decisions that were read:
+
+- Every fixed job is done in its year, and nothing that's ruled out is planned.
+- New or moved heating shares no year of its life with fixed or kept heating in its building.
+- If the fixed and agreed jobs can all be carried out within budget, with no others, then every one
+  is kept, or else the plan has fewer worn-out years than they would give.
 
 Proved of the report, up to the wording and layout of its rows:
 
@@ -120,7 +179,8 @@ Proved of the report, up to the wording and layout of its rows:
   every year that each building spends on worn-out heating. No warning is false.
 - If the plan can be carried out without a job, then doing so bears out the job's reason: it has
   more worn-out years, a higher cost, more kWh above target or, "for smaller heating", an
-  overspent year.
+  overspent year. "Only as agreed" is given if it has none of those, and breaks an agreement.
+- "Fixed" and "ruled out" are given just for the jobs and measures that are.
 - "No room in the budget" is given just when adding the measure in some year would give a better
   plan, and that plan overspends. "Doesn't pay for itself" is only given if adding it lowers the cost
   in no year. Heating that "would work against the target" or "would wear out sooner" does that in a
@@ -130,16 +190,23 @@ Proved of the sheets, given the numbers that were read from them:
 
 - No report is made if any one measure, done alone, would leave a peak too low to deliver the
   year's heat.
+- No report is made if the fixed jobs overspend a year by themselves.
+- Nothing is saved until all the input has been accepted and the report printed.
 
 Only tested:
 
 - That the plan is a good one. Small portfolios are compared with trying every plan. Larger ones,
   whose heating only fits after several insulation jobs, have to get all of it replaced in time.
-- That a changed plan is only taken to be impossible if a building is occupied or heating is too
-  small, though that's proved of each single job. So the reason for insulation that later heating
-  can't do without is only tested, and so are "never vacant", "too small" and "other heating is
-  planned". A plain model checks every reason, and drops every job, in generated portfolios of up to
-  thirty buildings and ten years.
+- That few agreed jobs move when they don't all fit. A script cuts a budget of a thirty-building
+  plan, audits the revision and works out its CHANGES.
+- That a changed plan, or the agreed one, is only taken to be impossible if a building is occupied,
+  heating is too small or a decision forbids it, though each of those checks is proved by itself. So
+  the reason for insulation that later heating can't do without is only tested, and so are "never
+  vacant", "too small" and "other heating is planned". A plain model checks every reason, and drops
+  every job, in generated portfolios of up to thirty buildings and ten years, with and without
+  decisions.
+- Reading and refusing decisions, and writing them. Generated plans and names are saved and read
+  back, and a save is tried with a kill, a power cut and a failing disk.
 - That a peak saving is refused only when it's too large, and that a `payback_years` column changes
   nothing. Both are tried on generated sheets.
 - Reading the sheets, and printing the report: its words, its calendar years, its totals and which
