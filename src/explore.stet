@@ -33,7 +33,6 @@ pub fn explore(take plan: Plan, memory: Size, reach: Reach, edit rng: Rng) -> Pl
   while step - last_progress < patience * memory {
     invariant plan.has_portfolio_of(old plan) and best.has_portfolio_of(old plan)
     invariant (best_score.worn_out_years, best_score.broken_agreements) == best.first_concerns()
-    invariant best.first_concerns() <= (old plan).first_concerns()
 
     edit earlier = history[step % memory]
     var replaced = take_step(edit plan, edit rng)

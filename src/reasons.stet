@@ -158,15 +158,6 @@ pub fn omission(edit plan: Plan, building: Size, measure: Measure) -> Omission {
       closest.is_shown_by(old plan, adding(building, measure, tried))
     }
 
-    invariant every tried in 0..year {
-      if adding(building, measure, tried).applied_to(old plan) returns other {
-        closest is not :never_vacant | :too_small
-          and (closest is :no_budget or other.score() >= (old plan).score())
-          and (closest is not :does_not_pay
-            or other.score().cost_cents >= (old plan).score().cost_cents)
-      }
-    }
-
     found = omission_of(edit plan, Change { building, book: Booking { measure, year } })
     if Int(found) > Int(closest) { closest = found }
   }

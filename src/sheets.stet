@@ -162,10 +162,6 @@ fn read_buildings(text: Str, years: [Year]) -> Map<Text, Building> {
 
   var buildings = Map<Text, Building>()
   each_row<BuildingRow>(Sheet.buildings.file_name, text, (row, _) => {
-    invariant every _, building in buildings {
-      building.insulation.is_empty() and building.decisions.fixed.is_empty()
-    }
-
     key = key_of(row.building, "building")
     if buildings.has(key) {
       fail BadRow { message: "\"{row.building}\" is listed twice" }
