@@ -11,8 +11,9 @@
 ## Rules that must always hold
 1. No year's spending exceeds its budget by a cent.
 2. Each saving is calculated on the demand left by earlier work, so nothing is saved twice.
-3. New heating covers the building's demand in the year it is installed, and in every later one. That
-   is both its peak and, in 8,760 hours, its heat for the year, whatever mix of measures is planned.
+3. New heating covers the building's demand in the year it is installed, and in every later one.
+   That is both its peak and, in 8,760 hours, its heat for the year, whatever mix of measures is
+   planned.
 4. Work that needs an empty building is only planned for a year in which the building is vacant.
 5. Every year that misses its target is reported, and so is heating that's left worn out.
 6. Every planned job is worthwhile, unless it's fixed: without it, the plan would be worse or would

@@ -44,7 +44,7 @@ heating is sized for the peak, or for delivering the year's heat in 8,760 hours 
 It exits with 0 when it prints a plan, even one with warnings, with 2 for bad input, and with 3 if
 the output was lost or the plan couldn't be saved. On four cores, thirty buildings with seven
 measures each take up to 10 seconds for ten years, and 40 for twenty-four. Three hundred buildings
-take one to four minutes for ten. Revising a plan takes no longer.
+take one to four minutes for ten. Revising a plan takes about as long, or less.
 
 ## What you supply
 
@@ -123,8 +123,8 @@ The sheet is refused, with its line, for:
 - fixed jobs that overspend a year with no others. Agreed insulation doesn't count toward making
   them cheaper.
 
-A saved job is `fixed` if it was fixed, and otherwise `agreed`. The `never` rows are kept. Nothing is
-saved for bad input or if the report was lost, and a save that fails leaves the old file whole.
+A saved job is `fixed` if it was fixed, and otherwise `agreed`. The `never` rows are kept. Nothing
+is saved for bad input or if the report was lost, and a save that fails leaves the old file whole.
 
 ## How it chooses
 
@@ -166,7 +166,8 @@ Proved, of every plan that the search returns:
   its other jobs in the same years, that plan is worse or overspends. Nor would one more job give a
   better plan in budget, unless a decision forbids it.
 
-Proved of those plans too, given the decisions that were read:
+Proved of those plans too, for decisions whose years are in the plan and whose rows don't clash.
+Refusing the others is only tested.
 
 - Every fixed job is done in its year, and nothing that's ruled out is planned.
 - New or moved heating shares no year of its life with fixed or kept heating in its building.
@@ -182,9 +183,9 @@ Proved of the report, up to the wording and layout of its rows:
   overspent year. "Only as agreed" is given if it has none of those, and breaks an agreement.
 - "Fixed" and "ruled out" are given just for the jobs and measures that are.
 - "No room in the budget" is given just when adding the measure in some year would give a better
-  plan, and that plan overspends. "Doesn't pay for itself" is only given if adding it lowers the cost
-  in no year. Heating that "would work against the target" or "would wear out sooner" does that in a
-  year in which it pays.
+  plan, and that plan overspends. "Doesn't pay for itself" is only given if adding it lowers the
+  cost in no year. Heating that "would work against the target" or "would wear out sooner" does that
+  in a year in which it pays.
 
 Proved of the sheets, given the numbers that were read from them:
 
@@ -213,5 +214,5 @@ Only tested:
   row a reason is on. A script works out the costs, savings, fuel bills and warnings of two
   thirty-building reports for itself, and checks their sizes. One has too little money for heating.
 
-The range of each number is checked as it's read, and arithmetic is checked for overflow at run time.
-The proofs are about runs that finish, and don't rule out such a check stopping the program.
+The range of each number is checked as it's read, and arithmetic is checked for overflow at run
+time. The proofs are about runs that finish, and don't rule out such a check stopping the program.
