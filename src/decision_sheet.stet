@@ -44,10 +44,11 @@ pub fn read_decisions(portfolio: Portfolio, file: Str, text: Str) -> Portfolio {
   for row in fixed_rows {
     building = portfolio.buildings[row.building]
     if is_too_small(row.job, building, decisions[row.building].fixed, portfolio.years.size) {
+      name = building.value.name_of(row.job.measure)
       fail Mistake {
         file,
         line: row.line,
-        message: "\"{building.value.name_of(row.job.measure)}\" is too small for \"{building.name}\" "
+        message: "\"{name}\" is too small for \"{building.name}\" "
           + "after the fixed insulation alone",
       }
     }
@@ -71,7 +72,7 @@ fn read_decision(row: DecisionRow, building: Building, years: [Year]) -> Decisio
       year = read_year(row, years)
       if building.needs_vacancy(measure) and not building.vacant_years.has(year) {
         fail BadRow {
-          message: "\"{row.measure}\" needs vacancy, but \"{row.building}\" is occupied in this year",
+          message: "\"{row.measure}\" needs vacancy, but \"{row.building}\" is occupied that year",
         }
       }
 

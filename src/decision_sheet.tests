@@ -66,7 +66,7 @@ test refusal_of {
   "2027,Boiler,agreed;2027,Boiler,agreed"   => `3: "School" already has a heating job in this year`
   "2027,Boiler,fixed;2027,Heat pump,agreed" => `3: "School" already has a heating job in this year`
   "2027,Boiler,fixed;2027,Loft,fixed"       => "none"
-  "2029,Heat pump,fixed;2027,Walls,fixed"   => `3: "Walls" needs vacancy, but "School" is occupied in this year`
+  "2029,Heat pump,fixed;2027,Walls,fixed"   => `3: "Walls" needs vacancy, but "School" is occupied that year`
   "2028,Heat pump,fixed;2028,Walls,fixed"   => "none"
   "2027,Heat pump,fixed;2028,Walls,fixed"   => `2: "Heat pump" is too small for "School" after the fixed insulation alone`
   "2027,Loft,fixed;2029,Heat pump,fixed;2028,Walls,agreed" => `3: "Heat pump" is too small for "School" after the fixed insulation alone`
