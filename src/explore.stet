@@ -128,6 +128,7 @@ fn jobs_in(
   is_wanted: fn(Decisions, Booking) -> Bool,
 ) -> List<(Size, Booking)> {
   var jobs = List<(Size, Booking)>()
+  jobs.reserve(plan.forecasts.size)
   for at, forecast in plan.forecasts {
     for job in forecast.stages[year].jobs {
       booking = Booking { measure: job.measure(), year }
