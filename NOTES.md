@@ -1,16 +1,16 @@
 # Notes
 
 ## Open questions
-1. Should `--save` refuse to replace one of the estate's own four sheets? The ticket gives no such
-   limit, so for now it replaces whatever file it's told to.
-2. Which reason should LEFT OUT give for heating that would overlap fixed or kept heating, and is
-   also too small or never has a vacant year? For now it's "other heating is planned".
-3. Should the plan be saved if its report couldn't be printed? For now it isn't, since saving over
-   the revised file would lose the only record of what changed.
+1. What should happen to past insulation that's still in insulation.csv? The ticket doesn't say. The
+   meters already show its saving, so planning it again would break rule 2. For now it's never
+   planned, and LEFT OUT says "already done". To do it again, offer it under another name.
+2. May such insulation have a second row in FILE? The ticket only allows that for heating, so for
+   now it's still refused as listed twice, whether the other row is past, to come or `never`.
 
 ## Rules that must always hold
 1. No year's spending exceeds its budget by a cent.
 2. Each saving is calculated on the demand left by earlier work, so nothing is saved twice.
+   That includes work before the plan, so past insulation is never planned again.
 3. New heating covers the building's demand in the year it is installed, and in every later one.
    That is both its peak and, in 8,760 hours, its heat for the year, whatever mix of measures is
    planned.
@@ -27,6 +27,10 @@
 11. The life of new or moved heating never overlaps that of fixed or kept heating in its building.
 12. No decision makes a plan break rules 1 to 4.
 13. Nothing is saved for bad input, and a save that fails leaves any old file whole.
+14. A past job, which is a `fixed` or `agreed` row from before the plan's first year, spends none of
+    the plan's budget and changes none of the figures in buildings.csv.
+15. Saving and revising again loses no past row.
+16. A FILE with no past rows gives the same jobs as it did before past rows were accepted.
 
 ## Other rules
 - A good plan is enough, and it needn't be the best. So a warning doesn't mean that no plan could
@@ -40,6 +44,12 @@
   wears out. Fixed and kept heating may overlap each other.
 - Heating that wears out before fixed heating is due stays worn out, unless something on offer has a
   life short enough to fill the gap. Agreed heating is moved instead, if there's money.
+- Past heating holds nothing back, so its row clashes with no other, even in the same year. Nor does
+  a past row whose building or measure has left the sheets, though its names can't be blank.
+- A `never` row isn't past, so it's refused once its building or measure has left the sheets.
+- Rule 8 covers past insulation that's still in insulation.csv, measured against today's building.
+- A year only counts as "other heating is planned" for an overlap if the heating would be large
+  enough then, after the plan's insulation, and the building vacant if need be. Money isn't counted.
 - Fixed jobs that overspend a year are refused at the line of the last of them in that year.
 - If a save fails, the report has still been printed.
 - The target is the kWh that all the buildings together buy in a year.
