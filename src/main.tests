@@ -612,3 +612,49 @@ test "a kill, a power cut or a failing disk leaves the old plan or the new" with
     check_all_or_nothing("estate --revise plan.csv --save plan.csv")
   })
 }
+
+test "heating that can't fit says so, though it would also overlap a fixed boiler" with scenarios {
+  expected = """
+    CHANGES
+    Building  Measure    Was   Now
+    School    Loft       none  2027
+    Library   Loft       none  2027
+    Library   Windows    none  2029
+    Library   Heat pump  none  2028
+
+    JOBS
+    Year  Building  Job                                Cost  Saves kWh/yr  Why
+    2027  School    Loft                          14,000.00        46,154  pays for itself
+    2027  Library   Loft                           7,500.00        19,757  pays for itself
+    2028  Library   Heat pump, 46 kW (not 55)     43,500.00        66,937  for the target
+    2029  Library   Windows                       42,000.00         1,845  for the target
+    2030  School    Gas boiler, 119 kW (not 140)  25,850.00        39,799  fixed
+
+    LEFT OUT
+    Building  Measure    Why
+    School    Walls      ruled out
+    School    Heat pump  too small for the building
+    Library   Floor      the building is never vacant
+
+    YEARS
+    Year       Budget       Spent  Fuel bill  Use kWh  Target kWh
+    Today                          33,396.00  417,450
+    2027    25,000.00   21,500.00  28,123.12  351,539     380,000
+    2028    60,000.00   43,500.00  26,919.50  284,602     250,000  MISSED
+    2029    45,000.00   42,000.00  26,439.80  282,757     200,000  MISSED
+    2030    45,000.00   25,850.00  23,255.88  242,958     150,000  MISSED
+    Total  175,000.00  132,850.00
+
+    WARNINGS
+    When  What
+    2028  The target is missed by 34,602 kWh.
+    2029  The target is missed by 82,757 kWh.
+    2030  The target is missed by 92,958 kWh.
+
+    """
+
+  with_village(village_years, () => {
+    expect revise(",School,Walls,never\n2030,School,Gas boiler,fixed")
+      == CommandResult { stdout: expected }
+  })
+}

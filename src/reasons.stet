@@ -1,6 +1,7 @@
 // Explains a finished plan, by trying it without each job and with each measure that it left out.
 import ./change { Change, dropping_a_job_counts, every_job_is_worthwhile, is_settled }
 import ./forecast { Forecast }
+import ./job { Obstacle, install }
 import ./plan { Plan }
 import ./portfolio { Measure }
 import ./schedule { Booking }
@@ -158,7 +159,7 @@ pub fn omission(edit plan: Plan, building: Size, measure: Measure) -> Omission {
       closest.is_shown_by(old plan, adding(building, measure, tried))
     }
 
-    found = omission_of(edit plan, Change { building, book: Booking { measure, year } })
+    found = omission_of(edit plan, building, Booking { measure, year })
     if Int(found) > Int(closest) { closest = found }
   }
 
@@ -168,12 +169,13 @@ pub fn omission(edit plan: Plan, building: Size, measure: Measure) -> Omission {
   }
 }
 
-fn omission_of(edit plan: Plan, change: Change) -> Omission {
-  proved require not change.improves(plan)
-  claim identical(plan, old plan) and result.is_shown_by(old plan, change)
+fn omission_of(edit plan: Plan, building: Size, book: Booking) -> Omission {
+  proved require not (Change { building, book }).improves(plan)
+  claim identical(plan, old plan) and result.is_shown_by(old plan, Change { building, book })
 
-  (added, _) = effect(edit plan, change) catch obstacle {
-    return match obstacle {
+  (added, _) = effect(edit plan, Change { building, book }) catch obstacle {
+    // A forecast looks at the decisions first, but they're only to blame if nothing else is.
+    return match obstacle_to_installing(plan.forecasts[building], book) else obstacle {
       :occupied => :never_vacant
       :too_small => :too_small
       :against_decisions => :other_heating
@@ -187,4 +189,16 @@ fn omission_of(edit plan: Plan, change: Change) -> Omission {
   // It pays, so it loses on one of the three things that come before cost.
   if added.worn_out_years > 0 { return :wears_out_sooner }
   if added.broken_agreements > 0 { :other_heating } else { :against_target }
+}
+
+// What would stop this heating even with no decisions. Heating doesn't change the demand, so the
+// end of its year has the demand that it would be sized for.
+fn obstacle_to_installing(forecast: Forecast, job: Booking) -> Obstacle? {
+  :heating(index) = job.measure else return none
+  condition = forecast.stages[job.year].end
+  _ = install(forecast.building.value, index, job.year, condition) catch obstacle {
+    return obstacle
+  }
+
+  none
 }

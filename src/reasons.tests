@@ -84,6 +84,25 @@ test "heating that pays can be left out for the target, or for its short life" {
   expect omission(edit plan, 0, boiler) == :wears_out_sooner
 }
 
+test "an overlap is only blamed for heating that could otherwise be done" {
+  // The walls are done in year 1, and the heat pump only fits after them.
+  (max_kw, vacant_years, expected): (Size, List<Int>, Omission) = each(
+    (50, [2], :other_heating),
+    (49, [2], :too_small),
+    (50, [0], :too_small),
+    (50, [], :never_vacant),
+    (49, [], :never_vacant),
+  )
+
+  jobs = [job_in(1, walls), job_in(each(1, 2), boiler)]
+  var building = Building { ..school(), vacant_years: Set.of(vacant_years) }
+  building.decisions = Decisions { fixed: jobs, ruled_out: [loft] }
+  building.insulation[1].needs_vacancy = false
+  (building.heating[1].max_kw, building.heating[1].needs_vacancy) = (max_kw, true)
+  var plan = best_plan(portfolio_of([building], [99_000, 99_000, 99_000]))
+  expect omission(edit plan, 0, heat_pump) == expected
+}
+
 // A plan's jobs, for the model to try changes on. What follows asks it whether each reason is true.
 data Trial { portfolio: Portfolio, jobs: List<List<(Measure, Size)>>, building: Size }
 
@@ -113,6 +132,12 @@ fn Trial.with_any_size_on_offer(self) -> Trial {
     for edit offer in building.heating { offer.max_kw = none }
   })
 
+  trial
+}
+
+fn Trial.with_no_decisions(self) -> Trial {
+  var trial = self
+  trial.portfolio.buildings[@building].edit_value(each => { each.decisions = Decisions {} })
   trial
 }
 
@@ -164,7 +189,11 @@ fn Trial.is_omission(self, measure: Measure, given: Omission) -> Bool {
   is_shut_out = needs_vacancy
     and every year in 0..years.size { not building.vacant_years.has(year) }
   additions = List.filled_by(years.size, year => @jobs_after_adding(measure, year))
-  is_crowded_out = additions.any(jobs => breaks_a_decision(building.value, jobs[@building]))
+  undecided = @with_no_decisions()
+  is_crowded_out = additions.any(
+    jobs => breaks_a_decision(building.value, jobs[@building])
+      and total_of(undecided.portfolio, jobs) is not none
+  )
   options = additions.filter_map(jobs => total_of(@portfolio, jobs))
   better = options.filter(option => merit(option, years) < merit(now, years))
   cheaper = options.filter(option => option.cost < now.cost)
