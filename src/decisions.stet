@@ -6,6 +6,7 @@ pub data Decisions {
   fixed: List<Booking> = [],
   agreed: List<Booking> = [],  // These are kept if possible, and otherwise moved or dropped.
   ruled_out: List<Measure> = [],
+  done: List<Measure> = [],  // Past insulation, whose saving is already in today's demand.
 }
 
 pub fn Decisions.jobs(self) -> List<Booking> { @fixed + @agreed }
@@ -28,6 +29,7 @@ pub spec fn is_as_decided(schedule: Schedule, building: Building) -> Bool {
   decisions = building.decisions
   (every job in decisions.fixed { schedule.has(job.measure, job.year) })
     and (every measure in decisions.ruled_out { not schedule.has_in_any_year(measure) })
+    and (every measure in decisions.done { not schedule.has_in_any_year(measure) })
     and every kept: Booking {
       if decisions.has_job(kept) and schedule.has(kept.measure, kept.year) {
         has_its_life_to_itself(kept, schedule, building)
@@ -52,6 +54,7 @@ pub fn respects_decisions(schedule: Schedule, building: Building) -> Bool {
   decisions = building.decisions
   decisions.fixed.all(job => schedule.has(job.measure, job.year))
     and not decisions.ruled_out.any(measure => schedule.has_in_any_year(measure))
+    and not decisions.done.any(measure => schedule.has_in_any_year(measure))
     and not decisions.fixed.any(job => is_overlapped(job, schedule, building))
     and not decisions.agreed.any(job => is_overlapped(job, schedule, building))
 }

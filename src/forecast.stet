@@ -239,6 +239,11 @@ pub proof fn nothing_ruled_out_is_done(forecast: Forecast, job: Booking) {
   claim not forecast.has(job)
 }
 
+pub proof fn past_insulation_is_not_done_again(forecast: Forecast, job: Booking) {
+  require forecast.building.decisions.done.has(job.measure)
+  claim not forecast.has(job)
+}
+
 pub proof fn new_heating_never_overlaps_what_is_kept(
   forecast: Forecast,
   kept: Booking,

@@ -48,6 +48,7 @@ pub fn breaks_a_decision(building: Building, jobs: [(Measure, Size)]) -> Bool {
   taken = jobs.filter(job => has_job(decided, job)).flat_map(job => years_of_life(building, job))
   building.decisions.fixed.any(fixed => not jobs.has((fixed.measure, fixed.year)))
     or jobs.any(job => building.decisions.ruled_out.has(job.0))
+    or jobs.any(job => building.decisions.done.has(job.0))
     or jobs.any(
       job => not has_job(decided, job) and years_of_life(building, job).any(year => taken.has(year))
     )
@@ -315,14 +316,15 @@ pub fn with_decisions(take portfolio: Portfolio, seed: Int) -> Portfolio {
       measure = rng.choice(measures) else continue
       job = Booking { measure, year: rng.below(portfolio.years.size) }
       var decisions = portfolio.buildings[at].decisions, decided = copy portfolio
-      if decisions.ruled_out.has(measure) or clashes(job, decisions) { continue }
+      if (decisions.ruled_out + decisions.done).has(measure) or clashes(job, decisions) { continue }
 
       if rng.chance(0.5) {
         decisions.agreed.push(job)
       } else if rng.chance(0.5) {
         decisions.fixed.push(job)
       } else if not decided_jobs(decisions).any(other => other.measure == measure) {
-        decisions.ruled_out.push(measure)
+        is_done = measure is :insulation(_) and rng.chance(0.5)
+        if is_done { decisions.done.push(measure) } else { decisions.ruled_out.push(measure) }
       }
 
       decided.buildings[at].edit_value(building => { building.decisions = decisions })

@@ -27,6 +27,7 @@ pub table Omission | text: Str {
   other_heating    | "other heating is planned"
   no_budget        | "no room in the budget"
   ruled_out        | "ruled out"
+  already_done     | "already done"
 }
 
 // What the change would add to the score, whatever the budgets, and whether it would overspend. The
@@ -115,7 +116,7 @@ spec fn Omission.is_shown_by(self, plan: Plan, change: Change) -> Bool {
       :against_target => pays and then >= now and then.excess_kwh > now.excess_kwh
       :no_budget => then < now and not other.is_within_budget()
       :other_heating => then >= now and then.broken_agreements > now.broken_agreements
-      :never_vacant | :too_small | :ruled_out => false
+      :never_vacant | :too_small | :ruled_out | :already_done => false
     }
   } else {
     self is :never_vacant | :too_small | :other_heating
@@ -132,11 +133,14 @@ pub fn omission(edit plan: Plan, building: Size, measure: Measure) -> Omission {
     and plan.forecasts[building].building.value.offers(measure)
   claim identical(plan, old plan)
   claim (result is :ruled_out) == plan.forecasts[building].building.decisions.ruled_out.has(measure)
+  claim result is :ruled_out
+    or (result is :already_done) == plan.forecasts[building].building.decisions.done.has(measure)
 
   // The reason holds in some year.
-  claim result is :never_vacant | :other_heating | :ruled_out or any year in 0..plan.years.size {
-    result.is_shown_by(old plan, adding(building, measure, year))
-  }
+  claim result is :never_vacant | :other_heating | :ruled_out | :already_done
+    or any year in 0..plan.years.size {
+      result.is_shown_by(old plan, adding(building, measure, year))
+    }
 
   // No other reason hides a lack of money, and a measure that pays is never said not to.
   claim every year in 0..plan.years.size {
@@ -149,12 +153,13 @@ pub fn omission(edit plan: Plan, building: Size, measure: Measure) -> Omission {
   }
 
   if plan.forecasts[building].building.decisions.ruled_out.has(measure) { return :ruled_out }
+  if plan.forecasts[building].building.decisions.done.has(measure) { return :already_done }
 
   has_rival = measure is :heating(_)
     and plan.forecasts[building].bookings().any(booking => booking.measure is :heating(_))
   var closest = Omission.never_vacant
   for year in 0..plan.years.size {
-    invariant identical(plan, old plan) and closest is not :ruled_out
+    invariant identical(plan, old plan) and closest is not :ruled_out | :already_done
     invariant closest is :never_vacant or any tried in 0..year {
       closest.is_shown_by(old plan, adding(building, measure, tried))
     }

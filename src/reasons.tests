@@ -180,6 +180,7 @@ fn Trial.is_omission(self, measure: Measure, given: Omission) -> Bool {
   (now, years) = (@now(), @portfolio.years)
   building = @portfolio.buildings[@building]
   if building.decisions.ruled_out.has(measure) { return given is :ruled_out }
+  if building.decisions.done.has(measure) { return given is :already_done }
 
   needs_vacancy = match measure {
     :insulation(index) => building.insulation[index].needs_vacancy
@@ -212,7 +213,7 @@ fn Trial.is_omission(self, measure: Measure, given: Omission) -> Bool {
     :other_heating =>
       is_unhelpful and measure is :heating(_) and @jobs[@building].any(job => job.0 is :heating(_))
     :no_budget => not better.is_empty() and better.all(option => is_overspent(option, years))
-    :ruled_out => false
+    :ruled_out | :already_done => false
   }
 }
 

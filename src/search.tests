@@ -94,6 +94,11 @@ test "a measure that's ruled out isn't planned, even to replace worn-out heating
   expect jobs_for(building, [99_000, 99_000, 99_000]) == [(loft, 0)]
 }
 
+test "past insulation isn't done again, even so that heating would fit" {
+  building = decided_school(Decisions { done: [walls], ruled_out: [boiler] })
+  expect jobs_for(building, [99_000, 99_000, 99_000]) == [(loft, 0)]
+}
+
 test "an agreed job is kept if it fits, and otherwise moved or dropped" {
   building = decided_school(Decisions { agreed: [job_in(1, loft)], ruled_out: [walls] })
   expect jobs_for(building, [10_000, 10_000]) == [(loft, 1)]
