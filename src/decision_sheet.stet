@@ -1,5 +1,5 @@
 // The sheet of decisions, which has a row for each job that's fixed or agreed, and for each measure
-// that's ruled out.
+// that's ruled out. A job from before the plan's first year is past: it's finished and paid for.
 import csv
 import unicode
 import ./decisions { Decisions }
@@ -11,7 +11,8 @@ import ./sheets { BadRow, Mistake, each_row, key_of, unknown_building }
 
 data DecisionRow is csv.Csv { year: CalendarYear?, building: Text, measure: Text, status: Text }
 
-type Decision = fixed(Booking) | agreed(Booking) | ruled_out(Measure)
+type Status = fixed | agreed | ruled_out
+type Decision = fixed(Booking) | agreed(Booking) | ruled_out(Measure) | done(Measure)
 
 // Some mistakes only show once every row has been read, so these keep their lines.
 data FixedRow { line: Int, building: Size, job: Booking }
@@ -35,7 +36,13 @@ pub fn read_decisions(portfolio: Portfolio, file: Str, text: Str) -> Portfolio {
   keys = portfolio.buildings.map(building => unicode.name_key(building.name))
   var decisions = List.filled(keys.size, Decisions {}), fixed_rows = List<FixedRow>()
   each_row<DecisionRow>(file, text, (row, line) => {
-    at = keys.find(key_of(row.building, "building")) else fail unknown_building(row.building)
+    owner = keys.find(key_of(row.building, "building"))
+    if row.year is some(year) and year < portfolio.years[0].number {
+      add_past_job(edit decisions, portfolio, owner, row)
+      return
+    }
+
+    at = owner else fail unknown_building(row.building)
     decision = read_decision(row, portfolio.buildings[at].value, portfolio.years)
     add_decision(edit decisions[at], decision, row)
     if decision is :fixed(job) { fixed_rows.push(FixedRow { line, building: at, job }) }
@@ -64,11 +71,21 @@ pub fn read_decisions(portfolio: Portfolio, file: Str, text: Str) -> Portfolio {
   decided
 }
 
+// A past job's building or measure may have left the sheets. All that it can decide is that
+// insulation which is still on offer isn't done again.
+fn add_past_job(edit decisions: [Decisions], portfolio: Portfolio, owner: Size?, row: DecisionRow) {
+  key = key_of(row.measure, "measure")
+  _ = read_status(row)  // This refuses `never`, since the row has a year.
+  at = owner else return
+  measure = portfolio.buildings[at].value.measure_named(key) else return
+  if measure is :insulation(_) { add_decision(edit decisions[at], :done(measure), row) }
+}
+
 fn read_decision(row: DecisionRow, building: Building, years: [Year]) -> Decision {
   measure = building.measure_named(key_of(row.measure, "measure"))
     else fail BadRow { message: "\"{row.measure}\" isn't a measure for \"{row.building}\"" }
-  match row.status.lower_ascii() {
-    "fixed" => {
+  match read_status(row) {
+    :fixed => {
       year = read_year(row, years)
       if building.needs_vacancy(measure) and not building.vacant_years.has(year) {
         fail BadRow {
@@ -78,8 +95,16 @@ fn read_decision(row: DecisionRow, building: Building, years: [Year]) -> Decisio
 
       :fixed(Booking { measure, year })
     }
-    "agreed" => :agreed(Booking { measure, year: read_year(row, years) })
-    "never" if row.year is none => :ruled_out(measure)
+    :agreed => :agreed(Booking { measure, year: read_year(row, years) })
+    :ruled_out => :ruled_out(measure)
+  }
+}
+
+fn read_status(row: DecisionRow) -> Status {
+  match row.status.lower_ascii() {
+    "fixed" => :fixed
+    "agreed" => :agreed
+    "never" if row.year is none => :ruled_out
     "never" => fail BadRow { message: "year: must be empty if the status is never" }
     else => fail BadRow { message: "status: must be fixed, agreed or never" }
   }
@@ -95,12 +120,13 @@ fn read_year(row: DecisionRow, years: [Year]) -> Size {
 fn add_decision(edit decisions: Decisions, decision: Decision, row: DecisionRow) {
   (measure, year): (Measure, Size?) = match decision {
     :fixed(job) | :agreed(job) => (job.measure, job.year)
-    :ruled_out(never_done) => (never_done, none)
+    :ruled_out(unplanned) | :done(unplanned) => (unplanned, none)
   }
 
   earlier = decisions.jobs()
   may_repeat = measure is :heating(_) and year is not none
   if decisions.ruled_out.has(measure)
+      or decisions.done.has(measure)
       or (not may_repeat and earlier.any(job => job.measure == measure)) {
     fail BadRow { message: "\"{row.measure}\" is listed twice for \"{row.building}\"" }
   }
@@ -114,6 +140,7 @@ fn add_decision(edit decisions: Decisions, decision: Decision, row: DecisionRow)
     :fixed(job) => decisions.fixed.push(job)
     :agreed(job) => decisions.agreed.push(job)
     :ruled_out(_) => decisions.ruled_out.push(measure)
+    :done(_) => decisions.done.push(measure)
   }
 }
 

@@ -53,7 +53,7 @@ test refusal_of {
   "2027,,agreed"                            => "2: measure: can't be blank"
   "2027,Loft,maybe"                         => "2: status: must be fixed, agreed or never"
   "2027,Loft,"                              => "2: status: must be fixed, agreed or never"
-  "2026,Loft,agreed"                        => "2: year: 2026 is outside the plan"
+  "2026,Loft,agreed"                        => "none"
   "2030,Loft,fixed"                         => "2: year: 2030 is outside the plan"
   "27,Loft,fixed"                           => "2: year: must be 1000 to 9999"
   ",Loft,agreed"                            => "2: year: can only be empty if the status is never"
@@ -70,6 +70,40 @@ test refusal_of {
   "2028,Heat pump,fixed;2028,Walls,fixed"   => "none"
   "2027,Heat pump,fixed;2028,Walls,fixed"   => `2: "Heat pump" is too small for "School" after the fixed insulation alone`
   "2027,Loft,fixed;2029,Heat pump,fixed;2028,Walls,agreed" => `3: "Heat pump" is too small for "School" after the fixed insulation alone`
+}
+
+test "a past row needs a status and names, and insulation still has only one row" {
+  (rows, message) = each(
+    ("2026,Roof,done", "2: status: must be fixed, agreed or never"),
+    ("2026,Roof,never", "2: year: must be empty if the status is never"),
+    ("2026,Loft,never", "2: year: must be empty if the status is never"),
+    ("2026,,fixed", "2: measure: can't be blank"),
+    ("2026,Loft,fixed;2027,loft,fixed", `3: "loft" is listed twice for "School"`),
+    ("2027,Loft,agreed;2026,Loft,agreed", `3: "Loft" is listed twice for "School"`),
+    ("2025,Loft,fixed;2026,Loft,fixed", `3: "Loft" is listed twice for "School"`),
+    ("2026,Loft,fixed;,Loft,never", `3: "Loft" is listed twice for "School"`),
+  )
+
+  expect refusal_of(rows) == message
+  expect school_after(
+    "{heading}\n{each("2026,Hall,Loft,done", "2026,,Loft,fixed")}"
+  ) fails Mistake { line: 2, .. }
+}
+
+test "a past job needs no money, vacancy or size, and only past insulation holds anything back" {
+  past = """
+    2026,school,WALLS,fixed
+    2025,School,Heat pump,fixed
+    2026,School,Boiler,fixed
+    2026,School,Heat pump,agreed
+    2026,School,Roof,agreed
+    1000,Hall,Loft,Fixed
+    """
+
+  rest = "2027,School,Boiler,agreed\n,School,Heat pump,never"
+  rows = each("{past}\n{rest}", "{rest}\n{past}")
+  expect school_after("{heading}\n{rows}", "2027,0,")
+    == Decisions { agreed: [job_in(0, boiler)], ruled_out: [heat_pump], done: [walls] }
 }
 
 test "a building has to be in the estate" {
