@@ -5,7 +5,7 @@ import unicode
 import ./decisions { Decisions }
 import ./forecast { Forecast }
 import ./plan { Plan, can_afford_fixed_jobs }
-import ./portfolio { Building, CalendarYear, Measure, Portfolio, Year }
+import ./portfolio { Building, CalendarYear, Measure, PastJob, Portfolio, Year }
 import ./schedule { Booking, Schedule }
 import ./sheets { BadRow, Mistake, each_row, key_of, unknown_building }
 
@@ -35,10 +35,18 @@ pub fn read_decisions(portfolio: Portfolio, file: Str, text: Str) -> Portfolio {
 
   keys = portfolio.buildings.map(building => unicode.name_key(building.name))
   var decisions = List.filled(keys.size, Decisions {}), fixed_rows = List<FixedRow>()
+  var past_jobs = List<PastJob>()
   each_row<DecisionRow>(file, text, (row, line) => {
     owner = keys.find(key_of(row.building, "building"))
     if row.year is some(year) and year < portfolio.years[0].number {
-      add_past_job(edit decisions, portfolio, owner, row)
+      read_past_row(edit decisions, portfolio, owner, row)
+      past_jobs.push(PastJob {
+        year,
+        building: row.building,
+        measure: row.measure,
+        status: row.status,
+      })
+
       return
     }
 
@@ -66,14 +74,19 @@ pub fn read_decisions(portfolio: Portfolio, file: Str, text: Str) -> Portfolio {
     decisions: decisions[at],
   }))
 
-  decided = Portfolio { years: portfolio.years, buildings }
+  decided = Portfolio { years: portfolio.years, buildings, past_jobs }
   check_budgets(Plan(decided), file, fixed_rows)
   decided
 }
 
 // A past job's building or measure may have left the sheets. All that it can decide is that
 // insulation which is still on offer isn't done again.
-fn add_past_job(edit decisions: [Decisions], portfolio: Portfolio, owner: Size?, row: DecisionRow) {
+fn read_past_row(
+  edit decisions: [Decisions],
+  portfolio: Portfolio,
+  owner: Size?,
+  row: DecisionRow,
+) {
   key = key_of(row.measure, "measure")
   _ = read_status(row)  // This refuses `never`, since the row has a year.
   at = owner else return
@@ -168,11 +181,16 @@ fn check_budgets(fixed_only: Plan, file: Str, rows: [FixedRow]) {
   }
 }
 
-// The sheet that approves this plan: its jobs, and then what's ruled out, in the report's order.
-pub fn write_decisions(plan: Plan) -> Text {
+// The sheet that approves this plan: the past jobs as they were read, and then its own jobs and
+// what's ruled out, in the report's order.
+pub fn write_decisions(past_jobs: [PastJob], plan: Plan) -> Text {
   // A writer for people would alter names that look like formulas, and they wouldn't read back.
   var sheet = csv.Writer.for_programs(',', line_ending: :lf)
   sheet.write_header<DecisionRow>()
+  for job in past_jobs {
+    sheet.write_row(["{job.year}", job.building, job.measure, job.status])
+  }
+
   for at, year in plan.years {
     for forecast in plan.forecasts {
       building = forecast.building.value

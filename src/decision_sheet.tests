@@ -159,7 +159,7 @@ test "a saved plan reads back as its jobs, with what was fixed and ruled out" (
   set_time_limit(120s)
   portfolio = model.odd_portfolio(seed, buildings, years)
   plan = search(model.with_decisions(portfolio, seed), seed, 2)
-  saved = read_decisions(portfolio, "plan.csv", write_decisions(plan))
+  saved = read_decisions(portfolio, "plan.csv", write_decisions([], plan))
   for at, forecast in plan.forecasts {
     (was, now) = (forecast.building.decisions, saved.buildings[at].decisions)
     expect now.fixed.size == was.fixed.size and was.fixed.all(job => now.fixed.has(job))
@@ -169,6 +169,36 @@ test "a saved plan reads back as its jobs, with what was fixed and ruled out" (
   }
 }
 
+// Each year, the first is taken off the plan. The sheets stay as they are, which is the worst case.
+test "year after year, no past row is lost and no insulation is done twice" (seed: u32) {
+  set_time_limit(120s)
+  var portfolio = model.odd_portfolio(seed, 4, 5)
+  var saved = write_decisions([], search(portfolio, seed, 2))
+  while portfolio.years.size > 1 {
+    last_year = portfolio.years.remove(0).number
+    past = saved.lines()[1..].filter(row => (row.cut(',').0.to_int() else 9999) <= last_year)
+    decided = read_decisions(portfolio, "plan.csv", saved)
+    revised = write_decisions(decided.past_jobs, search(decided, seed, 2))
+    expect revised.lines()[1..].first_items(past.size) == past
+
+    insulation = csv.rows(revised, ',').filter(row => row[2].starts_with("Insulation"))
+    expect Set.of(insulation.map(row => "{row[1]} {row[2]}")).size == insulation.size
+    saved = revised
+  }
+}
+
+test "past rows for any names change no building, and read back" (jobs: List<PastJob>) {
+  portfolio = read_portfolio(school_sheets())
+  rows = jobs
+    .filter(job => [job.building, job.measure].all(name => not unicode.name_key(name).is_empty()))
+    .map(job => "{min(job.year, 2026)},{quoted(job.building)},{quoted(job.measure)},Fixed")
+  decided = read_decisions(portfolio, "plan.csv", "{heading}\n{rows.join("\n")}")
+  expect decided.past_jobs.size == rows.size and decided.buildings == portfolio.buildings
+
+  saved = write_decisions(decided.past_jobs, Plan(decided))
+  expect read_decisions(portfolio, "plan.csv", saved) == decided
+}
+
 fn expect_names_read_back(building: Str, measure: Str) {
   (school_cell, loft_cell) = (quoted(building), quoted(measure))
   var sheets = school_sheets()
@@ -176,7 +206,7 @@ fn expect_names_read_back(building: Str, measure: Str) {
   sheets.insulation = "{sheets.insulation.lines()[0]}\n{school_cell},{loft_cell},10000,20,10,20,no"
   sheets.heating = Text(sheets.heating.lines()[0])
   portfolio = read_portfolio(sheets)
-  saved = write_decisions(search(portfolio, 1, 2))
+  saved = write_decisions([], search(portfolio, 1, 2))
   spelled = portfolio.buildings[0].value
   expect csv.rows(saved, ',')[1] == ["2027", spelled.name, spelled.insulation[0].name, "agreed"]
   expect read_decisions(portfolio, "plan.csv", saved).buildings[0].decisions

@@ -858,3 +858,28 @@ test "past heating may be planned again, or ruled out" with scenarios {
     expect revise(with_past_heating) == CommandResult { stdout: expected }
   })
 }
+
+test "past rows are saved first, in the file's order and spelling" with scenarios {
+  expected = """
+    year,building,measure,status
+    2026,"St Mary's, ""Old"" Hall",=Roof,Agreed
+    2010,school,gas boiler,FIXED
+    2018,Library,Heat pump,agreed
+    2010,school,gas boiler,FIXED
+    2027,School,Loft,agreed
+    2027,Library,Loft,agreed
+    2028,School,Walls,agreed
+    2029,Library,Windows,agreed
+    2030,School,Gas boiler,agreed
+    ,Library,Heat pump,never
+
+    """
+
+  rows = "{expected.lines()[1]}\n{with_past_heating}\n2010,school,gas boiler,FIXED"
+  with_village(village_years, () => {
+    expect revise(rows, "--save plan.csv").exit_code == 0
+    expect read_file("plan.csv") == expected
+    expect run_command("estate --revise plan.csv --save next.csv").exit_code == 0
+    expect read_file("next.csv") == expected
+  })
+}

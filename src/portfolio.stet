@@ -23,7 +23,14 @@ pub type Lifetime = Int where 1 <= it <= 9999
 
 const hours_per_year = 8760
 
-pub data Portfolio { years: List<Year>, buildings: List<Frozen<Building>> }
+pub data Portfolio {
+  years: List<Year>,
+  buildings: List<Frozen<Building>>,
+  past_jobs: List<PastJob> = [],  // These are only a record, which no plan looks at.
+}
+
+// A job from before the plan's first year, spelled as in the sheet of decisions.
+pub data PastJob { year: CalendarYear, building: Text, measure: Text, status: Text }
 
 // The years of a plan follow one another. Elsewhere, a `year` is a position in their list.
 pub data Year { number: CalendarYear, budget: Amount, target_kwh: Size? = none }
