@@ -87,6 +87,10 @@ fn read_past_row(
   owner: Size?,
   row: DecisionRow,
 ) {
+  // It books nothing, so it spends nothing, and it rules nothing out.
+  claim decisions.size == (old decisions).size
+  claim every at, now in decisions { now == Decisions { ..(old decisions)[at], done: now.done } }
+
   key = key_of(row.measure, "measure")
   _ = read_status(row)  // This refuses `never`, since the row has a year.
   at = owner else return

@@ -123,6 +123,22 @@ spec fn Omission.is_shown_by(self, plan: Plan, change: Change) -> Bool {
   }
 }
 
+// The change can be carried out, or else it's not for want of vacancy or a larger size.
+spec fn could_otherwise_be_done(change: Change, plan: Plan) -> Bool {
+  change.applied_to(plan) returns _ or has_room_for(plan, change)
+}
+
+// If the change books heating, it comes in a size that's large enough for that year, and the
+// building is vacant if it has to be.
+spec fn has_room_for(plan: Plan, change: Change) -> Bool {
+  some(Booking { measure: :heating(index), year }) = change.book else return true
+  plan.forecasts.get(change.building) is some(forecast)
+    and forecast.building.heating.get(index) is some(offer)
+    and forecast.stages.get(year) is some(stage)
+    and (forecast.building.vacant_years.has(year) or not offer.needs_vacancy)
+    and if offer.max_kw is some(max_kw) { stage.end.is_covered_by(max_kw) } else { true }
+}
+
 spec fn adding(building: Size, measure: Measure, year: Size) -> Change {
   Change { building, book: Booking { measure, year } }
 }
@@ -141,6 +157,11 @@ pub fn omission(edit plan: Plan, building: Size, measure: Measure) -> Omission {
     or any year in 0..plan.years.size {
       result.is_shown_by(old plan, adding(building, measure, year))
     }
+
+  // Other heating isn't blamed for a measure that couldn't be done in any year without it.
+  claim result is not :other_heating or any year in 0..plan.years.size {
+    could_otherwise_be_done(adding(building, measure, year), old plan)
+  }
 
   // No other reason hides a lack of money, and a measure that pays is never said not to.
   claim every year in 0..plan.years.size {
@@ -164,6 +185,10 @@ pub fn omission(edit plan: Plan, building: Size, measure: Measure) -> Omission {
       closest.is_shown_by(old plan, adding(building, measure, tried))
     }
 
+    invariant closest is :never_vacant | :too_small or any tried in 0..year {
+      could_otherwise_be_done(adding(building, measure, tried), old plan)
+    }
+
     found = omission_of(edit plan, building, Booking { measure, year })
     if Int(found) > Int(closest) { closest = found }
   }
@@ -177,6 +202,8 @@ pub fn omission(edit plan: Plan, building: Size, measure: Measure) -> Omission {
 fn omission_of(edit plan: Plan, building: Size, book: Booking) -> Omission {
   proved require not (Change { building, book }).improves(plan)
   claim identical(plan, old plan) and result.is_shown_by(old plan, Change { building, book })
+  claim result is :never_vacant | :too_small
+    or could_otherwise_be_done(Change { building, book }, old plan)
 
   (added, _) = effect(edit plan, Change { building, book }) catch obstacle {
     // A forecast looks at the decisions first, but they're only to blame if nothing else is.
