@@ -55,3 +55,15 @@ for unusable in missing/plan.csv plan.csv/plan.csv flat; do
   expect_exit 2 "$PROGRAM" "$examples/village" --revise "$unusable"
   expect_text err "$unusable"
 done
+
+# A long record of past jobs is kept whole, and changes nothing in the report.
+expect_exit 0 "$PROGRAM" "$examples/village" --revise plan.csv
+mv out without_past
+{
+  head -n 1 plan.csv
+  seq 50000 | sed 's/.*/2026,Sold &,Loft,Agreed\n2020,school,gas boiler,FIXED/'
+  tail -n +2 plan.csv
+} > long.csv
+expect_exit 0 "$PROGRAM" "$examples/village" --revise long.csv --save next.csv
+cmp out without_past
+cmp long.csv next.csv
