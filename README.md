@@ -107,7 +107,8 @@ Library   Loft     2027  2028
 ```
 
 New jobs may use spare budget. But the life of new or moved heating never overlaps that of fixed or
-kept heating in its building, and LEFT OUT counts such a year as "other heating is planned".
+kept heating in its building. LEFT OUT counts such a year as "other heating is planned" only if the
+heating could otherwise be done then, so heating that's always too small or never vacant says so.
 
 Cutting a year's budget by a tenth usually changes one to five of eighty jobs. If money is so short
 that heating is left worn out, ten or twenty may change, even with the same budgets, since one
@@ -116,7 +117,7 @@ worn-out year counts for more than any number of agreed jobs. To stop a job from
 The sheet is refused, with its line, for:
 
 - an unknown building, measure or status
-- a year that's outside the plan, missing, or given with `never`
+- a year that's after the plan, missing, or given with `never`
 - insulation in two rows, a `never` measure in two, or two heating jobs for one building in one year
 - a fixed job that needs vacancy in an occupied year
 - fixed heating that's too small after the fixed insulation alone
@@ -125,6 +126,20 @@ The sheet is refused, with its line, for:
 
 A saved job is `fixed` if it was fixed, and otherwise `agreed`. The `never` rows are kept. Nothing
 is saved for bad input or if the report was lost, and a save that fails leaves the old file whole.
+`--save` replaces any file that you give it, without asking, even one of the estate's four sheets.
+
+## Carrying a plan into the next year
+
+Take last year off years.csv, add a new one, bring buildings.csv up to date, and revise the saved
+plan. A `fixed` or `agreed` row from before the plan's first year is a past job, which is finished
+and paid for. If one has slipped, change its year.
+
+- It uses no budget, changes nothing in buildings.csv, and isn't in JOBS or in CHANGES' Was.
+- Its building or measure may have left the sheets. Its vacancy and size aren't checked.
+- Past heating holds nothing back. The same heating may be planned again, or ruled out.
+- Past insulation that's still in insulation.csv isn't planned again, since the meters already show
+  its saving. LEFT OUT says "already done", and a second row for it is refused.
+- `--save` puts the past rows first, in their order, with names and status as you spelled them.
 
 ## How it chooses
 
@@ -166,10 +181,10 @@ Proved, of every plan that the search returns:
   its other jobs in the same years, that plan is worse or overspends. Nor would one more job give a
   better plan in budget, unless a decision forbids it.
 
-Proved of those plans too, for decisions whose years are in the plan and whose rows don't clash.
-Refusing the others is only tested.
+Proved of those plans too, for fixed and agreed jobs whose years are in the plan and whose rows
+don't clash. Refusing the others, or setting them aside as past, is only tested.
 
-- Every fixed job is done in its year, and nothing that's ruled out is planned.
+- Every fixed job is done in its year, and nothing that's ruled out or already done is planned.
 - New or moved heating shares no year of its life with fixed or kept heating in its building.
 - If the fixed and agreed jobs can all be carried out within budget, with no others, then every one
   is kept, or else the plan has fewer worn-out years than they would give.
@@ -181,7 +196,9 @@ Proved of the report, up to the wording and layout of its rows:
 - If the plan can be carried out without a job, then doing so bears out the job's reason: it has
   more worn-out years, a higher cost, more kWh above target or, "for smaller heating", an
   overspent year. "Only as agreed" is given if it has none of those, and breaks an agreement.
-- "Fixed" and "ruled out" are given just for the jobs and measures that are.
+- "Fixed", "ruled out" and "already done" are given just for the jobs and measures that are.
+- "Other heating is planned" is only given for heating that, in some year, would be large enough and
+  have any vacancy that it needs.
 - "No room in the budget" is given just when adding the measure in some year would give a better
   plan, and that plan overspends. "Doesn't pay for itself" is only given if adding it lowers the
   cost in no year. Heating that "would work against the target" or "would wear out sooner" does that
@@ -192,6 +209,7 @@ Proved of the sheets, given the numbers that were read from them:
 - No report is made if any one measure, done alone, would leave a peak too low to deliver the
   year's heat.
 - No report is made if the fixed jobs overspend a year by themselves.
+- A row that's taken as past fixes, agrees and rules out nothing, so it adds no job to pay for.
 - Nothing is saved until all the input has been accepted and the report printed.
 
 Only tested:
@@ -203,11 +221,13 @@ Only tested:
 - That a changed plan, or the agreed one, is only taken to be impossible if a building is occupied,
   heating is too small or a decision forbids it, though each of those checks is proved by itself. So
   the reason for insulation that later heating can't do without is only tested, and so are "never
-  vacant", "too small" and "other heating is planned". A plain model checks every reason, and drops
-  every job, in generated portfolios of up to thirty buildings and ten years, with and without
-  decisions.
+  vacant", "too small" and the rest of "other heating is planned". A plain model checks every
+  reason, and drops every job, in generated portfolios of up to thirty buildings and ten years, with
+  and without decisions.
 - Reading and refusing decisions, and writing them. Generated plans and names are saved and read
   back, and a save is tried with a kill, a power cut and a failing disk.
+- Telling which rows are past, finding their insulation, and saving them. Generated plans are
+  carried on for four years, and a script carries 100,000 past rows.
 - That a peak saving is refused only when it's too large, and that a `payback_years` column changes
   nothing. Both are tried on generated sheets.
 - Reading the sheets, and printing the report: its words, its calendar years, its totals and which
