@@ -167,7 +167,10 @@ money is very short. The same sheets always give the same plan.
 
 ## What's proved, and what's tested
 
-Proved, of every plan that the search returns:
+The proofs are about the plan that's worked out from your figures and decisions. Reading those from
+the sheets, printing the report and writing the saved sheet are only tested.
+
+Proved of every plan:
 
 - No year's jobs cost more than its budget, and each job costs what its measure says.
 - Each job starts from the demand that the one before it left, and insulation saves its percentage
@@ -175,64 +178,70 @@ Proved, of every plan that the search returns:
 - New heating meets the building's peak, and is large enough to deliver its year's heat, in its own
   year and in every later one. It's the smallest whole number of kW that does so in its own year.
 - Work that needs an empty building falls in a vacant year.
-- The four totals under "How it chooses" are those of the plan's own jobs and years, with each
-  building's fuel to the nearest cent, and plans are compared by them in that order.
-- Every job is worthwhile, unless it's fixed. If the plan can be carried out without it, and with
-  its other jobs in the same years, that plan is worse or overspends. Nor would one more job give a
-  better plan in budget, unless a decision forbids it.
+- The four totals under "How it chooses" are added up correctly, with each building's fuel to the
+  nearest cent, and plans are compared by them in that order.
+- Every job is worthwhile, unless it's fixed. Dropping just that job would make the plan worse,
+  overspent or impossible.
+- Adding any one job wouldn't give a better plan within your budgets and decisions.
 
-Proved of those plans too, for fixed and agreed jobs whose years are in the plan and whose rows
-don't clash. Refusing the others, or setting them aside as past, is only tested.
+Proved of a revised plan:
 
-- Every fixed job is done in its year, and nothing that's ruled out or already done is planned.
+- Every fixed job is done in its year, and nothing that's ruled out is planned.
 - New or moved heating shares no year of its life with fixed or kept heating in its building.
-- If the fixed and agreed jobs can all be carried out within budget, with no others, then every one
-  is kept, or else the plan has fewer worn-out years than they would give.
+- If the fixed and agreed jobs can all be done within budget, with no others, then every one is
+  kept, unless the new plan has fewer worn-out years. If even one can't be done, nothing is proved
+  about how many of the other agreed jobs are kept.
+- A row that's taken as past adds no job to pay for, and insulation that's found to be already done
+  isn't planned again.
 
-Proved of the report, up to the wording and layout of its rows:
+Proved of the warnings and reasons:
 
 - There's a warning for every year that misses its target, with the right number of kWh, and for
   every year that each building spends on worn-out heating. No warning is false.
-- If the plan can be carried out without a job, then doing so bears out the job's reason: it has
-  more worn-out years, a higher cost, more kWh above target or, "for smaller heating", an
-  overspent year. "Only as agreed" is given if it has none of those, and breaks an agreement.
+- If the plan is possible without a job, then the job's reason is true. Without it, there would be
+  more worn-out years, a higher cost, more kWh above target or, "for smaller heating", an overspent
+  year. "Only as agreed" means that an agreed job has none of those reasons.
 - "Fixed", "ruled out" and "already done" are given just for the jobs and measures that are.
-- "Other heating is planned" is only given for heating that, in some year, would be large enough and
-  have any vacancy that it needs.
-- "No room in the budget" is given just when adding the measure in some year would give a better
-  plan, and that plan overspends. "Doesn't pay for itself" is only given if adding it lowers the
-  cost in no year. Heating that "would work against the target" or "would wear out sooner" does that
-  in a year in which it pays.
+- Heating is only left out as "other heating is planned" if, in some year, it would be large enough
+  and have any vacancy that it needs.
+- "No room in the budget" is given just when adding that one measure in some year would give a
+  better plan, but overspend.
+- "Doesn't pay for itself" is only given if adding that one measure lowers the cost in no year in
+  which it could be done. It might still pay along with another.
+- Heating that "would work against the target" or "would wear out sooner" does that in a year in
+  which it pays.
 
-Proved of the sheets, given the numbers that were read from them:
+Proved of bad input:
 
 - No report is made if any one measure, done alone, would leave a peak too low to deliver the
-  year's heat.
-- No report is made if the fixed jobs overspend a year by themselves.
-- A row that's taken as past fixes, agrees and rules out nothing, so it adds no job to pay for.
+  year's heat, or if the fixed jobs overspend a year by themselves.
 - Nothing is saved until all the input has been accepted and the report printed.
 
 Only tested:
 
 - That the plan is a good one. Small portfolios are compared with trying every plan. Larger ones,
   whose heating only fits after several insulation jobs, have to get all of it replaced in time.
-- That few agreed jobs move when they don't all fit. A script cuts a budget of a thirty-building
-  plan, audits the revision and works out its CHANGES.
-- That a changed plan, or the agreed one, is only taken to be impossible if a building is occupied,
-  heating is too small or a decision forbids it, though each of those checks is proved by itself. So
-  the reason for insulation that later heating can't do without is only tested, and so are "never
-  vacant", "too small" and the rest of "other heating is planned". A plain model checks every
-  reason, and drops every job, in generated portfolios of up to thirty buildings and ten years, with
-  and without decisions.
-- Reading and refusing decisions, and writing them. Generated plans and names are saved and read
-  back, and a save is tried with a kill, a power cut and a failing disk.
-- Telling which rows are past, finding their insulation, and saving them. Generated plans are
-  carried on for four years, and a script carries 100,000 past rows.
+- That few agreed jobs move when they don't all fit. A script cuts a budget of a plan for thirty
+  buildings and ten years, and checks the revision and its CHANGES. In plans of twenty years or
+  more, agreed jobs are known to move needlessly: see [REVIEWS.md](REVIEWS.md).
+- That a possible plan is never taken to be impossible. The rules above about dropping, adding and
+  keeping jobs rely on this. A plan should only be impossible if a building is occupied, heating is
+  too small or a decision forbids it.
+- The other reasons: "never vacant", "too small", that other heating really is in the way, and the
+  reason for insulation that later heating can't do without. A plain model checks every reason, and
+  drops every job, in generated portfolios of up to thirty buildings and ten years, with and without
+  decisions.
+- Reading decisions, refusing rows that clash or fall after the plan, and saving. Generated plans
+  and names are saved and read back, and a save is tried with a kill, a power cut and a failing
+  disk.
+- Telling which rows are past, finding their insulation, and keeping them in a save, and that past
+  heating holds nothing back. Generated plans are carried on for four years, and a script carries
+  100,000 past rows.
 - That a peak saving is refused only when it's too large, and that a `payback_years` column changes
   nothing. Both are tried on generated sheets.
-- Reading the sheets, and printing the report: its words, its calendar years, its totals and which
-  row a reason is on. A script works out the costs, savings, fuel bills and warnings of two
-  thirty-building reports for itself, and checks their sizes. One has too little money for heating.
+- Reading the sheets, and printing the report. A script works out the costs, savings, fuel bills and
+  warnings of two thirty-building reports for itself, and checks their heating's sizes. One has too
+  little money for heating.
 
 The range of each number is checked as it's read, and arithmetic is checked for overflow at run
 time. The proofs are about runs that finish, and don't rule out such a check stopping the program.
