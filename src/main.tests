@@ -883,3 +883,22 @@ test "past rows are saved first, in the file's order and spelling" with scenario
     expect read_file("next.csv") == expected
   })
 }
+
+test "an option that's given twice is refused, even with the same file" with scenarios {
+  (options, repeated) = each(
+    ("--revise never.csv --revise plan.csv", "--revise"),
+    ("--revise plan.csv --save next.csv --revise=plan.csv", "--revise"),
+    ("--save next.csv --save plan.csv", "--save"),
+    ("--save next.csv --revise plan.csv --save next.csv", "--save"),
+  )
+
+  agreed = "year,building,measure,status\n2028,School,Walls,agreed\n"
+  with_village(village_years, () => {
+    write_file("never.csv", "year,building,measure,status\n,School,Loft,never\n")
+    write_file("plan.csv", agreed)
+    result = run_command("estate {options}")
+    expect result.exit_code == 2 and result.stdout.is_empty()
+    expect result.stderr.contains("{repeated} was given twice")
+    expect read_file("plan.csv") == agreed and read_file("next.csv") is none
+  })
+}
