@@ -83,7 +83,8 @@ heating is then sized to run all year, with no margin for a cold day.
     tmp/main examples/village --revise plan.csv --save plan.csv
 
 `--save` prints the report, and then writes the plan as a sheet. `--revise` reads such a sheet, like
-the other four, and plans around it. You can edit it, or write your own:
+the other four, and plans around it. Either option is refused if it's given twice. You can edit the
+sheet, or write your own:
 
 ```text
 year,building,measure,status

@@ -63,7 +63,7 @@ fn report_error(exit_code: u8, message: Str) -> u8 {
 }
 
 fn main() -> u8 {
-  options = cli.read<Options>("retrofit") catch e { return cli.report(e) }
+  options = cli.read<Options>("retrofit", reject_repeats: true) catch e { return cli.report(e) }
   portfolio = read_input(options) catch failure {
     return match failure {
       io.Error(e) => report_error(bad_input, "{e}")
