@@ -68,7 +68,7 @@ test mistake_after {
   :insulation, "School,Walls", "Shool,Walls"   => `3: "Shool" isn't in buildings.csv`
   :insulation, "Walls", "loft"                 => `3: "loft" is listed twice for "School"`
   :insulation, ",50,50", ",101,50"             => "3: heat_saving_percent: must be 0 to 100"
-  :insulation, "yes", ""                       => "3: needs_vacancy: is empty, but must be true or false"
+  :insulation, "yes", ""                       => "3: needs_vacancy: must be yes or no"
   :heating, "Boiler", "Loft"                   => `2: "Loft" is listed twice for "School"`
   :heating, ",15,", ",0,"                      => "2: life_years: must be 1 to 9999"
 }
