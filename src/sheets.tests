@@ -1,3 +1,4 @@
+import ./portfolio { Measure }
 import ./samples { school, school_sheets }
 
 fn edited(sheet: Sheet, from: Str, to: Str) -> Sheets {
@@ -97,6 +98,29 @@ fn school_lines(sheet: Sheet) -> List<Text> {
   }
 
   text.lines().map(line => Text(line))
+}
+
+const yes_words: List<Text> = ["yes", "y", "true", "t", "on", "1"]
+const no_words: List<Text> = ["no", "n", "false", "f", "off", "0"]
+
+test "needs_vacancy is any spelling of yes or no, or else the message asks for one" (text: Text) {
+  (sheet, measure) = each((Sheet.insulation, Measure.insulation(1)), (:heating, :heating(1)))
+  for spelling in yes_words + no_words + ["", "maybe", "1.0", "yes please", text] {
+    word = spelling.trim().lower_ascii()
+    for cell in [Text(spelling), " {spelling.upper_ascii()}\t"] {
+      sheets = with_cell(sheet, "needs_vacancy", "\"{cell.replace("\"", "\"\"")}\"")
+      if yes_words.has(word) or no_words.has(word) {
+        expect read_portfolio(sheets).buildings[0].value.needs_vacancy(measure)
+          == yes_words.has(word)
+      } else {
+        expect read_portfolio(sheets) fails Mistake {
+          line: 3,
+          message: "needs_vacancy: must be yes or no",
+          ..,
+        }
+      }
+    }
+  }
 }
 
 type Thousands = Int where 1 <= it <= 999
