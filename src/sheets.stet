@@ -71,6 +71,11 @@ fn check_money(column: Str, cell: Str) {
   }
 }
 
+// The library asks for true or false, though it accepts the yes and no that README.md asks for.
+fn complaint(error: csv.RecordError) -> Text {
+  if error.column == "needs_vacancy" { "must be yes or no" } else { "{error.message}" }
+}
+
 // Passes on each row that isn't blank, with its line.
 pub fn each_row<T: csv.Csv + Owned>(file: Str, text: Str, handle: fn(T, Int) fails BadRow) {
   var line = 1
@@ -96,7 +101,7 @@ pub fn each_row<T: csv.Csv + Owned>(file: Str, text: Str, handle: fn(T, Int) fai
   } catch failure {
     fail match failure {
       csv.ParseError(e) => Mistake { file, line: e.line, message: "{e.kind.message()}" }
-      csv.RecordError(e) => Mistake { file, line, message: "{e.column}: {e.message}" }
+      csv.RecordError(e) => Mistake { file, line, message: "{e.column}: {complaint(e)}" }
       BadRow(e) => Mistake { file, line, message: e.message }
     }
   }
