@@ -902,3 +902,35 @@ test "an option that's given twice is refused, even with the same file" with sce
     expect read_file("plan.csv") == agreed and read_file("next.csv") is none
   })
 }
+
+test "revising and saving keeps the manager's own columns" with scenarios {
+  contracts = """
+    year,contract,building,measure,status
+    2010,C-11,School,Gas boiler,fixed
+    2027,"C-17, signed",School,Loft,fixed
+    2027,C-18,School,Walls,agreed
+    ,listed,Library,Windows,never
+    """
+
+  expected = """
+    year,building,measure,status,contract
+    2010,School,Gas boiler,fixed,C-11
+    2027,School,Loft,fixed,"C-17, signed"
+    2027,Library,Loft,agreed,
+    2028,School,Walls,agreed,C-18
+    2029,Library,Heat pump,agreed,
+    2030,School,Gas boiler,agreed,
+    ,Library,Windows,never,listed
+
+    """
+
+  with_village(village_years, () => {
+    plain = revise("2027,School,Loft,fixed\n2027,School,Walls,agreed\n,Library,Windows,never")
+    write_file("plan.csv", contracts)
+    expect run_command("estate --revise plan.csv --save plan.csv") == plain
+    expect read_file("plan.csv") == expected
+
+    again = run_command("estate --revise plan.csv --save next.csv")
+    expect again.stdout.starts_with("CHANGES\nNone.\n") and read_file("next.csv") == expected
+  })
+}
