@@ -225,3 +225,71 @@ test "any name reads back" (building: Text, measure: Text) {
   if unicode.name_key(building).is_empty() or unicode.name_key(measure).is_empty() { return }
   expect_names_read_back(building, measure)
 }
+
+// Rows that approve a plan, and record some past jobs, in no order.
+fn approved_rows(portfolio: Portfolio, seed: Int, edit rng: random.Rng) -> List<List<Text>> {
+  plan = search(model.with_decisions(portfolio, seed), seed, 2)
+  var rows = copy csv.rows(write_decisions([], plan), ',')[1..]
+  for building in ["Building 0", "Building 0", "Sold"] {
+    rows.push(["2020", building, "Heating 0", "fixed"])
+  }
+
+  rng.shuffle(edit rows)
+  rows
+}
+
+// Takes rows that begin with the usual four cells, and puts their columns in this order.
+fn sheet_of(rows: [List<Text>], columns: [Int]) -> Text {
+  rows.map(row => columns.map(at => quoted(row[at])).join(",")).join("\n")
+}
+
+fn revised_and_saved(portfolio: Portfolio, text: Str, seed: Int) -> List<List<Text>> {
+  decided = read_decisions(portfolio, "plan.csv", text)
+  csv.rows(write_decisions(decided.past_jobs, search(decided, seed, 2)), ',')
+}
+
+// The rows for one measure of one building, in the years that the other rows don't have it.
+fn years_not_in(rows: [List<Text>], others: [List<Text>], names: [Text]) -> List<List<Text>> {
+  rows
+    .filter(row => row[1..3] == names and not others.any(other => other[..3] == row[..3]))
+    .sorted()
+}
+
+test "own columns change no job, and each cell follows its job unless that's dropped" (
+  seed: u32,
+  heading_text: Text,
+  cell_text: Text,
+) {
+  set_time_limit(120s)
+  var rng = random.new(seed), portfolio = model.odd_portfolio(seed, 6, 10)
+  var was = approved_rows(portfolio, seed, edit rng)
+  headings = csv.rows(heading, ',')[0] + ["", " Cost ", "", "Own {heading_text}"]
+  for at, edit row in was { row += [" {at} ", "14.500", "={at}\r\n", "{cell_text}"] }
+
+  // The own columns stay in their order, and the usual four go anywhere among them.
+  var columns: List<Int> = [4, 5, 6, 7]
+  for usual in 0..4 { columns.insert(rng.between(0, columns.size), usual) }
+
+  // Years without money make jobs move.
+  for edit year in portfolio.years {
+    is_fixed = was.any(row => row[0] == "{year.number}" and row[3] == "fixed")
+    if not is_fixed and rng.chance(0.4) { year.budget = 0 }
+  }
+
+  saved = revised_and_saved(portfolio, sheet_of([headings] + was, columns), seed)
+  plain = revised_and_saved(portfolio, sheet_of([headings] + was, [0, 1, 2, 3]), seed)
+  expect saved.map(row => copy row[..4]) == plain and saved[0] == headings
+
+  now = saved[1..]
+  expect now[..3] == was.filter(row => row[0] == "2020")
+  for row in now[3..] {
+    (lost, gained) = (years_not_in(was, now, row[1..3]), years_not_in(now, was, row[1..3]))
+    source = if gained.find(row) is some(at) {
+      lost.get(at)
+    } else {
+      was.first_where(other => other[..3] == row[..3])
+    }
+
+    expect row[4..] == if source is some(old_row) { old_row[4..] } else { ["", "", "", ""] }
+  }
+}
