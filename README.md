@@ -129,6 +129,14 @@ A saved job is `fixed` if it was fixed, and otherwise `agreed`. The `never` rows
 is saved for bad input or if the report was lost, and a save that fails leaves the old file whole.
 `--save` replaces any file that you give it, without asking, even one of the estate's four sheets.
 
+You can add columns of your own, such as a contract number. They never affect a plan. With
+`--revise`, they're saved after the usual four, in their order, with headings and cells unchanged.
+
+- A row that stays keeps its cells, including past and `never` rows.
+- A moved job takes its cells with it. Where a measure has several years, those that it lost are
+  paired with those that it gained, earliest with earliest.
+- A new job's cells are empty, and a dropped job's row goes.
+
 ## Carrying a plan into the next year
 
 Take last year off years.csv, add a new one, bring buildings.csv up to date, and revise the saved

@@ -5,7 +5,7 @@ import unicode
 import ./decisions { Decisions }
 import ./forecast { Forecast }
 import ./plan { Plan, can_afford_fixed_jobs }
-import ./portfolio { Building, CalendarYear, Measure, PastJob, Portfolio, Year }
+import ./portfolio { Building, CalendarYear, Measure, PastJob, Portfolio, Record, RowKey, Year }
 import ./schedule { Booking, Schedule }
 import ./sheets { BadRow, Mistake, each_row, key_of, unknown_building }
 
@@ -13,6 +13,20 @@ data DecisionRow is csv.Csv { year: CalendarYear?, building: Text, measure: Text
 
 type Status = fixed | agreed | ruled_out
 type Decision = fixed(Booking) | agreed(Booking) | ruled_out(Measure) | done(Measure)
+
+fn Decision.measure(self) -> Measure {
+  match self {
+    :fixed(job) | :agreed(job) => job.measure
+    :ruled_out(measure) | :done(measure) => measure
+  }
+}
+
+fn Decision.year(self) -> Size? {
+  match self {
+    :fixed(job) | :agreed(job) => job.year
+    :ruled_out(_) | :done(_) => none
+  }
+}
 
 // Some mistakes only show once every row has been read, so these keep their lines.
 data FixedRow { line: Int, building: Size, job: Booking }
@@ -35,8 +49,8 @@ pub fn read_decisions(portfolio: Portfolio, file: Str, text: Str) -> Portfolio {
 
   keys = portfolio.buildings.map(building => unicode.name_key(building.name))
   var decisions = List.filled(keys.size, Decisions {}), fixed_rows = List<FixedRow>()
-  var past_jobs = List<PastJob>()
-  each_row<DecisionRow>(file, text, (row, line) => {
+  var past_jobs = List<PastJob>(), own_cells = Map<RowKey, List<Text>>()
+  own_headings = each_row<DecisionRow>(file, text, (row, line, cells) => {
     owner = keys.find(key_of(row.building, "building"))
     if row.year is some(year) and year < portfolio.years[0].number {
       read_past_row(edit decisions, portfolio, owner, row)
@@ -45,6 +59,7 @@ pub fn read_decisions(portfolio: Portfolio, file: Str, text: Str) -> Portfolio {
         building: row.building,
         measure: row.measure,
         status: row.status,
+        own_cells: cells,
       })
 
       return
@@ -53,6 +68,7 @@ pub fn read_decisions(portfolio: Portfolio, file: Str, text: Str) -> Portfolio {
     at = owner else fail unknown_building(row.building)
     decision = read_decision(row, portfolio.buildings[at].value, portfolio.years)
     add_decision(edit decisions[at], decision, row)
+    own_cells[RowKey { building: at, measure: decision.measure(), year: decision.year() }] = cells
     if decision is :fixed(job) { fixed_rows.push(FixedRow { line, building: at, job }) }
   })
 
@@ -74,7 +90,8 @@ pub fn read_decisions(portfolio: Portfolio, file: Str, text: Str) -> Portfolio {
     decisions: decisions[at],
   }))
 
-  decided = Portfolio { years: portfolio.years, buildings, past_jobs }
+  record = Record { past_jobs, own_headings, own_cells }
+  decided = Portfolio { years: portfolio.years, buildings, record }
   check_budgets(Plan(decided), file, fixed_rows)
   decided
 }
@@ -135,11 +152,7 @@ fn read_year(row: DecisionRow, years: [Year]) -> Size {
 
 // Heating may be bought in several years, but any other second row for a measure is a mistake.
 fn add_decision(edit decisions: Decisions, decision: Decision, row: DecisionRow) {
-  (measure, year): (Measure, Size?) = match decision {
-    :fixed(job) | :agreed(job) => (job.measure, job.year)
-    :ruled_out(unplanned) | :done(unplanned) => (unplanned, none)
-  }
-
+  (measure, year) = (decision.measure(), decision.year())
   earlier = decisions.jobs()
   may_repeat = measure is :heating(_) and year is not none
   if decisions.ruled_out.has(measure)
@@ -186,34 +199,56 @@ fn check_budgets(fixed_only: Plan, file: Str, rows: [FixedRow]) {
 }
 
 // The sheet that approves this plan: the past jobs as they were read, and then its own jobs and
-// what's ruled out, in the report's order.
-pub fn write_decisions(past_jobs: [PastJob], plan: Plan) -> Text {
+// what's ruled out, in the report's order. The manager's own columns follow the usual four.
+pub fn write_decisions(record: Record, plan: Plan) -> Text {
   // A writer for people would alter names that look like formulas, and they wouldn't read back.
   var sheet = csv.Writer.for_programs(',', line_ending: :lf)
-  sheet.write_header<DecisionRow>()
-  for job in past_jobs {
-    sheet.write_row(["{job.year}", job.building, job.measure, job.status])
+  sheet.write_row(csv.column_names<DecisionRow>() + record.own_headings)
+  for job in record.past_jobs {
+    sheet.write_row(["{job.year}", job.building, job.measure, job.status] + job.own_cells)
   }
 
   for at, year in plan.years {
-    for forecast in plan.forecasts {
+    for index, forecast in plan.forecasts {
       building = forecast.building.value
       for job in forecast.stages[at].jobs {
-        is_fixed = building.decisions.fixed.has(Booking { measure: job.measure(), year: at })
-        status = if is_fixed { "fixed" } else { "agreed" }
-        sheet.write_row(["{year.number}", building.name, building.name_of(job.measure()), status])
+        booking = Booking { measure: job.measure(), year: at }
+        status = if building.decisions.fixed.has(booking) { "fixed" } else { "agreed" }
+        was = moved_from(booking, forecast) else at
+        cells = cells_of(record, RowKey { building: index, measure: booking.measure, year: was })
+        sheet.write_row(
+          ["{year.number}", building.name, building.name_of(job.measure()), status] + cells
+        )
       }
     }
   }
 
-  for forecast in plan.forecasts {
+  for index, forecast in plan.forecasts {
     building = forecast.building.value
     for measure in building.measures() {
       if building.decisions.ruled_out.has(measure) {
-        sheet.write_row(["", building.name, building.name_of(measure), "never"])
+        cells = cells_of(record, RowKey { building: index, measure, year: none })
+        sheet.write_row(["", building.name, building.name_of(measure), "never"] + cells)
       }
     }
   }
 
   sheet.take_text()
+}
+
+// A new job had no row, so its cells are empty.
+fn cells_of(record: Record, row: RowKey) -> List<Text> {
+  record.own_cells.get(row) else List.filled(record.own_headings.size, Text(""))
+}
+
+// This is none for a job that's kept or new. The years that a measure lost are paired with those
+// that it gained, earliest with earliest.
+fn moved_from(job: Booking, forecast: Forecast) -> Size? {
+  (was, now) = (forecast.building.decisions.jobs(), forecast.bookings())
+  position = try years_not_in(now, was, job.measure).find(job.year)
+  years_not_in(was, now, job.measure).get(position)
+}
+
+fn years_not_in(jobs: [Booking], others: [Booking], measure: Measure) -> List<Size> {
+  jobs.filter(job => job.measure == measure and not others.has(job)).map(job => job.year).sorted()
 }

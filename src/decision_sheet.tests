@@ -159,7 +159,7 @@ test "a saved plan reads back as its jobs, with what was fixed and ruled out" (
   set_time_limit(120s)
   portfolio = model.odd_portfolio(seed, buildings, years)
   plan = search(model.with_decisions(portfolio, seed), seed, 2)
-  saved = read_decisions(portfolio, "plan.csv", write_decisions([], plan))
+  saved = read_decisions(portfolio, "plan.csv", write_decisions(Record {}, plan))
   for at, forecast in plan.forecasts {
     (was, now) = (forecast.building.decisions, saved.buildings[at].decisions)
     expect now.fixed.size == was.fixed.size and was.fixed.all(job => now.fixed.has(job))
@@ -173,12 +173,12 @@ test "a saved plan reads back as its jobs, with what was fixed and ruled out" (
 test "year after year, no past row is lost and no insulation is done twice" (seed: u32) {
   set_time_limit(120s)
   var portfolio = model.odd_portfolio(seed, 4, 5)
-  var saved = write_decisions([], search(portfolio, seed, 2))
+  var saved = write_decisions(Record {}, search(portfolio, seed, 2))
   while portfolio.years.size > 1 {
     last_year = portfolio.years.remove(0).number
     past = saved.lines()[1..].filter(row => (row.cut(',').0.to_int() else 9999) <= last_year)
     decided = read_decisions(portfolio, "plan.csv", saved)
-    revised = write_decisions(decided.past_jobs, search(decided, seed, 2))
+    revised = write_decisions(decided.record, search(decided, seed, 2))
     expect revised.lines()[1..].first_items(past.size) == past
 
     insulation = csv.rows(revised, ',').filter(row => row[2].starts_with("Insulation"))
@@ -193,9 +193,9 @@ test "past rows for any names change no building, and read back" (jobs: List<Pas
     .filter(job => [job.building, job.measure].all(name => not unicode.name_key(name).is_empty()))
     .map(job => "{min(job.year, 2026)},{quoted(job.building)},{quoted(job.measure)},Fixed")
   decided = read_decisions(portfolio, "plan.csv", "{heading}\n{rows.join("\n")}")
-  expect decided.past_jobs.size == rows.size and decided.buildings == portfolio.buildings
+  expect decided.record.past_jobs.size == rows.size and decided.buildings == portfolio.buildings
 
-  saved = write_decisions(decided.past_jobs, Plan(decided))
+  saved = write_decisions(decided.record, Plan(decided))
   expect read_decisions(portfolio, "plan.csv", saved) == decided
 }
 
@@ -206,7 +206,7 @@ fn expect_names_read_back(building: Str, measure: Str) {
   sheets.insulation = "{sheets.insulation.lines()[0]}\n{school_cell},{loft_cell},10000,20,10,20,no"
   sheets.heating = Text(sheets.heating.lines()[0])
   portfolio = read_portfolio(sheets)
-  saved = write_decisions([], search(portfolio, 1, 2))
+  saved = write_decisions(Record {}, search(portfolio, 1, 2))
   spelled = portfolio.buildings[0].value
   expect csv.rows(saved, ',')[1] == ["2027", spelled.name, spelled.insulation[0].name, "agreed"]
   expect read_decisions(portfolio, "plan.csv", saved).buildings[0].decisions
@@ -226,10 +226,38 @@ test "any name reads back" (building: Text, measure: Text) {
   expect_names_read_back(building, measure)
 }
 
+test "a measure's lost years are paired with its gained ones, earliest with earliest" {
+  (planned, contracts) = each(
+    ("2027 2029 2031", "A,B,C"),
+    ("2028 2029 2030", "A,B,C"),
+    ("2029 2030 2032", "B,A,C"),
+    ("2028 2031", "A,C"),
+    ("2027 2028 2030 2032", "A,B,C,"),
+  )
+
+  var sheets = school_sheets()
+  sheets.years = "year,budget,target_kwh\n2027,0,\n2028,0,\n2029,0,\n2030,0,\n2031,0,\n2032,0,"
+  sheets.heating = sheets.heating.replace(",15,", ",1,")
+  rows = "2031,School,Boiler,agreed,C\n2027,School,Boiler,agreed,A\n2029,School,Boiler,agreed,B"
+  decided = read_decisions(read_portfolio(sheets), "plan.csv", "{heading},contract\n{rows}")
+  jobs = planned.words().map(year => job_in((year.to_int() else panic("a year")) - 2027, boiler))
+  var plan = Plan(decided)
+  school = decided.buildings[0]
+  _ = plan.exchange(0, Forecast(school, Schedule.of(school.value, 6, jobs)))
+  saved = csv.rows(write_decisions(decided.record, plan), ',')
+  expect saved[1..].map(row => row[4]).join(",") == contracts
+}
+
+test "own headings are kept with no rows, and a row that only has own cells is refused" {
+  decided = read_decisions(read_portfolio(school_sheets()), "plan.csv", "\u{feff}Note,{heading}")
+  expect write_decisions(decided.record, Plan(decided)) == "{heading},Note\n"
+  expect school_after("{heading},Note\n,,,,call the council") fails Mistake { line: 2, .. }
+}
+
 // Rows that approve a plan, and record some past jobs, in no order.
 fn approved_rows(portfolio: Portfolio, seed: Int, edit rng: random.Rng) -> List<List<Text>> {
   plan = search(model.with_decisions(portfolio, seed), seed, 2)
-  var rows = copy csv.rows(write_decisions([], plan), ',')[1..]
+  var rows = copy csv.rows(write_decisions(Record {}, plan), ',')[1..]
   for building in ["Building 0", "Building 0", "Sold"] {
     rows.push(["2020", building, "Heating 0", "fixed"])
   }
@@ -245,11 +273,11 @@ fn sheet_of(rows: [List<Text>], columns: [Int]) -> Text {
 
 fn revised_and_saved(portfolio: Portfolio, text: Str, seed: Int) -> List<List<Text>> {
   decided = read_decisions(portfolio, "plan.csv", text)
-  csv.rows(write_decisions(decided.past_jobs, search(decided, seed, 2)), ',')
+  csv.rows(write_decisions(decided.record, search(decided, seed, 2)), ',')
 }
 
 // The rows for one measure of one building, in the years that the other rows don't have it.
-fn years_not_in(rows: [List<Text>], others: [List<Text>], names: [Text]) -> List<List<Text>> {
+fn rows_not_in(rows: [List<Text>], others: [List<Text>], names: [Text]) -> List<List<Text>> {
   rows
     .filter(row => row[1..3] == names and not others.any(other => other[..3] == row[..3]))
     .sorted()
@@ -283,7 +311,7 @@ test "own columns change no job, and each cell follows its job unless that's dro
   now = saved[1..]
   expect now[..3] == was.filter(row => row[0] == "2020")
   for row in now[3..] {
-    (lost, gained) = (years_not_in(was, now, row[1..3]), years_not_in(now, was, row[1..3]))
+    (lost, gained) = (rows_not_in(was, now, row[1..3]), rows_not_in(now, was, row[1..3]))
     source = if gained.find(row) is some(at) {
       lost.get(at)
     } else {

@@ -79,7 +79,7 @@ fn main() -> u8 {
   }
 
   if options.save is some(file) {
-    io.save(file.path(), write_decisions(portfolio.past_jobs, plan)) catch e {
+    io.save(file.path(), write_decisions(portfolio.record, plan)) catch e {
       return report_error(lost_output, "the plan wasn't saved: {e}")
     }
   }

@@ -76,17 +76,24 @@ fn complaint(error: csv.RecordError) -> Text {
   if error.column == "needs_vacancy" { "must be yes or no" } else { "{error.message}" }
 }
 
-// Passes on each row that isn't blank, with its line.
-pub fn each_row<T: csv.Csv + Owned>(file: Str, text: Str, handle: fn(T, Int) fails BadRow) {
+// Passes on each row that isn't blank, with its line and its cells in the columns that T lacks.
+// Returns the headings of those columns. They and their cells are exactly as written.
+pub fn each_row<T: csv.Csv + Owned>(
+  file: Str,
+  text: Str,
+  handle: fn(T, Int, [Text]) fails BadRow,
+) -> List<Text> {
   var line = 1
   {
     var reader = csv.named_reader(text, ',')
+    headings = reader.names
     reader.rename_columns(name => name.trim().lower_ascii())
     columns = csv.column_names<T>()
     for column in columns {
       if not reader.names.has(column) { fail BadRow { message: "there's no {column} column" } }
     }
 
+    others = List.filled_by(headings.size, at => at).filter(at => not columns.has(reader.names[at]))
     while reader.next() {
       line = reader.line
       if reader.row.all(cell => cell.is_blank()) { continue }
@@ -96,8 +103,11 @@ pub fn each_row<T: csv.Csv + Owned>(file: Str, text: Str, handle: fn(T, Int) fai
         }
       }
 
-      handle(reader.decode<T>(csv.RecordOptions { trim_cells: true }), line)
+      row = reader.decode<T>(csv.RecordOptions { trim_cells: true })
+      handle(row, line, others.map(at => reader.row[at]))
     }
+
+    others.map(at => headings[at])
   } catch failure {
     fail match failure {
       csv.ParseError(e) => Mistake { file, line: e.line, message: "{e.kind.message()}" }
@@ -116,7 +126,7 @@ pub fn key_of(name: Str, column: Str) -> Text {
 
 fn read_years(text: Str) -> List<Year> {
   var years = List<Year>()
-  each_row<YearRow>(Sheet.years.file_name, text, (row, _) => {
+  _ = each_row<YearRow>(Sheet.years.file_name, text, (row, _, _) => {
     if years.last() is some(last) and row.year != last.number + 1 {
       fail BadRow {
         message: "year: expected {last.number + 1}, since years have to follow one another",
@@ -166,7 +176,7 @@ fn read_buildings(text: Str, years: [Year]) -> Map<Text, Building> {
   }
 
   var buildings = Map<Text, Building>()
-  each_row<BuildingRow>(Sheet.buildings.file_name, text, (row, _) => {
+  _ = each_row<BuildingRow>(Sheet.buildings.file_name, text, (row, _, _) => {
     key = key_of(row.building, "building")
     if buildings.has(key) {
       fail BadRow { message: "\"{row.building}\" is listed twice" }
@@ -218,7 +228,7 @@ pub fn read_portfolio(sheets: Sheets) -> Portfolio {
 
   years = read_years(sheets.years)
   var buildings = read_buildings(sheets.buildings, years)
-  each_row<InsulationRow>(Sheet.insulation.file_name, sheets.insulation, (row, _) => {
+  _ = each_row<InsulationRow>(Sheet.insulation.file_name, sheets.insulation, (row, _, _) => {
     invariant every _, building in buildings {
       has_possible_peak_savings(building) and building.decisions.fixed.is_empty()
     }
@@ -243,7 +253,7 @@ pub fn read_portfolio(sheets: Sheets) -> Portfolio {
     buildings[key].insulation.push(offer)
   })
 
-  each_row<HeatingRow>(Sheet.heating.file_name, sheets.heating, (row, _) => {
+  _ = each_row<HeatingRow>(Sheet.heating.file_name, sheets.heating, (row, _, _) => {
     invariant every _, building in buildings {
       has_possible_peak_savings(building) and building.decisions.fixed.is_empty()
     }
