@@ -934,3 +934,56 @@ test "revising and saving keeps the manager's own columns" with scenarios {
     expect again.stdout.starts_with("CHANGES\nNone.\n") and read_file("next.csv") == expected
   })
 }
+
+// Runs a test's commands on a machine that has these rows in "estate", and the same budget each
+// year.
+fn with_estate(
+  years: Size,
+  budget: Int,
+  buildings: [Text],
+  insulation: [Text],
+  heating: [Text],
+  scene: fn(),
+) {
+  with_village(List.filled_by(years, at => "{2027 + at},{budget},").join("\n"), () => {
+    write_file("estate/buildings.csv", "{village_buildings.lines()[0]}\n{buildings.join("\n")}")
+    write_file("estate/insulation.csv", "{village_insulation.lines()[0]}\n{insulation.join("\n")}")
+    write_file("estate/heating.csv", "{village_heating.lines()[0]}\n{heating.join("\n")}")
+    scene()
+  })
+}
+
+test "lofts that have lost their vacant years go, and no boiler moves" with scenarios {
+  buildings: List<Text> = [
+    "A,300000,150,80,0.08,19,20,",
+    "B,200000,100,80,0.08,18,20,",
+    "C,200000,100,80,0.08,17,20,",
+    "D,300000,150,80,0.08,18,20,",
+  ]
+
+  heating = ["A", "B", "C", "D"].map(
+    name => "{name},Boiler,8000,150,,92,0.08,15,no\n{name},Heat pump,15000,800,,320,0.22,15,no"
+  )
+
+  boilers = """
+    2027,D,Boiler,agreed
+    2028,A,Boiler,agreed
+    2029,B,Boiler,agreed
+    2030,C,Boiler,agreed
+    2042,D,Boiler,agreed
+    2043,A,Boiler,agreed
+    2044,B,Boiler,agreed
+    2045,C,Boiler,agreed
+    """
+
+  lost = each(1, 2)
+  lofts: List<Text> = ["A,Loft,5000,10,10,30,yes", "B,Loft,4000,10,10,30,yes"]
+  agreed = ["2027,A,Loft,agreed", "2029,B,Loft,agreed"][..lost].join("\n")
+  changes = ["A         Loft     2027  none", "B         Loft     2029  none"][..lost].join("\n")
+  with_estate(20, 40_000, buildings, lofts[..lost], heating, () => {
+    report = revise("{agreed}\n{boilers}", "--save plan.csv").stdout
+    expect report.split_text("\n\n")[0] == "CHANGES\nBuilding  Measure  Was   Now\n{changes}"
+    expect report.ends_with("WARNINGS\nNone.\n")
+    expect read_file("plan.csv") == "year,building,measure,status\n{boilers}\n"
+  })
+}
