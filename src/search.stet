@@ -5,7 +5,7 @@ import ./change { Change, is_settled }
 import ./explore { explore }
 import ./forecast { Forecast }
 import ./plan { Plan, can_afford_fixed_jobs, no_agreement_is_broken_unseen }
-import ./portfolio { Measure, Portfolio }
+import ./portfolio { Building, Measure, Portfolio }
 import ./schedule { Booking, Schedule, are_compatible }
 
 // One walk can end in a poor plan, so there are several. Fixed seeds give the same plan every time.
@@ -14,9 +14,7 @@ const seeds = [1, 2, 3, 4]
 pub fn best_plan(portfolio: Portfolio) -> Plan {
   proved require can_afford_fixed_jobs(portfolio)
   claim result.is_for(portfolio) and result.is_within_budget() and is_settled(result)
-  claim if decided_plan(portfolio) returns decided and decided.is_within_budget() {
-    result.first_concerns() <= decided.first_concerns()
-  }
+  claim keeps_what_fits(result, portfolio)
 
   memory = memory_for(portfolio)
   plans = parallel.map(seeds, seed => search(portfolio, seed, memory))
@@ -27,9 +25,7 @@ pub fn best_plan(portfolio: Portfolio) -> Plan {
 pub fn search(portfolio: Portfolio, seed: Int, memory: Size) -> Plan {
   proved require can_afford_fixed_jobs(portfolio)
   claim result.is_for(portfolio) and result.is_within_budget() and is_settled(result)
-  claim if decided_plan(portfolio) returns decided and decided.is_within_budget() {
-    result.first_concerns() <= decided.first_concerns()
-  }
+  claim keeps_what_fits(result, portfolio)
 
   var rng = random.new(seed)
   var plan = explore(starting_plan(portfolio), memory, :far, edit rng)
@@ -43,22 +39,65 @@ pub fn search(portfolio: Portfolio, seed: Int, memory: Size) -> Plan {
   plan
 }
 
-// The fixed and agreed jobs, with no others. Fails with a job.Obstacle if they can't all be done.
-pub fn decided_plan(portfolio: Portfolio) -> Plan {
+// The fixed and agreed jobs, with no others, less those that have lost their vacant year and any
+// one that's `dropped`. Fails with a job.Obstacle if they can't all be done.
+pub fn decided_plan(portfolio: Portfolio, dropped: (Size, Booking)?) -> Plan {
   claim if succeeds { result.is_for(portfolio) }
   claim if succeeds {
-    every forecast in result.forecasts {
-      forecast.schedule.is_of(forecast.building.decisions.jobs())
-    }
+    every at, forecast in result.forecasts { has_just_the_jobs_left(forecast, at, dropped) }
   }
 
   var plan = Plan(portfolio)
   for at, building in portfolio.buildings {
-    schedule = Schedule.of(building.value, portfolio.years.size, building.decisions.jobs())
+    jobs = building.decisions.jobs().filter(
+      job => dropped != (at, job)
+        and (building.vacant_years.has(job.year) or not building.value.needs_vacancy(job.measure))
+    )
+    schedule = Schedule.of(building.value, portfolio.years.size, jobs)
     _ = plan.exchange(at, Forecast(building, schedule))
   }
 
   plan
+}
+
+spec fn lacks_vacancy(job: Booking, building: Building) -> Bool {
+  not building.vacant_years.has(job.year) and match job.measure {
+    :insulation(index) => building.insulation.get(index) is some(offer) and offer.needs_vacancy
+    :heating(index) => building.heating.get(index) is some(offer) and offer.needs_vacancy
+  }
+}
+
+spec fn has_just_the_jobs_left(forecast: Forecast, at: Size, dropped: (Size, Booking)?) -> Bool {
+  building = forecast.building.value
+  every job: Booking {
+    is_left =
+      building.decisions.has_job(job) and not lacks_vacancy(job, building) and dropped != (at, job)
+    if forecast.schedule.has(job.measure, job.year) {
+      is_left
+    } else {
+      not is_left or not are_compatible(building.decisions.fixed + building.decisions.agreed)
+    }
+  }
+}
+
+// If that plan is within budget, this one moves or drops no more agreed jobs, and leaves no more
+// heating worn out. Or else it has fewer worn-out years.
+spec fn is_no_worse_than_dropping(
+  plan: Plan,
+  portfolio: Portfolio,
+  dropped: (Size, Booking)?,
+) -> Bool {
+  if decided_plan(portfolio, dropped) returns rest and rest.is_within_budget() {
+    plan.first_concerns() <= rest.first_concerns()
+  } else {
+    true
+  }
+}
+
+spec fn keeps_what_fits(plan: Plan, portfolio: Portfolio) -> Bool {
+  is_no_worse_than_dropping(plan, portfolio, none) and every at, building in portfolio.buildings {
+    every job in building.decisions.agreed { is_no_worse_than_dropping(plan, portfolio, (at, job)) }
+  }
 }
 
 // The search returns nothing worse than this, so if every agreed job fits, it only gives one up to
@@ -66,12 +105,15 @@ pub fn decided_plan(portfolio: Portfolio) -> Plan {
 fn starting_plan(portfolio: Portfolio) -> Plan {
   proved require can_afford_fixed_jobs(portfolio)
   claim result.is_for(portfolio) and result.is_within_budget()
-  claim if decided_plan(portfolio) returns decided and decided.is_within_budget() {
-    result.first_concerns() == decided.first_concerns()
-  }
+  claim keeps_what_fits(result, portfolio)
 
-  decided = decided_plan(portfolio) catch _ { return Plan(portfolio) }
-  if decided.overspent_year() is none { decided } else { Plan(portfolio) }
+  all_have_vacancy = portfolio.buildings.all(
+    building => building.decisions.agreed.all(
+      job => building.vacant_years.has(job.year) or not building.value.needs_vacancy(job.measure)
+    )
+  )
+  decided = decided_plan(portfolio, none) catch _ { return Plan(portfolio) }
+  if all_have_vacancy and decided.overspent_year() is none { decided } else { Plan(portfolio) }
 }
 
 // More choices need a longer memory, but a walk's time grows with the product of the two. So well
@@ -185,14 +227,21 @@ fn changes_that_book(
 // If the fixed and agreed jobs all still fit, every one is kept, unless less heating is worn out.
 pub proof fn agreed_jobs_that_fit_are_kept(portfolio: Portfolio) {
   require can_afford_fixed_jobs(portfolio)
-  require every building in portfolio.buildings { are_compatible(building.decisions.jobs()) }
-  claim if decided_plan(portfolio) returns decided and decided.is_within_budget() {
+  require every building in portfolio.buildings {
+    are_compatible(building.decisions.fixed + building.decisions.agreed)
+  }
+
+  require every building in portfolio.buildings {
+    every job in building.decisions.agreed { not lacks_vacancy(job, building.value) }
+  }
+
+  claim if decided_plan(portfolio, none) returns decided and decided.is_within_budget() {
     if best_plan(portfolio) returns best {
       best.keeps_agreed_jobs() or best.first_concerns().0 < decided.first_concerns().0
     }
   }
 
-  if decided_plan(portfolio) returns decided {
+  if decided_plan(portfolio, none) returns decided {
     prove decided.keeps_agreed_jobs()
     no_agreement_is_broken_unseen(decided)
     if best_plan(portfolio) returns best { no_agreement_is_broken_unseen(best) }

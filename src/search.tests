@@ -244,3 +244,54 @@ test "an approved plan that still fits is kept, unless that would leave more hea
   expect revised.score().worn_out_years < approved.score().worn_out_years
     or every at, jobs in all_jobs(approved) { jobs.all(job => jobs_of(revised, at).has(job)) }
 }
+
+// The model's worn-out years and broken agreements for the decided jobs less these, if they fit.
+fn concerns_without(portfolio: Portfolio, is_dropped: fn(Int, Booking) -> Bool) -> (Int, Int)? {
+  jobs = List.filled_by(
+    portfolio.buildings.size,
+    at => model.decided_jobs(portfolio.buildings[at].decisions)
+      .filter(job => not is_dropped(at, job))
+      .map(job => (job.measure, job.year)),
+  )
+  rank = try model.rank(try model.total_of(portfolio, jobs), portfolio.years)
+  (rank.0, rank.1)
+}
+
+test "when vacant years or money are lost, no more agreed jobs change than would have to go" (
+  seed: u32,
+  buildings: model.BuildingCount,
+  years: model.YearCount,
+) {
+  set_time_limit(120s)
+  var portfolio = model.odd_portfolio(seed, buildings, years), rng = random.new(seed)
+  (approved, loses_vacancy) = (search(portfolio, seed, 2), each(true, false))
+  for at, edit building in portfolio.buildings {
+    building.edit_value(each => {
+      each.decisions.agreed = approved.forecasts[at].bookings()
+      if loses_vacancy and rng.chance(0.5) { each.vacant_years = Set() }
+    })
+  }
+
+  if not loses_vacancy {
+    year = rng.below(years)
+    portfolio.years[year].budget = Amount.units(approved.spent[year].units * 9 / 10)
+  }
+
+  score = search(portfolio, seed + 1, 2).score()
+  var limits: List<(Int, Int)?> = [
+    concerns_without(portfolio, (at, job) => {
+      building = portfolio.buildings[at].value
+      building.needs_vacancy(job.measure) and not building.vacant_years.has(job.year)
+    }),
+  ]
+
+  for owner, building in portfolio.buildings {
+    for one in building.decisions.agreed {
+      limits.push(concerns_without(portfolio, (at, job) => (at, job) == (owner, one)))
+    }
+  }
+
+  for limit in limits {
+    expect (score.worn_out_years, score.broken_agreements) <= (limit else continue)
+  }
+}
