@@ -23,7 +23,9 @@
    year's heat.
 9. Every fixed job is done in its year, and nothing that's ruled out is planned.
 10. If the fixed and agreed jobs, with no others, can all still be done within budget, every one is
-    kept, unless the new plan has fewer worn-out years than they would give.
+    kept, unless the new plan has fewer worn-out years than they would give. If they all fit once
+    those that have lost their vacant year are dropped, or once some one agreed job is, then no more
+    agreed jobs than that are moved or dropped, with the same exception.
 11. The life of new or moved heating never overlaps that of fixed or kept heating in its building.
 12. No decision makes a plan break rules 1 to 4.
 13. Nothing is saved for bad input, and a save that fails leaves any old file whole.

@@ -100,20 +100,30 @@ spec fn keeps_what_fits(plan: Plan, portfolio: Portfolio) -> Bool {
   }
 }
 
-// The search returns nothing worse than this, so if every agreed job fits, it only gives one up to
-// replace worn-out heating.
+// The search returns nothing worse than this. It could seldom find its way back to the agreed jobs
+// from a plan without them, since each heating job's year depends on the one before it.
 fn starting_plan(portfolio: Portfolio) -> Plan {
   proved require can_afford_fixed_jobs(portfolio)
   claim result.is_for(portfolio) and result.is_within_budget()
   claim keeps_what_fits(result, portfolio)
 
-  all_have_vacancy = portfolio.buildings.all(
-    building => building.decisions.agreed.all(
-      job => building.vacant_years.has(job.year) or not building.value.needs_vacancy(job.measure)
-    )
-  )
-  decided = decided_plan(portfolio, none) catch _ { return Plan(portfolio) }
-  if all_have_vacancy and decided.overspent_year() is none { decided } else { Plan(portfolio) }
+  var best = Plan(portfolio)
+  prefer_decided(edit best, portfolio, none)
+  for at, building in portfolio.buildings {
+    for job in building.decisions.agreed { prefer_decided(edit best, portfolio, (at, job)) }
+  }
+
+  best
+}
+
+fn prefer_decided(edit best: Plan, portfolio: Portfolio, dropped: (Size, Booking)?) {
+  proved require best.is_for(portfolio) and best.is_within_budget()
+  claim best.is_for(portfolio) and best.is_within_budget()
+  claim best.first_concerns() <= (old best).first_concerns()
+  claim is_no_worse_than_dropping(best, portfolio, dropped)
+
+  decided = decided_plan(portfolio, dropped) catch _ { return }
+  if decided.overspent_year() is none and decided.score() < best.score() { best = decided }
 }
 
 // More choices need a longer memory, but a walk's time grows with the product of the two. So well
