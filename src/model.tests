@@ -307,6 +307,79 @@ pub fn rescuable_portfolio(seed: Int, building_count: Size, year_count: Size) ->
   portfolio
 }
 
+// A hall, and jobs that replace its heating as it wears out in year `due`. The insulation takes
+// most of the budget in each year from `first`, and the heating only just fits one after all of it.
+fn dear_hall(
+  edit rng: Rng,
+  first: Size,
+  due: Size,
+  budget: Int,
+) -> (Building, List<(Measure, Size)>) {
+  var hall = Building { ..random_building(edit rng, due), insulation: [] }
+  var jobs: List<(Measure, Size)> = [(:heating(0), due)], watts = rng.between(150_000, 400_000)
+  (hall.today.peak_kw, hall.today.equipment.worn_out_from) = (Kw.units(watts), due)
+  for year in first..due {
+    count = rng.between(1, 2)
+    for _ in 0..count {
+      percent = rng.between(8, 20)
+      watts = (watts * (100 - percent)).ceil_div(100)
+      jobs.push((:insulation(hall.insulation.size), year))
+      hall.insulation.push(Insulation {
+        name: "Insulation",
+        cost: Money(rng.between(budget * 7 / 10, budget) / count),
+        heat_saving: Percent(rng.between(0, percent)),
+        peak_saving: Percent(percent),
+        life_years: 25,
+      })
+    }
+  }
+
+  hall.heating = [
+    Heating {
+      name: "Heating",
+      fixed_cost: 0,
+      cost_per_kw: Money(budget / watts.ceil_div(1000)),
+      efficiency: 320,
+      fuel_price: 0.26,
+      life_years: 30,
+    },
+  ]
+
+  (hall, jobs)
+}
+
+pub type HallCount = Int where 1 <= it <= 3
+
+// Halls whose heating can all be replaced in time, in no order among houses whose heating is sound.
+pub fn crowded_portfolio(seed: Int, hall_count: Size, house_count: Size) -> Portfolio {
+  var rng = random.new(seed), year_count = 0, known = List<(Building, List<(Measure, Size)>)>()
+  budget = rng.between(50_000, 200_000)
+  for _ in 0..hall_count {
+    due = year_count + rng.between(2, 3)
+    known.push(dear_hall(edit rng, year_count, due, budget))
+    year_count = due + rng.between(1, 2)
+  }
+
+  for _ in 0..house_count {
+    var house = random_building(edit rng, year_count)
+    house.today.equipment.worn_out_from = year_count
+    known.push((house, []))
+  }
+
+  rng.shuffle(edit known)
+  var portfolio = random_portfolio(seed, known.size, year_count)
+  portfolio.buildings = known.map(each => Frozen.of(each.0))
+  has_targets = rng.chance(0.5)
+  for edit year in portfolio.years {
+    year.budget = Money(budget)
+    if not has_targets { year.target_kwh = none }
+  }
+
+  total = total_of(portfolio, known.map(each => each.1)) else panic("each job is possible")
+  expect rank(total, portfolio.years) is some((0, _, _, _, _))
+  portfolio
+}
+
 // Draws decisions that wouldn't be refused, with no thought for whether they're wise.
 pub fn with_decisions(take portfolio: Portfolio, seed: Int) -> Portfolio {
   var rng = random.new(seed)

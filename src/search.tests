@@ -196,6 +196,25 @@ test "no heating is left worn out if half of each budget could replace it all" {
   expect rank_by_model(search(portfolio, seed, 200), portfolio) is some((0, _, _, _, _))
 }
 
+// This is one walk of the four, and a short one.
+test "sound houses never cost a hall its heating, even if their jobs were agreed" (
+  seed: u32,
+  halls: model.HallCount,
+  houses: model.BuildingCount,
+) {
+  set_time_limit(120s)
+  var portfolio = model.crowded_portfolio(seed, halls, houses)
+  if each(false, true) {
+    approved = search(portfolio, seed, 2)
+    for at, edit building in portfolio.buildings {
+      if building.today.is_worn_out(portfolio.years.size - 1) { continue }
+      building.edit_value(house => { house.decisions.agreed = approved.forecasts[at].bookings() })
+    }
+  }
+
+  expect rank_by_model(search(portfolio, seed, 500), portfolio) is some((0, _, _, _, _))
+}
+
 fn expect_every_job_worthwhile(plan: Plan, portfolio: Portfolio) {
   rank = rank_by_model(plan, portfolio) else panic("the model refuses the plan")
   for building, jobs in all_jobs(plan) {
