@@ -35,13 +35,13 @@ pub fn explore(take plan: Plan, memory: Size, reach: Reach, edit rng: Rng) -> Pl
     invariant (best_score.worn_out_years, best_score.broken_agreements) == best.first_concerns()
 
     edit earlier = history[step % memory]
-    var replaced = take_step(edit plan, edit rng)
+    replaced = take_step(edit plan, edit rng)
     score = plan.score()
     if plan.overspent_year() is none and (score <= current or beats(score, earlier)) {
       current = score
       if score < best_score { (best, best_score) = (plan, score) }
     } else {
-      while replaced.pop() is some((building, forecast)) { _ = plan.exchange(building, forecast) }
+      undo(edit plan, replaced)
     }
 
     if beats(current, earlier) { (earlier, last_progress) = (current, step) }
@@ -49,6 +49,13 @@ pub fn explore(take plan: Plan, memory: Size, reach: Reach, edit rng: Rng) -> Pl
   }
 
   best
+}
+
+pub fn undo(edit plan: Plan, take replaced: List<(Size, Forecast)>) {
+  proved require every each in replaced { plan.is_place_for(each.0, each.1) }
+  claim plan.has_portfolio_of(old plan)
+
+  while replaced.pop() is some((building, forecast)) { _ = plan.exchange(building, forecast) }
 }
 
 fn beats(score: Score, other: Score?) -> Bool { score < (other else return true) }
@@ -69,7 +76,7 @@ fn take_step(edit plan: Plan, edit rng: Rng) -> List<(Size, Forecast)> {
     change = if plan.overspent_year() is some(year) {
       eviction(plan, year, edit rng)
     } else if (count == 0 and not is_restoration) or rng.below(3) == 0 {
-      random_change(plan, edit rng)
+      random_change(plan, rng.below(plan.forecasts.size), edit rng)
     } else {
       break
     }
@@ -139,7 +146,7 @@ fn jobs_in(
   jobs
 }
 
-fn forecast_after(plan: Plan, change: Change, edit rng: Rng) -> Forecast? {
+pub fn forecast_after(plan: Plan, change: Change, edit rng: Rng) -> Forecast? {
   claim if result is some(forecast) {
     identical(forecast.building, plan.forecasts[change.building].building)
   }
@@ -176,8 +183,7 @@ fn insulated_to_fit(plan: Plan, change: Change, edit rng: Rng) -> Forecast? {
   none
 }
 
-fn random_change(plan: Plan, edit rng: Rng) -> Change {
-  building = rng.below(plan.forecasts.size)
+pub fn random_change(plan: Plan, building: Size, edit rng: Rng) -> Change {
   if rng.below(3) > 0 and rng.choice(plan.forecasts[building].bookings()) is some(booking) {
     return rearrangement(plan, building, booking, edit rng)
   }
@@ -187,7 +193,7 @@ fn random_change(plan: Plan, edit rng: Rng) -> Change {
 
 // Rearranges one of an overspent year's jobs. The fixed ones fit by themselves, and other jobs can
 // only make them cheaper, so there's one that isn't fixed.
-fn eviction(plan: Plan, year: Size, edit rng: Rng) -> Change {
+pub fn eviction(plan: Plan, year: Size, edit rng: Rng) -> Change {
   jobs = jobs_in(plan, year, (decisions, job) => not decisions.fixed.has(job))
   (building, job) = rng.choice(jobs) else panic("an overspent year has a job that can move")
   rearrangement(plan, building, job, edit rng)

@@ -136,6 +136,8 @@ pub fn Plan.excess_kwh(self, year: Size) -> Int {
   max(@use_kwh[year] - target, 0)
 }
 
+pub fn Plan.worn_out_years(self) -> Int { @building_scores.worn_out_years }
+
 pub fn Plan.broken_agreements(self) -> Int { @building_scores.broken_agreements }
 
 pub fn Plan.score(self) -> Score {

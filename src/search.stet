@@ -6,6 +6,7 @@ import ./explore { explore }
 import ./forecast { Forecast }
 import ./plan { Plan, can_afford_fixed_jobs, no_agreement_is_broken_unseen }
 import ./portfolio { Building, Measure, Portfolio }
+import ./rescue { rescue }
 import ./schedule { Booking, Schedule, are_compatible }
 
 // One walk can end in a poor plan, so there are several. Fixed seeds give the same plan every time.
@@ -30,8 +31,16 @@ pub fn search(portfolio: Portfolio, seed: Int, memory: Size) -> Plan {
   var rng = random.new(seed)
   var plan = explore(starting_plan(portfolio), memory, :far, edit rng)
 
-  // A walk may pass its best plan while many agreed jobs are astray, and never come back to it.
-  if portfolio.buildings.any(building => not building.decisions.agreed.is_empty()) {
+  // This starts from the fixed jobs alone, so that no other building's work is in the way.
+  var is_rescued = false
+  if plan.worn_out_years() > 0 {
+    rescued = rescue(Plan(portfolio), memory, seed)
+    if rescued.worn_out_years() < plan.worn_out_years() { (plan, is_rescued) = (rescued, true) }
+  }
+
+  // A rescued plan has little but heating. And a walk may pass its best plan while many agreed jobs
+  // are astray, and never come back to it.
+  if is_rescued or portfolio.buildings.any(building => not building.decisions.agreed.is_empty()) {
     plan = explore(plan, memory, :near, edit rng)
   }
 

@@ -196,7 +196,7 @@ test "no heating is left worn out if half of each budget could replace it all" {
   expect rank_by_model(search(portfolio, seed, 200), portfolio) is some((0, _, _, _, _))
 }
 
-// This is one walk of the four, and a short one.
+// This is one search of the four, with the shortest memory that they ever have.
 test "sound houses never cost a hall its heating, even if their jobs were agreed" (
   seed: u32,
   halls: model.HallCount,
@@ -212,7 +212,7 @@ test "sound houses never cost a hall its heating, even if their jobs were agreed
     }
   }
 
-  expect rank_by_model(search(portfolio, seed, 500), portfolio) is some((0, _, _, _, _))
+  expect rank_by_model(search(portfolio, seed, 2000), portfolio) is some((0, _, _, _, _))
 }
 
 fn expect_every_job_worthwhile(plan: Plan, portfolio: Portfolio) {

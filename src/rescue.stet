@@ -1,0 +1,100 @@
+// A walk that only looks for less worn-out heating, and may overspend on the way.
+//
+// Heating may only fit a budget after several insulation jobs, none of which helps by itself. A
+// walk that stays within budget gets no hint of that. This one books the heating anyway, and then
+// each of those jobs helps by cutting the overspending. The method is simulated annealing, with a
+// penalty for each year that rises until the year fits.
+import random { Rng }
+import ./change { Change }
+import ./explore { eviction, forecast_after, random_change, undo }
+import ./forecast { Forecast }
+import ./plan { Plan }
+import ./schedule { Booking }
+
+// These numbers come from trials. A step that adds 1 to the penalty is taken about a third of the
+// time.
+const worn_out_year_penalty = 40.0
+const job_penalty = 1.0  // This clears away jobs that only take up room.
+const max_changes_per_step = 3
+const choices_per_step = 2
+const max_steps_per_round = 300
+
+// Returns the plan within budget with the least worn-out heating that it passes. It leaves alone
+// the buildings that have none.
+pub fn rescue(take plan: Plan, rounds: Size, seed: Int) -> Plan {
+  proved require plan.is_within_budget()
+  claim result.has_portfolio_of(old plan) and result.is_within_budget()
+
+  buildings = List
+    .filled_by(plan.forecasts.size, at => Size(at))
+    .filter(at => plan.forecasts[at].score.worn_out_years > 0)
+  choices = buildings.sum(at => plan.forecasts[at].building.value.measures().size) * plan.years.size
+  var best = copy plan, rng = random.new(seed)
+  var rates = List.filled(plan.years.size, 1.0)  // For each year, the penalty for a cent too much.
+  for _ in 0..rounds {
+    invariant plan.has_portfolio_of(old plan) and best.has_portfolio_of(old plan)
+
+    var current = penalty(plan, rates)
+    for _ in 0..min(choices.ceil_div(choices_per_step), max_steps_per_round) {
+      replaced = take_step(edit plan, buildings[rng.below(buildings.size)], edit rng)
+      next = penalty(plan, rates)
+      if next > current and not rng.chance((current - next).exp()) {
+        undo(edit plan, replaced)
+        continue
+      }
+
+      current = next
+      if plan.overspent_year() is none and plan.worn_out_years() < best.worn_out_years() {
+        best = plan
+        if best.worn_out_years() == 0 { return best }
+      }
+    }
+
+    adjust_rates(edit rates, plan)
+  }
+
+  best
+}
+
+fn penalty(plan: Plan, rates: [F64]) -> F64 {
+  score = plan.score()
+  var total = F64(score.worn_out_years) * worn_out_year_penalty + F64(score.job_count) * job_penalty
+  for at, year in plan.years {
+    total += F64(max((plan.spent[at] - year.budget).units, 0)) * rates[at]
+  }
+
+  total
+}
+
+// Once every year fits, the rates fall quickly, so that the walk tries more heating than it can
+// afford.
+fn adjust_rates(edit rates: [F64], plan: Plan) {
+  all_fit = plan.overspent_year() is none
+  for at, year in plan.years {
+    if all_fit { rates[at] *= 0.7 }
+    if plan.spent[at] > year.budget { rates[at] *= 1.05 }
+  }
+}
+
+// Makes a random change to the building. If that overspends a year, it may move others out of it,
+// often to the year that the first job left. Returns the forecasts that it replaced.
+fn take_step(edit plan: Plan, building: Size, edit rng: Rng) -> List<(Size, Forecast)> {
+  claim plan.has_portfolio_of(old plan)
+  claim every each in result { plan.is_place_for(each.0, each.1) }
+
+  var replaced = List<(Size, Forecast)>(), change = random_change(plan, building, edit rng)
+  freed_year = change.cancel?.year
+  for _ in 0..max_changes_per_step {
+    forecast = forecast_after(plan, change, edit rng) else break
+    replaced.push((change.building, plan.exchange(change.building, forecast)))
+    year = change.book?.year else break
+    if plan.spent[year] <= plan.years[year].budget or rng.chance(0.3) { break }
+
+    change = eviction(plan, year, edit rng)
+    if (freed_year, change.cancel) is (some(to), some(job)) and rng.chance(0.5) {
+      change.book = Booking { ..job, year: to }
+    }
+  }
+
+  replaced
+}
