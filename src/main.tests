@@ -953,7 +953,19 @@ fn with_estate(
   })
 }
 
-test "lofts that have lost their vacant years go, and no boiler moves" with scenarios {
+const agreed_boilers = """
+  2027,D,Boiler,agreed
+  2028,A,Boiler,agreed
+  2029,B,Boiler,agreed
+  2030,C,Boiler,agreed
+  2042,D,Boiler,agreed
+  2043,A,Boiler,agreed
+  2044,B,Boiler,agreed
+  2045,C,Boiler,agreed
+  """
+
+// Four buildings that are never vacant, and each need a boiler twice. A year's budget buys one.
+fn with_four_buildings(insulation: [Text], scene: fn()) {
   buildings: List<Text> = [
     "A,300000,150,80,0.08,19,20,",
     "B,200000,100,80,0.08,18,20,",
@@ -965,26 +977,31 @@ test "lofts that have lost their vacant years go, and no boiler moves" with scen
     name => "{name},Boiler,8000,150,,92,0.08,15,no\n{name},Heat pump,15000,800,,320,0.22,15,no"
   )
 
-  boilers = """
-    2027,D,Boiler,agreed
-    2028,A,Boiler,agreed
-    2029,B,Boiler,agreed
-    2030,C,Boiler,agreed
-    2042,D,Boiler,agreed
-    2043,A,Boiler,agreed
-    2044,B,Boiler,agreed
-    2045,C,Boiler,agreed
-    """
+  with_estate(20, 40_000, buildings, insulation, heating, scene)
+}
 
+test "lofts that have lost their vacant years go, and no boiler moves" with scenarios {
   lost = each(1, 2)
   lofts: List<Text> = ["A,Loft,5000,10,10,30,yes", "B,Loft,4000,10,10,30,yes"]
   agreed = ["2027,A,Loft,agreed", "2029,B,Loft,agreed"][..lost].join("\n")
   changes = ["A         Loft     2027  none", "B         Loft     2029  none"][..lost].join("\n")
-  with_estate(20, 40_000, buildings, lofts[..lost], heating, () => {
-    report = revise("{agreed}\n{boilers}", "--save plan.csv").stdout
+  with_four_buildings(lofts[..lost], () => {
+    report = revise("{agreed}\n{agreed_boilers}", "--save plan.csv").stdout
     expect report.split_text("\n\n")[0] == "CHANGES\nBuilding  Measure  Was   Now\n{changes}"
     expect report.ends_with("WARNINGS\nNone.\n")
-    expect read_file("plan.csv") == "year,building,measure,status\n{boilers}\n"
+    expect read_file("plan.csv") == "year,building,measure,status\n{agreed_boilers}\n"
+  })
+}
+
+test "no boiler moves for a new one that fits, or for two jobs that overspend" with scenarios {
+  decisions = each(
+    agreed_boilers.replace("2045,C,Boiler,agreed", ""),
+    "{agreed_boilers}\n2027,A,Roof,agreed\n2029,B,Roof,agreed",
+  )
+
+  with_four_buildings(["A,Roof,50000,10,10,30,no", "B,Roof,50000,10,10,30,no"], () => {
+    expect revise(decisions, "--save plan.csv").exit_code == 0
+    expect read_file("plan.csv") == "year,building,measure,status\n{agreed_boilers}\n"
   })
 }
 
