@@ -95,13 +95,7 @@ fn restore_agreed_job(edit plan: Plan, edit rng: Rng) -> List<(Size, Forecast)> 
   claim every each in result { plan.is_place_for(each.0, each.1) }
 
   (owner, job) = rng.choice(broken_agreements(plan)) else panic("a broken agreement has a job")
-  now = plan.forecasts[owner]
-  substitute = now.bookings().first_where(
-    other => lives_overlap(job, other, now.building.value)
-      and not now.building.decisions.has_job(other)
-  )
-  restoration = Change { building: owner, cancel: substitute, book: job }
-  restored = forecast_after(plan, restoration, edit rng) else return []
+  restored = forecast_after(plan, restoration(plan, owner, job), edit rng) else return []
   var replaced: List<(Size, Forecast)> = [(owner, plan.exchange(owner, restored))]
   var rivals = jobs_in(plan, job.year, (decisions, other) => not decisions.has_job(other))
   rng.shuffle(edit rivals)
@@ -114,6 +108,16 @@ fn restore_agreed_job(edit plan: Plan, edit rng: Rng) -> List<(Size, Forecast)> 
   }
 
   replaced
+}
+
+// Books an agreed job in its year, in place of any new heating that would overlap it.
+pub fn restoration(plan: Plan, owner: Size, job: Booking) -> Change {
+  now = plan.forecasts[owner]
+  substitute = now.bookings().first_where(
+    other => lives_overlap(job, other, now.building.value)
+      and not now.building.decisions.has_job(other)
+  )
+  Change { building: owner, cancel: substitute, book: job }
 }
 
 // The agreed jobs that the plan moves or drops, each with its building.

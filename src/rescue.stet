@@ -1,4 +1,5 @@
-// A walk that only looks for less worn-out heating, and may overspend on the way.
+// A walk that only looks for less worn-out heating and fewer broken agreements, and may overspend
+// on the way.
 //
 // Heating may only fit a budget after several insulation jobs, none of which helps by itself. A
 // walk that stays within budget gets no hint of that. This one books the heating anyway, and then
@@ -6,47 +7,65 @@
 // penalty for each year that rises until the year fits.
 import random { Rng }
 import ./change { Change }
-import ./explore { eviction, forecast_after, random_change, undo }
+import ./explore { eviction, forecast_after, random_change, restoration, undo }
 import ./forecast { Forecast }
 import ./plan { Plan }
 import ./schedule { Booking }
+import ./score { Score }
 
 // These numbers come from trials. A step that adds 1 to the penalty is taken about a third of the
 // time.
 const worn_out_year_penalty = 40.0
+const broken_agreement_penalty = 10.0
 const job_penalty = 1.0  // This clears away jobs that only take up room.
 const max_changes_per_step = 3
 const choices_per_step = 2
 const max_steps_per_round = 300
 
-// Returns the plan within budget with the least worn-out heating that it passes. It leaves alone
-// the buildings that have none.
-pub fn rescue(take plan: Plan, rounds: Size, seed: Int) -> Plan {
+pub type Aim =
+  | heating  // Agreed jobs count for nothing, so they can't hold heating back.
+  | heating_and_agreed_jobs
+
+// The worn-out years, and the broken agreements if they count.
+fn Aim.concerns(self, score: Score) -> (Int, Int) {
+  (score.worn_out_years, if self is :heating { 0 } else { score.broken_agreements })
+}
+
+fn Aim.involves(self, forecast: Forecast) -> Bool {
+  forecast.score.worn_out_years > 0
+    or (self is :heating_and_agreed_jobs and not forecast.building.decisions.agreed.is_empty())
+}
+
+// Returns the plan within budget that comes closest to the aim, of those that it passes.
+pub fn rescue(take plan: Plan, aim: Aim, rounds: Size, seed: Int) -> Plan {
   proved require plan.is_within_budget()
   claim result.has_portfolio_of(old plan) and result.is_within_budget()
+  claim aim is :heating or result.first_concerns() <= (old plan).first_concerns()
 
   buildings = List
     .filled_by(plan.forecasts.size, at => Size(at))
-    .filter(at => plan.forecasts[at].score.worn_out_years > 0)
+    .filter(at => aim.involves(plan.forecasts[at]))
   choices = buildings.sum(at => plan.forecasts[at].building.value.measures().size) * plan.years.size
   var best = copy plan, rng = random.new(seed)
   var rates = List.filled(plan.years.size, 1.0)  // For each year, the penalty for a cent too much.
   for _ in 0..rounds {
     invariant plan.has_portfolio_of(old plan) and best.has_portfolio_of(old plan)
+    invariant aim is :heating or best.first_concerns() <= (old plan).first_concerns()
 
-    var current = penalty(plan, rates)
+    if aim.concerns(best.score()) == (0, 0) { break }
+
+    var current = penalty(plan, aim, rates)
     for _ in 0..min(choices.ceil_div(choices_per_step), max_steps_per_round) {
-      replaced = take_step(edit plan, buildings[rng.below(buildings.size)], edit rng)
-      next = penalty(plan, rates)
+      replaced = take_step(edit plan, buildings[rng.below(buildings.size)], aim, edit rng)
+      next = penalty(plan, aim, rates)
       if next > current and not rng.chance((current - next).exp()) {
         undo(edit plan, replaced)
         continue
       }
 
       current = next
-      if plan.overspent_year() is none and plan.worn_out_years() < best.worn_out_years() {
+      if plan.overspent_year() is none and aim.concerns(plan.score()) < aim.concerns(best.score()) {
         best = plan
-        if best.worn_out_years() == 0 { return best }
       }
     }
 
@@ -56,9 +75,12 @@ pub fn rescue(take plan: Plan, rounds: Size, seed: Int) -> Plan {
   best
 }
 
-fn penalty(plan: Plan, rates: [F64]) -> F64 {
+fn penalty(plan: Plan, aim: Aim, rates: [F64]) -> F64 {
   score = plan.score()
-  var total = F64(score.worn_out_years) * worn_out_year_penalty + F64(score.job_count) * job_penalty
+  (worn_out_years, broken_agreements) = aim.concerns(score)
+  var total = F64(worn_out_years) * worn_out_year_penalty
+    + F64(broken_agreements) * broken_agreement_penalty
+    + F64(score.job_count) * job_penalty
   for at, year in plan.years {
     total += F64(max((plan.spent[at] - year.budget).units, 0)) * rates[at]
   }
@@ -76,13 +98,19 @@ fn adjust_rates(edit rates: [F64], plan: Plan) {
   }
 }
 
-// Makes a random change to the building. If that overspends a year, it may move others out of it,
-// often to the year that the first job left. Returns the forecasts that it replaced.
-fn take_step(edit plan: Plan, building: Size, edit rng: Rng) -> List<(Size, Forecast)> {
+// Makes a random change to the building, or restores one of its agreed jobs. If that overspends a
+// year, it may move others out of it, often to the year that the first job left. Returns the
+// forecasts that it replaced.
+fn take_step(edit plan: Plan, building: Size, aim: Aim, edit rng: Rng) -> List<(Size, Forecast)> {
   claim plan.has_portfolio_of(old plan)
   claim every each in result { plan.is_place_for(each.0, each.1) }
 
   var replaced = List<(Size, Forecast)>(), change = random_change(plan, building, edit rng)
+  agreed = plan.forecasts[building].building.decisions.agreed
+  if aim is :heating_and_agreed_jobs and rng.chance(0.2) and rng.choice(agreed) is some(job) {
+    change = restoration(plan, building, job)
+  }
+
   freed_year = change.cancel?.year
   for _ in 0..max_changes_per_step {
     forecast = forecast_after(plan, change, edit rng) else break

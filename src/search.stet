@@ -28,21 +28,21 @@ pub fn search(portfolio: Portfolio, seed: Int, memory: Size) -> Plan {
   claim result.is_for(portfolio) and result.is_within_budget() and is_settled(result)
   claim keeps_what_fits(result, portfolio)
 
-  var rng = random.new(seed)
-  var plan = explore(starting_plan(portfolio), memory, :far, edit rng)
+  has_agreed_jobs = portfolio.buildings.any(building => not building.decisions.agreed.is_empty())
+  var rng = random.new(seed), plan = starting_plan(portfolio)
+  if has_agreed_jobs { plan = rescue(plan, :heating_and_agreed_jobs, memory, seed) }
+  plan = explore(plan, memory, :far, edit rng)
 
-  // This starts from the fixed jobs alone, so that no other building's work is in the way.
+  // This starts from the fixed jobs alone, so that no other work is in the heating's way.
   var is_rescued = false
   if plan.worn_out_years() > 0 {
-    rescued = rescue(Plan(portfolio), memory, seed)
+    rescued = rescue(Plan(portfolio), :heating, memory, seed)
     if rescued.worn_out_years() < plan.worn_out_years() { (plan, is_rescued) = (rescued, true) }
   }
 
   // A rescued plan has little but heating. And a walk may pass its best plan while many agreed jobs
   // are astray, and never come back to it.
-  if is_rescued or portfolio.buildings.any(building => not building.decisions.agreed.is_empty()) {
-    plan = explore(plan, memory, :near, edit rng)
-  }
+  if is_rescued or has_agreed_jobs { plan = explore(plan, memory, :near, edit rng) }
 
   settle(edit plan)
   plan
