@@ -166,8 +166,7 @@ def write_estate(budgets, insulation, new_life, fuel_price):
     return buildings, targets
 
 
-def plan_and_audit(budget, insulation, new_life, fuel_price):
-    budgets = dict.fromkeys(YEARS, budget)
+def plan_and_audit(budgets, insulation, new_life, fuel_price):
     buildings, targets = write_estate(budgets, insulation, new_life, fuel_price)
     report = plan()
     assert "The target is missed" in report
@@ -201,13 +200,13 @@ def revise_and_audit(budgets):
 
 def with_enough_for_heating():
     budget = Fraction("300000.01")
-    report, _, spending, worn_periods = plan_and_audit(budget, INSULATION, 20, "0.08")
+    budgets = dict.fromkeys(YEARS, budget)
+    report, _, spending, worn_periods = plan_and_audit(budgets, INSULATION, 20, "0.08")
     assert min(spending) > budget * 3 / 4, "money is left idle while targets are missed"
     assert not worn_periods, worn_periods
     assert plan("--save", "plan.csv") == report, "a second run gave another plan"
     assert len(saved_jobs("plan.csv")) >= 80
 
-    budgets = dict.fromkeys(YEARS, budget)
     changes, broken = revise_and_audit(budgets | {2030: budget + 100})
     assert not broken and len(changes) <= 1, changes
     changes, broken = revise_and_audit(budgets | {2027: Fraction(270000)})
@@ -216,9 +215,14 @@ def with_enough_for_heating():
 
 def with_too_little_for_heating():
     """New heating wears out too, and this price of fuel leaves parts of a cent in the bills."""
-    _, buildings, _, worn_periods = plan_and_audit(
-        Fraction(40000), INSULATION | PEAK_CUTS, 3, "0.0875")
+    budgets = dict.fromkeys(YEARS, Fraction(40000))
+    _, buildings, _, worn_periods = plan_and_audit(budgets, INSULATION | PEAK_CUTS, 3, "0.0875")
     assert any(b.was_sized_for_heat for b in buildings.values()), "the peak decided every size"
+    assert worn_periods, "there was enough for heating"
+
+    # With money in one year alone, heating is worn out both before it and three years after.
+    budgets = dict.fromkeys(YEARS, 0) | {2032: Fraction(400000)}
+    _, _, _, worn_periods = plan_and_audit(budgets, INSULATION | PEAK_CUTS, 3, "0.0875")
     assert any(len(each) > 1 for each in worn_periods.values()), "no heating wore out twice"
 
 
