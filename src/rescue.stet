@@ -10,6 +10,7 @@ import ./change { Change }
 import ./explore { eviction, forecast_after, random_change, restoration, undo }
 import ./forecast { Forecast }
 import ./plan { Plan }
+import ./portfolio { Amount }
 import ./schedule { Booking }
 import ./score { Score }
 
@@ -19,7 +20,7 @@ const worn_out_year_penalty = 40.0
 const broken_agreement_penalty = 10.0
 const job_penalty = 1.0  // This clears away jobs that only take up room.
 const max_changes_per_step = 3
-const choices_per_step = 2
+const choices_per_step = 2  // A round has a step for every two ways to book a job.
 const max_steps_per_round = 300
 
 pub type Aim =
@@ -82,7 +83,9 @@ fn penalty(plan: Plan, aim: Aim, rates: [F64]) -> F64 {
     + F64(broken_agreements) * broken_agreement_penalty
     + F64(score.job_count) * job_penalty
   for at, year in plan.years {
-    total += F64(max((plan.spent[at] - year.budget).units, 0)) * rates[at]
+    // However low the rate, the walk mustn't book so much that a year's total could overflow.
+    excess = Amount.of(max(plan.spent[at] - year.budget, 0)) else return F64.infinity()
+    total += F64(excess.units) * rates[at]
   }
 
   total

@@ -67,3 +67,14 @@ mv out without_past
 expect_exit 0 "$PROGRAM" "$examples/village" --revise long.csv --save next.csv
 cmp out without_past
 cmp long.csv next.csv
+
+# The search may overspend on its way, but all of this heating together would overflow a total.
+mkdir dearest
+for sheet in years buildings insulation heating; do
+  head -n 1 "$examples/village/$sheet.csv" > "dearest/$sheet.csv"
+done
+echo '2027,1000000000000,' >> dearest/years.csv
+seq 3000 | sed 's/$/,1000000000,1000000,10,10000,20,20,/' >> dearest/buildings.csv
+seq 3000 | sed 's/$/,Boiler,1000000000000,100000000,,100,1,20,no/' >> dearest/heating.csv
+expect_exit 0 "$PROGRAM" dearest
+expect_text out '3000 is left with worn-out heating.'
