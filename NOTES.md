@@ -1,11 +1,9 @@
 # Notes
 
 ## Open questions
-1. What should happen to past insulation that's still in insulation.csv? The ticket doesn't say. The
-   meters already show its saving, so planning it again would break rule 2. For now it's never
-   planned, and LEFT OUT says "already done". To do it again, offer it under another name.
-2. May such insulation have a second row in FILE? The ticket only allows that for heating, so for
-   now it's still refused as listed twice, whether the other row is past, to come or `never`.
+1. May a row in FILE have something in the manager's own columns, and nothing in the usual four? It
+   belongs to no job, so it has no place in the saved sheet, and skipping it would break rule 16.
+   For now it's still refused, for its blank building.
 
 ## Rules that must always hold
 1. No year's spending exceeds its budget by a cent.
@@ -32,11 +30,12 @@
 14. A past job, which is a `fixed` or `agreed` row from before the plan's first year, spends none of
     the plan's budget and changes none of the figures in buildings.csv.
 15. Saving and revising again loses no past row.
-16. A FILE with no past rows gives the same jobs as it did before past rows were accepted.
+16. Revising and saving loses nothing in the manager's own columns, except a dropped job's cells.
+17. The manager's own columns never affect a plan.
 
 ## Other rules
 - A good plan is enough, and it needn't be the best. So a warning doesn't mean that no plan could
-  avoid it.
+  avoid it. But work on buildings whose heating is sound shouldn't leave another's worn out.
 - A target justifies a job that doesn't pay, at any price within the budget.
 - When money is short, worn-out heating comes first, then agreed jobs, then targets, then cost.
 - An agreed job that's moved counts the same as one that's dropped, however far it goes and whatever
@@ -49,6 +48,9 @@
 - Past heating holds nothing back, so its row clashes with no other, even in the same year. Nor does
   a past row whose building or measure has left the sheets, though its names can't be blank.
 - A `never` row isn't past, so it's refused once its building or measure has left the sheets.
+- Own cells only move within a measure. If other heating takes an agreed job's place, that job is
+  dropped, and the new one's cells are empty.
+- Own columns may have empty headings. Their cells are saved with any spaces, and quoted as needed.
 - Rule 8 covers past insulation that's still in insulation.csv, measured against today's building.
 - A year only counts as "other heating is planned" for an overlap if the heating would be large
   enough then, after the plan's insulation, and the building vacant if need be. Money isn't counted.
@@ -79,6 +81,7 @@
 - A building is refused if its peak, running all year, couldn't deliver its yearly heat. The same
   goes for what a measure would leave, with its heat and peak rounded as in a job. Exactly enough is
   accepted.
+- `needs_vacancy` may also be y, true, t, on or 1, or n, false, f, off or 0, in any case.
 - An efficiency under 10 percent is refused, since it's likely a fraction or a COP. The other
   ranges, in src/portfolio.stet, are far beyond any real building.
 - A number with too many decimal places is refused, not rounded. Money and percentages may have 2,

@@ -50,7 +50,8 @@ take one to four minutes for ten. Revising a plan takes about as long, or less.
 
 Copy [examples/village](examples/village), and edit its four sheets. They're UTF-8 CSV, with commas
 between cells and no thousands separators. Other columns are ignored, but no two may have the same
-heading. Use any one currency.
+heading. Use any one currency. A figure that's within range is taken as typed, so a saving of 0.15
+is 0.15 percent, and a life of 2030 is 2,030 years.
 
 | Sheet | Column | Meaning |
 |-|-|-|
@@ -111,9 +112,11 @@ New jobs may use spare budget. But the life of new or moved heating never overla
 kept heating in its building. LEFT OUT counts such a year as "other heating is planned" only if the
 heating could otherwise be done then, so heating that's always too small or never vacant says so.
 
-Cutting a year's budget by a tenth usually changes one to five of eighty jobs. If money is so short
-that heating is left worn out, ten or twenty may change, even with the same budgets, since one
-worn-out year counts for more than any number of agreed jobs. To stop a job from moving, fix it.
+If it's enough to drop the jobs that have lost their vacant year, or some one agreed job, then no
+more agreed jobs than that change, unless it leaves less heating worn out. Cutting a year's budget
+by a tenth usually changes one to five of eighty jobs. If money is so short that heating is left
+worn out, dozens may change, even with the same budgets, since one worn-out year counts for more
+than any number of agreed jobs. To stop a job from moving, fix it.
 
 The sheet is refused, with its line, for:
 
@@ -128,6 +131,7 @@ The sheet is refused, with its line, for:
 A saved job is `fixed` if it was fixed, and otherwise `agreed`. The `never` rows are kept. Nothing
 is saved for bad input or if the report was lost, and a save that fails leaves the old file whole.
 `--save` replaces any file that you give it, without asking, even one of the estate's four sheets.
+An edit that you make to the file during a run is lost when it's saved over.
 
 You can add columns of your own, such as a contract number. They never affect a plan. With
 `--revise`, they're saved after the usual four, in their order, with headings and cells unchanged.
@@ -145,6 +149,7 @@ and paid for. If one has slipped, change its year.
 
 - It uses no budget, changes nothing in buildings.csv, and isn't in JOBS or in CHANGES' Was.
 - Its building or measure may have left the sheets. Its vacancy and size aren't checked.
+- A misspelled or former name is taken as gone, so its insulation may be planned again.
 - Past heating holds nothing back. The same heating may be planned again, or ruled out.
 - Past insulation that's still in insulation.csv isn't planned again, since the meters already show
   its saving. LEFT OUT says "already done", and a second row for it is refused.
@@ -160,6 +165,9 @@ Of the plans that are within budget and follow your decisions, it prefers the on
 4. the lowest cost: the fuel, plus each job's cost spread evenly over its `life_years`. Only years
    in the plan count, but heating that the plan buys and then replaces counts in full. There's no
    interest or inflation.
+
+So insulation that doesn't pay is still done if it brings new heating within a year's budget, and
+it comes before work on buildings whose heating is sound.
 
 A job "pays for itself" if it lowers that cost. Insulation goes on saving to the plan's end. It's
 taken to be renewed, so its yearly share goes on too, but renewals aren't jobs and use no budget.
@@ -198,8 +206,10 @@ Proved of a revised plan:
 - Every fixed job is done in its year, and nothing that's ruled out is planned.
 - New or moved heating shares no year of its life with fixed or kept heating in its building.
 - If the fixed and agreed jobs can all be done within budget, with no others, then every one is
-  kept, unless the new plan has fewer worn-out years. If even one can't be done, nothing is proved
-  about how many of the other agreed jobs are kept.
+  kept, unless the new plan has fewer worn-out years.
+- If they all fit once those that have lost their vacant year are dropped, or some one agreed job,
+  or both, then no more agreed jobs than that are moved or dropped, unless the new plan has fewer
+  worn-out years than that would give. If more have to go, nothing is proved about how many.
 - A row that's taken as past adds no job to pay for, and insulation that's found to be already done
   isn't planned again.
 
@@ -230,9 +240,11 @@ Only tested:
 
 - That the plan is a good one. Small portfolios are compared with trying every plan. Larger ones,
   whose heating only fits after several insulation jobs, have to get all of it replaced in time.
-- That few agreed jobs move when they don't all fit. A script cuts a budget of a plan for thirty
-  buildings and ten years, and checks the revision and its CHANGES. In plans of twenty years or
-  more, agreed jobs are known to move needlessly: see [REVIEWS.md](REVIEWS.md).
+  So do up to three halls, whose heating is only affordable after theirs, among up to thirty sound
+  houses, with and without targets and agreed jobs.
+- That few agreed jobs move when more have to go, or to replace worn-out heating. A script cuts a
+  budget of a plan for thirty buildings and ten years, and checks the revision and its CHANGES. A
+  twenty-year plan is revised when it needs one more boiler, and when two jobs overspend.
 - That a possible plan is never taken to be impossible. The rules above about dropping, adding and
   keeping jobs rely on this. A plan should only be impossible if a building is occupied, heating is
   too small or a decision forbids it.
@@ -243,14 +255,16 @@ Only tested:
 - Reading decisions, refusing rows that clash or fall after the plan, and saving. Generated plans
   and names are saved and read back, and a save is tried with a kill, a power cut and a failing
   disk.
+- That your own columns are saved with their rows, and change no job. Generated sheets are revised
+  with and without them.
 - Telling which rows are past, finding their insulation, and keeping them in a save, and that past
   heating holds nothing back. Generated plans are carried on for four years, and a script carries
   100,000 past rows.
 - That a peak saving is refused only when it's too large, and that a `payback_years` column changes
   nothing. Both are tried on generated sheets.
 - Reading the sheets, and printing the report. A script works out the costs, savings, fuel bills and
-  warnings of two thirty-building reports for itself, and checks their heating's sizes. One has too
-  little money for heating.
+  warnings of three thirty-building reports for itself, and checks their heating's sizes. Two have
+  too little money for heating.
 
 The range of each number is checked as it's read, and arithmetic is checked for overflow at run
 time. The proofs are about runs that finish, and don't rule out such a check stopping the program.

@@ -1,5 +1,8 @@
 # Reviews
 
+Both bugs below have since been fixed, as have the lost columns and the second `--revise`. The owner
+has left the other points as they are.
+
 ## 2027-01-08, at 662689c
 
 One bug was found. No plan overspent, saved anything twice or undersized its heating.
