@@ -7,21 +7,29 @@
 // penalty for each year that rises until the year fits.
 import random { Rng }
 import ./change { Change }
-import ./explore { eviction, forecast_after, random_change, restoration, undo }
 import ./forecast { Forecast }
+import ./moves { eviction, forecast_after, random_change, restoration }
 import ./plan { Plan }
 import ./portfolio { Amount }
 import ./schedule { Booking }
 import ./score { Score }
+import ./step { Step }
 
 // These numbers come from trials. A step that adds 1 to the penalty is taken about a third of the
 // time.
 const worn_out_year_penalty = 40.0
 const broken_agreement_penalty = 10.0
 const job_penalty = 1.0  // This clears away jobs that only take up room.
-const max_changes_per_step = 3
+
 const choices_per_step = 2  // A round has a step for every two ways to book a job.
 const max_steps_per_round = 300
+const rate_factor_if_overspent = 1.05
+const rate_factor_if_all_fit = 0.7
+
+const max_changes_per_step = 3
+const restoration_chance = 0.2   // A step begins by putting an agreed job back.
+const overspending_chance = 0.3  // It leaves a year overspent, and evicts nothing more.
+const swap_chance = 0.5          // An evicted job goes to the year that the step's first job left.
 
 pub type Aim =
   | heating  // Agreed jobs count for nothing, so they can't hold heating back.
@@ -57,10 +65,10 @@ pub fn rescue(take plan: Plan, aim: Aim, rounds: Size, seed: Int) -> Plan {
 
     var current = penalty(plan, aim, rates)
     for _ in 0..min(choices.ceil_div(choices_per_step), max_steps_per_round) {
-      replaced = take_step(edit plan, buildings[rng.below(buildings.size)], aim, edit rng)
+      step = step_that_may_overspend(edit plan, buildings[rng.below(buildings.size)], aim, edit rng)
       next = penalty(plan, aim, rates)
       if next > current and not rng.chance((current - next).exp()) {
-        undo(edit plan, replaced)
+        step.undo(edit plan)
         continue
       }
 
@@ -96,36 +104,36 @@ fn penalty(plan: Plan, aim: Aim, rates: [F64]) -> F64 {
 fn adjust_rates(edit rates: [F64], plan: Plan) {
   all_fit = plan.overspent_year() is none
   for at, year in plan.years {
-    if all_fit { rates[at] *= 0.7 }
-    if plan.spent[at] > year.budget { rates[at] *= 1.05 }
+    if all_fit { rates[at] *= rate_factor_if_all_fit }
+    if plan.spent[at] > year.budget { rates[at] *= rate_factor_if_overspent }
   }
 }
 
 // Makes a random change to the building, or restores one of its agreed jobs. If that overspends a
-// year, it may move others out of it, often to the year that the first job left. Returns the
-// forecasts that it replaced.
-fn take_step(edit plan: Plan, building: Size, aim: Aim, edit rng: Rng) -> List<(Size, Forecast)> {
-  claim plan.has_portfolio_of(old plan)
-  claim every each in result { plan.is_place_for(each.0, each.1) }
+// year, it may move others out of it, often to the year that the first job left.
+fn step_that_may_overspend(edit plan: Plan, building: Size, aim: Aim, edit rng: Rng) -> Step {
+  claim plan.has_portfolio_of(old plan) and result.can_be_undone_in(plan)
 
-  var replaced = List<(Size, Forecast)>(), change = random_change(plan, building, edit rng)
+  var step = Step(), change = random_change(plan, building, edit rng)
   agreed = plan.forecasts[building].building.decisions.agreed
-  if aim is :heating_and_agreed_jobs and rng.chance(0.2) and rng.choice(agreed) is some(job) {
+  if aim is :heating_and_agreed_jobs
+      and rng.chance(restoration_chance)
+      and rng.choice(agreed) is some(job) {
     change = restoration(plan, building, job)
   }
 
   freed_year = change.cancel?.year
   for _ in 0..max_changes_per_step {
     forecast = forecast_after(plan, change, edit rng) else break
-    replaced.push((change.building, plan.exchange(change.building, forecast)))
+    step.apply(edit plan, change.building, forecast)
     year = change.book?.year else break
-    if plan.spent[year] <= plan.years[year].budget or rng.chance(0.3) { break }
+    if plan.spent[year] <= plan.years[year].budget or rng.chance(overspending_chance) { break }
 
     change = eviction(plan, year, edit rng)
-    if (freed_year, change.cancel) is (some(to), some(job)) and rng.chance(0.5) {
+    if (freed_year, change.cancel) is (some(to), some(job)) and rng.chance(swap_chance) {
       change.book = Booking { ..job, year: to }
     }
   }
 
-  replaced
+  step
 }
