@@ -4,6 +4,7 @@ import ./portfolio { Amount, Building, Insulation, Measure }
 import ./samples {
   all_jobs, boiler, decided_school, heat_pump, job_in, jobs_of, loft, portfolio_of, school, walls,
 }
+import ./schedule { Booking }
 
 fn jobs_for(building: Building, budgets: [Amount]) -> List<(Measure, Size)> {
   jobs_of(best_plan(portfolio_of([building], budgets)))

@@ -1,0 +1,92 @@
+// Where the search starts: with the jobs that were decided on, or as many of them as still fit.
+import ./forecast { Forecast }
+import ./plan { Plan, can_afford_fixed_jobs }
+import ./portfolio { Building, Portfolio }
+import ./schedule { Booking, Schedule, are_compatible }
+
+// The search returns nothing worse than this. It could seldom find its way back to the agreed jobs
+// from a plan without them, since each heating job's year depends on the one before it.
+pub fn starting_plan(portfolio: Portfolio) -> Plan {
+  proved require can_afford_fixed_jobs(portfolio)
+  claim result.is_for(portfolio) and result.is_within_budget()
+  claim keeps_what_fits(result, portfolio)
+
+  var best = Plan(portfolio)
+  prefer_remaining(edit best, portfolio, none)
+  for at, building in portfolio.buildings {
+    for job in building.decisions.agreed { prefer_remaining(edit best, portfolio, (at, job)) }
+  }
+
+  best
+}
+
+fn prefer_remaining(edit best: Plan, portfolio: Portfolio, dropped: (Size, Booking)?) {
+  proved require best.is_for(portfolio) and best.is_within_budget()
+  claim best.is_for(portfolio) and best.is_within_budget()
+  claim best.first_concerns() <= (old best).first_concerns()
+  claim is_no_worse_than_dropping(best, portfolio, dropped)
+
+  remaining = remaining_plan(portfolio, dropped) catch _ { return }
+  if remaining.overspent_year() is none and remaining.score() < best.score() { best = remaining }
+}
+
+// The fixed and agreed jobs that remain without those that have lost their vacant year, and without
+// any one that's `dropped`. It has no others. Fails with a job.Obstacle if they can't all be done.
+pub fn remaining_plan(portfolio: Portfolio, dropped: (Size, Booking)?) -> Plan {
+  claim if succeeds { result.is_for(portfolio) }
+  claim if succeeds {
+    every at, forecast in result.forecasts { has_just_the_jobs_left(forecast, at, dropped) }
+  }
+
+  var plan = Plan(portfolio)
+  for at, building in portfolio.buildings {
+    jobs = building.decisions.jobs().filter(
+      job => dropped != (at, job)
+        and (building.vacant_years.has(job.year) or not building.value.needs_vacancy(job.measure))
+    )
+    schedule = Schedule.of(building.value, portfolio.years.size, jobs)
+    _ = plan.exchange(at, Forecast(building, schedule))
+  }
+
+  plan
+}
+
+pub spec fn lacks_vacancy(job: Booking, building: Building) -> Bool {
+  not building.vacant_years.has(job.year) and match job.measure {
+    :insulation(index) => building.insulation.get(index) is some(offer) and offer.needs_vacancy
+    :heating(index) => building.heating.get(index) is some(offer) and offer.needs_vacancy
+  }
+}
+
+spec fn has_just_the_jobs_left(forecast: Forecast, at: Size, dropped: (Size, Booking)?) -> Bool {
+  building = forecast.building.value
+  every job: Booking {
+    is_left =
+      building.decisions.has_job(job) and not lacks_vacancy(job, building) and dropped != (at, job)
+    if forecast.schedule.has(job.measure, job.year) {
+      is_left
+    } else {
+      not is_left or not are_compatible(building.decisions.fixed + building.decisions.agreed)
+    }
+  }
+}
+
+// If that plan is within budget, this one moves or drops no more agreed jobs, and leaves no more
+// heating worn out. Or else it has fewer worn-out years.
+spec fn is_no_worse_than_dropping(
+  plan: Plan,
+  portfolio: Portfolio,
+  dropped: (Size, Booking)?,
+) -> Bool {
+  if remaining_plan(portfolio, dropped) returns rest and rest.is_within_budget() {
+    plan.first_concerns() <= rest.first_concerns()
+  } else {
+    true
+  }
+}
+
+pub spec fn keeps_what_fits(plan: Plan, portfolio: Portfolio) -> Bool {
+  is_no_worse_than_dropping(plan, portfolio, none) and every at, building in portfolio.buildings {
+    every job in building.decisions.agreed { is_no_worse_than_dropping(plan, portfolio, (at, job)) }
+  }
+}
