@@ -1,7 +1,7 @@
 import random
 import ./model
 import ./samples { boiler, heat_pump, job_in, loft, school_sheets, walls }
-import ./search { search }
+import ./search { Effort, search }
 import ./sheets { read_portfolio }
 
 const heading = "year,building,measure,status"
@@ -158,7 +158,7 @@ test "a saved plan reads back as its jobs, with what was fixed and ruled out" (
 ) {
   set_time_limit(120s)
   portfolio = model.odd_portfolio(seed, buildings, years)
-  plan = search(model.with_decisions(portfolio, seed), seed, 2)
+  plan = search(model.with_decisions(portfolio, seed), seed, Effort(2))
   saved = read_decisions(portfolio, "plan.csv", write_decisions(Record {}, plan))
   for at, forecast in plan.forecasts {
     (was, now) = (forecast.building.decisions, saved.buildings[at].decisions)
@@ -173,12 +173,12 @@ test "a saved plan reads back as its jobs, with what was fixed and ruled out" (
 test "year after year, no past row is lost and no insulation is done twice" (seed: u32) {
   set_time_limit(120s)
   var portfolio = model.odd_portfolio(seed, 4, 5)
-  var saved = write_decisions(Record {}, search(portfolio, seed, 2))
+  var saved = write_decisions(Record {}, search(portfolio, seed, Effort(2)))
   while portfolio.years.size > 1 {
     last_year = portfolio.years.remove(0).number
     past = saved.lines()[1..].filter(row => (row.cut(',').0.to_int() else 9999) <= last_year)
     decided = read_decisions(portfolio, "plan.csv", saved)
-    revised = write_decisions(decided.record, search(decided, seed, 2))
+    revised = write_decisions(decided.record, search(decided, seed, Effort(2)))
     expect revised.lines()[1..].first_items(past.size) == past
 
     insulation = csv.rows(revised, ',').filter(row => row[2].starts_with("Insulation"))
@@ -206,7 +206,7 @@ fn expect_names_read_back(building: Str, measure: Str) {
   sheets.insulation = "{sheets.insulation.lines()[0]}\n{school_cell},{loft_cell},10000,20,10,20,no"
   sheets.heating = Text(sheets.heating.lines()[0])
   portfolio = read_portfolio(sheets)
-  saved = write_decisions(Record {}, search(portfolio, 1, 2))
+  saved = write_decisions(Record {}, search(portfolio, 1, Effort(2)))
   spelled = portfolio.buildings[0].value
   expect csv.rows(saved, ',')[1] == ["2027", spelled.name, spelled.insulation[0].name, "agreed"]
   expect read_decisions(portfolio, "plan.csv", saved).buildings[0].decisions
@@ -256,7 +256,7 @@ test "own headings are kept with no rows, and a row that only has own cells is r
 
 // Rows that approve a plan, and record some past jobs, in no order.
 fn approved_rows(portfolio: Portfolio, seed: Int, edit rng: random.Rng) -> List<List<Text>> {
-  plan = search(model.with_decisions(portfolio, seed), seed, 2)
+  plan = search(model.with_decisions(portfolio, seed), seed, Effort(2))
   var rows = copy csv.rows(write_decisions(Record {}, plan), ',')[1..]
   for building in ["Building 0", "Building 0", "Sold"] {
     rows.push(["2020", building, "Heating 0", "fixed"])
@@ -273,7 +273,7 @@ fn sheet_of(rows: [List<Text>], columns: [Int]) -> Text {
 
 fn revised_and_saved(portfolio: Portfolio, text: Str, seed: Int) -> List<List<Text>> {
   decided = read_decisions(portfolio, "plan.csv", text)
-  csv.rows(write_decisions(decided.record, search(decided, seed, 2)), ',')
+  csv.rows(write_decisions(decided.record, search(decided, seed, Effort(2))), ',')
 }
 
 // The rows for one measure of one building, in the years that the other rows don't have it.

@@ -4,7 +4,7 @@ import ./model {
 }
 import ./portfolio { Amount, Building, Portfolio }
 import ./samples { all_jobs, boiler, heat_pump, job_in, jobs_of, loft, portfolio_of, school, walls }
-import ./search { best_plan, search }
+import ./search { Effort, best_plan, search }
 
 fn purposes(portfolio: Portfolio) -> List<Purpose> {
   var plan = best_plan(portfolio)
@@ -226,7 +226,7 @@ fn true_reasons(
 ) -> List<Text> {
   var portfolio = model.odd_portfolio(seed, building_count, year_count)
   if has_decisions { portfolio = model.with_decisions(portfolio, seed) }
-  var plan = search(portfolio, seed, 20), texts = List<Text>()
+  var plan = search(portfolio, seed, Effort(20)), texts = List<Text>()
   jobs = all_jobs(plan)
   for building in 0..building_count {
     trial = Trial { portfolio, jobs, building }

@@ -2,7 +2,7 @@ import ./decisions { Decisions }
 import ./model
 import ./portfolio { Portfolio, Year }
 import ./samples { boiler, decided_school, job_in, jobs_of, loft, portfolio_of, walls }
-import ./search { best_plan, search }
+import ./search { Effort, best_plan, search }
 
 // Generated numbers lean toward the ends of their ranges, where arithmetic would overflow.
 test "a report can be made from any numbers" (building: Building, first: Year, second: Year) {
@@ -31,7 +31,9 @@ test "every job and every other measure has one row, with its own reason" (
 ) {
   set_time_limit(120s)
   portfolio = model.odd_portfolio(seed, buildings, years)
-  var plan = search(portfolio, seed, 5), jobs = List<List<Text>>(), left_out = List<List<Text>>()
+  var plan = search(portfolio, seed, Effort(5))
+  var jobs = List<List<Text>>()
+  var left_out = List<List<Text>>()
   for at, building in portfolio.buildings {
     for measure in building.value.measures() {
       name = building.value.name_of(measure)

@@ -125,7 +125,7 @@ test "a large agreed job gets its money back from many small new ones" {
   // The first agreed job can't be kept, so the search doesn't start from the second.
   buildings[0].decisions.agreed = [job_in(0, walls)]
   buildings[1].decisions.agreed = [job_in(1, walls)]
-  plan = search(portfolio_of(buildings, [0, 2000]), each(0..5), 100)
+  plan = search(portfolio_of(buildings, [0, 2000]), each(0..5), Effort(100))
   expect jobs_of(plan, 1) == [(walls, 1)] and plan.score().job_count == 1
 }
 
@@ -194,10 +194,10 @@ test "no heating is left worn out if half of each budget could replace it all" {
   (building_count, year_count) = each((3, 8), (8, 5), (15, 3))
   seed = each(0..5)
   portfolio = model.rescuable_portfolio(seed, building_count, year_count)
-  expect rank_by_model(search(portfolio, seed, 200), portfolio) is some((0, _, _, _, _))
+  expect rank_by_model(search(portfolio, seed, Effort(200)), portfolio) is some((0, _, _, _, _))
 }
 
-// This is one search of the four, with the shortest memory that they ever have.
+// This is one search of the four, with the least effort that they ever have.
 test "sound houses never cost a hall its heating, even if their jobs were agreed" (
   seed: u32,
   halls: model.HallCount,
@@ -206,14 +206,14 @@ test "sound houses never cost a hall its heating, even if their jobs were agreed
   set_time_limit(120s)
   var portfolio = model.crowded_portfolio(seed, halls, houses)
   if each(false, true) {
-    approved = search(portfolio, seed, 2)
+    approved = search(portfolio, seed, Effort(2))
     for at, edit building in portfolio.buildings {
       if building.today.is_worn_out(portfolio.years.size - 1) { continue }
       building.edit_value(house => { house.decisions.agreed = approved.forecasts[at].bookings() })
     }
   }
 
-  expect rank_by_model(search(portfolio, seed, 2000), portfolio) is some((0, _, _, _, _))
+  expect rank_by_model(search(portfolio, seed, Effort(2000)), portfolio) is some((0, _, _, _, _))
 }
 
 fn expect_every_job_worthwhile(plan: Plan, portfolio: Portfolio) {
@@ -243,7 +243,7 @@ test "so does a hasty plan for up to thirty odd buildings" (
   set_time_limit(120s)
   var portfolio = model.odd_portfolio(seed, buildings, years)
   if each(false, true) { portfolio = model.with_decisions(portfolio, seed) }
-  expect_every_job_worthwhile(search(portfolio, seed, 5), portfolio)
+  expect_every_job_worthwhile(search(portfolio, seed, Effort(5)), portfolio)
 }
 
 test "an approved plan that still fits is kept, unless that would leave more heating worn out" (
@@ -253,14 +253,14 @@ test "an approved plan that still fits is kept, unless that would leave more hea
 ) {
   set_time_limit(120s)
   var portfolio = model.odd_portfolio(seed, buildings, years)
-  approved = search(portfolio, seed, 2)
+  approved = search(portfolio, seed, Effort(2))
   for at, edit building in portfolio.buildings {
     building.edit_value(each => { each.decisions.agreed = approved.forecasts[at].bookings() })
   }
 
   for edit year in portfolio.years { year.budget += 100 }
 
-  revised = search(portfolio, seed + 1, 2)
+  revised = search(portfolio, seed + 1, Effort(2))
   expect revised.score().worn_out_years < approved.score().worn_out_years
     or every at, jobs in all_jobs(approved) { jobs.all(job => jobs_of(revised, at).has(job)) }
 }
@@ -284,7 +284,7 @@ test "when vacant years or money are lost, no more agreed jobs change than would
 ) {
   set_time_limit(120s)
   var portfolio = model.odd_portfolio(seed, buildings, years), rng = random.new(seed)
-  (approved, loses_vacancy) = (search(portfolio, seed, 2), each(true, false))
+  (approved, loses_vacancy) = (search(portfolio, seed, Effort(2)), each(true, false))
   for at, edit building in portfolio.buildings {
     building.edit_value(each => {
       each.decisions.agreed = approved.forecasts[at].bookings()
@@ -297,7 +297,7 @@ test "when vacant years or money are lost, no more agreed jobs change than would
     portfolio.years[year].budget = Amount.units(approved.spent[year].units * 9 / 10)
   }
 
-  score = search(portfolio, seed + 1, 2).score()
+  score = search(portfolio, seed + 1, Effort(2)).score()
   var limits: List<(Int, Int)?> = [
     concerns_without(portfolio, (at, job) => {
       building = portfolio.buildings[at].value
