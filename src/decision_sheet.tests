@@ -1,20 +1,19 @@
 import random
+import ./estate { Estate, decision_headings, even_years }
 import ./model
-import ./samples { boiler, heat_pump, job_in, loft, school_sheets, walls }
+import ./samples { boiler, heat_pump, job_in, loft, school_estate, school_sheets, walls }
 import ./search { Effort, search }
 import ./sheets { read_portfolio }
 
-const heading = "year,building,measure,status"
-
 // The school is vacant in 2028, and its heat pump only fits after its walls.
 fn school_after(text: Str, budgets: Str = "2027,99000,\n2028,99000,\n2029,99000,") -> Decisions {
-  var sheets = school_sheets()
-  sheets.years = "year,budget,target_kwh\n{budgets}"
+  sheets = Estate { ..school_estate(), years: budgets }.sheets()
   read_decisions(read_portfolio(sheets), "plan.csv", text).buildings[0].decisions
 }
 
 test "each status reaches its list, whatever a spreadsheet's habits" {
-  text = "{heading}\n2029,School,Boiler,fixed\n,School,Loft,never\n2027,School,Walls,agreed\n"
+  text =
+    "{decision_headings}\n2029,School,Boiler,fixed\n,School,Loft,never\n2027,School,Walls,agreed\n"
   (from, to) = each(
     ("\n", "\r\n"),
     ("\n", ",notes\n"),
@@ -28,20 +27,20 @@ test "each status reaches its list, whatever a spreadsheet's habits" {
 }
 
 test "there may be no decisions, but there has to be a heading" {
-  expect school_after(heading) == Decisions {}
+  expect school_after(decision_headings) == Decisions {}
   expect school_after(each("", "year,building,measure")) fails Mistake { line: 1, .. }
 }
 
 test "heating may be bought in several years, and agreed heating needn't fit" {
   rows = "2027,School,Boiler,fixed\n2028,School,Heat pump,agreed\n2029,School,Boiler,agreed"
-  expect school_after("{heading}\n{rows}")
+  expect school_after("{decision_headings}\n{rows}")
     == Decisions { fixed: [job_in(0, boiler)], agreed: [job_in(1, heat_pump), job_in(2, boiler)] }
 }
 
 // The rows are all for the school, and are written as "year,measure,status" with ; between them.
 fn refusal_of(rows: Str, budgets: Str = "2027,99000,\n2028,99000,\n2029,99000,") -> Text {
   lines = rows.split(';').map(row => "{row.cut(',').0},School,{row.cut(',').1 else ""}")
-  _ = school_after("{heading}\n{lines.join("\n")}", budgets) catch mistake {
+  _ = school_after("{decision_headings}\n{lines.join("\n")}", budgets) catch mistake {
     return mistake.describe().trim_prefix("plan.csv, line ")
   }
 
@@ -86,7 +85,7 @@ test "a past row needs a status and names, and insulation still has only one row
 
   expect refusal_of(rows) == message
   expect school_after(
-    "{heading}\n{each("2026,Hall,Loft,done", "2026,,Loft,fixed")}"
+    "{decision_headings}\n{each("2026,Hall,Loft,done", "2026,,Loft,fixed")}"
   ) fails Mistake { line: 2, .. }
 }
 
@@ -102,12 +101,12 @@ test "a past job needs no money, vacancy or size, and only past insulation holds
 
   rest = "2027,School,Boiler,agreed\n,School,Heat pump,never"
   rows = each("{past}\n{rest}", "{rest}\n{past}")
-  expect school_after("{heading}\n{rows}", "2027,0,")
+  expect school_after("{decision_headings}\n{rows}", "2027,0,")
     == Decisions { agreed: [job_in(0, boiler)], ruled_out: [heat_pump], done: [walls] }
 }
 
 test "a building has to be in the estate" {
-  expect school_after("{heading}\n\n2027,Hall,Loft,agreed") fails Mistake {
+  expect school_after("{decision_headings}\n\n2027,Hall,Loft,agreed") fails Mistake {
     file: "plan.csv",
     line: 3,
     message: `"Hall" isn't in buildings.csv`,
@@ -127,7 +126,7 @@ test "the first year that the fixed jobs overspend by themselves is refused" {
 
 test "fixed jobs are refused just when the model can't do them within budget" (seed: u32) {
   portfolio = model.odd_portfolio(seed, 2, 4)
-  var rng = random.new(seed), text: Text = heading, jobs = List<List<(Measure, Size)>>()
+  var rng = random.new(seed), text: Text = decision_headings, jobs = List<List<(Measure, Size)>>()
   for building in portfolio.buildings {
     var measures = building.value.measures(), fixed = List<(Measure, Size)>()
     rng.shuffle(edit measures)
@@ -192,7 +191,7 @@ test "past rows for any names change no building, and read back" (jobs: List<Pas
   rows = jobs
     .filter(job => [job.building, job.measure].all(name => not unicode.name_key(name).is_empty()))
     .map(job => "{min(job.year, 2026)},{quoted(job.building)},{quoted(job.measure)},Fixed")
-  decided = read_decisions(portfolio, "plan.csv", "{heading}\n{rows.join("\n")}")
+  decided = read_decisions(portfolio, "plan.csv", "{decision_headings}\n{rows.join("\n")}")
   expect decided.record.past_jobs.size == rows.size and decided.buildings == portfolio.buildings
 
   saved = write_decisions(decided.record, Plan(decided))
@@ -201,11 +200,13 @@ test "past rows for any names change no building, and read back" (jobs: List<Pas
 
 fn expect_names_read_back(building: Str, measure: Str) {
   (school_cell, loft_cell) = (quoted(building), quoted(measure))
-  var sheets = school_sheets()
-  sheets.buildings = sheets.buildings.replace("School", school_cell)
-  sheets.insulation = "{sheets.insulation.lines()[0]}\n{school_cell},{loft_cell},10000,20,10,20,no"
-  sheets.heating = Text(sheets.heating.lines()[0])
-  portfolio = read_portfolio(sheets)
+  estate = Estate {
+    years: school_estate().years,
+    buildings: school_estate().buildings.replace("School", school_cell),
+    insulation: "{school_cell},{loft_cell},10000,20,10,20,no",
+  }
+
+  portfolio = read_portfolio(estate.sheets())
   saved = write_decisions(Record {}, search(portfolio, 1, Effort(2)))
   spelled = portfolio.buildings[0].value
   expect csv.rows(saved, ',')[1] == ["2027", spelled.name, spelled.insulation[0].name, "agreed"]
@@ -235,11 +236,11 @@ test "a measure's lost years are paired with its gained ones, earliest with earl
     ("2027 2028 2030 2032", "A,B,C,"),
   )
 
-  var sheets = school_sheets()
-  sheets.years = "year,budget,target_kwh\n2027,0,\n2028,0,\n2029,0,\n2030,0,\n2031,0,\n2032,0,"
-  sheets.heating = sheets.heating.replace(",15,", ",1,")
+  heating = school_estate().heating.replace(",15,", ",1,")
+  sheets = Estate { ..school_estate(), years: even_years(6, 0), heating }.sheets()
   rows = "2031,School,Boiler,agreed,C\n2027,School,Boiler,agreed,A\n2029,School,Boiler,agreed,B"
-  decided = read_decisions(read_portfolio(sheets), "plan.csv", "{heading},contract\n{rows}")
+  decided =
+    read_decisions(read_portfolio(sheets), "plan.csv", "{decision_headings},contract\n{rows}")
   jobs = planned.words().map(year => job_in((year.to_int() else panic("a year")) - 2027, boiler))
   var plan = Plan(decided)
   school = decided.buildings[0]
@@ -249,9 +250,13 @@ test "a measure's lost years are paired with its gained ones, earliest with earl
 }
 
 test "own headings are kept with no rows, and a row that only has own cells is refused" {
-  decided = read_decisions(read_portfolio(school_sheets()), "plan.csv", "\u{feff}Note,{heading}")
-  expect write_decisions(decided.record, Plan(decided)) == "{heading},Note\n"
-  expect school_after("{heading},Note\n,,,,call the council") fails Mistake { line: 2, .. }
+  decided =
+    read_decisions(read_portfolio(school_sheets()), "plan.csv", "\u{feff}Note,{decision_headings}")
+  expect write_decisions(decided.record, Plan(decided)) == "{decision_headings},Note\n"
+  expect school_after("{decision_headings},Note\n,,,,call the council") fails Mistake {
+    line: 2,
+    ..,
+  }
 }
 
 // Rows that approve a plan, and record some past jobs, in no order.
@@ -291,7 +296,7 @@ test "own columns change no job, and each cell follows its job unless that's dro
   set_time_limit(120s)
   var rng = random.new(seed), portfolio = model.odd_portfolio(seed, 6, 10)
   var was = approved_rows(portfolio, seed, edit rng)
-  headings = csv.rows(heading, ',')[0] + ["", " Cost ", "", "Own {heading_text}"]
+  headings = csv.rows(decision_headings, ',')[0] + ["", " Cost ", "", "Own {heading_text}"]
   for at, edit row in was { row += [" {at} ", "14.500", "={at}\r\n", "{cell_text}"] }
 
   // The own columns stay in their order, and the usual four go anywhere among them.

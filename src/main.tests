@@ -2,19 +2,26 @@
 import server/scenarios {
   CommandResult, check_all_or_nothing, main_host, read_file, run_command, start_command, write_file,
 }
-import ./samples { school_sheets }
+import ./estate { Estate, decision_headings, even_years }
+import ./samples { school_estate, village }
 
-// Runs a test's commands on a machine that has the school's sheets in the folder "in".
-fn with_school(scene: fn()) {
-  sheets = school_sheets()
+// Runs a test's commands on a machine that has these sheets in the folder "estate".
+fn with_estate(estate: Estate, scene: fn()) {
+  sheets = estate.sheets()
   files: [(Str, [u8])] = [
-    ("in/years.csv", sheets.years.bytes),
-    ("in/buildings.csv", sheets.buildings.bytes),
-    ("in/insulation.csv", sheets.insulation.bytes),
-    ("in/heating.csv", sheets.heating.bytes),
+    ("estate/years.csv", sheets.years.bytes),
+    ("estate/buildings.csv", sheets.buildings.bytes),
+    ("estate/insulation.csv", sheets.insulation.bytes),
+    ("estate/heating.csv", sheets.heating.bytes),
   ]
 
   scenarios.run(main, autostart: false, files: files, scene)
+}
+
+// Writes these decisions to plan.csv, and revises it.
+fn revise(rows: Str, more_options: Str = "") -> CommandResult {
+  write_file("plan.csv", "{decision_headings}\n{rows}\n")
+  run_command("estate --revise plan.csv {more_options}")
 }
 
 test "the report gives the jobs, the spending, the energy use and the missed target"
@@ -44,17 +51,20 @@ test "the report gives the jobs, the spending, the energy use and the missed tar
 
     """
 
-  with_school(() => {
-    expect run_command("in") == CommandResult { stdout: expected }
+  with_estate(school_estate(), () => {
+    expect run_command("estate") == CommandResult { stdout: expected }
   })
 }
 
 test "each period on worn-out heating is reported" with scenarios {
-  with_school(() => {
-    budgets = "2027,0,\n2028,0,\n2029,0,\n2030,15000,\n2031,0,\n2032,0,\n2033,0,"
-    write_file("in/years.csv", "year,budget,target_kwh\n{budgets}")
-    write_file("in/heating.csv", school_sheets().heating.replace(",15,", ",2,"))
-    expect run_command("in").stdout.ends_with("""
+  estate = Estate {
+    ..school_estate(),
+    years: "2027,0,\n2028,0,\n2029,0,\n2030,15000,\n2031,0,\n2032,0,\n2033,0,",
+    heating: school_estate().heating.replace(",15,", ",2,"),
+  }
+
+  with_estate(estate, () => {
+    expect run_command("estate").stdout.ends_with("""
       When       What
       2029       School is left with worn-out heating.
       2032-2033  School is left with worn-out heating.
@@ -64,15 +74,14 @@ test "each period on worn-out heating is reported" with scenarios {
 }
 
 test "a plan with no jobs and no warnings says so" with scenarios {
-  with_school(() => {
-    write_file("in/years.csv", "year,budget,target_kwh\n2027,0,125000")
-    output = run_command("in").stdout
+  with_estate(Estate { ..school_estate(), years: "2027,0,125000" }, () => {
+    output = run_command("estate").stdout
     expect output.starts_with("JOBS\nNone.\n") and output.ends_with("WARNINGS\nNone.\n")
   })
 }
 
 test "bad input gets a message and no plan" with scenarios {
-  with_school(() => {
+  with_estate(school_estate(), () => {
     expect run_command("--help").stdout.contains("heating.csv")
     expect run_command("").exit_code == 2
     expect run_command("x") == CommandResult {
@@ -80,8 +89,8 @@ test "bad input gets a message and no plan" with scenarios {
       stderr: "retrofit: \"x/years.csv\": no such file or folder\n",
     }
 
-    write_file("in/years.csv", "year,target_kwh\n2027,")
-    expect run_command("in") == CommandResult {
+    write_file("estate/years.csv", "year,target_kwh\n2027,")
+    expect run_command("estate") == CommandResult {
       exit_code: 2,
       stderr: "retrofit: years.csv, line 1: there's no budget column\n",
     }
@@ -92,25 +101,20 @@ test "bad input gets a message and no plan" with scenarios {
 const large_school = "School,240000,140,78,0.08,20,20,"
 const hall = "Hall,175200,100,80,0.08,20,20,"
 
-// Gives each sheet these rows, except that `insulation` has its own headings.
-fn run_with(years: Str, building: Str, insulation: Str, heating: Str) -> CommandResult {
-  sheets = school_sheets()
-  write_file("in/years.csv", "{sheets.years.lines()[0]}\n{years}")
-  write_file("in/buildings.csv", "{sheets.buildings.lines()[0]}\n{building}")
-  write_file("in/insulation.csv", insulation)
-  write_file("in/heating.csv", "{sheets.heating.lines()[0]}\n{heating}")
-  run_command("in")
+fn large_school_with_heat_pump() -> Estate {
+  Estate {
+    years: even_years(2, 200_000),
+    buildings: large_school,
+    heating: "School,Heat pump,20000,800,,320,0.26,20,no",
+  }
 }
 
-// Plans two years for the large school, with glazing that takes 16,800 off its heat pump.
-fn run_with_glazing(headings: Str, cells: Str) -> CommandResult {
-  insulation = """
+// A sheet of insulation, with these columns for its life. It takes 16,800 off that heat pump.
+fn glazing_sheet(headings: Str, cells: Str) -> Text {
+  """
     building,measure,cost,heat_saving_percent,peak_saving_percent,{headings},needs_vacancy
     School,Glazing,15000,8,15,{cells},no
     """
-
-  heat_pump = "School,Heat pump,20000,800,,320,0.26,20,no"
-  run_with("2027,200000,\n2028,200000,", large_school, insulation, heat_pump)
 }
 
 test "glazing that lasts 20 years is planned, whatever its payback time" with scenarios {
@@ -136,8 +140,9 @@ test "glazing that lasts 20 years is planned, whatever its payback time" with sc
     """
 
   cells = each("5,20", "4.5,20")
-  with_school(() => {
-    expect run_with_glazing("payback_years,life_years", cells) == CommandResult { stdout: expected }
+  with_estate(large_school_with_heat_pump(), () => {
+    write_file("estate/insulation.csv", glazing_sheet("payback_years,life_years", cells))
+    expect run_command("estate") == CommandResult { stdout: expected }
   })
 }
 
@@ -164,25 +169,26 @@ test "glazing that lasts 5 years doesn't pay, though it shrinks heating that las
 
     """
 
-  with_school(() => {
-    expect run_with_glazing("life_years", "5") == CommandResult { stdout: expected }
+  with_estate(large_school_with_heat_pump(), () => {
+    write_file("estate/insulation.csv", glazing_sheet("life_years", "5"))
+    expect run_command("estate") == CommandResult { stdout: expected }
   })
 }
 
 test "a payback time isn't taken in place of a life" with scenarios {
-  with_school(() => {
-    expect run_with_glazing("payback_years", "5") == CommandResult {
+  with_estate(large_school_with_heat_pump(), () => {
+    write_file("estate/insulation.csv", glazing_sheet("payback_years", "5"))
+    expect run_command("estate") == CommandResult {
       exit_code: 2,
       stderr: "retrofit: insulation.csv, line 1: there's no life_years column\n",
     }
   })
 }
 
-// Plans one year for a building, with these rows of insulation and a gas boiler on offer.
-fn run_with_measures(building: Str, rows: Str) -> CommandResult {
-  insulation = "{school_sheets().insulation.lines()[0]}\n{rows}"
-  boiler = "{building.cut(',').0},Gas boiler,8000,150,,92,0.08,20,no"
-  run_with("2027,200000,", building, insulation, boiler)
+// One year for one building, with this insulation and a gas boiler on offer.
+fn one_building(building: Str, insulation: Str) -> Estate {
+  heating = "{building.cut(',').0},Gas boiler,8000,150,,92,0.08,20,no"
+  Estate { years: even_years(1, 200_000), buildings: building, insulation, heating }
 }
 
 test "a peak saving that can't be true is refused, even if it could never be planned"
@@ -192,8 +198,8 @@ test "a peak saving that can't be true is refused, even if it could never be pla
     (hall, "Hall,Heat store,1000,0,80.01,20,yes"),
   )
 
-  with_school(() => {
-    expect run_with_measures(building, row) == CommandResult {
+  with_estate(one_building(building, row), () => {
+    expect run_command("estate") == CommandResult {
       exit_code: 2,
       stderr: "retrofit: insulation.csv, line 2: peak_saving_percent: leaves a peak that's too low "
         + "to deliver the heat that's left, even running all year\n",
@@ -222,9 +228,8 @@ test "a peak that's exactly enough is accepted" with scenarios {
 
     """
 
-  with_school(() => {
-    expect run_with_measures(hall, "Hall,Heat store,1000,0,80,20,no")
-      == CommandResult { stdout: expected }
+  with_estate(one_building(hall, "Hall,Heat store,1000,0,80,20,no"), () => {
+    expect run_command("estate") == CommandResult { stdout: expected }
   })
 }
 
@@ -249,9 +254,8 @@ test "a peak may fall further if the heat falls too" with scenarios {
 
     """
 
-  with_school(() => {
-    expect run_with_measures(hall, "Hall,Deep retrofit,100000,90,95,40,no")
-      == CommandResult { stdout: expected }
+  with_estate(one_building(hall, "Hall,Deep retrofit,100000,90,95,40,no"), () => {
+    expect run_command("estate") == CommandResult { stdout: expected }
   })
 }
 
@@ -277,69 +281,23 @@ test "measures that only go too far together get heating that runs all year" wit
 
     """
 
-  with_school(() => {
-    expect run_with_measures(
-      hall,
-      "Hall,Heat store,1000,0,60,20,no\nHall,Slow start,500,0,60,20,no",
-    ) == CommandResult { stdout: expected }
+  measures = "Hall,Heat store,1000,0,60,20,no\nHall,Slow start,500,0,60,20,no"
+  with_estate(one_building(hall, measures), () => {
+    expect run_command("estate") == CommandResult { stdout: expected }
   })
 }
 
 test "output that's lost ends the tool with 3" with scenarios {
-  with_school(() => {
-    process = start_command("in")
+  with_estate(school_estate(), () => {
+    process = start_command("estate")
     process.close_output()
     expect process.wait_for_exit(1m) == 3
   })
 }
 
-const village_years = "2027,25000,380000\n2028,60000,250000\n2029,45000,200000\n2030,45000,150000"
-const village_buildings = """
-  building,heat_kwh,peak_kw,efficiency_percent,fuel_price,age_years,life_years,vacant_years
-  School,240000,140,78,0.08,17,20,2028
-  Library,90000,55,82,0.08,9,20,
-  """
-
-const village_insulation = """
-  building,measure,cost,heat_saving_percent,peak_saving_percent,life_years,needs_vacancy
-  School,Loft,14000,15,15,30,no
-  School,Walls,58000,30,30,30,yes
-  Library,Loft,7500,18,18,30,no
-  Library,Windows,42000,8,8,25,no
-  Library,Floor,9000,10,10,30,yes
-  """
-
-const village_heating = """
-  building,measure,fixed_cost,cost_per_kw,max_kw,efficiency_percent,fuel_price,life_years,needs_vacancy
-  School,Gas boiler,8000,150,,92,0.08,20,no
-  School,Heat pump,20000,800,100,320,0.26,20,no
-  Library,Heat pump,9000,750,50,320,0.26,20,no
-  """
-
-// Runs a test's commands on a machine that has the village, with these years, in "estate".
-fn with_village(years: Str, scene: fn()) {
-  files: [(Str, [u8])] = [
-    ("estate/buildings.csv", village_buildings.bytes),
-    ("estate/insulation.csv", village_insulation.bytes),
-    ("estate/heating.csv", village_heating.bytes),
-  ]
-
-  scenarios.run(main, autostart: false, files: files, () => {
-    write_years(years)
-    scene()
-  })
+fn village_without_targets() -> Estate {
+  Estate { ..village(), years: "2027,50000,\n2028,60000,\n2029,45000,\n2030,45000," }
 }
-
-fn write_years(rows: Str) {
-  write_file("estate/years.csv", "year,budget,target_kwh\n{rows}\n")
-}
-
-fn revise(rows: Str, more_options: Str = "") -> CommandResult {
-  write_file("plan.csv", "year,building,measure,status\n{rows}\n")
-  run_command("estate --revise plan.csv {more_options}")
-}
-
-const mixed_years = "2027,50000,\n2028,60000,\n2029,45000,\n2030,45000,"
 
 const mixed_decisions =
   "2029,school,GAS BOILER,Fixed\n2030,Library,Windows,agreed\n,School,Loft,never"
@@ -379,7 +337,7 @@ test "jobs can be fixed, agreed and ruled out, and new ones use the spare budget
 
     """
 
-  with_village(mixed_years, () => {
+  with_estate(village_without_targets(), () => {
     expect revise(mixed_decisions) == CommandResult { stdout: expected }
   })
 }
@@ -431,43 +389,45 @@ test "agreed jobs that no longer fit are moved or dropped" with scenarios {
 
     """
 
-  with_village(
-    "2027,25000,380000\n2028,30000,250000\n2029,105000,200000\n2030,30000,150000",
-    () => {
-      write_file("estate/buildings.csv", village_buildings.replace("17,20,2028", "19,20,2029"))
-      expect revise(decisions) == CommandResult { stdout: expected }
-    },
-  )
+  estate = Estate {
+    ..village(),
+    years: "2027,25000,380000\n2028,30000,250000\n2029,105000,200000\n2030,30000,150000",
+    buildings: village().buildings.replace("17,20,2028", "19,20,2029"),
+  }
+
+  with_estate(estate, () => {
+    expect revise(decisions) == CommandResult { stdout: expected }
+  })
 }
 
 test "decisions that can't be followed get a message and no plan" with scenarios {
   (years, decisions, message) = each(
     (
-      village_years.replace("2029,45000", "2029,150000"),
+      village().years.replace("2029,45000", "2029,150000"),
       "2027,School,Loft,fixed\n2028,School,Walls,agreed\n2029,School,Heat pump,fixed",
       `line 4: "Heat pump" is too small for "School" after the fixed insulation alone`,
     ),
     (
-      village_years.replace("2029,45000", "2029,39849.99"),
+      village().years.replace("2029,45000", "2029,39849.99"),
       "2029,School,Gas boiler,fixed\n2029,School,Loft,fixed",
       "line 3: the fixed jobs overspend 2029 by 0.01",
     ),
     (
-      village_years,
+      village().years,
       "2027,School,Loft,agreed\n2027,Library,Loft,agreed\n2028,School,Walls,agreed\n"
         + "2029,school,loft,fixed",
       `line 5: "loft" is listed twice for "school"`,
     ),
   )
 
-  with_village(years, () => {
+  with_estate(Estate { ..village(), years }, () => {
     expect revise(decisions)
       == CommandResult { exit_code: 2, stderr: "retrofit: plan.csv, {message}\n" }
   })
 }
 
 test "a sheet of decisions that can't be read is bad input" with scenarios {
-  with_village(village_years, () => {
+  with_estate(village(), () => {
     expect run_command("estate --revise plan.csv")
       == CommandResult { exit_code: 2, stderr: "retrofit: \"plan.csv\": no such file or folder\n" }
 
@@ -550,10 +510,11 @@ test "a plan is saved, revised for new budgets, and then has nothing more to cha
 
     """
 
-  with_village(village_years, () => {
+  with_estate(village(), () => {
     expect run_command("estate --save plan.csv") == CommandResult { stdout: first }
 
-    write_years("2027,20000,380000\n2028,70000,250000\n2029,70000,200000\n2030,45000,150000")
+    years = "2027,20000,380000\n2028,70000,250000\n2029,70000,200000\n2030,45000,150000"
+    write_file("estate/years.csv", Estate { years }.sheets().years)
     expect run_command("estate --revise plan.csv --save plan.csv")
       == CommandResult { stdout: "{changes}\n{second}" }
     expect run_command("estate --revise plan.csv")
@@ -562,7 +523,7 @@ test "a plan is saved, revised for new budgets, and then has nothing more to cha
 }
 
 test "the saved sheet follows the report's order, and the estate's spelling" with scenarios {
-  with_village(mixed_years, () => {
+  with_estate(village_without_targets(), () => {
     expect revise(",library,FLOOR,Never\n{mixed_decisions}", "--save next.csv").exit_code == 0
     expect read_file("next.csv") == """
       year,building,measure,status
@@ -578,7 +539,7 @@ test "the saved sheet follows the report's order, and the estate's spelling" wit
 }
 
 test "nothing is saved for bad input, or if the report is lost" with scenarios {
-  with_village(village_years, () => {
+  with_estate(village(), () => {
     expect revise("2027,School,Roof,fixed", "--save next.csv").exit_code == 2
     expect run_command("missing --save next.csv").exit_code == 2
 
@@ -590,7 +551,7 @@ test "nothing is saved for bad input, or if the report is lost" with scenarios {
 }
 
 test "a save that fails ends the tool with 3, and leaves the old file" with scenarios {
-  with_village(mixed_years, () => {
+  with_estate(village_without_targets(), () => {
     printed = revise(mixed_decisions).stdout
     before = read_file("plan.csv")
     main_host().edit_disk(disk => { disk.free_bytes = 0 })
@@ -604,10 +565,7 @@ test "a save that fails ends the tool with 3, and leaves the old file" with scen
 // The estate is empty, so that the many runs spend no time searching.
 test "a kill, a power cut or a failing disk leaves the old plan or the new" with scenarios {
   set_time_limit(120s)
-  with_village(village_years, () => {
-    write_file("estate/buildings.csv", village_buildings.lines()[0])
-    write_file("estate/insulation.csv", village_insulation.lines()[0])
-    write_file("estate/heating.csv", village_heating.lines()[0])
+  with_estate(Estate { years: village().years }, () => {
     write_file("plan.csv", "Status,Year,Building,Measure,Notes\n")
     check_all_or_nothing("estate --revise plan.csv --save plan.csv")
   })
@@ -653,13 +611,11 @@ test "heating that can't fit says so, though it would also overlap a fixed boile
 
     """
 
-  with_village(village_years, () => {
+  with_estate(village(), () => {
     expect revise(",School,Walls,never\n2030,School,Gas boiler,fixed")
       == CommandResult { stdout: expected }
   })
 }
-
-const next_years = "2028,60000,250000\n2029,45000,200000\n2030,45000,150000\n2031,45000,150000"
 
 const first_plan = """
   2027,School,Loft,agreed
@@ -670,21 +626,13 @@ const first_plan = """
   """
 
 // The village in 2028. Both lofts are done, which the meters show.
-fn with_village_a_year_on(scene: fn()) {
-  with_village(next_years, () => {
-    write_file(
-      "estate/buildings.csv",
-      """
-        {village_buildings.lines()[0]}
-        School,204000,119,78,0.08,18,20,2028
-        Library,73800,45.1,82,0.08,10,20,
-        """,
-    )
-
-    offers = village_insulation.lines().filter(line => not line.contains("Loft"))
-    write_file("estate/insulation.csv", offers.join("\n"))
-    scene()
-  })
+fn village_a_year_on() -> Estate {
+  Estate {
+    ..village(),
+    years: "2028,60000,250000\n2029,45000,200000\n2030,45000,150000\n2031,45000,150000",
+    buildings: "School,204000,119,78,0.08,18,20,2028\nLibrary,73800,45.1,82,0.08,10,20,",
+    insulation: village().insulation.lines().filter(row => not row.contains("Loft")).join("\n"),
+  }
 }
 
 test "a saved plan is carried into the next year" with scenarios {
@@ -726,7 +674,7 @@ test "a saved plan is carried into the next year" with scenarios {
 
     """
 
-  with_village_a_year_on(() => {
+  with_estate(village_a_year_on(), () => {
     expect revise(first_plan, "--save plan.csv") == CommandResult { stdout: "{changes}\n{plan}" }
     expect run_command("estate --revise plan.csv")
       == CommandResult { stdout: "CHANGES\nNone.\n\n{plan}" }
@@ -734,9 +682,9 @@ test "a saved plan is carried into the next year" with scenarios {
 }
 
 test "past insulation that's still on offer saves nothing twice" with scenarios {
-  with_village_a_year_on(() => {
+  with_estate(village_a_year_on(), () => {
     without_lofts = revise(first_plan).stdout.split_text("\n\n").map(section => Text(section))
-    write_file("estate/insulation.csv", village_insulation)
+    write_file("estate/insulation.csv", village().sheets().insulation)
     var expected = copy without_lofts
     expected[2] = """
       LEFT OUT
@@ -765,7 +713,7 @@ test "a year after the plan, an unknown status and a year with never are still r
     ),
   )
 
-  with_village_a_year_on(() => {
+  with_estate(village_a_year_on(), () => {
     expect revise(decisions)
       == CommandResult { exit_code: 2, stderr: "retrofit: plan.csv, {message}\n" }
   })
@@ -798,16 +746,18 @@ test "past heating holds nothing back, and a past job's building may be gone" wi
 
     """
 
-  with_village("2031,20000,160000\n2032,90000,60000\n2033,20000,60000", () => {
-    school = "School,142800,83.3,92,0.08,1,20,"
-    write_file("estate/buildings.csv", "{village_buildings.lines()[0]}\n{school}")
-    write_file("estate/insulation.csv", village_insulation.lines()[0])
-    write_file("estate/heating.csv", village_heating.lines()[..3].join("\n"))
+  school_alone = Estate {
+    years: "2031,20000,160000\n2032,90000,60000\n2033,20000,60000",
+    buildings: "School,142800,83.3,92,0.08,1,20,",
+    heating: village().heating.lines().filter(row => row.starts_with("School")).join("\n"),
+  }
+
+  with_estate(school_alone, () => {
     expect revise(first_plan.replace("agreed", "fixed")) == CommandResult { stdout: expected }
   })
 }
 
-const with_past_heating = """
+const past_heating_rows = """
   2030,School,Gas boiler,agreed
   2010,school,gas boiler,FIXED
   2018,Library,Heat pump,agreed
@@ -854,8 +804,8 @@ test "past heating may be planned again, or ruled out" with scenarios {
 
     """
 
-  with_village(village_years, () => {
-    expect revise(with_past_heating) == CommandResult { stdout: expected }
+  with_estate(village(), () => {
+    expect revise(past_heating_rows) == CommandResult { stdout: expected }
   })
 }
 
@@ -875,8 +825,8 @@ test "past rows are saved first, in the file's order and spelling" with scenario
 
     """
 
-  rows = "{expected.lines()[1]}\n{with_past_heating}\n2010,school,gas boiler,FIXED"
-  with_village(village_years, () => {
+  rows = "{expected.lines()[1]}\n{past_heating_rows}\n2010,school,gas boiler,FIXED"
+  with_estate(village(), () => {
     expect revise(rows, "--save plan.csv").exit_code == 0
     expect read_file("plan.csv") == expected
     expect run_command("estate --revise plan.csv --save next.csv").exit_code == 0
@@ -892,9 +842,9 @@ test "an option that's given twice is refused, even with the same file" with sce
     ("--save next.csv --revise plan.csv --save next.csv", "--save"),
   )
 
-  agreed = "year,building,measure,status\n2028,School,Walls,agreed\n"
-  with_village(village_years, () => {
-    write_file("never.csv", "year,building,measure,status\n,School,Loft,never\n")
+  agreed = "{decision_headings}\n2028,School,Walls,agreed\n"
+  with_estate(village(), () => {
+    write_file("never.csv", "{decision_headings}\n,School,Loft,never\n")
     write_file("plan.csv", agreed)
     result = run_command("estate {options}")
     expect result.exit_code == 2 and result.stdout.is_empty()
@@ -924,7 +874,7 @@ test "revising and saving keeps the manager's own columns" with scenarios {
 
     """
 
-  with_village(village_years, () => {
+  with_estate(village(), () => {
     plain = revise("2027,School,Loft,fixed\n2027,School,Walls,agreed\n,Library,Windows,never")
     write_file("plan.csv", contracts)
     expect run_command("estate --revise plan.csv --save plan.csv") == plain
@@ -932,24 +882,6 @@ test "revising and saving keeps the manager's own columns" with scenarios {
 
     again = run_command("estate --revise plan.csv --save next.csv")
     expect again.stdout.starts_with("CHANGES\nNone.\n") and read_file("next.csv") == expected
-  })
-}
-
-// Runs a test's commands on a machine that has these rows in "estate", and the same budget each
-// year.
-fn with_estate(
-  years: Size,
-  budget: Int,
-  buildings: [Text],
-  insulation: [Text],
-  heating: [Text],
-  scene: fn(),
-) {
-  with_village(List.filled_by(years, at => "{2027 + at},{budget},").join("\n"), () => {
-    write_file("estate/buildings.csv", "{village_buildings.lines()[0]}\n{buildings.join("\n")}")
-    write_file("estate/insulation.csv", "{village_insulation.lines()[0]}\n{insulation.join("\n")}")
-    write_file("estate/heating.csv", "{village_heating.lines()[0]}\n{heating.join("\n")}")
-    scene()
   })
 }
 
@@ -965,31 +897,31 @@ const agreed_boilers = """
   """
 
 // Four buildings that are never vacant, and each need a boiler twice. A year's budget buys one.
-fn with_four_buildings(insulation: [Text], scene: fn()) {
-  buildings: List<Text> = [
-    "A,300000,150,80,0.08,19,20,",
-    "B,200000,100,80,0.08,18,20,",
-    "C,200000,100,80,0.08,17,20,",
-    "D,300000,150,80,0.08,18,20,",
-  ]
+fn four_buildings(insulation: Str) -> Estate {
+  buildings = """
+    A,300000,150,80,0.08,19,20,
+    B,200000,100,80,0.08,18,20,
+    C,200000,100,80,0.08,17,20,
+    D,300000,150,80,0.08,18,20,
+    """
 
   heating = ["A", "B", "C", "D"].map(
     name => "{name},Boiler,8000,150,,92,0.08,15,no\n{name},Heat pump,15000,800,,320,0.22,15,no"
   )
 
-  with_estate(20, 40_000, buildings, insulation, heating, scene)
+  Estate { years: even_years(20, 40_000), buildings, insulation, heating: heating.join("\n") }
 }
 
 test "lofts that have lost their vacant years go, and no boiler moves" with scenarios {
   lost = each(1, 2)
-  lofts: List<Text> = ["A,Loft,5000,10,10,30,yes", "B,Loft,4000,10,10,30,yes"]
+  lofts = ["A,Loft,5000,10,10,30,yes", "B,Loft,4000,10,10,30,yes"][..lost].join("\n")
   agreed = ["2027,A,Loft,agreed", "2029,B,Loft,agreed"][..lost].join("\n")
   changes = ["A         Loft     2027  none", "B         Loft     2029  none"][..lost].join("\n")
-  with_four_buildings(lofts[..lost], () => {
+  with_estate(four_buildings(lofts), () => {
     report = revise("{agreed}\n{agreed_boilers}", "--save plan.csv").stdout
     expect report.split_text("\n\n")[0] == "CHANGES\nBuilding  Measure  Was   Now\n{changes}"
     expect report.ends_with("WARNINGS\nNone.\n")
-    expect read_file("plan.csv") == "year,building,measure,status\n{agreed_boilers}\n"
+    expect read_file("plan.csv") == "{decision_headings}\n{agreed_boilers}\n"
   })
 }
 
@@ -999,22 +931,21 @@ test "no boiler moves for a new one that fits, or for two jobs that overspend" w
     "{agreed_boilers}\n2027,A,Roof,agreed\n2029,B,Roof,agreed",
   )
 
-  with_four_buildings(["A,Roof,50000,10,10,30,no", "B,Roof,50000,10,10,30,no"], () => {
+  with_estate(four_buildings("A,Roof,50000,10,10,30,no\nB,Roof,50000,10,10,30,no"), () => {
     expect revise(decisions, "--save plan.csv").exit_code == 0
-    expect read_file("plan.csv") == "year,building,measure,status\n{agreed_boilers}\n"
+    expect read_file("plan.csv") == "{decision_headings}\n{agreed_boilers}\n"
   })
 }
 
 // The hall's heat pump only fits a year's 140,000 after its loft, walls and windows. The houses'
 // heating is sound. Each has these rows in the two sheets of measures, after its name.
-fn with_hall(
+fn hall_among_houses(
   years: Size,
   age: Int,
   houses: Size,
   measures: [Str],
   house_heating: [Str],
-  scene: fn(),
-) {
+) -> Estate {
   var buildings: List<Text> = ["Hall,400000,250,80,0.08,{age},20,"]
   var heating: List<Text> = ["Hall,Heat pump,15000,800,,320,0.26,20,no"]
   var insulation: List<Text> = [
@@ -1030,7 +961,12 @@ fn with_hall(
     heating += house_heating.map(offer => "House {house},{offer}")
   }
 
-  with_estate(years, 140_000, buildings, insulation, heating, scene)
+  Estate {
+    years: even_years(years, 140_000),
+    buildings: buildings.join("\n"),
+    insulation: insulation.join("\n"),
+    heating: heating.join("\n"),
+  }
 }
 
 test "a hall is insulated so that its heating is affordable, before any sound house"
@@ -1045,7 +981,8 @@ test "a hall is insulated so that its heating is affordable, before any sound ho
     """
 
   (years, houses, needs_vacancy) = each((3, 5, "no"), (10, 29, "yes"))
-  with_hall(years, 18, houses, ["Walls,45000,25,25,30,{needs_vacancy}"], [], () => {
+  estate = hall_among_houses(years, 18, houses, ["Walls,45000,25,25,30,{needs_vacancy}"], [])
+  with_estate(estate, () => {
     report = run_command("estate").stdout
     expect report.split_text("\n\n")[0] == expected and report.ends_with("WARNINGS\nNone.\n")
   })
@@ -1054,7 +991,8 @@ test "a hall is insulated so that its heating is affordable, before any sound ho
 test "a hall among 29 houses gets its heating, though there's much to do in each" with scenarios {
   set_time_limit(120s)
   measures = ["Loft,5000,12,12,30,no", "Windows,22500,12,15,25,no", "Walls,25000,25,25,30,no"]
-  with_hall(10, 15, 29, measures, ["Heat pump,15000,800,,320,0.26,20,no"], () => {
+  estate = hall_among_houses(10, 15, 29, measures, ["Heat pump,15000,800,,320,0.26,20,no"])
+  with_estate(estate, () => {
     expect run_command("estate").stdout.ends_with("WARNINGS\nNone.\n")
   })
 }

@@ -1,5 +1,6 @@
-// A building with round numbers, which the tests share.
+// What the tests share: a school with round numbers, and the village from examples/.
 import ./decisions { Decisions }
+import ./estate { Estate }
 import ./forecast { Forecast }
 import ./plan { Plan }
 import ./portfolio {
@@ -85,27 +86,41 @@ pub fn all_jobs(plan: Plan) -> List<List<(Measure, Size)>> {
   List.filled_by(plan.forecasts.size, building => jobs_of(plan, building))
 }
 
-pub fn school_sheets() -> Sheets {
-  Sheets {
-    years: """
-      year,budget,target_kwh
-      2027,10000,
-      2028,30000.50,40000
-      2029,9500,50000
-      """,
-    buildings: """
-      building,heat_kwh,peak_kw,efficiency_percent,fuel_price,age_years,life_years,vacant_years
-      School,100000,100,80,0.10,18,20,2028
-      """,
+pub fn school_estate() -> Estate {
+  Estate {
+    years: "2027,10000,\n2028,30000.50,40000\n2029,9500,50000",
+    buildings: "School,100000,100,80,0.10,18,20,2028",
     insulation: """
-      building,measure,cost,heat_saving_percent,peak_saving_percent,life_years,needs_vacancy
       School,Loft,10000,20,10,20,no
       School,Walls,30000,50,50,30,yes
       """,
     heating: """
-      building,measure,fixed_cost,cost_per_kw,max_kw,efficiency_percent,fuel_price,life_years,needs_vacancy
       School,Boiler,5000,100,,80,0.10,15,no
       School,Heat pump,20000,500,50,400,0.50,20,no
+      """,
+  }
+}
+
+pub fn school_sheets() -> Sheets { school_estate().sheets() }
+
+pub fn village() -> Estate {
+  Estate {
+    years: "2027,25000,380000\n2028,60000,250000\n2029,45000,200000\n2030,45000,150000",
+    buildings: """
+      School,240000,140,78,0.08,17,20,2028
+      Library,90000,55,82,0.08,9,20,
+      """,
+    insulation: """
+      School,Loft,14000,15,15,30,no
+      School,Walls,58000,30,30,30,yes
+      Library,Loft,7500,18,18,30,no
+      Library,Windows,42000,8,8,25,no
+      Library,Floor,9000,10,10,30,yes
+      """,
+    heating: """
+      School,Gas boiler,8000,150,,92,0.08,20,no
+      School,Heat pump,20000,800,100,320,0.26,20,no
+      Library,Heat pump,9000,750,50,320,0.26,20,no
       """,
   }
 }
