@@ -1,6 +1,6 @@
 // What the tests share: a school with round numbers, and the village from examples/.
 import ./decisions { Decisions }
-import ./estate { Estate }
+import ./estate { Estate, even_years }
 import ./forecast { Forecast }
 import ./plan { Plan }
 import ./portfolio {
@@ -102,6 +102,16 @@ pub fn school_estate() -> Estate {
 }
 
 pub fn school_sheets() -> Sheets { school_estate().sheets() }
+
+// The school over three years, with gas at 0.08 and only a better boiler on offer as heating.
+pub fn gas_school() -> Estate {
+  Estate {
+    ..school_estate(),
+    years: even_years(3, 40_000),
+    buildings: "School,100000,100,80,0.08,18,20,2028",
+    heating: "School,Boiler,5000,100,,92,0.08,15,no",
+  }
+}
 
 pub fn village() -> Estate {
   Estate {

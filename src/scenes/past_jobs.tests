@@ -2,7 +2,7 @@
 import server/scenarios { CommandResult, run_command, write_file }
 import ../estate { Estate }
 import ../main { revise, with_estate }
-import ../samples { village }
+import ../samples { gas_school, village }
 
 const first_plan = """
   2027,School,Loft,agreed
@@ -83,6 +83,40 @@ test "past insulation that's still on offer saves nothing twice" with scenarios 
       """
 
     expect revise(first_plan) == CommandResult { stdout: expected.join("\n\n") }
+  })
+}
+
+test "past insulation is already done, and the rest is planned on today's demand" with scenarios {
+  expected = """
+    CHANGES
+    Building  Measure  Was   Now
+    School    Walls    none  2028
+    School    Boiler   none  2029
+
+    JOBS
+    Year  Building  Job                           Cost  Saves kWh/yr  Why
+    2028  School    Walls                    30,000.00        62,500  pays for itself
+    2029  School    Boiler, 50 kW (not 100)  10,000.00         8,152  old heating wears out
+
+    LEFT OUT
+    Building  Measure  Why
+    School    Loft     already done
+
+    YEARS
+    Year       Budget      Spent  Fuel bill  Use kWh  Target kWh
+    Today                         10,000.00  125,000
+    2027    40,000.00       0.00  10,000.00  125,000
+    2028    40,000.00  30,000.00   5,000.00   62,500
+    2029    40,000.00  10,000.00   4,347.84   54,348
+    Total  120,000.00  40,000.00
+
+    WARNINGS
+    None.
+
+    """
+
+  with_estate(gas_school(), () => {
+    expect revise("2026,School,Loft,agreed") == CommandResult { stdout: expected }
   })
 }
 

@@ -2,7 +2,7 @@
 import server/scenarios { CommandResult, read_file, run_command, write_file }
 import ../estate { Estate, decision_headings, even_years }
 import ../main { revise, with_estate }
-import ../samples { village }
+import ../samples { gas_school, village }
 
 pub fn village_without_targets() -> Estate {
   Estate { ..village(), years: "2027,50000,\n2028,60000,\n2029,45000,\n2030,45000," }
@@ -177,6 +177,14 @@ test "decisions that can't be followed get a message and no plan" with scenarios
 
   with_estate(Estate { ..village(), years }, () => {
     expect revise(decisions)
+      == CommandResult { exit_code: 2, stderr: "retrofit: plan.csv, {message}\n" }
+  })
+}
+
+test "a fixed job that needs vacancy is refused in an occupied year" with scenarios {
+  message = `line 2: "Walls" needs vacancy, but "School" is occupied that year`
+  with_estate(gas_school(), () => {
+    expect revise("2027,School,Walls,fixed")
       == CommandResult { exit_code: 2, stderr: "retrofit: plan.csv, {message}\n" }
   })
 }

@@ -2,9 +2,9 @@
 import server/scenarios {
   CommandResult, check_all_or_nothing, main_host, read_file, run_command, start_command, write_file,
 }
-import ../estate { Estate }
+import ../estate { Estate, decision_headings }
 import ../main { revise, with_estate }
-import ../samples { village }
+import ../samples { gas_school, village }
 import ./past_jobs { past_heating_rows }
 import ./revising { mixed_decisions, village_without_targets }
 
@@ -166,6 +166,17 @@ test "revising and saving keeps the manager's own columns" with scenarios {
   })
 }
 
+test "a row with only a note is refused, since a save would lose it" with scenarios {
+  rows = "2027,School,Loft,agreed,signed\n,,,,ask for quotes"
+  with_estate(gas_school(), () => {
+    write_file("plan.csv", "{decision_headings},note\n{rows}\n")
+    expect run_command("estate --revise plan.csv") == CommandResult {
+      exit_code: 2,
+      stderr: "retrofit: plan.csv, line 3: building: can't be blank\n",
+    }
+  })
+}
+
 test "nothing is saved for bad input, or if the report is lost" with scenarios {
   with_estate(village(), () => {
     expect revise("2027,School,Roof,fixed", "--save next.csv").exit_code == 2
@@ -187,6 +198,37 @@ test "a save that fails ends the tool with 3, and leaves the old file" with scen
     expect result.exit_code == 3 and result.stdout == printed
     expect result.stderr.starts_with("retrofit: the plan wasn't saved: \"plan.csv\": ")
     expect read_file("plan.csv") == before
+  })
+}
+
+test "a save to a missing folder fails after the report, and writes nothing" with scenarios {
+  expected = """
+    JOBS
+    Year  Building  Job                           Cost  Saves kWh/yr  Why
+    2027  School    Loft                     10,000.00        25,000  pays for itself
+    2028  School    Walls                    30,000.00        50,000  pays for itself
+    2029  School    Boiler, 45 kW (not 100)   9,500.00         6,521  old heating wears out
+
+    LEFT OUT
+    None.
+
+    YEARS
+    Year       Budget      Spent  Fuel bill  Use kWh  Target kWh
+    Today                         10,000.00  125,000
+    2027    40,000.00  10,000.00   8,000.00  100,000
+    2028    40,000.00  30,000.00   4,000.00   50,000
+    2029    40,000.00   9,500.00   3,478.32   43,479
+    Total  120,000.00  49,500.00
+
+    WARNINGS
+    None.
+
+    """
+
+  with_estate(gas_school(), () => {
+    result = run_command("estate --save missing/plan.csv")
+    expect result.exit_code == 3 and result.stdout == expected
+    expect result.stderr.contains("wasn't saved") and read_file("missing/plan.csv") is none
   })
 }
 

@@ -1,8 +1,8 @@
 // Replacing heating in time, and the warnings when that can't be done.
-import server/scenarios { run_command }
+import server/scenarios { CommandResult, run_command }
 import ../estate { Estate, even_years }
-import ../main { with_estate }
-import ../samples { school_estate }
+import ../main { revise, with_estate }
+import ../samples { gas_school, school_estate }
 
 test "each period on worn-out heating is reported" with scenarios {
   estate = Estate {
@@ -18,6 +18,82 @@ test "each period on worn-out heating is reported" with scenarios {
       2032-2033  School is left with worn-out heating.
 
       """)
+  })
+}
+
+test "heating is worn out both before and after the one year that has money" with scenarios {
+  expected = """
+    JOBS
+    Year  Building  Job                  Cost  Saves kWh/yr  Why
+    2028  School    Boiler, 100 kW  15,000.00        16,304  old heating wears out
+
+    LEFT OUT
+    None.
+
+    YEARS
+    Year      Budget      Spent  Fuel bill  Use kWh  Target kWh
+    Today                        10,000.00  125,000
+    2027        0.00       0.00  10,000.00  125,000
+    2028   15,000.00  15,000.00   8,695.68  108,696
+    2029        0.00       0.00   8,695.68  108,696
+    2030        0.00       0.00   8,695.68  108,696
+    2031        0.00       0.00   8,695.68  108,696
+    Total  15,000.00  15,000.00
+
+    WARNINGS
+    When       What
+    2027       School is left with worn-out heating.
+    2030-2031  School is left with worn-out heating.
+
+    """
+
+  estate = Estate {
+    years: "2027,0,\n2028,15000,\n2029,0,\n2030,0,\n2031,0,",
+    buildings: "School,100000,100,80,0.08,20,20,",
+    heating: "School,Boiler,5000,100,,92,0.08,2,no",
+  }
+
+  with_estate(estate, () => {
+    expect run_command("estate") == CommandResult { stdout: expected }
+  })
+}
+
+test "fixed heating leaves worn-out years before it" with scenarios {
+  expected = """
+    CHANGES
+    Building  Measure  Was   Now
+    School    Loft     none  2027
+
+    JOBS
+    Year  Building  Job                           Cost  Saves kWh/yr  Why
+    2027  School    Loft                     10,000.00        25,000  pays for itself
+    2029  School    Boiler, 90 kW (not 100)  14,000.00        13,043  fixed
+
+    LEFT OUT
+    None.
+
+    YEARS
+    Year       Budget      Spent  Fuel bill  Use kWh  Target kWh
+    Today                         10,000.00  125,000
+    2027    40,000.00  10,000.00   8,000.00  100,000
+    2028    40,000.00       0.00   8,000.00  100,000
+    2029    40,000.00  14,000.00   6,956.56   86,957
+    Total  120,000.00  24,000.00
+
+    WARNINGS
+    When       What
+    2027-2028  School is left with worn-out heating.
+
+    """
+
+  estate = Estate {
+    ..gas_school(),
+    buildings: "School,100000,100,80,0.08,20,20,",
+    insulation: "School,Loft,10000,20,10,20,no",
+  }
+
+  with_estate(estate, () => {
+    expect revise("2029,School,Boiler,fixed") == CommandResult { stdout: expected }
   })
 }
 
