@@ -5,11 +5,10 @@ import unicode
 import ./decisions { Decisions }
 import ./forecast { Forecast }
 import ./plan { Plan, can_afford_fixed_jobs }
-import ./portfolio { Building, CalendarYear, Measure, PastJob, Portfolio, Record, RowKey, Year }
+import ./portfolio { Building, CalendarYear, Measure, Portfolio, Year }
+import ./record { DecisionRow, Record, RowKey }
 import ./schedule { Booking, Schedule }
-import ./sheets { BadRow, Mistake, each_row, key_of, unknown_building }
-
-data DecisionRow is csv.Csv { year: CalendarYear?, building: Text, measure: Text, status: Text }
+import ./sheets { BadRow, Mistake, each_row_in_full, key_of, unknown_building }
 
 type Status = fixed | agreed | ruled_out
 type Decision = fixed(Booking) | agreed(Booking) | ruled_out(Measure) | done(Measure)
@@ -28,18 +27,33 @@ fn Decision.year(self) -> Size? {
   }
 }
 
+fn Decision.row_key(self, building: Size) -> RowKey {
+  match self {
+    :fixed(job) | :agreed(job) => :booked(building, job)
+    :ruled_out(measure) | :done(measure) => :unbooked(building, measure)
+  }
+}
+
+// What the sheet says, once each row has been checked against those above it.
+data Contents {
+  decisions: List<Decisions>,  // One for each building.
+  fixed_rows: List<FixedRow>,
+  record: Record,
+}
+
 // Some mistakes only show once every row has been read, so these keep their lines.
 data FixedRow { line: Int, building: Size, job: Booking }
 
-// The portfolio, with the decisions that the text of this file makes about it.
-pub fn read_decisions(portfolio: Portfolio, file: Str, text: Str) -> Portfolio {
-  claim if succeeds { can_afford_fixed_jobs(result) }
+// The portfolio, with the decisions that the text of this file makes about it, and the rest of what
+// the file holds.
+pub fn read_decisions(portfolio: Portfolio, file: Str, text: Str) -> (Portfolio, Record) {
+  claim if succeeds { can_afford_fixed_jobs(result.0) }
 
   // Nothing but the decisions is changed.
   claim if succeeds {
-    result.years == portfolio.years
-      and result.buildings.size == portfolio.buildings.size
-      and every at, building in result.buildings {
+    result.0.years == portfolio.years
+      and result.0.buildings.size == portfolio.buildings.size
+      and every at, building in result.0.buildings {
         identical(building.value, Building {
           ..portfolio.buildings[at].value,
           decisions: building.decisions,
@@ -47,53 +61,34 @@ pub fn read_decisions(portfolio: Portfolio, file: Str, text: Str) -> Portfolio {
       }
   }
 
+  Contents { decisions, fixed_rows, record } = read_rows(portfolio, file, text)
+  check_sizes(portfolio, decisions, file, fixed_rows)
+  decided = with_decisions(portfolio, decisions)
+  check_budgets(Plan(decided), file, fixed_rows)
+  (decided, record)
+}
+
+fn read_rows(portfolio: Portfolio, file: Str, text: Str) -> Contents {
   keys = portfolio.buildings.map(building => unicode.name_key(building.name))
-  var decisions = List.filled(keys.size, Decisions {}), fixed_rows = List<FixedRow>()
-  var past_jobs = List<PastJob>(), own_cells = Map<RowKey, List<Text>>()
-  own_headings = each_row<DecisionRow>(file, text, (row, line, cells) => {
+  var decisions = List.filled(keys.size, Decisions {})
+  var fixed_rows = List<FixedRow>(), record = Record {}
+  own_headings = each_row_in_full<DecisionRow>(file, text, (row, line, own_cells) => {
     owner = keys.find(key_of(row.building, "building"))
     if row.year is some(year) and year < portfolio.years[0].number {
       read_past_row(edit decisions, portfolio, owner, row)
-      past_jobs.push(PastJob {
-        year,
-        building: row.building,
-        measure: row.measure,
-        status: row.status,
-        own_cells: cells,
-      })
-
+      record.add_past_row(row, own_cells)
       return
     }
 
     at = owner else fail unknown_building(row.building)
     decision = read_decision(row, portfolio.buildings[at].value, portfolio.years)
     add_decision(edit decisions[at], decision, row)
-    own_cells[RowKey { building: at, measure: decision.measure(), year: decision.year() }] = cells
+    record.own_cells[decision.row_key(at)] = own_cells
     if decision is :fixed(job) { fixed_rows.push(FixedRow { line, building: at, job }) }
   })
 
-  for row in fixed_rows {
-    building = portfolio.buildings[row.building]
-    if is_too_small(row.job, building, decisions[row.building].fixed, portfolio.years.size) {
-      name = building.value.name_of(row.job.measure)
-      fail Mistake {
-        file,
-        line: row.line,
-        message: "\"{name}\" is too small for \"{building.name}\" "
-          + "after the fixed insulation alone",
-      }
-    }
-  }
-
-  buildings = List.filled_by(keys.size, at => Frozen.of(Building {
-    ..portfolio.buildings[at].value,
-    decisions: decisions[at],
-  }))
-
-  record = Record { past_jobs, own_headings, own_cells }
-  decided = Portfolio { years: portfolio.years, buildings, record }
-  check_budgets(Plan(decided), file, fixed_rows)
-  decided
+  record.own_headings = own_headings
+  Contents { decisions, fixed_rows, record }
 }
 
 // A past job's building or measure may have left the sheets. All that it can decide is that
@@ -174,6 +169,21 @@ fn add_decision(edit decisions: Decisions, decision: Decision, row: DecisionRow)
   }
 }
 
+fn check_sizes(undecided: Portfolio, decisions: [Decisions], file: Str, rows: [FixedRow]) {
+  for row in rows {
+    building = undecided.buildings[row.building]
+    if is_too_small(row.job, building, decisions[row.building].fixed, undecided.years.size) {
+      name = building.value.name_of(row.job.measure)
+      fail Mistake {
+        file,
+        line: row.line,
+        message: "\"{name}\" is too small for \"{building.name}\" "
+          + "after the fixed insulation alone",
+      }
+    }
+  }
+}
+
 // Tries the job after the fixed insulation alone, since any other may be moved or dropped.
 fn is_too_small(job: Booking, undecided: Frozen<Building>, fixed: [Booking], years: Size) -> Bool {
   jobs = fixed.filter(other => other.measure is :insulation(_)) + [job]
@@ -182,6 +192,15 @@ fn is_too_small(job: Booking, undecided: Frozen<Building>, fixed: [Booking], yea
   }
 
   false
+}
+
+fn with_decisions(portfolio: Portfolio, decisions: [Decisions]) -> Portfolio {
+  buildings = List.filled_by(portfolio.buildings.size, at => Frozen.of(Building {
+    ..portfolio.buildings[at].value,
+    decisions: decisions[at],
+  }))
+
+  Portfolio { years: portfolio.years, buildings }
 }
 
 fn check_budgets(fixed_only: Plan, file: Str, rows: [FixedRow]) {
@@ -204,9 +223,7 @@ pub fn write_decisions(record: Record, plan: Plan) -> Text {
   // A writer for people would alter names that look like formulas, and they wouldn't read back.
   var sheet = csv.Writer.for_programs(',', line_ending: :lf)
   sheet.write_row(csv.column_names<DecisionRow>() + record.own_headings)
-  for job in record.past_jobs {
-    sheet.write_row(["{job.year}", job.building, job.measure, job.status] + job.own_cells)
-  }
+  for position, row in record.past_rows { sheet.write_row(record.cells_of(:past(position), row)) }
 
   for at, year in plan.years {
     for index, forecast in plan.forecasts {
@@ -214,11 +231,9 @@ pub fn write_decisions(record: Record, plan: Plan) -> Text {
       for job in forecast.stages[at].jobs {
         booking = Booking { measure: job.measure(), year: at }
         status = if building.decisions.fixed.has(booking) { "fixed" } else { "agreed" }
-        was = moved_from(booking, forecast) else at
-        cells = cells_of(record, RowKey { building: index, measure: booking.measure, year: was })
-        sheet.write_row(
-          ["{year.number}", building.name, building.name_of(job.measure()), status] + cells
-        )
+        row = row_for(year.number, building, booking.measure, status)
+        was = Booking { ..booking, year: moved_from(booking, forecast) else at }
+        sheet.write_row(record.cells_of(:booked(index, was), row))
       }
     }
   }
@@ -227,8 +242,8 @@ pub fn write_decisions(record: Record, plan: Plan) -> Text {
     building = forecast.building.value
     for measure in building.measures() {
       if building.decisions.ruled_out.has(measure) {
-        cells = cells_of(record, RowKey { building: index, measure, year: none })
-        sheet.write_row(["", building.name, building.name_of(measure), "never"] + cells)
+        row = row_for(none, building, measure, "never")
+        sheet.write_row(record.cells_of(:unbooked(index, measure), row))
       }
     }
   }
@@ -236,9 +251,8 @@ pub fn write_decisions(record: Record, plan: Plan) -> Text {
   sheet.take_text()
 }
 
-// A new job had no row, so its cells are empty.
-fn cells_of(record: Record, row: RowKey) -> List<Text> {
-  record.own_cells.get(row) else List.filled(record.own_headings.size, Text(""))
+fn row_for(year: CalendarYear?, building: Building, measure: Measure, status: Str) -> DecisionRow {
+  DecisionRow { year, building: building.name, measure: building.name_of(measure), status }
 }
 
 // This is none for a job that's kept or new. The years that a measure lost are paired with those

@@ -8,7 +8,7 @@ import ./sheets { read_portfolio }
 // The school is vacant in 2028, and its heat pump only fits after its walls.
 fn school_after(text: Str, budgets: Str = "2027,99000,\n2028,99000,\n2029,99000,") -> Decisions {
   sheets = Estate { ..school_estate(), years: budgets }.sheets()
-  read_decisions(read_portfolio(sheets), "plan.csv", text).buildings[0].decisions
+  read_decisions(read_portfolio(sheets), "plan.csv", text).0.buildings[0].decisions
 }
 
 test "each status reaches its list, whatever a spreadsheet's habits" {
@@ -144,7 +144,8 @@ test "fixed jobs are refused just when the model can't do them within budget" (s
   }
 
   if model.can_afford(portfolio, jobs) {
-    expect model.jobs_from(read_decisions(portfolio, "plan.csv", text), each => each.fixed) == jobs
+    expect model.jobs_from(read_decisions(portfolio, "plan.csv", text).0, each => each.fixed)
+      == jobs
   } else {
     expect read_decisions(portfolio, "plan.csv", text) fails Mistake { .. }
   }
@@ -158,7 +159,7 @@ test "a saved plan reads back as its jobs, with what was fixed and ruled out" (
   set_time_limit(120s)
   portfolio = model.odd_portfolio(seed, buildings, years)
   plan = search(model.with_decisions(portfolio, seed), seed, Effort(2))
-  saved = read_decisions(portfolio, "plan.csv", write_decisions(Record {}, plan))
+  (saved, _) = read_decisions(portfolio, "plan.csv", write_decisions(Record {}, plan))
   for at, forecast in plan.forecasts {
     (was, now) = (forecast.building.decisions, saved.buildings[at].decisions)
     expect now.fixed.size == was.fixed.size and was.fixed.all(job => now.fixed.has(job))
@@ -176,8 +177,8 @@ test "year after year, no past row is lost and no insulation is done twice" (see
   while portfolio.years.size > 1 {
     last_year = portfolio.years.remove(0).number
     past = saved.lines()[1..].filter(row => (row.cut(',').0.to_int() else 9999) <= last_year)
-    decided = read_decisions(portfolio, "plan.csv", saved)
-    revised = write_decisions(decided.record, search(decided, seed, Effort(2)))
+    (decided, record) = read_decisions(portfolio, "plan.csv", saved)
+    revised = write_decisions(record, search(decided, seed, Effort(2)))
     expect revised.lines()[1..].first_items(past.size) == past
 
     insulation = csv.rows(revised, ',').filter(row => row[2].starts_with("Insulation"))
@@ -186,16 +187,19 @@ test "year after year, no past row is lost and no insulation is done twice" (see
   }
 }
 
+data PastJob { year: CalendarYear, building: Text, measure: Text }
+
 test "past rows for any names change no building, and read back" (jobs: List<PastJob>) {
   portfolio = read_portfolio(school_sheets())
   rows = jobs
     .filter(job => [job.building, job.measure].all(name => not unicode.name_key(name).is_empty()))
     .map(job => "{min(job.year, 2026)},{quoted(job.building)},{quoted(job.measure)},Fixed")
-  decided = read_decisions(portfolio, "plan.csv", "{decision_headings}\n{rows.join("\n")}")
-  expect decided.record.past_jobs.size == rows.size and decided.buildings == portfolio.buildings
+  (decided, record) =
+    read_decisions(portfolio, "plan.csv", "{decision_headings}\n{rows.join("\n")}")
+  expect record.past_rows.size == rows.size and decided.buildings == portfolio.buildings
 
-  saved = write_decisions(decided.record, Plan(decided))
-  expect read_decisions(portfolio, "plan.csv", saved) == decided
+  saved = write_decisions(record, Plan(decided))
+  expect read_decisions(portfolio, "plan.csv", saved) == (decided, record)
 }
 
 fn expect_names_read_back(building: Str, measure: Str) {
@@ -210,7 +214,7 @@ fn expect_names_read_back(building: Str, measure: Str) {
   saved = write_decisions(Record {}, search(portfolio, 1, Effort(2)))
   spelled = portfolio.buildings[0].value
   expect csv.rows(saved, ',')[1] == ["2027", spelled.name, spelled.insulation[0].name, "agreed"]
-  expect read_decisions(portfolio, "plan.csv", saved).buildings[0].decisions
+  expect read_decisions(portfolio, "plan.csv", saved).0.buildings[0].decisions
     == Decisions { agreed: [job_in(0, loft)] }
 }
 
@@ -239,20 +243,20 @@ test "a measure's lost years are paired with its gained ones, earliest with earl
   heating = school_estate().heating.replace(",15,", ",1,")
   sheets = Estate { ..school_estate(), years: even_years(6, 0), heating }.sheets()
   rows = "2031,School,Boiler,agreed,C\n2027,School,Boiler,agreed,A\n2029,School,Boiler,agreed,B"
-  decided =
+  (decided, record) =
     read_decisions(read_portfolio(sheets), "plan.csv", "{decision_headings},contract\n{rows}")
   jobs = planned.words().map(year => job_in((year.to_int() else panic("a year")) - 2027, boiler))
   var plan = Plan(decided)
   school = decided.buildings[0]
   _ = plan.exchange(0, Forecast(school, Schedule.of(school.value, 6, jobs)))
-  saved = csv.rows(write_decisions(decided.record, plan), ',')
+  saved = csv.rows(write_decisions(record, plan), ',')
   expect saved[1..].map(row => row[4]).join(",") == contracts
 }
 
 test "own headings are kept with no rows, and a row that only has own cells is refused" {
-  decided =
+  (decided, record) =
     read_decisions(read_portfolio(school_sheets()), "plan.csv", "\u{feff}Note,{decision_headings}")
-  expect write_decisions(decided.record, Plan(decided)) == "{decision_headings},Note\n"
+  expect write_decisions(record, Plan(decided)) == "{decision_headings},Note\n"
   expect school_after("{decision_headings},Note\n,,,,call the council") fails Mistake {
     line: 2,
     ..,
@@ -277,8 +281,8 @@ fn sheet_of(rows: [List<Text>], columns: [Int]) -> Text {
 }
 
 fn revised_and_saved(portfolio: Portfolio, text: Str, seed: Int) -> List<List<Text>> {
-  decided = read_decisions(portfolio, "plan.csv", text)
-  csv.rows(write_decisions(decided.record, search(decided, seed, Effort(2))), ',')
+  (decided, record) = read_decisions(portfolio, "plan.csv", text)
+  csv.rows(write_decisions(record, search(decided, seed, Effort(2))), ',')
 }
 
 // The rows for one measure of one building, in the years that the other rows don't have it.

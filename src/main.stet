@@ -8,6 +8,7 @@ import ./decision_sheet { read_decisions, write_decisions }
 import ./job { has_possible_peak_savings }
 import ./plan { can_afford_fixed_jobs }
 import ./portfolio { Portfolio }
+import ./record { Record }
 import ./report { report }
 import ./search { best_plan }
 import ./sheets { Mistake, Sheet, Sheets, read_portfolio }
@@ -46,14 +47,14 @@ fn read_sheets(folder: Path) -> Sheets {
   }
 }
 
-fn read_input(options: Options) -> Portfolio {
-  claim if succeeds { can_afford_fixed_jobs(result) }
+fn read_input(options: Options) -> (Portfolio, Record) {
+  claim if succeeds { can_afford_fixed_jobs(result.0) }
   claim if succeeds {
-    every building in result.buildings { has_possible_peak_savings(building.value) }
+    every building in result.0.buildings { has_possible_peak_savings(building.value) }
   }
 
   portfolio = read_portfolio(read_sheets(options.folder.path()))
-  file = options.revise else return portfolio
+  file = options.revise else return (portfolio, Record {})
   read_decisions(portfolio, file.text(), io.read_text(file.path()))
 }
 
@@ -64,7 +65,7 @@ fn report_error(exit_code: u8, message: Str) -> u8 {
 
 fn main() -> u8 {
   options = cli.read<Options>("retrofit", reject_repeats: true) catch e { return cli.report(e) }
-  portfolio = read_input(options) catch failure {
+  (portfolio, record) = read_input(options) catch failure {
     return match failure {
       io.Error(e) => report_error(bad_input, "{e}")
       Mistake(mistake) => report_error(bad_input, mistake.describe())
@@ -79,7 +80,7 @@ fn main() -> u8 {
   }
 
   if options.save is some(file) {
-    io.save(file.path(), write_decisions(portfolio.record, plan)) catch e {
+    io.save(file.path(), write_decisions(record, plan)) catch e {
       return report_error(lost_output, "the plan wasn't saved: {e}")
     }
   }

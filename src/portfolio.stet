@@ -23,31 +23,7 @@ pub type Lifetime = Int where 1 <= it <= 9999
 
 const hours_per_year = 8760
 
-pub data Portfolio {
-  years: List<Year>,
-  buildings: List<Frozen<Building>>,
-  record: Record = Record {},
-}
-
-// The parts of the sheet of decisions that no plan looks at, which are only kept to be saved again.
-// The manager's own columns are any but the usual four.
-pub data Record {
-  past_jobs: List<PastJob> = [],
-  own_headings: List<Text> = [],
-  own_cells: Map<RowKey, List<Text>> = Map(),  // For each row that isn't past.
-}
-
-// A measure that's ruled out has no year.
-pub data RowKey { building: Size, measure: Measure, year: Size? }
-
-// A job from before the plan's first year, spelled as in the sheet of decisions.
-pub data PastJob {
-  year: CalendarYear,
-  building: Text,
-  measure: Text,
-  status: Text,
-  own_cells: List<Text>,
-}
+pub data Portfolio { years: List<Year>, buildings: List<Frozen<Building>> }
 
 // The years of a plan follow one another. Elsewhere, a `year` is a position in their list.
 pub data Year { number: CalendarYear, budget: Amount, target_kwh: Size? = none }

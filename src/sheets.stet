@@ -76,9 +76,14 @@ fn complaint(error: csv.RecordError) -> Text {
   if error.column == "needs_vacancy" { "must be yes or no" } else { "{error.message}" }
 }
 
+// Passes on each row that isn't blank.
+fn each_row<T: csv.Csv + Owned>(sheet: Sheet, text: Str, handle: fn(T) fails BadRow) {
+  _ = each_row_in_full<T>(sheet.file_name, text, (row, _, _) => handle(row))
+}
+
 // Passes on each row that isn't blank, with its line and its cells in the columns that T lacks.
 // Returns the headings of those columns. They and their cells are exactly as written.
-pub fn each_row<T: csv.Csv + Owned>(
+pub fn each_row_in_full<T: csv.Csv + Owned>(
   file: Str,
   text: Str,
   handle: fn(T, Int, [Text]) fails BadRow,
@@ -126,7 +131,7 @@ pub fn key_of(name: Str, column: Str) -> Text {
 
 fn read_years(text: Str) -> List<Year> {
   var years = List<Year>()
-  _ = each_row<YearRow>(Sheet.years.file_name, text, (row, _, _) => {
+  each_row<YearRow>(:years, text, row => {
     if years.last() is some(last) and row.year != last.number + 1 {
       fail BadRow {
         message: "year: expected {last.number + 1}, since years have to follow one another",
@@ -176,7 +181,7 @@ fn read_buildings(text: Str, years: [Year]) -> Map<Text, Building> {
   }
 
   var buildings = Map<Text, Building>()
-  _ = each_row<BuildingRow>(Sheet.buildings.file_name, text, (row, _, _) => {
+  each_row<BuildingRow>(:buildings, text, row => {
     key = key_of(row.building, "building")
     if buildings.has(key) {
       fail BadRow { message: "\"{row.building}\" is listed twice" }
@@ -228,7 +233,7 @@ pub fn read_portfolio(sheets: Sheets) -> Portfolio {
 
   years = read_years(sheets.years)
   var buildings = read_buildings(sheets.buildings, years)
-  _ = each_row<InsulationRow>(Sheet.insulation.file_name, sheets.insulation, (row, _, _) => {
+  each_row<InsulationRow>(:insulation, sheets.insulation, row => {
     invariant every _, building in buildings {
       has_possible_peak_savings(building) and building.decisions.fixed.is_empty()
     }
@@ -253,7 +258,7 @@ pub fn read_portfolio(sheets: Sheets) -> Portfolio {
     buildings[key].insulation.push(offer)
   })
 
-  _ = each_row<HeatingRow>(Sheet.heating.file_name, sheets.heating, (row, _, _) => {
+  each_row<HeatingRow>(:heating, sheets.heating, row => {
     invariant every _, building in buildings {
       has_possible_peak_savings(building) and building.decisions.fixed.is_empty()
     }
