@@ -1,4 +1,5 @@
 import random
+import ./draw
 import ./estate { Estate, decision_headings, even_years }
 import ./model
 import ./samples { boiler, heat_pump, job_in, loft, school_estate, school_sheets, walls }
@@ -125,7 +126,7 @@ test "the first year that the fixed jobs overspend by themselves is refused" {
 }
 
 test "fixed jobs are refused just when the model can't do them within budget" (seed: u32) {
-  portfolio = model.odd_portfolio(seed, 2, 4)
+  portfolio = draw.odd_portfolio(seed, 2, 4)
   var rng = random.new(seed), text: Text = decision_headings, jobs = List<List<(Measure, Size)>>()
   for building in portfolio.buildings {
     var measures = building.value.measures(), fixed = List<(Measure, Size)>()
@@ -153,12 +154,12 @@ test "fixed jobs are refused just when the model can't do them within budget" (s
 
 test "a saved plan reads back as its jobs, with what was fixed and ruled out" (
   seed: u32,
-  buildings: model.BuildingCount,
-  years: model.YearCount,
+  buildings: draw.BuildingCount,
+  years: draw.YearCount,
 ) {
   set_time_limit(120s)
-  portfolio = model.odd_portfolio(seed, buildings, years)
-  plan = search(model.with_decisions(portfolio, seed), seed, Effort(2))
+  portfolio = draw.odd_portfolio(seed, buildings, years)
+  plan = search(draw.with_decisions(portfolio, seed), seed, Effort(2))
   (saved, _) = read_decisions(portfolio, "plan.csv", write_decisions(Record {}, plan))
   for at, forecast in plan.forecasts {
     (was, now) = (forecast.building.decisions, saved.buildings[at].decisions)
@@ -172,7 +173,7 @@ test "a saved plan reads back as its jobs, with what was fixed and ruled out" (
 // Each year, the first is taken off the plan. The sheets stay as they are, which is the worst case.
 test "year after year, no past row is lost and no insulation is done twice" (seed: u32) {
   set_time_limit(120s)
-  var portfolio = model.odd_portfolio(seed, 4, 5)
+  var portfolio = draw.odd_portfolio(seed, 4, 5)
   var saved = write_decisions(Record {}, search(portfolio, seed, Effort(2)))
   while portfolio.years.size > 1 {
     last_year = portfolio.years.remove(0).number
@@ -265,7 +266,7 @@ test "own headings are kept with no rows, and a row that only has own cells is r
 
 // Rows that approve a plan, and record some past jobs, in no order.
 fn approved_rows(portfolio: Portfolio, seed: Int, edit rng: random.Rng) -> List<List<Text>> {
-  plan = search(model.with_decisions(portfolio, seed), seed, Effort(2))
+  plan = search(draw.with_decisions(portfolio, seed), seed, Effort(2))
   var rows = copy csv.rows(write_decisions(Record {}, plan), ',')[1..]
   for building in ["Building 0", "Building 0", "Sold"] {
     rows.push(["2020", building, "Heating 0", "fixed"])
@@ -298,7 +299,7 @@ test "own columns change no job, and each cell follows its job unless that's dro
   cell_text: Text,
 ) {
   set_time_limit(120s)
-  var rng = random.new(seed), portfolio = model.odd_portfolio(seed, 6, 10)
+  var rng = random.new(seed), portfolio = draw.odd_portfolio(seed, 6, 10)
   var was = approved_rows(portfolio, seed, edit rng)
   headings = csv.rows(decision_headings, ',')[0] + ["", " Cost ", "", "Own {heading_text}"]
   for at, edit row in was { row += [" {at} ", "14.500", "={at}\r\n", "{cell_text}"] }

@@ -1,4 +1,5 @@
 import ./decisions { Decisions }
+import ./draw
 import ./model {
   Outcome, breaks_a_decision, excess, has_job, is_overspent, merit, paid_out, total_of,
 }
@@ -224,8 +225,8 @@ fn true_reasons(
   year_count: Size,
   has_decisions: Bool,
 ) -> List<Text> {
-  var portfolio = model.odd_portfolio(seed, building_count, year_count)
-  if has_decisions { portfolio = model.with_decisions(portfolio, seed) }
+  var portfolio = draw.odd_portfolio(seed, building_count, year_count)
+  if has_decisions { portfolio = draw.with_decisions(portfolio, seed) }
   var plan = search(portfolio, seed, Effort(20)), texts = List<Text>()
   jobs = all_jobs(plan)
   for building in 0..building_count {
@@ -253,8 +254,8 @@ fn true_reasons(
 
 test "every reason is true of a drawn portfolio" (
   seed: u32,
-  buildings: model.BuildingCount,
-  years: model.YearCount,
+  buildings: draw.BuildingCount,
+  years: draw.YearCount,
 ) {
   set_time_limit(120s)
   _ = true_reasons(seed, buildings, years, each(false, true))

@@ -1,5 +1,5 @@
 import ./decisions { Decisions }
-import ./model
+import ./draw
 import ./portfolio { Portfolio, Year }
 import ./samples { boiler, decided_school, job_in, jobs_of, loft, portfolio_of, walls }
 import ./search { Effort, best_plan, search }
@@ -26,11 +26,11 @@ fn rows_of(printed: Str) -> List<List<Text>> {
 
 test "every job and every other measure has one row, with its own reason" (
   seed: u32,
-  buildings: model.BuildingCount,
-  years: model.YearCount,
+  buildings: draw.BuildingCount,
+  years: draw.YearCount,
 ) {
   set_time_limit(120s)
-  portfolio = model.odd_portfolio(seed, buildings, years)
+  portfolio = draw.odd_portfolio(seed, buildings, years)
   var plan = search(portfolio, seed, Effort(5))
   var jobs = List<List<Text>>()
   var left_out = List<List<Text>>()

@@ -1,4 +1,5 @@
 import ./decisions { Decisions }
+import ./draw
 import ./model
 import ./portfolio { Amount, Building, Insulation, Measure }
 import ./samples {
@@ -173,19 +174,19 @@ fn expect_best_plan(portfolio: Portfolio) {
 test "a small portfolio gets the best plan that there is" {
   set_time_limit(120s)
   (building_count, year_count) = each((1, 5), (2, 3), (3, 2))
-  expect_best_plan(model.random_portfolio(each(0..20), building_count, year_count))
+  expect_best_plan(draw.random_portfolio(each(0..20), building_count, year_count))
 }
 
 test "so does a small portfolio with decisions" {
   set_time_limit(120s)
   ((building_count, year_count), seed) = (each((1, 5), (2, 3), (3, 2)), each(0..20))
-  portfolio = model.random_portfolio(seed, building_count, year_count)
-  expect_best_plan(model.with_decisions(portfolio, seed))
+  portfolio = draw.random_portfolio(seed, building_count, year_count)
+  expect_best_plan(draw.with_decisions(portfolio, seed))
 }
 
 test "portfolios that a shorter search got wrong" {
   (seed, building_count, year_count) = each((97, 1, 5), (27, 3, 2), (644, 3, 2), (933, 3, 2))
-  expect_best_plan(model.random_portfolio(seed, building_count, year_count))
+  expect_best_plan(draw.random_portfolio(seed, building_count, year_count))
 }
 
 // The walk is a tenth of its usual length, which stands in for a larger portfolio.
@@ -193,18 +194,18 @@ test "no heating is left worn out if half of each budget could replace it all" {
   set_time_limit(120s)
   (building_count, year_count) = each((3, 8), (8, 5), (15, 3))
   seed = each(0..5)
-  portfolio = model.rescuable_portfolio(seed, building_count, year_count)
+  portfolio = draw.well_funded_portfolio(seed, building_count, year_count)
   expect rank_by_model(search(portfolio, seed, Effort(200)), portfolio) is some((0, _, _, _, _))
 }
 
 // This is one search of the four, with the least effort that they ever have.
 test "sound houses never cost a hall its heating, even if their jobs were agreed" (
   seed: u32,
-  halls: model.HallCount,
-  houses: model.BuildingCount,
+  halls: draw.HallCount,
+  houses: draw.BuildingCount,
 ) {
   set_time_limit(120s)
-  var portfolio = model.crowded_portfolio(seed, halls, houses)
+  var portfolio = draw.crowded_portfolio(seed, halls, houses)
   if each(false, true) {
     approved = search(portfolio, seed, Effort(2))
     for at, edit building in portfolio.buildings {
@@ -230,29 +231,29 @@ fn expect_every_job_worthwhile(plan: Plan, portfolio: Portfolio) {
 
 test "any plan keeps to the budgets, and would be worse without any one of its jobs" (seed: u32) {
   set_time_limit(120s)
-  portfolio = model.random_portfolio(seed, 4, 5)
+  portfolio = draw.random_portfolio(seed, 4, 5)
   expect_every_job_worthwhile(best_plan(portfolio), portfolio)
 }
 
 // The walk is short, so that `settle` is left with work to do.
 test "so does a hasty plan for up to thirty odd buildings" (
   seed: u32,
-  buildings: model.BuildingCount,
-  years: model.YearCount,
+  buildings: draw.BuildingCount,
+  years: draw.YearCount,
 ) {
   set_time_limit(120s)
-  var portfolio = model.odd_portfolio(seed, buildings, years)
-  if each(false, true) { portfolio = model.with_decisions(portfolio, seed) }
+  var portfolio = draw.odd_portfolio(seed, buildings, years)
+  if each(false, true) { portfolio = draw.with_decisions(portfolio, seed) }
   expect_every_job_worthwhile(search(portfolio, seed, Effort(5)), portfolio)
 }
 
 test "an approved plan that still fits is kept, unless that would leave more heating worn out" (
   seed: u32,
-  buildings: model.BuildingCount,
-  years: model.YearCount,
+  buildings: draw.BuildingCount,
+  years: draw.YearCount,
 ) {
   set_time_limit(120s)
-  var portfolio = model.odd_portfolio(seed, buildings, years)
+  var portfolio = draw.odd_portfolio(seed, buildings, years)
   approved = search(portfolio, seed, Effort(2))
   for at, edit building in portfolio.buildings {
     building.edit_value(each => { each.decisions.agreed = approved.forecasts[at].bookings() })
@@ -279,11 +280,11 @@ fn concerns_without(portfolio: Portfolio, is_dropped: fn(Int, Booking) -> Bool) 
 
 test "when vacant years or money are lost, no more agreed jobs change than would have to go" (
   seed: u32,
-  buildings: model.BuildingCount,
-  years: model.YearCount,
+  buildings: draw.BuildingCount,
+  years: draw.YearCount,
 ) {
   set_time_limit(120s)
-  var portfolio = model.odd_portfolio(seed, buildings, years), rng = random.new(seed)
+  var portfolio = draw.odd_portfolio(seed, buildings, years), rng = random.new(seed)
   (approved, loses_vacancy) = (search(portfolio, seed, Effort(2)), each(true, false))
   for at, edit building in portfolio.buildings {
     building.edit_value(each => {
