@@ -1,6 +1,6 @@
 import random
 import ./draw
-import ./estate { Estate, decision_headings, even_years }
+import ./estate { Estate, decision_headings, even_years, quoted }
 import ./model
 import ./samples { boiler, heat_pump, job_in, loft, school_estate, school_sheets, walls }
 import ./search { Effort, search }
@@ -218,8 +218,6 @@ fn expect_names_read_back(building: Str, measure: Str) {
   expect read_decisions(portfolio, "plan.csv", saved).0.buildings[0].decisions
     == Decisions { agreed: [job_in(0, loft)] }
 }
-
-fn quoted(name: Str) -> Text { "\"{name.replace("\"", "\"\"")}\"" }
 
 test "names that are awkward in a sheet read back" {
   name =

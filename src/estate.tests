@@ -33,3 +33,6 @@ fn sheet(headings: Str, rows: Str) -> Text {
 pub fn even_years(count: Size, budget: Int) -> Text {
   List.filled_by(count, at => "{2027 + at},{budget},").join("\n")
 }
+
+// A cell that holds this text, whatever commas, quotes or line breaks it has.
+pub fn quoted(text: Str) -> Text { "\"{text.replace("\"", "\"\"")}\"" }

@@ -198,6 +198,14 @@ test "no heating is left worn out if half of each budget could replace it all" {
   expect rank_by_model(search(portfolio, seed, Effort(200)), portfolio) is some((0, _, _, _, _))
 }
 
+// Makes the plan's jobs the agreed ones, in the buildings that pass a test.
+fn approve(edit portfolio: Portfolio, plan: Plan, is_included: fn(Building) -> Bool) {
+  for at, edit building in portfolio.buildings {
+    if not is_included(building.value) { continue }
+    building.edit_value(each => { each.decisions.agreed = plan.forecasts[at].bookings() })
+  }
+}
+
 // This is one search of the four, with the least effort that they ever have.
 test "sound houses never cost a hall its heating, even if their jobs were agreed" (
   seed: u32,
@@ -207,11 +215,8 @@ test "sound houses never cost a hall its heating, even if their jobs were agreed
   set_time_limit(120s)
   var portfolio = draw.crowded_portfolio(seed, halls, houses)
   if each(false, true) {
-    approved = search(portfolio, seed, Effort(2))
-    for at, edit building in portfolio.buildings {
-      if building.today.is_worn_out(portfolio.years.size - 1) { continue }
-      building.edit_value(house => { house.decisions.agreed = approved.forecasts[at].bookings() })
-    }
+    (approved, last_year) = (search(portfolio, seed, Effort(2)), portfolio.years.size - 1)
+    approve(edit portfolio, approved, building => not building.today.is_worn_out(last_year))
   }
 
   expect rank_by_model(search(portfolio, seed, Effort(2000)), portfolio) is some((0, _, _, _, _))
@@ -255,10 +260,7 @@ test "an approved plan that still fits is kept, unless that would leave more hea
   set_time_limit(120s)
   var portfolio = draw.odd_portfolio(seed, buildings, years)
   approved = search(portfolio, seed, Effort(2))
-  for at, edit building in portfolio.buildings {
-    building.edit_value(each => { each.decisions.agreed = approved.forecasts[at].bookings() })
-  }
-
+  approve(edit portfolio, approved, _ => true)
   for edit year in portfolio.years { year.budget += 100 }
 
   revised = search(portfolio, seed + 1, Effort(2))
@@ -285,15 +287,16 @@ test "when vacant years or money are lost, no more agreed jobs change than would
 ) {
   set_time_limit(120s)
   var portfolio = draw.odd_portfolio(seed, buildings, years), rng = random.new(seed)
-  (approved, loses_vacancy) = (search(portfolio, seed, Effort(2)), each(true, false))
-  for at, edit building in portfolio.buildings {
-    building.edit_value(each => {
-      each.decisions.agreed = approved.forecasts[at].bookings()
-      if loses_vacancy and rng.chance(0.5) { each.vacant_years = Set() }
-    })
-  }
-
-  if not loses_vacancy {
+  approved = search(portfolio, seed, Effort(2))
+  approve(edit portfolio, approved, _ => true)
+  loses_vacancy = each(true, false)
+  if loses_vacancy {
+    for edit building in portfolio.buildings {
+      if rng.chance(0.5) {
+        building.edit_value(each => { each.vacant_years = Set() })
+      }
+    }
+  } else {
     year = rng.below(years)
     portfolio.years[year].budget = Amount.units(approved.spent[year].units * 9 / 10)
   }

@@ -1,3 +1,4 @@
+import ./estate { quoted }
 import ./portfolio { Measure }
 import ./samples { school, school_sheets }
 
@@ -108,7 +109,7 @@ test "needs_vacancy is any spelling of yes or no, or else the message asks for o
   for spelling in yes_words + no_words + ["", "maybe", "1.0", "yes please", text] {
     word = spelling.trim().lower_ascii()
     for cell in [Text(spelling), " {spelling.upper_ascii()}\t"] {
-      sheets = with_cell(sheet, "needs_vacancy", "\"{cell.replace("\"", "\"\"")}\"")
+      sheets = with_cell(sheet, "needs_vacancy", quoted(cell))
       if yes_words.has(word) or no_words.has(word) {
         expect read_portfolio(sheets).buildings[0].value.needs_vacancy(measure)
           == yes_words.has(word)
@@ -149,7 +150,7 @@ fn loft_sheets(life: Lifetime, place: Place, heading: Str, cell: Str) -> Sheets 
     ("needs_vacancy", "no"),
   ]
 
-  columns.insert(place, (Text(heading), "\"{cell.replace("\"", "\"\"")}\""))
+  columns.insert(place, (Text(heading), quoted(cell)))
   (headings, cells) = (columns.map(column => column.0), columns.map(column => column.1))
   Sheets { ..school_sheets(), insulation: "{headings.join(",")}\n{cells.join(",")}" }
 }
