@@ -1,5 +1,7 @@
+import ./change { Change }
 import ./decisions { Decisions }
 import ./draw
+import ./explore { Reach }
 import ./model
 import ./portfolio { Amount, Building, Insulation, Measure }
 import ./samples {
@@ -118,15 +120,41 @@ test "an agreed job gives way to worn-out heating, but not to a target" {
   expect jobs_of(best_plan(portfolio)) == [(loft, 1)]
 }
 
-test "a large agreed job gets its money back from many small new ones" {
+// Year 1's money buys either the walls that are agreed for building 1, or all twenty lofts, which
+// save far more.
+fn walls_against_lofts() -> Portfolio {
   var building = Building { ..school(), heating: [] }
   (building.insulation[0].cost, building.insulation[1].cost) = (100, 2000)
   var buildings = List.filled(20, building)
-
-  // The first agreed job can't be kept, so the search doesn't start from the second.
-  buildings[0].decisions.agreed = [job_in(0, walls)]
   buildings[1].decisions.agreed = [job_in(1, walls)]
-  plan = search(portfolio_of(buildings, [0, 2000]), each(0..5), Effort(100))
+  portfolio_of(buildings, [0, 2000])
+}
+
+test "a large agreed job gets its money back from many small new ones" {
+  portfolio = walls_against_lofts()
+  var start = Plan(portfolio), rng = random.new(each(0..5))
+  for at in 0..20 {
+    _ = start.exchange(at, Change { building: at, book: job_in(1, loft) }.forecast(start))
+  }
+
+  expect start.spent == [0, 2000] and start.broken_agreements() == 1
+
+  // A whole search would give the walls their money before any loft had it, so this is one walk.
+  plan = explore(start, 100, each(Reach.all), edit rng)
+  expect jobs_of(plan, 1) == [(walls, 1)] and plan.score().job_count == 1
+}
+
+test "a large agreed job is kept when others can't be, whether or not the search starts from it" {
+  // Walls in year 0 have lost their vacant year. Two lofts then overspend it, even if one goes.
+  (lost, owners, jobs_at_start): (Measure, List<Size>, Int) =
+    each((walls, [0], 1), (loft, [0, 2], 0))
+  var portfolio = walls_against_lofts()
+  for at in owners {
+    portfolio.buildings[at].edit_value(each => { each.decisions.agreed = [job_in(0, lost)] })
+  }
+
+  expect starting_plan(portfolio).score().job_count == jobs_at_start
+  plan = search(portfolio, each(0..5), Effort(100))
   expect jobs_of(plan, 1) == [(walls, 1)] and plan.score().job_count == 1
 }
 
