@@ -116,7 +116,7 @@ fn read_decision(row: DecisionRow, building: Building, years: [Year]) -> Decisio
   match read_status(row) {
     :fixed => {
       year = read_year(row, years)
-      if building.needs_vacancy(measure) and not building.vacant_years.has(year) {
+      if not building.vacancy_allows(measure, year) {
         fail BadRow {
           message: "\"{row.measure}\" needs vacancy, but \"{row.building}\" is occupied that year",
         }

@@ -94,9 +94,9 @@ pub fn insulate(building: Building, index: Size, year: Size, before: Condition) 
     == (building.insulation[index].needs_vacancy and not building.vacant_years.has(year))
   claim never fails :too_small
 
-  offer = building.insulation[index]
-  if offer.needs_vacancy and not building.vacant_years.has(year) { fail Obstacle.occupied }
+  if not building.vacancy_allows(:insulation(index), year) { fail Obstacle.occupied }
 
+  offer = building.insulation[index]
   Job { work: :insulate(index), cost: offer.cost, before, after: after_insulating(before, offer) }
 }
 
@@ -113,9 +113,9 @@ pub fn install(building: Building, index: Size, year: Size, before: Condition) -
     building.heating[index].max_kw is some(max_kw) and not before.is_covered_by(max_kw)
   }
 
-  offer = building.heating[index]
-  if offer.needs_vacancy and not building.vacant_years.has(year) { fail Obstacle.occupied }
+  if not building.vacancy_allows(:heating(index), year) { fail Obstacle.occupied }
 
+  offer = building.heating[index]
   size_kw = before.size_kw()
   if offer.max_kw is some(max_kw) and size_kw > max_kw { fail Obstacle.too_small }
 

@@ -5,6 +5,7 @@ import ./decisions { Decisions, lives_overlap }
 import ./forecast { Forecast }
 import ./plan { Plan }
 import ./schedule { Booking }
+import ./portfolio
 
 // Rearranges one of the building's jobs, or less often books another.
 pub fn random_change(plan: Plan, building: Size, edit rng: Rng) -> Change {
@@ -96,12 +97,11 @@ fn insulated_to_fit(plan: Plan, change: Change, edit rng: Rng) -> Forecast? {
   for index in order {
     if schedule.insulation_years[index] is some(booked) and booked <= due { continue }
 
+    measure = portfolio.Measure.insulation(index)
     years = List
       .filled_by(due + 1, year => Size(year))
-      .filter(
-        year => building.vacant_years.has(year) or not building.insulation[index].needs_vacancy
-      )
-    schedule.book(Booking { measure: :insulation(index), year: rng.choice(years) else continue })
+      .filter(year => building.value.vacancy_allows(measure, year))
+    schedule.book(Booking { measure, year: rng.choice(years) else continue })
     return Forecast(building, copy schedule) catch _ { continue }
   }
 

@@ -142,3 +142,7 @@ pub fn Building.needs_vacancy(self, measure: Measure) -> Bool {
     :heating(index) => @heating[index].needs_vacancy
   }
 }
+
+pub fn Building.vacancy_allows(self, measure: Measure, year: Size) -> Bool {
+  not @needs_vacancy(measure) or @vacant_years.has(year)
+}

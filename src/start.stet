@@ -40,10 +40,8 @@ pub fn remaining_plan(portfolio: Portfolio, dropped: (Size, Booking)?) -> Plan {
 
   var plan = Plan(portfolio)
   for at, building in portfolio.buildings {
-    jobs = building.decisions.jobs().filter(
-      job => dropped != (at, job)
-        and (building.vacant_years.has(job.year) or not building.value.needs_vacancy(job.measure))
-    )
+    jobs = building.decisions.jobs()
+      .filter(job => dropped != (at, job) and building.value.vacancy_allows(job.measure, job.year))
     schedule = Schedule.of(building.value, portfolio.years.size, jobs)
     _ = plan.exchange(at, Forecast(building, schedule))
   }
