@@ -15,21 +15,21 @@ type Decision = fixed(Booking) | agreed(Booking) | ruled_out(Measure) | done(Mea
 
 fn Decision.measure(self) -> Measure {
   match self {
-    :fixed(job) | :agreed(job) => job.measure
+    :fixed(booking) | :agreed(booking) => booking.measure
     :ruled_out(measure) | :done(measure) => measure
   }
 }
 
 fn Decision.year(self) -> Size? {
   match self {
-    :fixed(job) | :agreed(job) => job.year
+    :fixed(booking) | :agreed(booking) => booking.year
     :ruled_out(_) | :done(_) => none
   }
 }
 
 fn Decision.row_key(self, building: Size) -> RowKey {
   match self {
-    :fixed(job) | :agreed(job) => :booked(building, job)
+    :fixed(booking) | :agreed(booking) => :booked(building, booking)
     :ruled_out(measure) | :done(measure) => :unbooked(building, measure)
   }
 }
@@ -42,7 +42,7 @@ data Contents {
 }
 
 // Some mistakes only show once every row has been read, so these keep their lines.
-data FixedRow { line: Int, building: Size, job: Booking }
+data FixedRow { line: Int, building: Size, booking: Booking }
 
 // The portfolio, with the decisions that the text of this file makes about it, and the rest of what
 // the file holds.
@@ -84,7 +84,7 @@ fn read_rows(portfolio: Portfolio, file: Str, text: Str) -> Contents {
     decision = read_decision(row, portfolio.buildings[at].value, portfolio.years)
     add_decision(edit decisions[at], decision, row)
     record.own_cells[decision.row_key(at)] = own_cells
-    if decision is :fixed(job) { fixed_rows.push(FixedRow { line, building: at, job }) }
+    if decision is :fixed(booking) { fixed_rows.push(FixedRow { line, building: at, booking }) }
   })
 
   record.own_headings = own_headings
@@ -148,22 +148,22 @@ fn read_year(row: DecisionRow, years: [Year]) -> Size {
 // Heating may be bought in several years, but any other second row for a measure is a mistake.
 fn add_decision(edit decisions: Decisions, decision: Decision, row: DecisionRow) {
   (measure, year) = (decision.measure(), decision.year())
-  earlier = decisions.jobs()
+  earlier = decisions.bookings()
   may_repeat = measure is :heating(_) and year is not none
   if decisions.ruled_out.has(measure)
       or decisions.done.has(measure)
-      or (not may_repeat and earlier.any(job => job.measure == measure)) {
+      or (not may_repeat and earlier.any(booking => booking.measure == measure)) {
     fail BadRow { message: "\"{row.measure}\" is listed twice for \"{row.building}\"" }
   }
 
   if measure is :heating(_)
-      and earlier.any(job => job.measure is :heating(_) and job.year == year) {
+      and earlier.any(booking => booking.measure is :heating(_) and booking.year == year) {
     fail BadRow { message: "\"{row.building}\" already has a heating job in this year" }
   }
 
   match decision {
-    :fixed(job) => decisions.fixed.push(job)
-    :agreed(job) => decisions.agreed.push(job)
+    :fixed(booking) => decisions.fixed.push(booking)
+    :agreed(booking) => decisions.agreed.push(booking)
     :ruled_out(_) => decisions.ruled_out.push(measure)
     :done(_) => decisions.done.push(measure)
   }
@@ -172,8 +172,8 @@ fn add_decision(edit decisions: Decisions, decision: Decision, row: DecisionRow)
 fn check_sizes(undecided: Portfolio, decisions: [Decisions], file: Str, rows: [FixedRow]) {
   for row in rows {
     building = undecided.buildings[row.building]
-    if is_too_small(row.job, building, decisions[row.building].fixed, undecided.years.size) {
-      name = building.value.name_of(row.job.measure)
+    if is_too_small(row.booking, building, decisions[row.building].fixed, undecided.years.size) {
+      name = building.value.name_of(row.booking.measure)
       fail Mistake {
         file,
         line: row.line,
@@ -185,9 +185,14 @@ fn check_sizes(undecided: Portfolio, decisions: [Decisions], file: Str, rows: [F
 }
 
 // Tries the job after the fixed insulation alone, since any other may be moved or dropped.
-fn is_too_small(job: Booking, undecided: Frozen<Building>, fixed: [Booking], years: Size) -> Bool {
-  jobs = fixed.filter(other => other.measure is :insulation(_)) + [job]
-  _ = Forecast(undecided, Schedule.of(undecided.value, years, jobs)) catch obstacle {
+fn is_too_small(
+  booking: Booking,
+  undecided: Frozen<Building>,
+  fixed: [Booking],
+  years: Size,
+) -> Bool {
+  bookings = fixed.filter(other => other.measure is :insulation(_)) + [booking]
+  _ = Forecast(undecided, Schedule.of(undecided.value, years, bookings)) catch obstacle {
     return obstacle is :too_small
   }
 
@@ -207,7 +212,7 @@ fn check_budgets(fixed_only: Plan, file: Str, rows: [FixedRow]) {
   claim succeeds == fixed_only.is_within_budget()
 
   at = fixed_only.overspent_year() else return
-  last = rows.last_where(row => row.job.year == at) else panic("an overspent year has a job")
+  last = rows.last_where(row => row.booking.year == at) else panic("an overspent year has a job")
   year = fixed_only.years[at]
   excess = fixed_only.spent[at] - year.budget
   fail Mistake {
@@ -257,12 +262,15 @@ fn row_for(year: CalendarYear?, building: Building, measure: Measure, status: St
 
 // This is none for a job that's kept or new. The years that a measure lost are paired with those
 // that it gained, earliest with earliest.
-fn moved_from(job: Booking, forecast: Forecast) -> Size? {
-  (was, now) = (forecast.building.decisions.jobs(), forecast.bookings())
-  position = try years_not_in(now, was, job.measure).find(job.year)
-  years_not_in(was, now, job.measure).get(position)
+fn moved_from(booking: Booking, forecast: Forecast) -> Size? {
+  (was, now) = (forecast.building.decisions.bookings(), forecast.bookings())
+  position = try years_not_in(now, was, booking.measure).find(booking.year)
+  years_not_in(was, now, booking.measure).get(position)
 }
 
-fn years_not_in(jobs: [Booking], others: [Booking], measure: Measure) -> List<Size> {
-  jobs.filter(job => job.measure == measure and not others.has(job)).map(job => job.year).sorted()
+fn years_not_in(bookings: [Booking], others: [Booking], measure: Measure) -> List<Size> {
+  bookings
+    .filter(booking => booking.measure == measure and not others.has(booking))
+    .map(booking => booking.year)
+    .sorted()
 }

@@ -9,29 +9,31 @@ pub data Decisions {
   done: List<Measure> = [],  // Past insulation, whose saving is already in today's demand.
 }
 
-pub fn Decisions.jobs(self) -> List<Booking> { @fixed + @agreed }
+pub fn Decisions.bookings(self) -> List<Booking> { @fixed + @agreed }
 
-pub fn Decisions.has_job(self, job: Booking) -> Bool { @fixed.has(job) or @agreed.has(job) }
+pub fn Decisions.has_booking(self, booking: Booking) -> Bool {
+  @fixed.has(booking) or @agreed.has(booking)
+}
 
 // How many agreed jobs the schedule moves or drops.
 pub fn Decisions.broken_by(self, schedule: Schedule) -> Size {
-  @agreed.count(job => not schedule.has(job.measure, job.year))
+  @agreed.count(booking => not schedule.has(booking.measure, booking.year))
 }
 
 // Heating that's installed by this job hasn't worn out by that year.
-pub spec fn is_in_service(job: Booking, building: Building, year: Int) -> Bool {
-  job.measure is :heating(index)
+pub spec fn is_in_service(booking: Booking, building: Building, year: Int) -> Bool {
+  booking.measure is :heating(index)
     and building.heating.get(index) is some(offer)
-    and job.year <= year < job.year + offer.life_years
+    and booking.year <= year < booking.year + offer.life_years
 }
 
 pub spec fn is_as_decided(schedule: Schedule, building: Building) -> Bool {
   decisions = building.decisions
-  (every job in decisions.fixed { schedule.has(job.measure, job.year) })
+  (every booking in decisions.fixed { schedule.has(booking.measure, booking.year) })
     and (every measure in decisions.ruled_out { not schedule.has_in_any_year(measure) })
     and (every measure in decisions.done { not schedule.has_in_any_year(measure) })
     and every kept: Booking {
-      if decisions.has_job(kept) and schedule.has(kept.measure, kept.year) {
+      if decisions.has_booking(kept) and schedule.has(kept.measure, kept.year) {
         has_its_life_to_itself(kept, schedule, building)
       }
     }
@@ -42,7 +44,7 @@ pub spec fn is_as_decided(schedule: Schedule, building: Building) -> Bool {
 pub spec fn has_its_life_to_itself(kept: Booking, schedule: Schedule, building: Building) -> Bool {
   every other: Booking {
     later = max(kept.year, other.year)
-    if schedule.has(other.measure, other.year) and not building.decisions.has_job(other) {
+    if schedule.has(other.measure, other.year) and not building.decisions.has_booking(other) {
       not (is_in_service(kept, building, later) and is_in_service(other, building, later))
     }
   }
@@ -52,32 +54,37 @@ pub fn respects_decisions(schedule: Schedule, building: Building) -> Bool {
   claim result == is_as_decided(schedule, building)
 
   decisions = building.decisions
-  decisions.fixed.all(job => schedule.has(job.measure, job.year))
+  decisions.fixed.all(booking => schedule.has(booking.measure, booking.year))
     and not decisions.ruled_out.any(measure => schedule.has_in_any_year(measure))
     and not decisions.done.any(measure => schedule.has_in_any_year(measure))
-    and not decisions.fixed.any(job => is_overlapped(job, schedule, building))
-    and not decisions.agreed.any(job => is_overlapped(job, schedule, building))
+    and not decisions.fixed.any(booking => is_overlapped(booking, schedule, building))
+    and not decisions.agreed.any(booking => is_overlapped(booking, schedule, building))
 }
 
 // The job is heating that the schedule keeps, and new or moved heating would share a year of its
 // life.
-fn is_overlapped(job: Booking, schedule: Schedule, building: Building) -> Bool {
+fn is_overlapped(booking: Booking, schedule: Schedule, building: Building) -> Bool {
   claim result
-    == (schedule.has(job.measure, job.year) and not has_its_life_to_itself(job, schedule, building))
+    == (schedule.has(booking.measure, booking.year)
+      and not has_its_life_to_itself(booking, schedule, building))
 
-  if job.measure is :insulation(_) or not schedule.has(job.measure, job.year) { return false }
+  if booking.measure is :insulation(_) or not schedule.has(booking.measure, booking.year) {
+    return false
+  }
 
   for year, booked in schedule.heating_by_year {
     other = Booking { measure: :heating(booked else continue), year }
-    if lives_overlap(job, other, building) and not building.decisions.has_job(other) { return true }
+    if lives_overlap(booking, other, building) and not building.decisions.has_booking(other) {
+      return true
+    }
   }
 
   false
 }
 
 // Both jobs are heating, and neither is worn out by the time that the other is installed.
-pub fn lives_overlap(job: Booking, other: Booking, building: Building) -> Bool {
-  (:heating(index), :heating(other_index)) = (job.measure, other.measure) else return false
-  other.year < job.year + building.heating[index].life_years
-    and job.year < other.year + building.heating[other_index].life_years
+pub fn lives_overlap(booking: Booking, other: Booking, building: Building) -> Bool {
+  (:heating(index), :heating(other_index)) = (booking.measure, other.measure) else return false
+  other.year < booking.year + building.heating[index].life_years
+    and booking.year < other.year + building.heating[other_index].life_years
 }

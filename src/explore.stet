@@ -3,7 +3,7 @@
 // It only compares scores, so it needs no exchange rate between worn-out years, kWh and money.
 import random { Rng }
 import ./change { Change }
-import ./moves { eviction, forecast_after, jobs_in, random_change, restoration }
+import ./moves { bookings_in, eviction, forecast_after, random_change, restoration }
 import ./plan { Plan }
 import ./schedule { Booking }
 import ./score { Score }
@@ -86,14 +86,15 @@ fn restore_agreed_job(edit plan: Plan, edit rng: Rng) -> Step {
   claim plan.has_portfolio_of(old plan) and result.can_be_undone_in(plan)
 
   var step = Step()
-  (owner, job) = rng.choice(unkept_bookings(plan)) else panic("a broken agreement has a job")
-  restored = forecast_after(plan, restoration(plan, owner, job), edit rng) else return step
+  (owner, booking) = rng.choice(unkept_bookings(plan)) else panic("a broken agreement has a job")
+  restored = forecast_after(plan, restoration(plan, owner, booking), edit rng) else return step
   step.apply(edit plan, owner, restored)
 
-  var rivals = jobs_in(plan, job.year, (decisions, other) => not decisions.has_job(other))
+  var rivals =
+    bookings_in(plan, booking.year, (decisions, other) => not decisions.has_booking(other))
   rng.shuffle(edit rivals)
   for (building, cancel) in rivals {
-    if plan.spent[job.year] <= plan.years[job.year].budget { break }
+    if plan.spent[booking.year] <= plan.years[booking.year].budget { break }
 
     without = Change { building, cancel }.forecast(plan) catch _ { continue }
     if without.score.worn_out_years > plan.forecasts[building].score.worn_out_years { continue }
@@ -105,12 +106,12 @@ fn restore_agreed_job(edit plan: Plan, edit rng: Rng) -> Step {
 
 // The agreed jobs that the plan moves or drops, each with its building.
 fn unkept_bookings(plan: Plan) -> List<(Size, Booking)> {
-  var jobs = List<(Size, Booking)>()
+  var bookings = List<(Size, Booking)>()
   for at, forecast in plan.forecasts {
-    for job in forecast.building.decisions.agreed {
-      if not forecast.schedule.has(job.measure, job.year) { jobs.push((at, job)) }
+    for booking in forecast.building.decisions.agreed {
+      if not forecast.schedule.has(booking.measure, booking.year) { bookings.push((at, booking)) }
     }
   }
 
-  jobs
+  bookings
 }

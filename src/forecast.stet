@@ -137,7 +137,7 @@ pub type Forecast {
   claim every year, stage in @stages { stage.omits_nothing(@schedule, year) }
   claim is_as_decided(@schedule, @building.value)
   claim @score.broken_agreements
-    == @building.decisions.agreed.count(job => not @schedule.has(job.measure, job.year))
+    == @building.decisions.agreed.count(booking => not @schedule.has(booking.measure, booking.year))
   claim @stages.size == @schedule.heating_by_year.size
   claim is_score_of(@score, @stages, @building.value, @schedule)
 
@@ -222,26 +222,26 @@ pub proof fn no_insulation_is_done_twice(forecast: Forecast, year: Size, other_y
   }
 }
 
-pub proof fn every_booked_job_is_done(forecast: Forecast, job: Booking) {
-  require job.year < forecast.stages.size
-  claim forecast.has(job) == forecast.schedule.has(job.measure, job.year)
+pub proof fn every_booked_job_is_done(forecast: Forecast, booking: Booking) {
+  require booking.year < forecast.stages.size
+  claim forecast.has(booking) == forecast.schedule.has(booking.measure, booking.year)
 }
 
-pub proof fn every_fixed_job_is_done(forecast: Forecast, job: Booking) {
-  require forecast.building.decisions.fixed.has(job), job.year < forecast.stages.size
-  claim forecast.has(job)
+pub proof fn every_fixed_job_is_done(forecast: Forecast, booking: Booking) {
+  require forecast.building.decisions.fixed.has(booking), booking.year < forecast.stages.size
+  claim forecast.has(booking)
 
-  every_booked_job_is_done(forecast, job)
+  every_booked_job_is_done(forecast, booking)
 }
 
-pub proof fn nothing_ruled_out_is_done(forecast: Forecast, job: Booking) {
-  require forecast.building.decisions.ruled_out.has(job.measure)
-  claim not forecast.has(job)
+pub proof fn nothing_ruled_out_is_done(forecast: Forecast, booking: Booking) {
+  require forecast.building.decisions.ruled_out.has(booking.measure)
+  claim not forecast.has(booking)
 }
 
-pub proof fn past_insulation_is_not_done_again(forecast: Forecast, job: Booking) {
-  require forecast.building.decisions.done.has(job.measure)
-  claim not forecast.has(job)
+pub proof fn past_insulation_is_not_done_again(forecast: Forecast, booking: Booking) {
+  require forecast.building.decisions.done.has(booking.measure)
+  claim not forecast.has(booking)
 }
 
 pub proof fn new_heating_never_overlaps_what_is_kept(
@@ -252,8 +252,8 @@ pub proof fn new_heating_never_overlaps_what_is_kept(
 ) {
   spec building = forecast.building.value
 
-  require forecast.has(kept) and building.decisions.has_job(kept)
-  require forecast.has(new) and not building.decisions.has_job(new)
+  require forecast.has(kept) and building.decisions.has_booking(kept)
+  require forecast.has(new) and not building.decisions.has_booking(new)
 
   claim not (is_in_service(kept, building, year) and is_in_service(new, building, year))
 }

@@ -19,9 +19,9 @@ pub fn random_change(plan: Plan, building: Size, edit rng: Rng) -> Change {
 // Rearranges one of an overspent year's jobs. The fixed ones fit by themselves, and other jobs can
 // only make them cheaper, so there's one that isn't fixed.
 pub fn eviction(plan: Plan, year: Size, edit rng: Rng) -> Change {
-  jobs = jobs_in(plan, year, (decisions, job) => not decisions.fixed.has(job))
-  (building, job) = rng.choice(jobs) else panic("an overspent year has a job that can move")
-  rearrangement(plan, building, job, edit rng)
+  bookings = bookings_in(plan, year, (decisions, booking) => not decisions.fixed.has(booking))
+  (building, booking) = rng.choice(bookings) else panic("an overspent year has a job that can move")
+  rearrangement(plan, building, booking, edit rng)
 }
 
 // Drops a job, puts another in its place, or moves it to a nearby year or to any year.
@@ -44,31 +44,31 @@ fn random_booking(plan: Plan, building: Size, year: Size, edit rng: Rng) -> Book
 }
 
 // Books an agreed job in its year, in place of any new heating that would overlap it.
-pub fn restoration(plan: Plan, owner: Size, job: Booking) -> Change {
+pub fn restoration(plan: Plan, owner: Size, booking: Booking) -> Change {
   now = plan.forecasts[owner]
   substitute = now.bookings().first_where(
-    other => lives_overlap(job, other, now.building.value)
-      and not now.building.decisions.has_job(other)
+    other => lives_overlap(booking, other, now.building.value)
+      and not now.building.decisions.has_booking(other)
   )
-  Change { building: owner, cancel: substitute, book: job }
+  Change { building: owner, cancel: substitute, book: booking }
 }
 
 // The year's jobs that pass a test, each with its building.
-pub fn jobs_in(
+pub fn bookings_in(
   plan: Plan,
   year: Size,
   is_wanted: fn(Decisions, Booking) -> Bool,
 ) -> List<(Size, Booking)> {
-  var jobs = List<(Size, Booking)>()
-  jobs.reserve(plan.forecasts.size)
+  var bookings = List<(Size, Booking)>()
+  bookings.reserve(plan.forecasts.size)
   for at, forecast in plan.forecasts {
     for job in forecast.stages[year].jobs {
       booking = Booking { measure: job.measure(), year }
-      if is_wanted(forecast.building.decisions, booking) { jobs.push((at, booking)) }
+      if is_wanted(forecast.building.decisions, booking) { bookings.push((at, booking)) }
     }
   }
 
-  jobs
+  bookings
 }
 
 // The building's forecast after the change, or none if it can't be carried out.

@@ -53,7 +53,9 @@ pub spec fn Plan.first_concerns(self) -> (Int, Int) {
 
 pub spec fn Plan.keeps_agreed_jobs(self) -> Bool {
   every forecast in @forecasts {
-    every job in forecast.building.decisions.agreed { forecast.schedule.has(job.measure, job.year) }
+    every booking in forecast.building.decisions.agreed {
+      forecast.schedule.has(booking.measure, booking.year)
+    }
   }
 }
 

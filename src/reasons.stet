@@ -225,10 +225,10 @@ fn omission_of(edit plan: Plan, building: Size, book: Booking) -> Omission {
 
 // What would stop this heating even with no decisions. Heating doesn't change the demand, so the
 // end of its year has the demand that it would be sized for.
-fn obstacle_to_installing(forecast: Forecast, job: Booking) -> Obstacle? {
-  :heating(index) = job.measure else return none
-  condition = forecast.stages[job.year].end
-  _ = install(forecast.building.value, index, job.year, condition) catch obstacle {
+fn obstacle_to_installing(forecast: Forecast, booking: Booking) -> Obstacle? {
+  :heating(index) = booking.measure else return none
+  condition = forecast.stages[booking.year].end
+  _ = install(forecast.building.value, index, booking.year, condition) catch obstacle {
     return obstacle
   }
 

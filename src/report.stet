@@ -44,7 +44,7 @@ fn changes_section(plan: Plan) -> Text {
   for forecast in plan.forecasts {
     building = forecast.building.value
     for measure in building.measures() {
-      was = years_of(measure, building.decisions.jobs(), plan.years)
+      was = years_of(measure, building.decisions.bookings(), plan.years)
       now = years_of(measure, forecast.bookings(), plan.years)
       if was != now {
         rows.push([building.name, building.name_of(measure), was, now])
@@ -59,8 +59,11 @@ fn changes_section(plan: Plan) -> Text {
   )
 }
 
-fn years_of(measure: Measure, jobs: [Booking], years: [Year]) -> Text {
-  numbers = jobs.filter(job => job.measure == measure).map(job => years[job.year].number).sorted()
+fn years_of(measure: Measure, bookings: [Booking], years: [Year]) -> Text {
+  numbers = bookings
+    .filter(booking => booking.measure == measure)
+    .map(booking => years[booking.year].number)
+    .sorted()
   if numbers.is_empty() { "none" } else { numbers.map(number => "{number}").join(" ") }
 }
 

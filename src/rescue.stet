@@ -118,8 +118,8 @@ fn step_that_may_overspend(edit plan: Plan, building: Size, aim: Aim, edit rng: 
   agreed = plan.forecasts[building].building.decisions.agreed
   if aim is :heating_and_agreed_jobs
       and rng.chance(restoration_chance)
-      and rng.choice(agreed) is some(job) {
-    change = restoration(plan, building, job)
+      and rng.choice(agreed) is some(booking) {
+    change = restoration(plan, building, booking)
   }
 
   freed_year = change.cancel?.year
@@ -130,8 +130,8 @@ fn step_that_may_overspend(edit plan: Plan, building: Size, aim: Aim, edit rng: 
     if plan.spent[year] <= plan.years[year].budget or rng.chance(overspending_chance) { break }
 
     change = eviction(plan, year, edit rng)
-    if (freed_year, change.cancel) is (some(to), some(job)) and rng.chance(swap_chance) {
-      change.book = Booking { ..job, year: to }
+    if (freed_year, change.cancel) is (some(to), some(booking)) and rng.chance(swap_chance) {
+      change.book = Booking { ..booking, year: to }
     }
   }
 

@@ -1,6 +1,7 @@
 // The choice of a year for some of one building's measures.
 import ./portfolio { Building, Measure }
 
+// A job as it's scheduled. Once a forecast has worked out its cost and effect, it's a Job.
 pub data Booking { measure: Measure, year: Size }
 
 pub spec fn displaces(booking: Booking, other: Booking) -> Bool {
@@ -40,11 +41,11 @@ pub fn Schedule.of(building: Building, year_count: Size, bookings: [Booking]) ->
 
 // It has no jobs but these, and all of them if it can.
 pub spec fn Schedule.is_of(self, bookings: [Booking]) -> Bool {
-  (every job: Booking {
-    if @has(job.measure, job.year) { bookings.has(job) }
+  (every booking: Booking {
+    if @has(booking.measure, booking.year) { bookings.has(booking) }
   })
     and if are_compatible(bookings) {
-      every job in bookings { @has(job.measure, job.year) }
+      every booking in bookings { @has(booking.measure, booking.year) }
     } else {
       true
     }

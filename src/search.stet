@@ -114,7 +114,7 @@ pub proof fn agreed_jobs_that_fit_are_kept(portfolio: Portfolio) {
   }
 
   require every building in portfolio.buildings {
-    every job in building.decisions.agreed { not lacks_vacancy(job, building.value) }
+    every booking in building.decisions.agreed { not lacks_vacancy(booking, building.value) }
   }
 
   claim if remaining_plan(portfolio, none) returns remaining and remaining.is_within_budget() {

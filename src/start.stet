@@ -14,7 +14,9 @@ pub fn starting_plan(portfolio: Portfolio) -> Plan {
   var best = Plan(portfolio)
   prefer_remaining(edit best, portfolio, none)
   for at, building in portfolio.buildings {
-    for job in building.decisions.agreed { prefer_remaining(edit best, portfolio, (at, job)) }
+    for booking in building.decisions.agreed {
+      prefer_remaining(edit best, portfolio, (at, booking))
+    }
   }
 
   best
@@ -35,33 +37,42 @@ fn prefer_remaining(edit best: Plan, portfolio: Portfolio, dropped: (Size, Booki
 pub fn remaining_plan(portfolio: Portfolio, dropped: (Size, Booking)?) -> Plan {
   claim if succeeds { result.is_for(portfolio) }
   claim if succeeds {
-    every at, forecast in result.forecasts { has_just_the_jobs_left(forecast, at, dropped) }
+    every at, forecast in result.forecasts {
+      has_just_the_remaining_bookings(forecast, at, dropped)
+    }
   }
 
   var plan = Plan(portfolio)
   for at, building in portfolio.buildings {
-    jobs = building.decisions.jobs()
-      .filter(job => dropped != (at, job) and building.value.vacancy_allows(job.measure, job.year))
-    schedule = Schedule.of(building.value, portfolio.years.size, jobs)
+    bookings = building.decisions.bookings().filter(
+      booking => dropped != (at, booking)
+        and building.value.vacancy_allows(booking.measure, booking.year)
+    )
+    schedule = Schedule.of(building.value, portfolio.years.size, bookings)
     _ = plan.exchange(at, Forecast(building, schedule))
   }
 
   plan
 }
 
-pub spec fn lacks_vacancy(job: Booking, building: Building) -> Bool {
-  not building.vacant_years.has(job.year) and match job.measure {
+pub spec fn lacks_vacancy(booking: Booking, building: Building) -> Bool {
+  not building.vacant_years.has(booking.year) and match booking.measure {
     :insulation(index) => building.insulation.get(index) is some(offer) and offer.needs_vacancy
     :heating(index) => building.heating.get(index) is some(offer) and offer.needs_vacancy
   }
 }
 
-spec fn has_just_the_jobs_left(forecast: Forecast, at: Size, dropped: (Size, Booking)?) -> Bool {
+spec fn has_just_the_remaining_bookings(
+  forecast: Forecast,
+  at: Size,
+  dropped: (Size, Booking)?,
+) -> Bool {
   building = forecast.building.value
-  every job: Booking {
-    is_left =
-      building.decisions.has_job(job) and not lacks_vacancy(job, building) and dropped != (at, job)
-    if forecast.schedule.has(job.measure, job.year) {
+  every booking: Booking {
+    is_left = building.decisions.has_booking(booking)
+      and not lacks_vacancy(booking, building)
+      and dropped != (at, booking)
+    if forecast.schedule.has(booking.measure, booking.year) {
       is_left
     } else {
       not is_left or not are_compatible(building.decisions.fixed + building.decisions.agreed)
@@ -85,6 +96,8 @@ spec fn is_no_worse_than_dropping(
 
 pub spec fn keeps_what_fits(plan: Plan, portfolio: Portfolio) -> Bool {
   is_no_worse_than_dropping(plan, portfolio, none) and every at, building in portfolio.buildings {
-    every job in building.decisions.agreed { is_no_worse_than_dropping(plan, portfolio, (at, job)) }
+    every booking in building.decisions.agreed {
+      is_no_worse_than_dropping(plan, portfolio, (at, booking))
+    }
   }
 }
