@@ -2,7 +2,7 @@ import random
 import ./draw
 import ./estate { Estate, decision_headings, even_years, quoted }
 import ./model
-import ./samples { boiler, heat_pump, job_in, loft, school_estate, school_sheets, walls }
+import ./samples { boiler, booking_in, heat_pump, loft, school_estate, school_sheets, walls }
 import ./search { Effort, search }
 import ./sheets { read_portfolio }
 
@@ -23,8 +23,11 @@ test "each status reaches its list, whatever a spreadsheet's habits" {
     (",School,Loft,never", " ,School,Loft,NEVER\n,,,\n"),
   )
 
-  expect school_after(text.replace(from, to))
-    == Decisions { fixed: [job_in(2, boiler)], agreed: [job_in(0, walls)], ruled_out: [loft] }
+  expect school_after(text.replace(from, to)) == Decisions {
+    fixed: [booking_in(2, boiler)],
+    agreed: [booking_in(0, walls)],
+    ruled_out: [loft],
+  }
 }
 
 test "there may be no decisions, but there has to be a heading" {
@@ -34,8 +37,10 @@ test "there may be no decisions, but there has to be a heading" {
 
 test "heating may be bought in several years, and agreed heating needn't fit" {
   rows = "2027,School,Boiler,fixed\n2028,School,Heat pump,agreed\n2029,School,Boiler,agreed"
-  expect school_after("{decision_headings}\n{rows}")
-    == Decisions { fixed: [job_in(0, boiler)], agreed: [job_in(1, heat_pump), job_in(2, boiler)] }
+  expect school_after("{decision_headings}\n{rows}") == Decisions {
+    fixed: [booking_in(0, boiler)],
+    agreed: [booking_in(1, heat_pump), booking_in(2, boiler)],
+  }
 }
 
 // The rows are all for the school, and are written as "year,measure,status" with ; between them.
@@ -103,7 +108,7 @@ test "a past job needs no money, vacancy or size, and only past insulation holds
   rest = "2027,School,Boiler,agreed\n,School,Heat pump,never"
   rows = each("{past}\n{rest}", "{rest}\n{past}")
   expect school_after("{decision_headings}\n{rows}", "2027,0,")
-    == Decisions { agreed: [job_in(0, boiler)], ruled_out: [heat_pump], done: [walls] }
+    == Decisions { agreed: [booking_in(0, boiler)], ruled_out: [heat_pump], done: [walls] }
 }
 
 test "a building has to be in the estate" {
@@ -127,26 +132,27 @@ test "the first year that the fixed jobs overspend by themselves is refused" {
 
 test "fixed jobs are refused just when the model can't do them within budget" (seed: u32) {
   portfolio = draw.odd_portfolio(seed, 2, 4)
-  var rng = random.new(seed), text: Text = decision_headings, jobs = List<List<(Measure, Size)>>()
+  var rng = random.new(seed), text: Text = decision_headings, bookings = List<List<Booking>>()
   for building in portfolio.buildings {
-    var measures = building.value.measures(), fixed = List<(Measure, Size)>()
+    var measures = building.value.measures(), fixed = List<Booking>()
     rng.shuffle(edit measures)
     for measure in measures.first_items(rng.between(0, 3)) {
       year = rng.below(4)
-      if measure is :heating(_) and fixed.any(job => job.0 is :heating(_) and job.1 == year) {
+      if measure is :heating(_)
+          and fixed.any(booking => booking.measure is :heating(_) and booking.year == year) {
         continue
       }
 
-      fixed.push((measure, year))
+      fixed.push(Booking { measure, year })
       text += "\n{2027 + year},{building.name},{building.value.name_of(measure)},fixed"
     }
 
-    jobs.push(fixed)
+    bookings.push(fixed)
   }
 
-  if model.can_afford(portfolio, jobs) {
-    expect model.jobs_from(read_decisions(portfolio, "plan.csv", text).0, each => each.fixed)
-      == jobs
+  if model.can_afford(portfolio, bookings) {
+    expect model.bookings_from(read_decisions(portfolio, "plan.csv", text).0, each => each.fixed)
+      == bookings
   } else {
     expect read_decisions(portfolio, "plan.csv", text) fails Mistake { .. }
   }
@@ -163,8 +169,8 @@ test "a saved plan reads back as its jobs, with what was fixed and ruled out" (
   (saved, _) = read_decisions(portfolio, "plan.csv", write_decisions(Record {}, plan))
   for at, forecast in plan.forecasts {
     (was, now) = (forecast.building.decisions, saved.buildings[at].decisions)
-    expect now.fixed.size == was.fixed.size and was.fixed.all(job => now.fixed.has(job))
-    expect now.agreed == forecast.bookings().filter(job => not was.fixed.has(job))
+    expect now.fixed.size == was.fixed.size and was.fixed.all(booking => now.fixed.has(booking))
+    expect now.agreed == forecast.bookings().filter(booking => not was.fixed.has(booking))
     expect now.ruled_out
       == forecast.building.value.measures().filter(each => was.ruled_out.has(each))
   }
@@ -216,7 +222,7 @@ fn expect_names_read_back(building: Str, measure: Str) {
   spelled = portfolio.buildings[0].value
   expect csv.rows(saved, ',')[1] == ["2027", spelled.name, spelled.insulation[0].name, "agreed"]
   expect read_decisions(portfolio, "plan.csv", saved).0.buildings[0].decisions
-    == Decisions { agreed: [job_in(0, loft)] }
+    == Decisions { agreed: [booking_in(0, loft)] }
 }
 
 test "names that are awkward in a sheet read back" {
@@ -244,10 +250,11 @@ test "a measure's lost years are paired with its gained ones, earliest with earl
   rows = "2031,School,Boiler,agreed,C\n2027,School,Boiler,agreed,A\n2029,School,Boiler,agreed,B"
   (decided, record) =
     read_decisions(read_portfolio(sheets), "plan.csv", "{decision_headings},contract\n{rows}")
-  jobs = planned.words().map(year => job_in((year.to_int() else panic("a year")) - 2027, boiler))
+  bookings =
+    planned.words().map(year => booking_in((year.to_int() else panic("a year")) - 2027, boiler))
   var plan = Plan(decided)
   school = decided.buildings[0]
-  _ = plan.exchange(0, Forecast(school, Schedule.of(school.value, 6, jobs)))
+  _ = plan.exchange(0, Forecast(school, Schedule.of(school.value, 6, bookings)))
   saved = csv.rows(write_decisions(record, plan), ',')
   expect saved[1..].map(row => row[4]).join(",") == contracts
 }

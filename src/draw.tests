@@ -1,10 +1,9 @@
 // Draws portfolios from a seed. The model checks those that are meant to have a good plan.
 import random { Rng }
 import ./decisions { Decisions }
-import ./model { can_afford, decided_jobs, jobs_from, outcome_of, rank, total_of }
+import ./model { bookings_from, can_afford, decided_bookings, outcome_of, rank, total_of }
 import ./portfolio {
-  Building, Condition, Equipment, Heating, Insulation, Kw, Measure, Money, Percent, Portfolio, Rate,
-  Year,
+  Building, Condition, Equipment, Heating, Insulation, Kw, Money, Percent, Portfolio, Rate, Year,
 }
 import ./schedule { Booking }
 
@@ -103,7 +102,7 @@ pub fn odd_portfolio(seed: Int, building_count: Size, year_count: Size) -> Portf
 
 // A building, and jobs that replace its heating in time. The heating on offer is only just large
 // enough after that insulation, little of which pays.
-fn building_with_small_heating(edit rng: Rng, years: Size) -> (Building, List<(Measure, Size)>) {
+fn building_with_small_heating(edit rng: Rng, years: Size) -> (Building, List<Booking>) {
   var building = random_building(edit rng, years)
   due = rng.below(years)
   building.today.equipment.worn_out_from = due
@@ -117,16 +116,16 @@ fn building_with_small_heating(edit rng: Rng, years: Size) -> (Building, List<(M
     needs_vacancy: rng.chance(0.3),
   })
 
-  var jobs: List<(Measure, Size)> = [(:heating(0), due)]
+  var bookings: List<Booking> = [Booking { measure: :heating(0), year: due }]
   for index, offer in building.insulation {
     year = if offer.needs_vacancy { building.vacant_years.keys()[0] } else { rng.between(0, due) }
-    if rng.chance(0.8) { jobs.push((:insulation(index), year)) }
+    if rng.chance(0.8) { bookings.push(Booking { measure: :insulation(index), year }) }
   }
 
   building.heating = [Heating { ..building.heating[1], life_years: 20, needs_vacancy: false }]
   for max_kw in 0..=100 {
     building.heating[0].max_kw = max_kw
-    if outcome_of(building, jobs, years) is not none { return (building, jobs) }
+    if outcome_of(building, bookings, years) is not none { return (building, bookings) }
   }
 
   panic("no drawn peak is above 100 kW")
@@ -146,21 +145,17 @@ pub fn well_funded_portfolio(seed: Int, building_count: Size, year_count: Size) 
 
 // A hall, and jobs that replace its heating as it wears out in year `due`. The insulation takes
 // most of the budget in each year from `first`, and the heating only just fits one after all of it.
-fn dear_hall(
-  edit rng: Rng,
-  first: Size,
-  due: Size,
-  budget: Int,
-) -> (Building, List<(Measure, Size)>) {
+fn dear_hall(edit rng: Rng, first: Size, due: Size, budget: Int) -> (Building, List<Booking>) {
   var hall = Building { ..random_building(edit rng, due), insulation: [] }
-  var jobs: List<(Measure, Size)> = [(:heating(0), due)], watts = rng.between(150_000, 400_000)
+  var bookings: List<Booking> = [Booking { measure: :heating(0), year: due }]
+  var watts = rng.between(150_000, 400_000)
   (hall.today.peak_kw, hall.today.equipment.worn_out_from) = (Kw.units(watts), due)
   for year in first..due {
     count = rng.between(1, 2)
     for _ in 0..count {
       percent = rng.between(8, 20)
       watts = (watts * (100 - percent)).ceil_div(100)
-      jobs.push((:insulation(hall.insulation.size), year))
+      bookings.push(Booking { measure: :insulation(hall.insulation.size), year })
       hall.insulation.push(Insulation {
         name: "Insulation",
         cost: Money(rng.between(budget * 7 / 10, budget) / count),
@@ -182,14 +177,14 @@ fn dear_hall(
     },
   ]
 
-  (hall, jobs)
+  (hall, bookings)
 }
 
 pub type HallCount = Int where 1 <= it <= 3
 
 // Halls whose heating can all be replaced in time, in no order among houses whose heating is sound.
 pub fn crowded_portfolio(seed: Int, hall_count: Size, house_count: Size) -> Portfolio {
-  var rng = random.new(seed), year_count = 0, known = List<(Building, List<(Measure, Size)>)>()
+  var rng = random.new(seed), year_count = 0, known = List<(Building, List<Booking>)>()
   budget = rng.between(50_000, 200_000)
   for _ in 0..hall_count {
     due = year_count + rng.between(2, 3)
@@ -224,30 +219,32 @@ pub fn with_decisions(take portfolio: Portfolio, seed: Int) -> Portfolio {
     measures = portfolio.buildings[at].value.measures()
     for _ in 0..rng.between(0, 4) {
       measure = rng.choice(measures) else continue
-      job = Booking { measure, year: rng.below(portfolio.years.size) }
+      booking = Booking { measure, year: rng.below(portfolio.years.size) }
       var decisions = portfolio.buildings[at].decisions, decided = copy portfolio
-      if (decisions.ruled_out + decisions.done).has(measure) or clashes(job, decisions) { continue }
+      if (decisions.ruled_out + decisions.done).has(measure) or clashes(booking, decisions) {
+        continue
+      }
 
       if rng.chance(0.5) {
-        decisions.agreed.push(job)
+        decisions.agreed.push(booking)
       } else if rng.chance(0.5) {
-        decisions.fixed.push(job)
-      } else if not decided_jobs(decisions).any(other => other.measure == measure) {
+        decisions.fixed.push(booking)
+      } else if not decided_bookings(decisions).any(other => other.measure == measure) {
         is_done = measure is :insulation(_) and rng.chance(0.5)
         if is_done { decisions.done.push(measure) } else { decisions.ruled_out.push(measure) }
       }
 
       decided.buildings[at].edit_value(building => { building.decisions = decisions })
-      if can_afford(decided, jobs_from(decided, each => each.fixed)) { portfolio = decided }
+      if can_afford(decided, bookings_from(decided, each => each.fixed)) { portfolio = decided }
     }
   }
 
   portfolio
 }
 
-fn clashes(job: Booking, decisions: Decisions) -> Bool {
-  decided_jobs(decisions).any(other => match job.measure {
-    :insulation(_) => other.measure == job.measure
-    :heating(_) => other.measure is :heating(_) and other.year == job.year
+fn clashes(booking: Booking, decisions: Decisions) -> Bool {
+  decided_bookings(decisions).any(other => match booking.measure {
+    :insulation(_) => other.measure == booking.measure
+    :heating(_) => other.measure is :heating(_) and other.year == booking.year
   })
 }

@@ -1,6 +1,6 @@
 // A slow, plain version of the rules, which tries every plan. It calls none of the planner's code.
 import ./decisions { Decisions }
-import ./portfolio { Building, Equipment, Measure, Portfolio, Year }
+import ./portfolio { Building, Equipment, Portfolio, Year }
 import ./schedule { Booking }
 
 pub data Outcome {
@@ -29,37 +29,37 @@ fn together(a: Outcome, b: Outcome) -> Outcome {
   }
 }
 
-pub fn has_job(bookings: [Booking], job: (Measure, Size)) -> Bool {
-  bookings.any(booking => (booking.measure, booking.year) == job)
-}
-
 // The years that new heating lasts. Insulation has none here.
-fn years_of_life(building: Building, job: (Measure, Size)) -> List<Int> {
-  :heating(index) = job.0 else return []
-  List.filled_by(building.heating[index].life_years, age => job.1 + age)
+fn years_of_life(building: Building, booking: Booking) -> List<Int> {
+  :heating(index) = booking.measure else return []
+  List.filled_by(building.heating[index].life_years, age => booking.year + age)
 }
 
-pub fn breaks_a_decision(building: Building, jobs: [(Measure, Size)]) -> Bool {
-  decided = decided_jobs(building.decisions)
-  taken = jobs.filter(job => has_job(decided, job)).flat_map(job => years_of_life(building, job))
-  building.decisions.fixed.any(fixed => not jobs.has((fixed.measure, fixed.year)))
-    or jobs.any(job => building.decisions.ruled_out.has(job.0))
-    or jobs.any(job => building.decisions.done.has(job.0))
-    or jobs.any(
-      job => not has_job(decided, job) and years_of_life(building, job).any(year => taken.has(year))
+pub fn breaks_a_decision(building: Building, bookings: [Booking]) -> Bool {
+  decided = decided_bookings(building.decisions)
+  taken = bookings
+    .filter(booking => decided.has(booking))
+    .flat_map(booking => years_of_life(building, booking))
+  building.decisions.fixed.any(fixed => not bookings.has(fixed))
+    or bookings.any(booking => building.decisions.ruled_out.has(booking.measure))
+    or bookings.any(booking => building.decisions.done.has(booking.measure))
+    or bookings.any(
+      booking => not decided.has(booking)
+        and years_of_life(building, booking).any(year => taken.has(year))
     )
 }
 
 // What comes of doing these jobs in these years, or none if that can't be done.
-pub fn outcome_of(building: Building, jobs: [(Measure, Size)], years: Size) -> Outcome? {
-  if breaks_a_decision(building, jobs) { return none }
+pub fn outcome_of(building: Building, bookings: [Booking], years: Size) -> Outcome? {
+  if breaks_a_decision(building, bookings) { return none }
 
   var heat: Int = building.today.heat_kwh, watts = building.today.peak_kw.units
-  var equipment = building.today.equipment, outcome = Outcome { ..nothing(years), jobs: jobs.size }
-  outcome.broken = building.decisions.agreed.count(job => not jobs.has((job.measure, job.year)))
+  var equipment = building.today.equipment
+  var outcome = Outcome { ..nothing(years), jobs: bookings.size }
+  outcome.broken = building.decisions.agreed.count(booking => not bookings.has(booking))
   for year in 0..years {
     for index, offer in building.insulation {
-      if not jobs.has((:insulation(index), year)) { continue }
+      if not bookings.has(Booking { measure: :insulation(index), year }) { continue }
       if offer.needs_vacancy and not building.vacant_years.has(year) { return none }
       heat = (heat * (10_000 - offer.heat_saving.units) + 9999) / 10_000
       watts = (watts * (10_000 - offer.peak_saving.units) + 9999) / 10_000
@@ -68,14 +68,14 @@ pub fn outcome_of(building: Building, jobs: [(Measure, Size)], years: Size) -> O
     }
 
     for index, offer in building.heating {
-      if not jobs.has((:heating(index), year)) { continue }
+      if not bookings.has(Booking { measure: :heating(index), year }) { continue }
       if offer.needs_vacancy and not building.vacant_years.has(year) { return none }
       var kw = (watts + 999) / 1000
       while kw * 8760 < heat { kw += 1 }
       if offer.max_kw is some(limit) and limit < kw { return none }
       price = offer.fixed_cost.units + offer.cost_per_kw.units * kw
       outcome.cents[year] += price
-      is_scrapped = jobs.any(job => job.0 is :heating(_) and job.1 > year)
+      is_scrapped = bookings.any(booking => booking.measure is :heating(_) and booking.year > year)
       share = min(price, price * (years - year) / offer.life_years)
       outcome.cost += if is_scrapped { price } else { share }
       equipment = Equipment {
@@ -96,10 +96,10 @@ pub fn outcome_of(building: Building, jobs: [(Measure, Size)], years: Size) -> O
 }
 
 // The same for a list of jobs in each building.
-pub fn total_of(portfolio: Portfolio, jobs: [List<(Measure, Size)>]) -> Outcome? {
+pub fn total_of(portfolio: Portfolio, bookings: [List<Booking>]) -> Outcome? {
   var total = nothing(portfolio.years.size)
   for at, building in portfolio.buildings {
-    total = together(total, try outcome_of(building.value, jobs[at], portfolio.years.size))
+    total = together(total, try outcome_of(building.value, bookings[at], portfolio.years.size))
   }
 
   total
@@ -137,23 +137,24 @@ pub fn rank(outcome: Outcome, years: [Year]) -> Rank? {
 
 fn every_outcome(building: Building, years: Size) -> List<Outcome> {
   // A plan has at most one job from each group.
-  var groups = List<List<(Measure, Size)>>()
+  var groups = List<List<Booking>>()
   for index in 0..building.insulation.size {
-    groups.push(List.filled_by(years, year => (Measure.insulation(index), Size(year))))
+    groups.push(List.filled_by(years, year => Booking { measure: :insulation(index), year }))
   }
 
   for year in 0..years {
-    groups.push(
-      List.filled_by(building.heating.size, index => (Measure.heating(index), Size(year)))
-    )
+    groups.push(List.filled_by(building.heating.size, index => Booking {
+      measure: :heating(index),
+      year,
+    }))
   }
 
-  var plans: List<List<(Measure, Size)>> = [[]]
+  var plans: List<List<Booking>> = [[]]
   for group in groups {
-    plans += plans.flat_map(jobs => group.map(job => jobs + [job]))
+    plans += plans.flat_map(bookings => group.map(booking => bookings + [booking]))
   }
 
-  plans.filter_map(jobs => outcome_of(building, jobs, years))
+  plans.filter_map(bookings => outcome_of(building, bookings, years))
 }
 
 pub fn best_rank(portfolio: Portfolio) -> Rank? {
@@ -167,17 +168,17 @@ pub fn best_rank(portfolio: Portfolio) -> Rank? {
   totals.filter_map(total => rank(total, portfolio.years)).min()
 }
 
-pub fn decided_jobs(decisions: Decisions) -> List<Booking> { decisions.fixed + decisions.agreed }
-
-pub fn jobs_from(
-  portfolio: Portfolio,
-  choose: fn(Decisions) -> List<Booking>,
-) -> List<List<(Measure, Size)>> {
-  portfolio.buildings.map(
-    building => choose(building.decisions).map(job => (job.measure, job.year))
-  )
+pub fn decided_bookings(decisions: Decisions) -> List<Booking> {
+  decisions.fixed + decisions.agreed
 }
 
-pub fn can_afford(portfolio: Portfolio, jobs: [List<(Measure, Size)>]) -> Bool {
-  total_of(portfolio, jobs) is some(total) and not is_overspent(total, portfolio.years)
+pub fn bookings_from(
+  portfolio: Portfolio,
+  choose: fn(Decisions) -> List<Booking>,
+) -> List<List<Booking>> {
+  portfolio.buildings.map(building => choose(building.decisions))
+}
+
+pub fn can_afford(portfolio: Portfolio, bookings: [List<Booking>]) -> Bool {
+  total_of(portfolio, bookings) is some(total) and not is_overspent(total, portfolio.years)
 }

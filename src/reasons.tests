@@ -1,10 +1,10 @@
 import ./decisions { Decisions }
 import ./draw
-import ./model {
-  Outcome, breaks_a_decision, excess, has_job, is_overspent, merit, paid_out, total_of,
-}
+import ./model { Outcome, breaks_a_decision, excess, is_overspent, merit, paid_out, total_of }
 import ./portfolio { Amount, Building, Portfolio }
-import ./samples { all_jobs, boiler, heat_pump, job_in, jobs_of, loft, portfolio_of, school, walls }
+import ./samples {
+  all_bookings, boiler, booking_in, heat_pump, jobs_of, loft, portfolio_of, school, walls,
+}
 import ./search { Effort, best_plan, search }
 
 fn purposes(portfolio: Portfolio) -> List<Purpose> {
@@ -35,7 +35,7 @@ test "insulation can be there so that heating fits its budget, or its largest si
 }
 
 test "a kept job has its usual reason, if one is true" {
-  agreed = [job_in(0, loft), job_in(1, walls), job_in(2, boiler)]
+  agreed = [booking_in(0, loft), booking_in(1, walls), booking_in(2, boiler)]
   var building = Building { ..school(), decisions: Decisions { agreed } }
   building.insulation[1].life_years = 1
   expect purposes(portfolio_of([building], [10_000, 30_000, 14_000]))
@@ -95,9 +95,9 @@ test "an overlap is only blamed for heating that could otherwise be done" {
     (49, [], :never_vacant),
   )
 
-  jobs = [job_in(1, walls), job_in(each(1, 2), boiler)]
+  bookings = [booking_in(1, walls), booking_in(each(1, 2), boiler)]
   var building = Building { ..school(), vacant_years: Set.of(vacant_years) }
-  building.decisions = Decisions { fixed: jobs, ruled_out: [loft] }
+  building.decisions = Decisions { fixed: bookings, ruled_out: [loft] }
   building.insulation[1].needs_vacancy = false
   (building.heating[1].max_kw, building.heating[1].needs_vacancy) = (max_kw, true)
   var plan = best_plan(portfolio_of([building], [99_000, 99_000, 99_000]))
@@ -105,26 +105,28 @@ test "an overlap is only blamed for heating that could otherwise be done" {
 }
 
 // A plan's jobs, for the model to try changes on. What follows asks it whether each reason is true.
-data Trial { portfolio: Portfolio, jobs: List<List<(Measure, Size)>>, building: Size }
+data Trial { portfolio: Portfolio, bookings: List<List<Booking>>, building: Size }
 
 fn Trial.now(self) -> Outcome {
-  total_of(@portfolio, @jobs) else panic("the model refuses the plan")
+  total_of(@portfolio, @bookings) else panic("the model refuses the plan")
 }
 
-fn Trial.without(self, job: (Measure, Size)) -> Outcome? {
-  var jobs = @jobs
-  jobs[@building].retain(other => other != job)
-  total_of(@portfolio, jobs)
+fn Trial.without(self, booking: Booking) -> Outcome? {
+  var bookings = @bookings
+  bookings[@building].retain(other => other != booking)
+  total_of(@portfolio, bookings)
 }
 
 // New heating takes the place of any other in its year.
-fn Trial.jobs_after_adding(self, measure: Measure, year: Size) -> List<List<(Measure, Size)>> {
-  var jobs = @jobs
-  jobs[@building].retain(
-    job => not (measure is :heating(_) and job.0 is :heating(_) and job.1 == year)
+fn Trial.bookings_after_adding(self, measure: Measure, year: Size) -> List<List<Booking>> {
+  var bookings = @bookings
+  bookings[@building].retain(
+    booking => not (measure is :heating(_)
+      and booking.measure is :heating(_)
+      and booking.year == year)
   )
-  jobs[@building].push((measure, year))
-  jobs
+  bookings[@building].push(Booking { measure, year })
+  bookings
 }
 
 fn Trial.with_any_size_on_offer(self) -> Trial {
@@ -142,38 +144,40 @@ fn Trial.with_no_decisions(self) -> Trial {
   trial
 }
 
-fn Trial.is_purpose(self, job: (Measure, Size), given: Purpose) -> Bool {
+fn Trial.is_purpose(self, booking: Booking, given: Purpose) -> Bool {
   decisions = @portfolio.buildings[@building].decisions
-  if has_job(decisions.fixed, job) { return given is :fixed }
+  if decisions.fixed.has(booking) { return given is :fixed }
 
-  (now, without, years) = (@now(), @without(job), @portfolio.years)
-  unlimited = @with_any_size_on_offer().without(job) else panic("only a size can be in the way")
+  (now, without, years) = (@now(), @without(booking), @portfolio.years)
+  unlimited = @with_any_size_on_offer().without(booking) else panic("only a size can be in the way")
   pays = unlimited.cost > now.cost
   match given {
-    :replacement => job.0 is :heating(_) and unlimited.worn > now.worn
+    :replacement => booking.measure is :heating(_) and unlimited.worn > now.worn
     :pays => pays
     :fixed => false
-    :agreed => has_job(decisions.agreed, job)
+    :agreed => decisions.agreed.has(booking)
       and not [Purpose.replacement, :pays, :target, :smaller_heating].any(
-        usual => @is_purpose(job, usual)
+        usual => @is_purpose(booking, usual)
       )
     :target => not pays and excess(unlimited, years) > excess(now, years)
-    :smaller_heating => not pays and job.0 is :insulation(_) and match without {
+    :smaller_heating => not pays and booking.measure is :insulation(_) and match without {
       none => true
-      some(other) => @jobs[@building].any(
-        later => later.0 is :heating(_)
-          and later.1 >= job.1
-          and other.cents[later.1] > years[later.1].budget.units
+      some(other) => @bookings[@building].any(
+        later => later.measure is :heating(_)
+          and later.year >= booking.year
+          and other.cents[later.year] > years[later.year].budget.units
       )
     }
   }
 }
 
 // Heating that the plan replaces has had its whole life, so by then it has paid or it never will.
-fn Trial.is_scrapped_at_a_loss(self, job: (Measure, Size)) -> Bool {
-  job.0 is :heating(_)
-    and @jobs[@building].any(later => later.0 is :heating(_) and later.1 > job.1)
-    and @without(job) is some(without)
+fn Trial.is_scrapped_at_a_loss(self, booking: Booking) -> Bool {
+  booking.measure is :heating(_)
+    and @bookings[@building].any(
+      later => later.measure is :heating(_) and later.year > booking.year
+    )
+    and @without(booking) is some(without)
     and paid_out(without) <= paid_out(@now())
 }
 
@@ -190,13 +194,13 @@ fn Trial.is_omission(self, measure: Measure, given: Omission) -> Bool {
 
   is_shut_out = needs_vacancy
     and every year in 0..years.size { not building.vacant_years.has(year) }
-  additions = List.filled_by(years.size, year => @jobs_after_adding(measure, year))
+  additions = List.filled_by(years.size, year => @bookings_after_adding(measure, year))
   undecided = @with_no_decisions()
   is_crowded_out = additions.any(
-    jobs => breaks_a_decision(building.value, jobs[@building])
-      and total_of(undecided.portfolio, jobs) is not none
+    bookings => breaks_a_decision(building.value, bookings[@building])
+      and total_of(undecided.portfolio, bookings) is not none
   )
-  options = additions.filter_map(jobs => total_of(@portfolio, jobs))
+  options = additions.filter_map(bookings => total_of(@portfolio, bookings))
   better = options.filter(option => merit(option, years) < merit(now, years))
   cheaper = options.filter(option => option.cost < now.cost)
   is_unhelpful = not options.is_empty() and better.is_empty()
@@ -211,8 +215,9 @@ fn Trial.is_omission(self, measure: Measure, given: Omission) -> Bool {
     :wears_out_sooner => is_unhelpful and cheaper.any(option => option.worn > now.worn)
     :against_target =>
       is_unhelpful and cheaper.any(option => excess(option, years) > excess(now, years))
-    :other_heating =>
-      is_unhelpful and measure is :heating(_) and @jobs[@building].any(job => job.0 is :heating(_))
+    :other_heating => is_unhelpful
+      and measure is :heating(_)
+      and @bookings[@building].any(booking => booking.measure is :heating(_))
     :no_budget => not better.is_empty() and better.all(option => is_overspent(option, years))
     :ruled_out | :already_done => false
   }
@@ -228,13 +233,13 @@ fn true_reasons(
   var portfolio = draw.odd_portfolio(seed, building_count, year_count)
   if has_decisions { portfolio = draw.with_decisions(portfolio, seed) }
   var plan = search(portfolio, seed, Effort(20)), texts = List<Text>()
-  jobs = all_jobs(plan)
+  bookings = all_bookings(plan)
   for building in 0..building_count {
-    trial = Trial { portfolio, jobs, building }
-    for (measure, year) in jobs[building] {
-      given = purpose(edit plan, building, Booking { measure, year })
-      expect trial.is_purpose((measure, year), given)
-      if trial.is_scrapped_at_a_loss((measure, year)) {
+    trial = Trial { portfolio, bookings, building }
+    for booking in bookings[building] {
+      given = purpose(edit plan, building, booking)
+      expect trial.is_purpose(booking, given)
+      if trial.is_scrapped_at_a_loss(booking) {
         expect given is :replacement | :target | :fixed | :agreed
       }
 
@@ -242,7 +247,7 @@ fn true_reasons(
     }
 
     for measure in portfolio.buildings[building].value.measures() {
-      if jobs[building].any(job => job.0 == measure) { continue }
+      if bookings[building].any(booking => booking.measure == measure) { continue }
       given = omission(edit plan, building, measure)
       expect trial.is_omission(measure, given)
       texts.push(given.text)

@@ -1,7 +1,7 @@
 import ./decisions { Decisions }
 import ./draw
 import ./portfolio { Portfolio, Year }
-import ./samples { boiler, decided_school, job_in, jobs_of, loft, portfolio_of, walls }
+import ./samples { boiler, booking_in, decided_school, loft, portfolio_of, walls }
 import ./search { Effort, best_plan, search }
 
 // Generated numbers lean toward the ends of their ranges, where arithmetic would overflow.
@@ -37,14 +37,14 @@ test "every job and every other measure has one row, with its own reason" (
   for at, building in portfolio.buildings {
     for measure in building.value.measures() {
       name = building.value.name_of(measure)
-      planned = jobs_of(plan, at).filter(job => job.0 == measure)
+      planned = plan.forecasts[at].bookings().filter(booking => booking.measure == measure)
       if planned.is_empty() {
         left_out.push([building.name, name, omission(edit plan, at, measure).text])
       }
 
-      for (_, year) in planned {
-        why = purpose(edit plan, at, Booking { measure, year })
-        jobs.push(["{2027 + year}", building.name, name, why.text])
+      for booking in planned {
+        why = purpose(edit plan, at, booking)
+        jobs.push(["{2027 + booking.year}", building.name, name, why.text])
       }
     }
   }
@@ -57,8 +57,8 @@ test "every job and every other measure has one row, with its own reason" (
 
 test "a measure's years are given in order, whether they were fixed or agreed" {
   var building = decided_school(Decisions {
-    fixed: [job_in(2, boiler)],
-    agreed: [job_in(1, boiler), job_in(0, boiler), job_in(0, loft)],
+    fixed: [booking_in(2, boiler)],
+    agreed: [booking_in(1, boiler), booking_in(0, boiler), booking_in(0, loft)],
     ruled_out: [walls],
   })
 

@@ -59,7 +59,7 @@ pub fn school() -> Building {
 
 pub fn decided_school(take decisions: Decisions) -> Building { Building { ..school(), decisions } }
 
-pub fn job_in(year: Size, measure: Measure) -> Booking { Booking { measure, year } }
+pub fn booking_in(year: Size, measure: Measure) -> Booking { Booking { measure, year } }
 
 // The school's next four years, with each of these measures in its year.
 pub fn school_with(bookings: [(Measure, Size)]) -> Forecast {
@@ -78,12 +78,13 @@ pub fn portfolio_of(buildings: [Building], budgets: [Amount]) -> Portfolio {
   }
 }
 
+// A building's bookings as pairs, which are quicker for a test to write out.
 pub fn jobs_of(plan: Plan, building: Size = 0) -> List<(Measure, Size)> {
   plan.forecasts[building].bookings().map(booking => (booking.measure, booking.year))
 }
 
-pub fn all_jobs(plan: Plan) -> List<List<(Measure, Size)>> {
-  List.filled_by(plan.forecasts.size, building => jobs_of(plan, building))
+pub fn all_bookings(plan: Plan) -> List<List<Booking>> {
+  plan.forecasts.map(forecast => forecast.bookings())
 }
 
 pub fn school_estate() -> Estate {

@@ -5,7 +5,8 @@ import ./explore { Reach }
 import ./model
 import ./portfolio { Amount, Building, Insulation, Measure }
 import ./samples {
-  all_jobs, boiler, decided_school, heat_pump, job_in, jobs_of, loft, portfolio_of, school, walls,
+  all_bookings, boiler, booking_in, decided_school, heat_pump, jobs_of, loft, portfolio_of, school,
+  walls,
 }
 import ./schedule { Booking }
 
@@ -86,7 +87,7 @@ test "there may be nothing to plan" {
 }
 
 test "a fixed job is done in its year, though it would be better in another" {
-  building = decided_school(Decisions { fixed: [job_in(2, loft)] })
+  building = decided_school(Decisions { fixed: [booking_in(2, loft)] })
   expect jobs_for(building, [99_000, 99_000, 99_000]) == [(walls, 1), (loft, 2), (boiler, 2)]
 
   // It keeps its place even if worn-out heating needs the money.
@@ -104,18 +105,18 @@ test "past insulation isn't done again, even so that heating would fit" {
 }
 
 test "an agreed job is kept if it fits, and otherwise moved or dropped" {
-  building = decided_school(Decisions { agreed: [job_in(1, loft)], ruled_out: [walls] })
+  building = decided_school(Decisions { agreed: [booking_in(1, loft)], ruled_out: [walls] })
   expect jobs_for(building, [10_000, 10_000]) == [(loft, 1)]
   expect jobs_for(building, [10_000, 9999.99]) == [(loft, 0)]
   expect jobs_for(building, [0, 9999.99]) == []
 }
 
 test "an agreed job gives way to worn-out heating, but not to a target" {
-  building = decided_school(Decisions { agreed: [job_in(2, loft)] })
+  building = decided_school(Decisions { agreed: [booking_in(2, loft)] })
   expect jobs_for(building, [0, 0, 15_000]) == [(boiler, 2)]
 
   var portfolio =
-    portfolio_of([decided_school(Decisions { agreed: [job_in(1, loft)] })], [0, 30_000])
+    portfolio_of([decided_school(Decisions { agreed: [booking_in(1, loft)] })], [0, 30_000])
   portfolio.years[1].target_kwh = 70_000
   expect jobs_of(best_plan(portfolio)) == [(loft, 1)]
 }
@@ -126,7 +127,7 @@ fn walls_against_lofts() -> Portfolio {
   var building = Building { ..school(), heating: [] }
   (building.insulation[0].cost, building.insulation[1].cost) = (100, 2000)
   var buildings = List.filled(20, building)
-  buildings[1].decisions.agreed = [job_in(1, walls)]
+  buildings[1].decisions.agreed = [booking_in(1, walls)]
   portfolio_of(buildings, [0, 2000])
 }
 
@@ -134,7 +135,7 @@ test "a large agreed job gets its money back from many small new ones" {
   portfolio = walls_against_lofts()
   var start = Plan(portfolio), rng = random.new(each(0..5))
   for at in 0..20 {
-    _ = start.exchange(at, Change { building: at, book: job_in(1, loft) }.forecast(start))
+    _ = start.exchange(at, Change { building: at, book: booking_in(1, loft) }.forecast(start))
   }
 
   expect start.spent == [0, 2000] and start.broken_agreements() == 1
@@ -150,7 +151,7 @@ test "a large agreed job is kept when others can't be, whether or not the search
     each((walls, [0], 1), (loft, [0, 2], 0))
   var portfolio = walls_against_lofts()
   for at in owners {
-    portfolio.buildings[at].edit_value(each => { each.decisions.agreed = [job_in(0, lost)] })
+    portfolio.buildings[at].edit_value(each => { each.decisions.agreed = [booking_in(0, lost)] })
   }
 
   expect starting_plan(portfolio).score().job_count == jobs_at_start
@@ -159,7 +160,7 @@ test "a large agreed job is kept when others can't be, whether or not the search
 }
 
 test "no boiler is bought a year before the one that was decided on" {
-  (later, budgets) = ([job_in(3, boiler)], List.filled(4, Amount(15_000)))
+  (later, budgets) = ([booking_in(3, boiler)], List.filled(4, Amount(15_000)))
   var building = Building { ..decided_school(Decisions { agreed: later }), insulation: [] }
   expect jobs_for(building, budgets) == [(boiler, 2)]
 
@@ -173,7 +174,7 @@ test "no boiler is bought a year before the one that was decided on" {
 
 test "kept heating is only replaced once it has worn out, unless that was agreed too" {
   var building = Building {
-    ..decided_school(Decisions { fixed: [job_in(1, boiler)] }),
+    ..decided_school(Decisions { fixed: [booking_in(1, boiler)] }),
     insulation: [],
   }
 
@@ -181,13 +182,13 @@ test "kept heating is only replaced once it has worn out, unless that was agreed
   expect jobs_for(building, [0, 15_000, 15_000, 15_000]) == [(boiler, 1), (boiler, 3)]
   expect jobs_for(building, [0, 15_000, 15_000, 0]) == [(boiler, 1)]
 
-  building.decisions.agreed = [job_in(2, boiler)]
+  building.decisions.agreed = [booking_in(2, boiler)]
   expect jobs_for(building, [0, 15_000, 15_000, 15_000]) == [(boiler, 1), (boiler, 2)]
 }
 
 // Works the plan's jobs through the model, checks the plan's totals, and returns the model's rank.
 fn rank_by_model(plan: Plan, portfolio: Portfolio) -> model.Rank? {
-  total = try model.total_of(portfolio, all_jobs(plan))
+  total = try model.total_of(portfolio, all_bookings(plan))
   expect plan.spent.map(spent => spent.units) == total.cents and plan.use_kwh == total.kwh
   expect plan.score().cost_cents == total.cost and plan.score().worn_out_years == total.worn
   expect plan.score().broken_agreements == total.broken
@@ -252,9 +253,9 @@ test "sound houses never cost a hall its heating, even if their jobs were agreed
 
 fn expect_every_job_worthwhile(plan: Plan, portfolio: Portfolio) {
   rank = rank_by_model(plan, portfolio) else panic("the model refuses the plan")
-  for building, jobs in all_jobs(plan) {
-    for dropped in 0..jobs.size {
-      var fewer = all_jobs(plan)
+  for building, bookings in all_bookings(plan) {
+    for dropped in 0..bookings.size {
+      var fewer = all_bookings(plan)
       _ = fewer[building].remove(dropped)
       total = model.total_of(portfolio, fewer) else continue
       if model.rank(total, portfolio.years) is some(without) { expect without > rank }
@@ -293,18 +294,19 @@ test "an approved plan that still fits is kept, unless that would leave more hea
 
   revised = search(portfolio, seed + 1, Effort(2))
   expect revised.score().worn_out_years < approved.score().worn_out_years
-    or every at, jobs in all_jobs(approved) { jobs.all(job => jobs_of(revised, at).has(job)) }
+    or every at, bookings in all_bookings(approved) {
+      bookings.all(booking => revised.forecasts[at].bookings().has(booking))
+    }
 }
 
 // The model's worn-out years and broken agreements for the decided jobs less these, if they fit.
 fn concerns_without(portfolio: Portfolio, is_dropped: fn(Int, Booking) -> Bool) -> (Int, Int)? {
-  jobs = List.filled_by(
+  bookings = List.filled_by(
     portfolio.buildings.size,
-    at => model.decided_jobs(portfolio.buildings[at].decisions)
-      .filter(job => not is_dropped(at, job))
-      .map(job => (job.measure, job.year)),
+    at => model.decided_bookings(portfolio.buildings[at].decisions)
+      .filter(booking => not is_dropped(at, booking)),
   )
-  rank = try model.rank(try model.total_of(portfolio, jobs), portfolio.years)
+  rank = try model.rank(try model.total_of(portfolio, bookings), portfolio.years)
   (rank.0, rank.1)
 }
 
@@ -331,15 +333,15 @@ test "when vacant years or money are lost, no more agreed jobs change than would
 
   score = search(portfolio, seed + 1, Effort(2)).score()
   var limits: List<(Int, Int)?> = [
-    concerns_without(portfolio, (at, job) => {
+    concerns_without(portfolio, (at, booking) => {
       building = portfolio.buildings[at].value
-      building.needs_vacancy(job.measure) and not building.vacant_years.has(job.year)
+      building.needs_vacancy(booking.measure) and not building.vacant_years.has(booking.year)
     }),
   ]
 
   for owner, building in portfolio.buildings {
     for one in building.decisions.agreed {
-      limits.push(concerns_without(portfolio, (at, job) => (at, job) == (owner, one)))
+      limits.push(concerns_without(portfolio, (at, booking) => (at, booking) == (owner, one)))
     }
   }
 
