@@ -7,7 +7,7 @@ import ./forecast { Forecast }
 import ./plan { Plan, can_afford_fixed_jobs }
 import ./portfolio { Building, CalendarYear, Measure, Portfolio, Year }
 import ./record { DecisionRow, Record, RowKey }
-import ./schedule { Booking, Schedule }
+import ./schedule { Booking, BuildingBooking, Schedule }
 import ./sheets { BadRow, Mistake, each_row_in_full, key_of, unknown_building }
 
 type Status = fixed | agreed | ruled_out
@@ -27,10 +27,10 @@ fn Decision.year(self) -> Size? {
   }
 }
 
-fn Decision.row_key(self, building: Size) -> RowKey {
+fn Decision.row_key(self, building_index: Size) -> RowKey {
   match self {
-    :fixed(booking) | :agreed(booking) => :booked(building, booking)
-    :ruled_out(measure) | :done(measure) => :unbooked(building, measure)
+    :fixed(booking) | :agreed(booking) => :booked(BuildingBooking { building_index, booking })
+    :ruled_out(measure) | :done(measure) => :unbooked(building_index, measure)
   }
 }
 
@@ -42,7 +42,7 @@ data Contents {
 }
 
 // Some mistakes only show once every row has been read, so these keep their lines.
-data FixedRow { line: Int, building: Size, booking: Booking }
+data FixedRow { line: Int, building_index: Size, booking: Booking }
 
 // The portfolio, with the decisions that the text of this file makes about it, and the rest of what
 // the file holds.
@@ -53,9 +53,9 @@ pub fn read_decisions(portfolio: Portfolio, file: Str, text: Str) -> (Portfolio,
   claim if succeeds {
     result.0.years == portfolio.years
       and result.0.buildings.size == portfolio.buildings.size
-      and every at, building in result.0.buildings {
+      and every building_index, building in result.0.buildings {
         identical(building.value, Building {
-          ..portfolio.buildings[at].value,
+          ..portfolio.buildings[building_index].value,
           decisions: building.decisions,
         })
       }
@@ -73,18 +73,18 @@ fn read_rows(portfolio: Portfolio, file: Str, text: Str) -> Contents {
   var decisions = List.filled(keys.size, Decisions {})
   var fixed_rows = List<FixedRow>(), record = Record {}
   own_headings = each_row_in_full<DecisionRow>(file, text, (row, line, own_cells) => {
-    owner = keys.find(key_of(row.building, "building"))
+    known_index = keys.find(key_of(row.building, "building"))
     if row.year is some(year) and year < portfolio.years[0].number {
-      read_past_row(edit decisions, portfolio, owner, row)
+      read_past_row(edit decisions, portfolio, known_index, row)
       record.add_past_row(row, own_cells)
       return
     }
 
-    at = owner else fail unknown_building(row.building)
-    decision = read_decision(row, portfolio.buildings[at].value, portfolio.years)
-    add_decision(edit decisions[at], decision, row)
-    record.own_cells[decision.row_key(at)] = own_cells
-    if decision is :fixed(booking) { fixed_rows.push(FixedRow { line, building: at, booking }) }
+    building_index = known_index else fail unknown_building(row.building)
+    decision = read_decision(row, portfolio.buildings[building_index].value, portfolio.years)
+    add_decision(edit decisions[building_index], decision, row)
+    record.own_cells[decision.row_key(building_index)] = own_cells
+    if decision is :fixed(booking) { fixed_rows.push(FixedRow { line, building_index, booking }) }
   })
 
   record.own_headings = own_headings
@@ -96,18 +96,22 @@ fn read_rows(portfolio: Portfolio, file: Str, text: Str) -> Contents {
 fn read_past_row(
   edit decisions: [Decisions],
   portfolio: Portfolio,
-  owner: Size?,
+  known_index: Size?,
   row: DecisionRow,
 ) {
   // It books nothing, so it spends nothing, and it rules nothing out.
   claim decisions.size == (old decisions).size
-  claim every at, now in decisions { now == Decisions { ..(old decisions)[at], done: now.done } }
+  claim every other_index, now in decisions {
+    now == Decisions { ..(old decisions)[other_index], done: now.done }
+  }
 
   key = key_of(row.measure, "measure")
   _ = read_status(row)  // This refuses `never`, since the row has a year.
-  at = owner else return
-  measure = portfolio.buildings[at].value.measure_named(key) else return
-  if measure is :insulation(_) { add_decision(edit decisions[at], :done(measure), row) }
+  building_index = known_index else return
+  measure = portfolio.buildings[building_index].value.measure_named(key) else return
+  if measure is :insulation(_) {
+    add_decision(edit decisions[building_index], :done(measure), row)
+  }
 }
 
 fn read_decision(row: DecisionRow, building: Building, years: [Year]) -> Decision {
@@ -171,8 +175,13 @@ fn add_decision(edit decisions: Decisions, decision: Decision, row: DecisionRow)
 
 fn check_sizes(undecided: Portfolio, decisions: [Decisions], file: Str, rows: [FixedRow]) {
   for row in rows {
-    building = undecided.buildings[row.building]
-    if is_too_small(row.booking, building, decisions[row.building].fixed, undecided.years.size) {
+    building = undecided.buildings[row.building_index]
+    if is_too_small(
+      row.booking,
+      building,
+      decisions[row.building_index].fixed,
+      undecided.years.size,
+    ) {
       name = building.value.name_of(row.booking.measure)
       fail Mistake {
         file,
@@ -200,9 +209,9 @@ fn is_too_small(
 }
 
 fn with_decisions(portfolio: Portfolio, decisions: [Decisions]) -> Portfolio {
-  buildings = List.filled_by(portfolio.buildings.size, at => Frozen.of(Building {
-    ..portfolio.buildings[at].value,
-    decisions: decisions[at],
+  buildings = List.filled_by(portfolio.buildings.size, building_index => Frozen.of(Building {
+    ..portfolio.buildings[building_index].value,
+    decisions: decisions[building_index],
   }))
 
   Portfolio { years: portfolio.years, buildings }
@@ -231,24 +240,25 @@ pub fn write_decisions(record: Record, plan: Plan) -> Text {
   for position, row in record.past_rows { sheet.write_row(record.cells_of(:past(position), row)) }
 
   for at, year in plan.years {
-    for index, forecast in plan.forecasts {
+    for building_index, forecast in plan.forecasts {
       building = forecast.building.value
       for job in forecast.stages[at].jobs {
         booking = Booking { measure: job.measure(), year: at }
         status = if building.decisions.fixed.has(booking) { "fixed" } else { "agreed" }
         row = row_for(year.number, building, booking.measure, status)
         was = Booking { ..booking, year: moved_from(booking, forecast) else at }
-        sheet.write_row(record.cells_of(:booked(index, was), row))
+        key = RowKey.booked(BuildingBooking { building_index, booking: was })
+        sheet.write_row(record.cells_of(key, row))
       }
     }
   }
 
-  for index, forecast in plan.forecasts {
+  for building_index, forecast in plan.forecasts {
     building = forecast.building.value
     for measure in building.measures() {
       if building.decisions.ruled_out.has(measure) {
         row = row_for(none, building, measure, "never")
-        sheet.write_row(record.cells_of(:unbooked(index, measure), row))
+        sheet.write_row(record.cells_of(:unbooked(building_index, measure), row))
       }
     }
   }

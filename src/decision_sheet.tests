@@ -167,8 +167,8 @@ test "a saved plan reads back as its jobs, with what was fixed and ruled out" (
   portfolio = draw.odd_portfolio(seed, buildings, years)
   plan = search(draw.with_decisions(portfolio, seed), seed, Effort(2))
   (saved, _) = read_decisions(portfolio, "plan.csv", write_decisions(Record {}, plan))
-  for at, forecast in plan.forecasts {
-    (was, now) = (forecast.building.decisions, saved.buildings[at].decisions)
+  for building_index, forecast in plan.forecasts {
+    (was, now) = (forecast.building.decisions, saved.buildings[building_index].decisions)
     expect now.fixed.size == was.fixed.size and was.fixed.all(booking => now.fixed.has(booking))
     expect now.agreed == forecast.bookings().filter(booking => not was.fixed.has(booking))
     expect now.ruled_out

@@ -95,7 +95,7 @@ pub fn odd_portfolio(seed: Int, building_count: Size, year_count: Size) -> Portf
 
   buildings = List.filled_by(
     building_count,
-    at => Frozen.of(odd_building(edit rng, "Building {at}", year_count)),
+    building_index => Frozen.of(odd_building(edit rng, "Building {building_index}", year_count)),
   )
   Portfolio { years, buildings }
 }
@@ -215,12 +215,12 @@ pub fn crowded_portfolio(seed: Int, hall_count: Size, house_count: Size) -> Port
 // Draws decisions that wouldn't be refused, with no thought for whether they're wise.
 pub fn with_decisions(take portfolio: Portfolio, seed: Int) -> Portfolio {
   var rng = random.new(seed)
-  for at in 0..portfolio.buildings.size {
-    measures = portfolio.buildings[at].value.measures()
+  for building_index in 0..portfolio.buildings.size {
+    measures = portfolio.buildings[building_index].value.measures()
     for _ in 0..rng.between(0, 4) {
       measure = rng.choice(measures) else continue
       booking = Booking { measure, year: rng.below(portfolio.years.size) }
-      var decisions = portfolio.buildings[at].decisions, decided = copy portfolio
+      var decisions = portfolio.buildings[building_index].decisions, decided = copy portfolio
       if (decisions.ruled_out + decisions.done).has(measure) or clashes(booking, decisions) {
         continue
       }
@@ -234,7 +234,7 @@ pub fn with_decisions(take portfolio: Portfolio, seed: Int) -> Portfolio {
         if is_done { decisions.done.push(measure) } else { decisions.ruled_out.push(measure) }
       }
 
-      decided.buildings[at].edit_value(building => { building.decisions = decisions })
+      decided.buildings[building_index].edit_value(building => { building.decisions = decisions })
       if can_afford(decided, bookings_from(decided, each => each.fixed)) { portfolio = decided }
     }
   }

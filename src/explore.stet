@@ -5,7 +5,7 @@ import random { Rng }
 import ./change { Change }
 import ./moves { bookings_in, eviction, forecast_after, random_change, restoration }
 import ./plan { Plan }
-import ./schedule { Booking }
+import ./schedule { BuildingBooking }
 import ./score { Score }
 import ./step { Step }
 
@@ -74,7 +74,7 @@ fn step_and_make_room(edit plan: Plan, edit rng: Rng) -> Step {
     }
 
     forecast = forecast_after(plan, change, edit rng) else continue
-    step.apply(edit plan, change.building, forecast)
+    step.apply(edit plan, change.building_index, forecast)
   }
 
   step
@@ -86,30 +86,38 @@ fn restore_agreed_job(edit plan: Plan, edit rng: Rng) -> Step {
   claim plan.has_portfolio_of(old plan) and result.can_be_undone_in(plan)
 
   var step = Step()
-  (owner, booking) = rng.choice(unkept_bookings(plan)) else panic("a broken agreement has a job")
-  restored = forecast_after(plan, restoration(plan, owner, booking), edit rng) else return step
-  step.apply(edit plan, owner, restored)
+  BuildingBooking { building_index, booking } =
+    rng.choice(unkept_bookings(plan)) else panic("a broken agreement has a job")
+  restored =
+    forecast_after(plan, restoration(plan, building_index, booking), edit rng) else return step
+  step.apply(edit plan, building_index, restored)
 
   var rivals =
     bookings_in(plan, booking.year, (decisions, other) => not decisions.has_booking(other))
   rng.shuffle(edit rivals)
-  for (building, cancel) in rivals {
+  for rival in rivals {
     if plan.spent[booking.year] <= plan.years[booking.year].budget { break }
 
-    without = Change { building, cancel }.forecast(plan) catch _ { continue }
-    if without.score.worn_out_years > plan.forecasts[building].score.worn_out_years { continue }
-    step.apply(edit plan, building, without)
+    drop = Change { building_index: rival.building_index, cancel: rival.booking }
+    without = drop.forecast(plan) catch _ { continue }
+    if without.score.worn_out_years > plan.forecasts[rival.building_index].score.worn_out_years {
+      continue
+    }
+
+    step.apply(edit plan, rival.building_index, without)
   }
 
   step
 }
 
 // The agreed jobs that the plan moves or drops, each with its building.
-fn unkept_bookings(plan: Plan) -> List<(Size, Booking)> {
-  var bookings = List<(Size, Booking)>()
-  for at, forecast in plan.forecasts {
+fn unkept_bookings(plan: Plan) -> List<BuildingBooking> {
+  var bookings = List<BuildingBooking>()
+  for building_index, forecast in plan.forecasts {
     for booking in forecast.building.decisions.agreed {
-      if not forecast.schedule.has(booking.measure, booking.year) { bookings.push((at, booking)) }
+      if not forecast.schedule.has(booking.measure, booking.year) {
+        bookings.push(BuildingBooking { building_index, booking })
+      }
     }
   }
 

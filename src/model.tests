@@ -98,8 +98,9 @@ pub fn outcome_of(building: Building, bookings: [Booking], years: Size) -> Outco
 // The same for a list of jobs in each building.
 pub fn total_of(portfolio: Portfolio, bookings: [List<Booking>]) -> Outcome? {
   var total = nothing(portfolio.years.size)
-  for at, building in portfolio.buildings {
-    total = together(total, try outcome_of(building.value, bookings[at], portfolio.years.size))
+  for building_index, building in portfolio.buildings {
+    outcome = try outcome_of(building.value, bookings[building_index], portfolio.years.size)
+    total = together(total, outcome)
   }
 
   total

@@ -62,14 +62,16 @@ pub spec fn Plan.keeps_agreed_jobs(self) -> Bool {
 pub spec fn Plan.is_for(self, portfolio: Portfolio) -> Bool {
   @years == portfolio.years
     and @forecasts.size == portfolio.buildings.size
-    and every at, forecast in @forecasts { identical(forecast.building, portfolio.buildings[at]) }
+    and every building_index, forecast in @forecasts {
+      identical(forecast.building, portfolio.buildings[building_index])
+    }
 }
 
 pub spec fn Plan.has_portfolio_of(self, other: Plan) -> Bool {
   @years == other.years
     and @forecasts.size == other.forecasts.size
-    and every at, forecast in @forecasts {
-      identical(forecast.building, other.forecasts[at].building)
+    and every building_index, forecast in @forecasts {
+      identical(forecast.building, other.forecasts[building_index].building)
     }
 }
 
@@ -95,28 +97,32 @@ pub spec fn can_afford_fixed_jobs(portfolio: Portfolio) -> Bool {
   if Plan(portfolio) returns fixed_only { fixed_only.is_within_budget() }
 }
 
-pub spec fn Plan.is_place_for(self, building: Size, forecast: Forecast) -> Bool {
-  building < @forecasts.size and identical(forecast.building, @forecasts[building].building)
+pub spec fn Plan.is_place_for(self, building_index: Size, forecast: Forecast) -> Bool {
+  building_index < @forecasts.size
+    and identical(forecast.building, @forecasts[building_index].building)
 }
 
 // Gives a building another forecast, and returns the one that it had.
-pub fn Plan.exchange(edit self, building: Size, take forecast: Forecast) -> Forecast {
+pub fn Plan.exchange(edit self, building_index: Size, take forecast: Forecast) -> Forecast {
   require forecast.stages.size == @years.size
-  proved require @is_place_for(building, forecast)
+  proved require @is_place_for(building_index, forecast)
   claim @has_portfolio_of(old self)
-  claim identical(result, old @forecasts[building])
-  claim every at, now in @forecasts {
-    identical(now, if at == building { old forecast } else { (old @forecasts)[at] })
+  claim identical(result, old @forecasts[building_index])
+  claim every other_index, now in @forecasts {
+    identical(
+      now,
+      if other_index == building_index { old forecast } else { (old @forecasts)[other_index] },
+    )
   }
 
   for year, stage in forecast.stages {
-    previous = @forecasts[building].stages[year]
+    previous = @forecasts[building_index].stages[year]
     @spent[year] += stage.spent - previous.spent
     @use_kwh[year] += stage.end.use_kwh() - previous.end.use_kwh()
   }
 
-  @building_scores = @building_scores.minus(@forecasts[building].score).plus(forecast.score)
-  replace(edit @forecasts[building], forecast)
+  @building_scores = @building_scores.minus(@forecasts[building_index].score).plus(forecast.score)
+  replace(edit @forecasts[building_index], forecast)
 }
 
 pub fn Plan.overspent_year(self) -> Size? {

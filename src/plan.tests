@@ -2,11 +2,11 @@ import ./samples { boiler, loft, portfolio_of, school, school_with }
 
 test "buildings share a year's budget, down to the cent" {
   var plan = Plan(portfolio_of([school(), school()], [20_000, 19_999.99, 0, 0]))
-  for building in 0..2 { _ = plan.exchange(building, school_with([(loft, 0)])) }
+  for building_index in 0..2 { _ = plan.exchange(building_index, school_with([(loft, 0)])) }
   expect plan.spent == [20_000, 0, 0, 0] and plan.overspent_year() is none
 
   // What the first year leaves unspent doesn't carry over.
-  for building in 0..2 { _ = plan.exchange(building, school_with([(loft, 1)])) }
+  for building_index in 0..2 { _ = plan.exchange(building_index, school_with([(loft, 1)])) }
   expect plan.overspent_year() == 1
   expect plan.use_kwh == [250_000, 200_000, 200_000, 200_000]
 }

@@ -23,6 +23,7 @@ pub type Lifetime = Int where 1 <= it <= 9999
 
 const hours_per_year = 8760
 
+// Elsewhere, a `building_index` is a position in this list of buildings.
 pub data Portfolio { years: List<Year>, buildings: List<Frozen<Building>> }
 
 // The years of a plan follow one another. Elsewhere, a `year` is a position in their list.

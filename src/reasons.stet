@@ -43,9 +43,9 @@ fn effect(edit plan: Plan, change: Change) -> (Score, Bool) {
   claim if succeeds { change.applied_to(old plan) returns _ }
 
   before = plan.score()
-  previous = plan.exchange(change.building, change.forecast(plan))
+  previous = plan.exchange(change.building_index, change.forecast(plan))
   (after, overspends) = (plan.score(), plan.overspent_year() is not none)
-  _ = plan.exchange(change.building, previous)
+  _ = plan.exchange(change.building_index, previous)
   (after.minus(before), overspends)
 }
 
@@ -65,20 +65,23 @@ spec fn Purpose.is_shown_by(self, plan: Plan, without: Plan) -> Bool {
   }
 }
 
-pub fn purpose(edit plan: Plan, building: Size, booking: Booking) -> Purpose {
+pub fn purpose(edit plan: Plan, building_index: Size, booking: Booking) -> Purpose {
   proved require is_settled(plan)
-  proved require building < plan.forecasts.size and plan.forecasts[building].has(booking)
+  proved require building_index < plan.forecasts.size
+    and plan.forecasts[building_index].has(booking)
   claim identical(plan, old plan)
-  claim (result is :fixed) == plan.forecasts[building].building.decisions.fixed.has(booking)
-  claim if (Change { building, cancel: booking }).applied_to(old plan) returns without {
+  claim (result is :fixed) == plan.forecasts[building_index].building.decisions.fixed.has(booking)
+  claim if (Change { building_index, cancel: booking }).applied_to(old plan) returns without {
     result.is_shown_by(old plan, without)
   }
 
-  if plan.forecasts[building].building.decisions.fixed.has(booking) { return :fixed }
+  if plan.forecasts[building_index].building.decisions.fixed.has(booking) { return :fixed }
 
-  (without, overspends) = effect(edit plan, Change { building, cancel: booking }) catch obstacle {
+  drop = Change { building_index, cancel: booking }
+  (without, overspends) = effect(edit plan, drop) catch obstacle {
     match obstacle {
-      :too_small if pays_without_size_limits(plan.forecasts[building], booking) => return :pays
+      :too_small if pays_without_size_limits(plan.forecasts[building_index], booking) =>
+        return :pays
       :too_small => return :smaller_heating
       :occupied | :against_decisions => panic("dropping a job moves no other")
     }
@@ -89,10 +92,10 @@ pub fn purpose(edit plan: Plan, building: Size, booking: Booking) -> Purpose {
   if without.excess_kwh > 0 { return :target }
   if overspends { return :smaller_heating }
 
-  proof dropping_a_job_counts(old plan, building, booking)
+  proof dropping_a_job_counts(old plan, building_index, booking)
 
   // The search drops any job that it can do without, unless it was agreed.
-  proof every_job_is_worthwhile(old plan, building, booking)
+  proof every_job_is_worthwhile(old plan, building_index, booking)
   :agreed
 }
 
@@ -132,40 +135,42 @@ spec fn could_otherwise_be_done(change: Change, plan: Plan) -> Bool {
 // building is vacant if it has to be.
 spec fn has_room_for(plan: Plan, change: Change) -> Bool {
   some(Booking { measure: :heating(index), year }) = change.book else return true
-  plan.forecasts.get(change.building) is some(forecast)
+  plan.forecasts.get(change.building_index) is some(forecast)
     and forecast.building.heating.get(index) is some(offer)
     and forecast.stages.get(year) is some(stage)
     and (forecast.building.vacant_years.has(year) or not offer.needs_vacancy)
     and if offer.max_kw is some(max_kw) { stage.end.is_covered_by(max_kw) } else { true }
 }
 
-spec fn adding(building: Size, measure: Measure, year: Size) -> Change {
-  Change { building, book: Booking { measure, year } }
+spec fn adding(building_index: Size, measure: Measure, year: Size) -> Change {
+  Change { building_index, book: Booking { measure, year } }
 }
 
-pub fn omission(edit plan: Plan, building: Size, measure: Measure) -> Omission {
+pub fn omission(edit plan: Plan, building_index: Size, measure: Measure) -> Omission {
   proved require is_settled(plan)
-  proved require building < plan.forecasts.size
-    and plan.forecasts[building].building.value.offers(measure)
+  proved require building_index < plan.forecasts.size
+    and plan.forecasts[building_index].building.value.offers(measure)
   claim identical(plan, old plan)
-  claim (result is :ruled_out) == plan.forecasts[building].building.decisions.ruled_out.has(measure)
+  claim (result is :ruled_out)
+    == plan.forecasts[building_index].building.decisions.ruled_out.has(measure)
   claim result is :ruled_out
-    or (result is :already_done) == plan.forecasts[building].building.decisions.done.has(measure)
+    or (result is :already_done)
+      == plan.forecasts[building_index].building.decisions.done.has(measure)
 
   // The reason holds in some year.
   claim result is :never_vacant | :other_heating | :ruled_out | :already_done
     or any year in 0..plan.years.size {
-      result.is_shown_by(old plan, adding(building, measure, year))
+      result.is_shown_by(old plan, adding(building_index, measure, year))
     }
 
   // Other heating isn't blamed for a measure that couldn't be done in any year without it.
   claim result is not :other_heating or any year in 0..plan.years.size {
-    could_otherwise_be_done(adding(building, measure, year), old plan)
+    could_otherwise_be_done(adding(building_index, measure, year), old plan)
   }
 
   // No other reason hides a lack of money, and a measure that pays is never said not to.
   claim every year in 0..plan.years.size {
-    if adding(building, measure, year).applied_to(old plan) returns other {
+    if adding(building_index, measure, year).applied_to(old plan) returns other {
       result is not :never_vacant | :too_small
         and (result is :no_budget or other.score() >= (old plan).score())
         and (result is not :does_not_pay
@@ -173,23 +178,23 @@ pub fn omission(edit plan: Plan, building: Size, measure: Measure) -> Omission {
     }
   }
 
-  if plan.forecasts[building].building.decisions.ruled_out.has(measure) { return :ruled_out }
-  if plan.forecasts[building].building.decisions.done.has(measure) { return :already_done }
+  if plan.forecasts[building_index].building.decisions.ruled_out.has(measure) { return :ruled_out }
+  if plan.forecasts[building_index].building.decisions.done.has(measure) { return :already_done }
 
   has_rival = measure is :heating(_)
-    and plan.forecasts[building].bookings().any(booking => booking.measure is :heating(_))
+    and plan.forecasts[building_index].bookings().any(booking => booking.measure is :heating(_))
   var closest = Omission.never_vacant
   for year in 0..plan.years.size {
     invariant identical(plan, old plan) and closest is not :ruled_out | :already_done
     invariant closest is :never_vacant or any tried in 0..year {
-      closest.is_shown_by(old plan, adding(building, measure, tried))
+      closest.is_shown_by(old plan, adding(building_index, measure, tried))
     }
 
     invariant closest is :never_vacant | :too_small or any tried in 0..year {
-      could_otherwise_be_done(adding(building, measure, tried), old plan)
+      could_otherwise_be_done(adding(building_index, measure, tried), old plan)
     }
 
-    found = omission_of(edit plan, building, Booking { measure, year })
+    found = omission_of(edit plan, building_index, Booking { measure, year })
     if Int(found) > Int(closest) { closest = found }
   }
 
@@ -199,15 +204,15 @@ pub fn omission(edit plan: Plan, building: Size, measure: Measure) -> Omission {
   }
 }
 
-fn omission_of(edit plan: Plan, building: Size, book: Booking) -> Omission {
-  proved require not (Change { building, book }).improves(plan)
-  claim identical(plan, old plan) and result.is_shown_by(old plan, Change { building, book })
+fn omission_of(edit plan: Plan, building_index: Size, book: Booking) -> Omission {
+  proved require not (Change { building_index, book }).improves(plan)
+  claim identical(plan, old plan) and result.is_shown_by(old plan, Change { building_index, book })
   claim result is :never_vacant | :too_small
-    or could_otherwise_be_done(Change { building, book }, old plan)
+    or could_otherwise_be_done(Change { building_index, book }, old plan)
 
-  (added, _) = effect(edit plan, Change { building, book }) catch obstacle {
+  (added, _) = effect(edit plan, Change { building_index, book }) catch obstacle {
     // A forecast looks at the decisions first, but they're only to blame if nothing else is.
-    return match obstacle_to_installing(plan.forecasts[building], book) else obstacle {
+    return match obstacle_to_installing(plan.forecasts[building_index], book) else obstacle {
       :occupied => :never_vacant
       :too_small => :too_small
       :against_decisions => :other_heating

@@ -105,7 +105,7 @@ test "an overlap is only blamed for heating that could otherwise be done" {
 }
 
 // A plan's jobs, for the model to try changes on. What follows asks it whether each reason is true.
-data Trial { portfolio: Portfolio, bookings: List<List<Booking>>, building: Size }
+data Trial { portfolio: Portfolio, bookings: List<List<Booking>>, building_index: Size }
 
 fn Trial.now(self) -> Outcome {
   total_of(@portfolio, @bookings) else panic("the model refuses the plan")
@@ -113,25 +113,25 @@ fn Trial.now(self) -> Outcome {
 
 fn Trial.without(self, booking: Booking) -> Outcome? {
   var bookings = @bookings
-  bookings[@building].retain(other => other != booking)
+  bookings[@building_index].retain(other => other != booking)
   total_of(@portfolio, bookings)
 }
 
 // New heating takes the place of any other in its year.
 fn Trial.bookings_after_adding(self, measure: Measure, year: Size) -> List<List<Booking>> {
   var bookings = @bookings
-  bookings[@building].retain(
+  bookings[@building_index].retain(
     booking => not (measure is :heating(_)
       and booking.measure is :heating(_)
       and booking.year == year)
   )
-  bookings[@building].push(Booking { measure, year })
+  bookings[@building_index].push(Booking { measure, year })
   bookings
 }
 
 fn Trial.with_any_size_on_offer(self) -> Trial {
   var trial = self
-  trial.portfolio.buildings[@building].edit_value(building => {
+  trial.portfolio.buildings[@building_index].edit_value(building => {
     for edit offer in building.heating { offer.max_kw = none }
   })
 
@@ -140,12 +140,12 @@ fn Trial.with_any_size_on_offer(self) -> Trial {
 
 fn Trial.with_no_decisions(self) -> Trial {
   var trial = self
-  trial.portfolio.buildings[@building].edit_value(each => { each.decisions = Decisions {} })
+  trial.portfolio.buildings[@building_index].edit_value(each => { each.decisions = Decisions {} })
   trial
 }
 
 fn Trial.is_purpose(self, booking: Booking, given: Purpose) -> Bool {
-  decisions = @portfolio.buildings[@building].decisions
+  decisions = @portfolio.buildings[@building_index].decisions
   if decisions.fixed.has(booking) { return given is :fixed }
 
   (now, without, years) = (@now(), @without(booking), @portfolio.years)
@@ -162,7 +162,7 @@ fn Trial.is_purpose(self, booking: Booking, given: Purpose) -> Bool {
     :target => not pays and excess(unlimited, years) > excess(now, years)
     :smaller_heating => not pays and booking.measure is :insulation(_) and match without {
       none => true
-      some(other) => @bookings[@building].any(
+      some(other) => @bookings[@building_index].any(
         later => later.measure is :heating(_)
           and later.year >= booking.year
           and other.cents[later.year] > years[later.year].budget.units
@@ -174,7 +174,7 @@ fn Trial.is_purpose(self, booking: Booking, given: Purpose) -> Bool {
 // Heating that the plan replaces has had its whole life, so by then it has paid or it never will.
 fn Trial.is_scrapped_at_a_loss(self, booking: Booking) -> Bool {
   booking.measure is :heating(_)
-    and @bookings[@building].any(
+    and @bookings[@building_index].any(
       later => later.measure is :heating(_) and later.year > booking.year
     )
     and @without(booking) is some(without)
@@ -183,7 +183,7 @@ fn Trial.is_scrapped_at_a_loss(self, booking: Booking) -> Bool {
 
 fn Trial.is_omission(self, measure: Measure, given: Omission) -> Bool {
   (now, years) = (@now(), @portfolio.years)
-  building = @portfolio.buildings[@building]
+  building = @portfolio.buildings[@building_index]
   if building.decisions.ruled_out.has(measure) { return given is :ruled_out }
   if building.decisions.done.has(measure) { return given is :already_done }
 
@@ -197,7 +197,7 @@ fn Trial.is_omission(self, measure: Measure, given: Omission) -> Bool {
   additions = List.filled_by(years.size, year => @bookings_after_adding(measure, year))
   undecided = @with_no_decisions()
   is_crowded_out = additions.any(
-    bookings => breaks_a_decision(building.value, bookings[@building])
+    bookings => breaks_a_decision(building.value, bookings[@building_index])
       and total_of(undecided.portfolio, bookings) is not none
   )
   options = additions.filter_map(bookings => total_of(@portfolio, bookings))
@@ -217,7 +217,7 @@ fn Trial.is_omission(self, measure: Measure, given: Omission) -> Bool {
       is_unhelpful and cheaper.any(option => excess(option, years) > excess(now, years))
     :other_heating => is_unhelpful
       and measure is :heating(_)
-      and @bookings[@building].any(booking => booking.measure is :heating(_))
+      and @bookings[@building_index].any(booking => booking.measure is :heating(_))
     :no_budget => not better.is_empty() and better.all(option => is_overspent(option, years))
     :ruled_out | :already_done => false
   }
@@ -234,10 +234,10 @@ fn true_reasons(
   if has_decisions { portfolio = draw.with_decisions(portfolio, seed) }
   var plan = search(portfolio, seed, Effort(20)), texts = List<Text>()
   bookings = all_bookings(plan)
-  for building in 0..building_count {
-    trial = Trial { portfolio, bookings, building }
-    for booking in bookings[building] {
-      given = purpose(edit plan, building, booking)
+  for building_index in 0..building_count {
+    trial = Trial { portfolio, bookings, building_index }
+    for booking in bookings[building_index] {
+      given = purpose(edit plan, building_index, booking)
       expect trial.is_purpose(booking, given)
       if trial.is_scrapped_at_a_loss(booking) {
         expect given is :replacement | :target | :fixed | :agreed
@@ -246,9 +246,9 @@ fn true_reasons(
       texts.push(given.text)
     }
 
-    for measure in portfolio.buildings[building].value.measures() {
-      if bookings[building].any(booking => booking.measure == measure) { continue }
-      given = omission(edit plan, building, measure)
+    for measure in portfolio.buildings[building_index].value.measures() {
+      if bookings[building_index].any(booking => booking.measure == measure) { continue }
+      given = omission(edit plan, building_index, measure)
       expect trial.is_omission(measure, given)
       texts.push(given.text)
     }

@@ -1,7 +1,7 @@
 // The parts of the sheet of decisions that no plan looks at, which are only kept to be saved again.
 import csv
 import ./portfolio { CalendarYear, Measure }
-import ./schedule { Booking }
+import ./schedule { BuildingBooking }
 
 // The usual four columns, spelled as in the sheet. Any others are the manager's own.
 pub data DecisionRow { year: CalendarYear?, building: Text, measure: Text, status: Text }
@@ -17,8 +17,8 @@ pub data Record {
 // What a row is about, however it's spelled.
 pub type RowKey =
   | past(position: Size)  // Past rows may be alike, so each goes by its place in `past_rows`.
-  | booked(building: Size, booking: Booking)
-  | unbooked(building: Size, measure: Measure)
+  | booked(BuildingBooking)
+  | unbooked(building_index: Size, measure: Measure)
 
 pub fn Record.add_past_row(edit self, take row: DecisionRow, own_cells: [Text]) {
   @own_cells[:past(@past_rows.size)] = own_cells

@@ -75,7 +75,7 @@ fn jobs_section(plan: Plan) -> Text {
     // Each reason is found by changing `trial`, and then changing it back.
     invariant identical(trial, plan)
 
-    for index, forecast in plan.forecasts {
+    for building_index, forecast in plan.forecasts {
       building = forecast.building.value
       for job in forecast.stages[at].jobs {
         rows.push([
@@ -84,7 +84,7 @@ fn jobs_section(plan: Plan) -> Text {
           describe(job, building),
           money(job.cost),
           job.saved_kwh().with_commas(),
-          purpose(edit trial, index, Booking { measure: job.measure(), year: at }).text,
+          purpose(edit trial, building_index, Booking { measure: job.measure(), year: at }).text,
         ])
       }
     }
@@ -120,7 +120,7 @@ fn left_out_section(plan: Plan) -> Text {
   proved require is_settled(plan)
 
   var rows = List<List<Text>>(), trial = copy plan
-  for index, forecast in plan.forecasts {
+  for building_index, forecast in plan.forecasts {
     invariant identical(trial, plan)
 
     building = forecast.building.value
@@ -130,7 +130,7 @@ fn left_out_section(plan: Plan) -> Text {
       rows.push([
         building.name,
         building.name_of(measure),
-        omission(edit trial, index, measure).text,
+        omission(edit trial, building_index, measure).text,
       ])
     }
   }
@@ -192,11 +192,11 @@ fn warning_row(warning: Warning, plan: Plan) -> List<Text> {
       "{plan.years[year].number}",
       "The target is missed by {excess.with_commas()} kWh.",
     ]
-    :worn_out(building, period) => {
+    :worn_out(building_index, period) => {
       (first, last) = (plan.years[period.first].number, plan.years[period.last].number)
       [
         if first == last { "{first}" } else { "{first}-{last}" },
-        "{plan.forecasts[building].building.name} is left with worn-out heating.",
+        "{plan.forecasts[building_index].building.name} is left with worn-out heating.",
       ]
     }
   }

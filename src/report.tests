@@ -34,16 +34,17 @@ test "every job and every other measure has one row, with its own reason" (
   var plan = search(portfolio, seed, Effort(5))
   var jobs = List<List<Text>>()
   var left_out = List<List<Text>>()
-  for at, building in portfolio.buildings {
+  for building_index, building in portfolio.buildings {
     for measure in building.value.measures() {
       name = building.value.name_of(measure)
-      planned = plan.forecasts[at].bookings().filter(booking => booking.measure == measure)
+      planned =
+        plan.forecasts[building_index].bookings().filter(booking => booking.measure == measure)
       if planned.is_empty() {
-        left_out.push([building.name, name, omission(edit plan, at, measure).text])
+        left_out.push([building.name, name, omission(edit plan, building_index, measure).text])
       }
 
       for booking in planned {
-        why = purpose(edit plan, at, booking)
+        why = purpose(edit plan, building_index, booking)
         jobs.push(["{2027 + booking.year}", building.name, name, why.text])
       }
     }

@@ -51,10 +51,12 @@ pub fn rescue(take plan: Plan, aim: Aim, rounds: Size, seed: Int) -> Plan {
   claim result.has_portfolio_of(old plan) and result.is_within_budget()
   claim aim is :heating or result.first_concerns() <= (old plan).first_concerns()
 
-  buildings = List
-    .filled_by(plan.forecasts.size, at => Size(at))
-    .filter(at => aim.involves(plan.forecasts[at]))
-  choices = buildings.sum(at => plan.forecasts[at].building.value.measures().size) * plan.years.size
+  involved = List
+    .filled_by(plan.forecasts.size, building_index => Size(building_index))
+    .filter(building_index => aim.involves(plan.forecasts[building_index]))
+  measures =
+    involved.sum(building_index => plan.forecasts[building_index].building.value.measures().size)
+  choices = measures * plan.years.size
   var best = copy plan, rng = random.new(seed)
   var rates = List.filled(plan.years.size, 1.0)  // For each year, the penalty for a cent too much.
   for _ in 0..rounds {
@@ -65,7 +67,7 @@ pub fn rescue(take plan: Plan, aim: Aim, rounds: Size, seed: Int) -> Plan {
 
     var current = penalty(plan, aim, rates)
     for _ in 0..min(choices.ceil_div(choices_per_step), max_steps_per_round) {
-      step = step_that_may_overspend(edit plan, buildings[rng.below(buildings.size)], aim, edit rng)
+      step = step_that_may_overspend(edit plan, involved[rng.below(involved.size)], aim, edit rng)
       next = penalty(plan, aim, rates)
       if next > current and not rng.chance((current - next).exp()) {
         step.undo(edit plan)
@@ -111,21 +113,21 @@ fn adjust_rates(edit rates: [F64], plan: Plan) {
 
 // Makes a random change to the building, or restores one of its agreed jobs. If that overspends a
 // year, it may move others out of it, often to the year that the first job left.
-fn step_that_may_overspend(edit plan: Plan, building: Size, aim: Aim, edit rng: Rng) -> Step {
+fn step_that_may_overspend(edit plan: Plan, building_index: Size, aim: Aim, edit rng: Rng) -> Step {
   claim plan.has_portfolio_of(old plan) and result.can_be_undone_in(plan)
 
-  var step = Step(), change = random_change(plan, building, edit rng)
-  agreed = plan.forecasts[building].building.decisions.agreed
+  var step = Step(), change = random_change(plan, building_index, edit rng)
+  agreed = plan.forecasts[building_index].building.decisions.agreed
   if aim is :heating_and_agreed_jobs
       and rng.chance(restoration_chance)
       and rng.choice(agreed) is some(booking) {
-    change = restoration(plan, building, booking)
+    change = restoration(plan, building_index, booking)
   }
 
   freed_year = change.cancel?.year
   for _ in 0..max_changes_per_step {
     forecast = forecast_after(plan, change, edit rng) else break
-    step.apply(edit plan, change.building, forecast)
+    step.apply(edit plan, change.building_index, forecast)
     year = change.book?.year else break
     if plan.spent[year] <= plan.years[year].budget or rng.chance(overspending_chance) { break }
 

@@ -79,8 +79,8 @@ pub fn portfolio_of(buildings: [Building], budgets: [Amount]) -> Portfolio {
 }
 
 // A building's bookings as pairs, which are quicker for a test to write out.
-pub fn jobs_of(plan: Plan, building: Size = 0) -> List<(Measure, Size)> {
-  plan.forecasts[building].bookings().map(booking => (booking.measure, booking.year))
+pub fn jobs_of(plan: Plan, building_index: Size = 0) -> List<(Measure, Size)> {
+  plan.forecasts[building_index].bookings().map(booking => (booking.measure, booking.year))
 }
 
 pub fn all_bookings(plan: Plan) -> List<List<Booking>> {

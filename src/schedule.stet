@@ -4,6 +4,9 @@ import ./portfolio { Building, Measure }
 // A job as it's scheduled. Once a forecast has worked out its cost and effect, it's a Job.
 pub data Booking { measure: Measure, year: Size }
 
+// A booking among those of all the buildings.
+pub data BuildingBooking { building_index: Size, booking: Booking }
+
 pub spec fn displaces(booking: Booking, other: Booking) -> Bool {
   match booking.measure {
     :insulation(_) => other.measure == booking.measure

@@ -8,7 +8,7 @@ import ./samples {
   all_bookings, boiler, booking_in, decided_school, heat_pump, jobs_of, loft, portfolio_of, school,
   walls,
 }
-import ./schedule { Booking }
+import ./schedule { BuildingBooking }
 
 fn jobs_for(building: Building, budgets: [Amount]) -> List<(Measure, Size)> {
   jobs_of(best_plan(portfolio_of([building], budgets)))
@@ -134,8 +134,8 @@ fn walls_against_lofts() -> Portfolio {
 test "a large agreed job gets its money back from many small new ones" {
   portfolio = walls_against_lofts()
   var start = Plan(portfolio), rng = random.new(each(0..5))
-  for at in 0..20 {
-    _ = start.exchange(at, Change { building: at, book: booking_in(1, loft) }.forecast(start))
+  for building_index in 0..20 {
+    start = Change { building_index, book: booking_in(1, loft) }.applied_to(start)
   }
 
   expect start.spent == [0, 2000] and start.broken_agreements() == 1
@@ -147,11 +147,13 @@ test "a large agreed job gets its money back from many small new ones" {
 
 test "a large agreed job is kept when others can't be, whether or not the search starts from it" {
   // Walls in year 0 have lost their vacant year. Two lofts then overspend it, even if one goes.
-  (lost, owners, jobs_at_start): (Measure, List<Size>, Int) =
+  (lost, building_indexes, jobs_at_start): (Measure, List<Size>, Int) =
     each((walls, [0], 1), (loft, [0, 2], 0))
   var portfolio = walls_against_lofts()
-  for at in owners {
-    portfolio.buildings[at].edit_value(each => { each.decisions.agreed = [booking_in(0, lost)] })
+  for building_index in building_indexes {
+    portfolio.buildings[building_index].edit_value(each => {
+      each.decisions.agreed = [booking_in(0, lost)]
+    })
   }
 
   expect starting_plan(portfolio).score().job_count == jobs_at_start
@@ -229,9 +231,11 @@ test "no heating is left worn out if half of each budget could replace it all" {
 
 // Makes the plan's jobs the agreed ones, in the buildings that pass a test.
 fn approve(edit portfolio: Portfolio, plan: Plan, is_included: fn(Building) -> Bool) {
-  for at, edit building in portfolio.buildings {
+  for building_index, edit building in portfolio.buildings {
     if not is_included(building.value) { continue }
-    building.edit_value(each => { each.decisions.agreed = plan.forecasts[at].bookings() })
+    building.edit_value(each => {
+      each.decisions.agreed = plan.forecasts[building_index].bookings()
+    })
   }
 }
 
@@ -253,10 +257,10 @@ test "sound houses never cost a hall its heating, even if their jobs were agreed
 
 fn expect_every_job_worthwhile(plan: Plan, portfolio: Portfolio) {
   rank = rank_by_model(plan, portfolio) else panic("the model refuses the plan")
-  for building, bookings in all_bookings(plan) {
+  for building_index, bookings in all_bookings(plan) {
     for dropped in 0..bookings.size {
       var fewer = all_bookings(plan)
-      _ = fewer[building].remove(dropped)
+      _ = fewer[building_index].remove(dropped)
       total = model.total_of(portfolio, fewer) else continue
       if model.rank(total, portfolio.years) is some(without) { expect without > rank }
     }
@@ -294,17 +298,17 @@ test "an approved plan that still fits is kept, unless that would leave more hea
 
   revised = search(portfolio, seed + 1, Effort(2))
   expect revised.score().worn_out_years < approved.score().worn_out_years
-    or every at, bookings in all_bookings(approved) {
-      bookings.all(booking => revised.forecasts[at].bookings().has(booking))
+    or every building_index, bookings in all_bookings(approved) {
+      bookings.all(booking => revised.forecasts[building_index].bookings().has(booking))
     }
 }
 
 // The model's worn-out years and broken agreements for the decided jobs less these, if they fit.
-fn concerns_without(portfolio: Portfolio, is_dropped: fn(Int, Booking) -> Bool) -> (Int, Int)? {
+fn concerns_without(portfolio: Portfolio, is_dropped: fn(BuildingBooking) -> Bool) -> (Int, Int)? {
   bookings = List.filled_by(
     portfolio.buildings.size,
-    at => model.decided_bookings(portfolio.buildings[at].decisions)
-      .filter(booking => not is_dropped(at, booking)),
+    building_index => model.decided_bookings(portfolio.buildings[building_index].decisions)
+      .filter(booking => not is_dropped(BuildingBooking { building_index, booking })),
   )
   rank = try model.rank(try model.total_of(portfolio, bookings), portfolio.years)
   (rank.0, rank.1)
@@ -333,15 +337,17 @@ test "when vacant years or money are lost, no more agreed jobs change than would
 
   score = search(portfolio, seed + 1, Effort(2)).score()
   var limits: List<(Int, Int)?> = [
-    concerns_without(portfolio, (at, booking) => {
-      building = portfolio.buildings[at].value
-      building.needs_vacancy(booking.measure) and not building.vacant_years.has(booking.year)
+    concerns_without(portfolio, each => {
+      building = portfolio.buildings[each.building_index].value
+      building.needs_vacancy(each.booking.measure)
+        and not building.vacant_years.has(each.booking.year)
     }),
   ]
 
-  for owner, building in portfolio.buildings {
-    for one in building.decisions.agreed {
-      limits.push(concerns_without(portfolio, (at, booking) => (at, booking) == (owner, one)))
+  for building_index, building in portfolio.buildings {
+    for booking in building.decisions.agreed {
+      dropped = BuildingBooking { building_index, booking }
+      limits.push(concerns_without(portfolio, each => each == dropped))
     }
   }
 

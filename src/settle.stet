@@ -13,13 +13,15 @@ pub fn settle(edit plan: Plan) {
   loop {
     spec before = plan
     var is_changed = false
-    for building in 0..plan.forecasts.size {
+    for building_index in 0..plan.forecasts.size {
       invariant is_changed
         or (identical(plan, before) and every change: Change {
-          if change.building < building and change.is_single(before) { not change.improves(before) }
+          if change.building_index < building_index and change.is_single(before) {
+            not change.improves(before)
+          }
         })
 
-      if improve_building(edit plan, building) { is_changed = true }
+      if improve_building(edit plan, building_index) { is_changed = true }
     }
 
     if not is_changed { return }
@@ -27,16 +29,18 @@ pub fn settle(edit plan: Plan) {
 }
 
 // Makes the first change to this building that helps, and says whether there was one.
-fn improve_building(edit plan: Plan, building: Size) -> Bool {
+fn improve_building(edit plan: Plan, building_index: Size) -> Bool {
   proved require plan.is_within_budget()
   claim plan.has_portfolio_of(old plan) and plan.is_within_budget()
   claim plan.first_concerns() <= (old plan).first_concerns()
   claim result or identical(plan, old plan)
   claim result or every change: Change {
-    if change.building == building and change.is_single(old plan) { not change.improves(old plan) }
+    if change.building_index == building_index and change.is_single(old plan) {
+      not change.improves(old plan)
+    }
   }
 
-  changes = changes_to(plan, building)
+  changes = changes_to(plan, building_index)
   for change in changes {
     if improve(edit plan, change) { return true }
   }
@@ -53,31 +57,31 @@ fn improve(edit plan: Plan, change: Change) -> Bool {
 
   score = plan.score()
   forecast = change.forecast(plan) catch _ { return false }
-  previous = plan.exchange(change.building, forecast)
+  previous = plan.exchange(change.building_index, forecast)
   if plan.overspent_year() is none and plan.score() < score { return true }
 
-  _ = plan.exchange(change.building, previous)
+  _ = plan.exchange(change.building_index, previous)
   false
 }
 
-fn changes_to(plan: Plan, building: Size) -> List<Change> {
+fn changes_to(plan: Plan, building_index: Size) -> List<Change> {
   claim every change: Change {
-    if change.building == building and change.is_single(plan) { result.has(change) }
+    if change.building_index == building_index and change.is_single(plan) { result.has(change) }
   }
 
-  forecast = plan.forecasts[building]
+  forecast = plan.forecasts[building_index]
   booked = forecast.bookings()
-  var changes = booked.map(cancel => Change { building, cancel })
+  var changes = booked.map(cancel => Change { building_index, cancel })
   measures = forecast.building.value.measures()
   for at, measure in measures {
-    invariant every cancel in booked { changes.has(Change { building, cancel }) }
+    invariant every cancel in booked { changes.has(Change { building_index, cancel }) }
     invariant every done in measures[..at] {
       every year in 0..plan.years.size {
-        changes.has(Change { building, book: Booking { measure: done, year } })
+        changes.has(Change { building_index, book: Booking { measure: done, year } })
       }
     }
 
-    changes += changes_that_book(building, measure, plan.years.size, booked)
+    changes += changes_that_book(building_index, measure, plan.years.size, booked)
   }
 
   changes
@@ -85,20 +89,20 @@ fn changes_to(plan: Plan, building: Size) -> List<Change> {
 
 // Books the measure in each year, both by itself and in place of each job.
 fn changes_that_book(
-  building: Size,
+  building_index: Size,
   measure: Measure,
   year_count: Size,
   booked: [Booking],
 ) -> List<Change> {
   claim every year in 0..year_count {
-    result.has(Change { building, book: Booking { measure, year } })
+    result.has(Change { building_index, book: Booking { measure, year } })
   }
 
   var changes = List<Change>()
   for year in 0..year_count {
     book = Booking { measure, year }
-    changes.push(Change { building, book })
-    changes += booked.map(cancel => Change { building, cancel, book })
+    changes.push(Change { building_index, book })
+    changes += booked.map(cancel => Change { building_index, cancel, book })
   }
 
   changes

@@ -214,7 +214,7 @@ pub fn unknown_building(name: Str) -> BadRow {
 
 // Finds the building that a new measure is for. A row that was pasted twice would be saved twice,
 // so a building's measures need different names.
-fn owner_key(buildings: Map<Text, Building>, name: Str, measure: Str) -> Text {
+fn building_key(buildings: Map<Text, Building>, name: Str, measure: Str) -> Text {
   key = key_of(name, "building")
   building = buildings.get(key) else fail unknown_building(name)
   if building.measure_named(key_of(measure, "measure")) is not none {
@@ -238,7 +238,7 @@ pub fn read_portfolio(sheets: Sheets) -> Portfolio {
       has_possible_peak_savings(building) and building.decisions.fixed.is_empty()
     }
 
-    key = owner_key(buildings, row.building, row.measure)
+    key = building_key(buildings, row.building, row.measure)
     offer = Insulation {
       name: row.measure,
       cost: row.cost,
@@ -263,7 +263,7 @@ pub fn read_portfolio(sheets: Sheets) -> Portfolio {
       has_possible_peak_savings(building) and building.decisions.fixed.is_empty()
     }
 
-    key = owner_key(buildings, row.building, row.measure)
+    key = building_key(buildings, row.building, row.measure)
     buildings[key].heating.push(Heating {
       name: row.measure,
       fixed_cost: row.fixed_cost,

@@ -2,7 +2,7 @@
 import ./forecast { Forecast }
 import ./plan { Plan, can_afford_fixed_jobs }
 import ./portfolio { Building, Portfolio }
-import ./schedule { Booking, Schedule, are_compatible }
+import ./schedule { Booking, BuildingBooking, Schedule, are_compatible }
 
 // The search returns nothing worse than this. It could seldom find its way back to the agreed jobs
 // from a plan without them, since each heating job's year depends on the one before it.
@@ -13,16 +13,16 @@ pub fn starting_plan(portfolio: Portfolio) -> Plan {
 
   var best = Plan(portfolio)
   prefer_remaining(edit best, portfolio, none)
-  for at, building in portfolio.buildings {
+  for building_index, building in portfolio.buildings {
     for booking in building.decisions.agreed {
-      prefer_remaining(edit best, portfolio, (at, booking))
+      prefer_remaining(edit best, portfolio, BuildingBooking { building_index, booking })
     }
   }
 
   best
 }
 
-fn prefer_remaining(edit best: Plan, portfolio: Portfolio, dropped: (Size, Booking)?) {
+fn prefer_remaining(edit best: Plan, portfolio: Portfolio, dropped: BuildingBooking?) {
   proved require best.is_for(portfolio) and best.is_within_budget()
   claim best.is_for(portfolio) and best.is_within_budget()
   claim best.first_concerns() <= (old best).first_concerns()
@@ -34,22 +34,22 @@ fn prefer_remaining(edit best: Plan, portfolio: Portfolio, dropped: (Size, Booki
 
 // The fixed and agreed jobs that remain without those that have lost their vacant year, and without
 // any one that's `dropped`. It has no others. Fails with a job.Obstacle if they can't all be done.
-pub fn remaining_plan(portfolio: Portfolio, dropped: (Size, Booking)?) -> Plan {
+pub fn remaining_plan(portfolio: Portfolio, dropped: BuildingBooking?) -> Plan {
   claim if succeeds { result.is_for(portfolio) }
   claim if succeeds {
-    every at, forecast in result.forecasts {
-      has_just_the_remaining_bookings(forecast, at, dropped)
+    every building_index, forecast in result.forecasts {
+      has_just_the_remaining_bookings(forecast, building_index, dropped)
     }
   }
 
   var plan = Plan(portfolio)
-  for at, building in portfolio.buildings {
+  for building_index, building in portfolio.buildings {
     bookings = building.decisions.bookings().filter(
-      booking => dropped != (at, booking)
+      booking => dropped != BuildingBooking { building_index, booking }
         and building.value.vacancy_allows(booking.measure, booking.year)
     )
     schedule = Schedule.of(building.value, portfolio.years.size, bookings)
-    _ = plan.exchange(at, Forecast(building, schedule))
+    _ = plan.exchange(building_index, Forecast(building, schedule))
   }
 
   plan
@@ -64,14 +64,14 @@ pub spec fn lacks_vacancy(booking: Booking, building: Building) -> Bool {
 
 spec fn has_just_the_remaining_bookings(
   forecast: Forecast,
-  at: Size,
-  dropped: (Size, Booking)?,
+  building_index: Size,
+  dropped: BuildingBooking?,
 ) -> Bool {
   building = forecast.building.value
   every booking: Booking {
     is_left = building.decisions.has_booking(booking)
       and not lacks_vacancy(booking, building)
-      and dropped != (at, booking)
+      and dropped != BuildingBooking { building_index, booking }
     if forecast.schedule.has(booking.measure, booking.year) {
       is_left
     } else {
@@ -85,7 +85,7 @@ spec fn has_just_the_remaining_bookings(
 spec fn is_no_worse_than_dropping(
   plan: Plan,
   portfolio: Portfolio,
-  dropped: (Size, Booking)?,
+  dropped: BuildingBooking?,
 ) -> Bool {
   if remaining_plan(portfolio, dropped) returns rest and rest.is_within_budget() {
     plan.first_concerns() <= rest.first_concerns()
@@ -95,9 +95,10 @@ spec fn is_no_worse_than_dropping(
 }
 
 pub spec fn keeps_what_fits(plan: Plan, portfolio: Portfolio) -> Bool {
-  is_no_worse_than_dropping(plan, portfolio, none) and every at, building in portfolio.buildings {
-    every booking in building.decisions.agreed {
-      is_no_worse_than_dropping(plan, portfolio, (at, booking))
+  is_no_worse_than_dropping(plan, portfolio, none)
+    and every building_index, building in portfolio.buildings {
+      every booking in building.decisions.agreed {
+        is_no_worse_than_dropping(plan, portfolio, BuildingBooking { building_index, booking })
+      }
     }
-  }
 }

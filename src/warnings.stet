@@ -4,7 +4,7 @@ import ./plan { Plan }
 
 pub type Warning =
   | missed_target(year: Size, excess_kwh: Int)
-  | worn_out(building: Size, period: Period)
+  | worn_out(building_index: Size, period: Period)
 
 // A run of years, with both of its ends.
 pub data Period { first: Size, last: Size }
@@ -21,8 +21,8 @@ pub spec fn Warning.is_true_of(self, plan: Plan) -> Bool {
   match self {
     :missed_target(year, excess) =>
       year < plan.years.size and excess > 0 and excess == plan.kwh_over_target(year)
-    :worn_out(building, period) =>
-      plan.forecasts.get(building) is some(forecast) and period.is_worn_out(forecast)
+    :worn_out(building_index, period) =>
+      plan.forecasts.get(building_index) is some(forecast) and period.is_worn_out(forecast)
   }
 }
 
@@ -30,9 +30,11 @@ spec fn reports_miss(found: [Warning], year: Int) -> Bool {
   any warning in found { warning is :missed_target(missed, _) and missed == year }
 }
 
-spec fn reports_wear(found: [Warning], building: Int, year: Int) -> Bool {
+spec fn reports_wear(found: [Warning], building_index: Int, year: Int) -> Bool {
   any warning in found {
-    warning is :worn_out(at, period) and at == building and period.has(year)
+    warning is :worn_out(warned_index, period)
+      and warned_index == building_index
+      and period.has(year)
   }
 }
 
@@ -42,9 +44,9 @@ pub fn warnings(plan: Plan) -> List<Warning> {
     if plan.kwh_over_target(year) > 0 { reports_miss(result, year) }
   }
 
-  claim every building, forecast in plan.forecasts {
+  claim every building_index, forecast in plan.forecasts {
     every year in 0..plan.years.size {
-      if forecast.is_worn_out(year) { reports_wear(result, building, year) }
+      if forecast.is_worn_out(year) { reports_wear(result, building_index, year) }
     }
   }
 
@@ -57,14 +59,14 @@ pub fn warnings(plan: Plan) -> List<Warning> {
     if excess > 0 { found.push(:missed_target(year, excess)) }
   }
 
-  for building, forecast in plan.forecasts {
-    invariant every done in 0..building {
+  for building_index, forecast in plan.forecasts {
+    invariant every done in 0..building_index {
       every year in 0..plan.years.size {
         if plan.forecasts[done].is_worn_out(year) { reports_wear(found, done, year) }
       }
     }
 
-    found += worn_out_periods(forecast).map(period => Warning.worn_out(building, period))
+    found += worn_out_periods(forecast).map(period => Warning.worn_out(building_index, period))
   }
 
   found
