@@ -6,7 +6,7 @@ import ./decisions { Decisions }
 import ./forecast { Forecast }
 import ./plan { Plan, can_afford_fixed_jobs }
 import ./portfolio { Building, CalendarYear, Measure, Portfolio, Year }
-import ./record { DecisionRow, Record, RowKey }
+import ./record { DecisionRow, Record, Row, RowKey }
 import ./schedule { Booking, BuildingBooking, Schedule }
 import ./sheets { BadRow, Mistake, each_row_in_full, key_of, unknown_building }
 
@@ -76,14 +76,14 @@ fn read_rows(portfolio: Portfolio, file: Str, text: Str) -> Contents {
     known_index = keys.find(key_of(row.building, "building"))
     if row.year is some(year) and year < portfolio.years[0].number {
       read_past_row(edit decisions, portfolio, known_index, row)
-      record.add_past_row(row, own_cells)
+      record.past_rows.push(Row { usual: row, own_cells })
       return
     }
 
     building_index = known_index else fail unknown_building(row.building)
     decision = read_decision(row, portfolio.buildings[building_index].value, portfolio.years)
     add_decision(edit decisions[building_index], decision, row)
-    record.own_cells[decision.row_key(building_index)] = own_cells
+    record.other_rows[decision.row_key(building_index)] = Row { usual: row, own_cells }
     if decision is :fixed(booking) { fixed_rows.push(FixedRow { line, building_index, booking }) }
   })
 
@@ -237,7 +237,7 @@ pub fn write_decisions(record: Record, plan: Plan) -> Text {
   // A writer for people would alter names that look like formulas, and they wouldn't read back.
   var sheet = csv.Writer.for_programs(',', line_ending: :lf)
   sheet.write_row(csv.column_names<DecisionRow>() + record.own_headings)
-  for position, row in record.past_rows { sheet.write_row(record.cells_of(:past(position), row)) }
+  for row in record.past_rows { sheet.write_row(row.cells()) }
 
   for at, year in plan.years {
     for building_index, forecast in plan.forecasts {
@@ -245,10 +245,10 @@ pub fn write_decisions(record: Record, plan: Plan) -> Text {
       for job in forecast.stages[at].jobs {
         booking = Booking { measure: job.measure(), year: at }
         status = if building.decisions.fixed.has(booking) { "fixed" } else { "agreed" }
-        row = row_for(year.number, building, booking.measure, status)
+        usual = row_for(year.number, building, booking.measure, status)
         was = Booking { ..booking, year: moved_from(booking, forecast) else at }
         key = RowKey.booked(BuildingBooking { building_index, booking: was })
-        sheet.write_row(record.cells_of(key, row))
+        sheet.write_row(record.revised_row(key, usual).cells())
       }
     }
   }
@@ -257,8 +257,8 @@ pub fn write_decisions(record: Record, plan: Plan) -> Text {
     building = forecast.building.value
     for measure in building.measures() {
       if building.decisions.ruled_out.has(measure) {
-        row = row_for(none, building, measure, "never")
-        sheet.write_row(record.cells_of(:unbooked(building_index, measure), row))
+        usual = row_for(none, building, measure, "never")
+        sheet.write_row(record.revised_row(:unbooked(building_index, measure), usual).cells())
       }
     }
   }

@@ -8,26 +8,24 @@ pub data DecisionRow { year: CalendarYear?, building: Text, measure: Text, statu
 
 pub DecisionRow is csv.Csv
 
-pub data Record {
-  past_rows: List<DecisionRow> = [],
-  own_headings: List<Text> = [],
-  own_cells: Map<RowKey, List<Text>> = Map(),
+pub data Row { usual: DecisionRow, own_cells: List<Text> }
+
+pub fn Row.cells(self) -> List<Text> {
+  year = @usual.year.map(number => "{number}") else ""
+  [year, @usual.building, @usual.measure, @usual.status] + @own_cells
 }
 
 // What a row is about, however it's spelled.
-pub type RowKey =
-  | past(position: Size)  // Past rows may be alike, so each goes by its place in `past_rows`.
-  | booked(BuildingBooking)
-  | unbooked(building_index: Size, measure: Measure)
+pub type RowKey = booked(BuildingBooking) | unbooked(building_index: Size, measure: Measure)
 
-pub fn Record.add_past_row(edit self, take row: DecisionRow, own_cells: [Text]) {
-  @own_cells[:past(@past_rows.size)] = own_cells
-  @past_rows.push(row)
+pub data Record {
+  own_headings: List<Text> = [],
+  past_rows: List<Row> = [],
+  other_rows: Map<RowKey, Row> = Map(),
 }
 
-// The cells to save for a row. A new job had no row before, so its own cells are empty.
-pub fn Record.cells_of(self, key: RowKey, row: DecisionRow) -> List<Text> {
-  year = row.year.map(number => "{number}") else ""
-  own_cells = @own_cells.get(key) else List.filled(@own_headings.size, Text(""))
-  [year, row.building, row.measure, row.status] + own_cells
+// The row to save in place of that with this key. A new job had none, so its own cells are empty.
+pub fn Record.revised_row(self, key: RowKey, take usual: DecisionRow) -> Row {
+  own_cells = @other_rows.get(key)?.own_cells else List.filled(@own_headings.size, Text(""))
+  Row { usual, own_cells }
 }
