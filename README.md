@@ -1,8 +1,15 @@
 # Building Retrofit Sequence
 
-A command that chooses a year for each worthwhile energy upgrade across your buildings, within a
-yearly budget. It knows that insulation changes what later equipment must deliver and what it can
-save, so it tends to insulate before a boiler wears out, and then buys a smaller one.
+This command plans energy upgrades for someone who manages many buildings on a yearly budget. You
+describe the buildings and the possible upgrades in four spreadsheets. It chooses a year for each
+worthwhile job, and reports the spending, the energy use and any year that misses your target.
+
+It knows that insulation changes what later equipment must deliver and what it can save. So it tends
+to insulate before a boiler wears out, and then buys a smaller one.
+
+## Making a plan
+
+From the top of the project, build the program and give it a folder of sheets:
 
     stet build
     tmp/main examples/village
@@ -80,12 +87,14 @@ heating is then sized to run all year, with no margin for a cold day.
 
 ## Revising an approved plan
 
+`--save` prints the report, and then writes the plan as a sheet of decisions. When your figures
+change, `--revise` reads that sheet, like the other four, and plans around it. Either option is
+refused if it's given twice.
+
     tmp/main examples/village --save plan.csv
     tmp/main examples/village --revise plan.csv --save plan.csv
 
-`--save` prints the report, and then writes the plan as a sheet. `--revise` reads such a sheet, like
-the other four, and plans around it. Either option is refused if it's given twice. You can edit the
-sheet, or write your own:
+You can edit the sheet, or write your own. For example, put this in plan.csv:
 
 ```text
 year,building,measure,status
@@ -100,12 +109,19 @@ year,building,measure,status
 | `agreed` | Kept in that year if possible, and otherwise moved or dropped | Its usual reason, or "only as agreed" |
 | `never` | Not planned. Leave the year empty | "ruled out" |
 
-The report then begins with CHANGES, which has each measure whose years differ from the sheet's:
+Then revise it:
+
+    tmp/main examples/village --revise plan.csv
+
+The report now begins with CHANGES, which has each measure whose years differ from the sheet's. Here
+all three decisions stand, and three new jobs are added:
 
 ```text
 CHANGES
-Building  Measure  Was   Now
-Library   Loft     2027  2028
+Building  Measure     Was   Now
+School    Gas boiler  none  2030
+Library   Loft        none  2027
+Library   Heat pump   none  2029
 ```
 
 New jobs may use spare budget. But the life of new or moved heating never overlaps that of fixed or
@@ -118,18 +134,22 @@ by a tenth usually changes one to five of eighty jobs. If money is so short that
 worn out, dozens may change, even with the same budgets, since one worn-out year counts for more
 than any number of agreed jobs. To stop a job from moving, fix it.
 
-The sheet is refused, with its line, for:
+The sheet is refused, with the line that's at fault, in these cases:
 
-- an unknown building, measure or status
-- a year that's after the plan, missing, or given with `never`
-- insulation in two rows, a `never` measure in two, or two heating jobs for one building in one year
-- a fixed job that needs vacancy in an occupied year
-- fixed heating that's too small after the fixed insulation alone
-- fixed jobs that overspend a year with no others. Agreed insulation doesn't count toward making
-  them cheaper.
+- A building, a measure or a status is unknown.
+- A year is after the plan, is missing, or is given with `never`.
+- Insulation or a `never` measure has two rows, or a building has two heating jobs in one year.
+- A fixed job needs vacancy in a year when the building is occupied.
+- Fixed heating is too small after the fixed insulation alone.
+- The fixed jobs overspend a year by themselves. Agreed insulation doesn't count toward making them
+  cheaper.
+
+### Saving
 
 A saved job is `fixed` if it was fixed, and otherwise `agreed`. The `never` rows are kept. Nothing
-is saved for bad input or if the report was lost, and a save that fails leaves the old file whole.
+is saved for bad input or if the report was lost. If a save fails, the report has still been
+printed, and the old file is left whole.
+
 `--save` replaces any file that you give it, without asking, even one of the estate's four sheets.
 An edit that you make to the file during a run is lost when it's saved over.
 
@@ -178,93 +198,69 @@ The saving on smaller heating is spread over the heating's life too, which has t
 - Insulation that's done long before heating that comes at the plan's end gets little credit for
   shrinking it, unless you make the plan longer.
 
-A target that's out of reach draws the budget into any job that saves energy. Leave the targets
-empty to see what pays. The search isn't exhaustive, so a better plan may exist, most of all when
-money is very short. The same sheets always give the same plan.
+A target justifies any job that helps to meet it, at any price within the budget. So one that's out
+of reach draws the budget into any job that saves energy. Leave the targets empty to see what pays.
+
+The search isn't exhaustive, so a better plan may exist, most of all when money is very short. A
+warning doesn't mean that no plan could avoid it. The same sheets always give the same plan.
 
 ## What's proved, and what's tested
+
+Three rules matter most, and they are proved of every plan:
+
+1. **No year's spending exceeds its budget by a cent.** Each job costs what its measure says.
+2. **Nothing is saved twice.** Each saving is calculated on the demand that earlier work left, a
+   year's savings add up to exactly the fall in energy use, and no insulation is done twice.
+3. **New heating covers the building's demand,** both its peak and its year's heat, in its own year
+   and every later one. It's the smallest whole number of kW that does so in its own year.
 
 The proofs are about the plan that's worked out from your figures and decisions. Reading those from
 the sheets, printing the report and writing the saved sheet are only tested.
 
-Proved of every plan:
+### What else is proved
 
-- No year's jobs cost more than its budget, and each job costs what its measure says.
-- Each job starts from the demand that the one before it left, and insulation saves its percentage
-  of that. A year's savings add up to exactly the fall in energy use. No insulation is done twice.
-- New heating meets the building's peak, and is large enough to deliver its year's heat, in its own
-  year and in every later one. It's the smallest whole number of kW that does so in its own year.
-- Work that needs an empty building falls in a vacant year.
-- The four totals under "How it chooses" are added up correctly, with each building's fuel to the
-  nearest cent, and plans are compared by them in that order.
-- Every job is worthwhile, unless it's fixed. Dropping just that job would make the plan worse,
-  overspent or impossible.
-- Adding any one job wouldn't give a better plan within your budgets and decisions.
+- **The choice of jobs.** Work that needs an empty building falls in a vacant year. Plans are added
+  up and compared as "How it chooses" says, with each building's fuel to the nearest cent. Dropping
+  one job that isn't fixed would make the plan worse, overspent or impossible, and adding one
+  wouldn't give a better plan within your budgets and decisions.
+- **Your decisions.** Fixed jobs are done in their years, and nothing that's ruled out is planned.
+  New or moved heating never overlaps fixed or kept heating in its building. A row that's taken as
+  past costs nothing, and insulation that's found to be already done isn't planned again.
+- **Agreed jobs.** If the fixed and agreed jobs all fit by themselves, every one is kept. If they
+  fit without those that have lost their vacant year, or some one agreed job, or both, then no more
+  than that are moved or dropped. The exception to both is a plan with fewer worn-out years.
+- **Warnings.** Every missed target has a warning with the right number of kWh, and every year on
+  worn-out heating has one too. No warning is false.
+- **Reasons.** A job's reason is true if the plan is possible without it. A reason for leaving a
+  measure out is true of adding that one measure, except for the three that are named below. So a
+  measure that "doesn't pay for itself" might still pay along with another.
+- **Bad input.** No report is made if one measure alone would leave too low a peak, or if the fixed
+  jobs overspend a year by themselves. Nothing is saved until the input has been accepted and the
+  report printed.
 
-Proved of a revised plan:
+The proofs are about runs that finish. The range of each number is checked as it's read, and
+arithmetic is checked for overflow at run time. Nothing rules out such a check stopping the program.
 
-- Every fixed job is done in its year, and nothing that's ruled out is planned.
-- New or moved heating shares no year of its life with fixed or kept heating in its building.
-- If the fixed and agreed jobs can all be done within budget, with no others, then every one is
-  kept, unless the new plan has fewer worn-out years.
-- If they all fit once those that have lost their vacant year are dropped, or some one agreed job,
-  or both, then no more agreed jobs than that are moved or dropped, unless the new plan has fewer
-  worn-out years than that would give. If more have to go, nothing is proved about how many.
-- A row that's taken as past adds no job to pay for, and insulation that's found to be already done
-  isn't planned again.
+### What's only tested
 
-Proved of the warnings and reasons:
+- **The plan is a good one.** That includes replacing heating that only fits, or is only affordable,
+  after several insulation jobs. It also includes moving few agreed jobs when more have to go than
+  the proof covers, or when worn-out heating needs their money.
+- **A possible plan is never taken to be impossible.** The proofs about dropping, adding and keeping
+  jobs rely on this. A plan should only be impossible if a building is occupied, heating is too
+  small or a decision forbids it.
+- **The remaining reasons are true.** They are "never vacant", "too small" and "other heating is
+  planned", and the reason for insulation that later heating can't do without.
+- **The sheets are read correctly.** Rows that clash or fall after the plan are refused, and a peak
+  saving is refused only when it's too large. The right rows are taken as past, and past heating
+  holds nothing back. Neither your own columns nor `payback_years` changes a job.
+- **A saved sheet reads back,** with its past rows and your own columns. A kill, a power cut or a
+  failing disk leaves either the old sheet or the new one.
 
-- There's a warning for every year that misses its target, with the right number of kWh, and for
-  every year that each building spends on worn-out heating. No warning is false.
-- If the plan is possible without a job, then the job's reason is true. Without it, there would be
-  more worn-out years, a higher cost, more kWh above target or, "for smaller heating", an overspent
-  year. "Only as agreed" means that an agreed job has none of those reasons.
-- "Fixed", "ruled out" and "already done" are given just for the jobs and measures that are.
-- Heating is only left out as "other heating is planned" if, in some year, it would be large enough
-  and have any vacancy that it needs.
-- "No room in the budget" is given just when adding that one measure in some year would give a
-  better plan, but overspend.
-- "Doesn't pay for itself" is only given if adding that one measure lowers the cost in no year in
-  which it could be done. It might still pay along with another.
-- Heating that "would work against the target" or "would wear out sooner" does that in a year in
-  which it pays.
+The tests compare small estates with a slow model that tries every plan. The same model checks
+every job and reason in generated estates of up to thirty buildings and ten years. Scripts audit
+thirty-building reports with their own arithmetic, revise such a plan, carry 100,000 past rows, and
+run the examples on this page. These two commands check everything, and take several minutes:
 
-Proved of bad input:
-
-- No report is made if any one measure, done alone, would leave a peak too low to deliver the
-  year's heat, or if the fixed jobs overspend a year by themselves.
-- Nothing is saved until all the input has been accepted and the report printed.
-
-Only tested:
-
-- That the plan is a good one. Small portfolios are compared with trying every plan. Larger ones,
-  whose heating only fits after several insulation jobs, have to get all of it replaced in time.
-  So do up to three halls, whose heating is only affordable after theirs, among up to thirty sound
-  houses, with and without targets and agreed jobs.
-- That few agreed jobs move when more have to go, or to replace worn-out heating. A script cuts a
-  budget of a plan for thirty buildings and ten years, and checks the revision and its CHANGES. A
-  twenty-year plan is revised when it needs one more boiler, and when two jobs overspend.
-- That a possible plan is never taken to be impossible. The rules above about dropping, adding and
-  keeping jobs rely on this. A plan should only be impossible if a building is occupied, heating is
-  too small or a decision forbids it.
-- The other reasons: "never vacant", "too small", that other heating really is in the way, and the
-  reason for insulation that later heating can't do without. A plain model checks every reason, and
-  drops every job, in generated portfolios of up to thirty buildings and ten years, with and without
-  decisions.
-- Reading decisions, refusing rows that clash or fall after the plan, and saving. Generated plans
-  and names are saved and read back, and a save is tried with a kill, a power cut and a failing
-  disk.
-- That your own columns are saved with their rows, and change no job. Generated sheets are revised
-  with and without them.
-- Telling which rows are past, finding their insulation, and keeping them in a save, and that past
-  heating holds nothing back. Generated plans are carried on for four years, and a script carries
-  100,000 past rows.
-- That a peak saving is refused only when it's too large, and that a `payback_years` column changes
-  nothing. Both are tried on generated sheets.
-- Reading the sheets, and printing the report. A script works out the costs, savings, fuel bills and
-  warnings of three thirty-building reports for itself, and checks their heating's sizes. Two have
-  too little money for heating.
-
-The range of each number is checked as it's read, and arithmetic is checked for overflow at run
-time. The proofs are about runs that finish, and don't rule out such a check stopping the program.
+    stet prove --thorough
+    stet test --thorough --scripts
