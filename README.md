@@ -49,9 +49,12 @@ When  What
 heating is sized for the peak, or for delivering the year's heat in 8,760 hours if that takes more.
 
 It exits with 0 when it prints a plan, even one with warnings, with 2 for bad input, and with 3 if
-the output was lost or the plan couldn't be saved. On four cores, thirty buildings with seven
-measures each take up to 10 seconds for ten years, and 40 for twenty-four. Three hundred buildings
-take one to four minutes for ten. Revising a plan takes about as long, or less.
+the output was lost or the plan couldn't be saved.
+
+On four cores, thirty buildings with seven measures each usually take up to 10 seconds for ten
+years, and 40 for twenty-four. Three hundred buildings usually take one to four minutes for ten
+years, though one plan of 1,200 jobs needed about ten minutes. Revising a plan takes about as long,
+or less.
 
 ## What you supply
 
